@@ -1,0 +1,105 @@
+// The dot paper: a de Bruijn torus, which has every possible window of dots exactly once.
+//
+// Every column is a copy of one de Bruijn sequence, rotated upward by that column's offset. The
+// shift from each offset to the next follows a second de Bruijn sequence. So each column of a
+// window gives a place in the first sequence, the differences between those places spell a word of
+// the second, and where that word starts is x. Taking column x's offset from the first place gives
+// y.
+//
+// A window is a list of its dots, a row at a time from the top left, which is the spot that it's
+// at.
+import ./sequence { Sequence }
+import ./torus { Side, Spot, Torus, forward }
+
+// These choose the pattern. Changing one would make all printed paper unreadable.
+const column_seed = 1
+const shift_seed = 2
+
+// A glimpse has one decimal digit for each dot.
+pub type Kinds = Int where 2 <= it <= 10
+
+pub data Design { kinds: Kinds, columns: Side, rows: Side }
+
+// A square of nearly ten million dots.
+pub const standard = Design { kinds: 5, columns: 2, rows: 5 }
+
+pub table DesignError | message: LogLine {
+  one_column          | "a window needs at least 2 columns"
+  edges_differ        | "a window of 2 columns needs an odd number of kinds, or the edges won't join"
+  too_large           | "the paper would be more than 65,536 dots on a side"
+}
+
+pub type Paper {
+  pub readonly design: Design,
+  pub readonly torus: Torus,
+  column: Sequence,
+  shifts: Sequence,
+  offsets: List<u16>,
+}
+
+pub fn Paper.new(design: Design) -> Paper {
+  if design.columns == 1 { fail DesignError.one_column }
+
+  // The edges only join if all the shifts add up to a multiple of the height. With two columns they
+  // add up to height * (height - 1) / 2, and with more, to a multiple of that by the height.
+  if design.columns == 2 and design.kinds % 2 == 0 { fail DesignError.edges_differ }
+  height = sequence.word_count(design.kinds, design.rows) else fail DesignError.too_large
+  width = sequence.word_count(height, design.columns - 1) else fail DesignError.too_large
+
+  column = Sequence(design.kinds, design.rows, column_seed)
+  shifts = Sequence(height, design.columns - 1, shift_seed)
+  var offsets = List<u16>(), offset = 0
+  for shift in shifts.digits {
+    offsets.push(u16(offset))
+    offset = (offset + shift) % height
+  }
+
+  if offset != 0 { panic("the paper's edges don't join") }
+  Paper { design, torus: Torus { width, height }, column, shifts, offsets }
+}
+
+pub fn Paper.window_size(self) -> Size { @design.columns * @design.rows }
+
+pub fn Paper.table_bytes(self) -> Int {
+  @column.table_bytes() + @shifts.table_bytes() + 2 * @offsets.size
+}
+
+// Returns the kind of a dot. The pattern repeats beyond the right and bottom edges.
+pub fn Paper.dot(self, x: Size, y: Size) -> u8 {
+  u8(@column.digits[(y + @offsets[x % @torus.width]) % @torus.height])
+}
+
+// Fills the window with the dots at a spot.
+pub fn Paper.look(self, spot: Spot, edit window: [u8]) {
+  require window.size == @window_size()
+
+  for at in 0..window.size {
+    window[at] = @dot(spot.x + at % @design.columns, spot.y + at / @design.columns)
+  }
+}
+
+// Returns the one spot that has this window.
+pub fn Paper.locate(self, window: [u8]) -> Spot {
+  require window.size == @window_size()
+
+  first = @column_place(window, 0)
+  var previous = first, shift_code = 0
+  for column in 1..@design.columns {
+    place = @column_place(window, column)
+    shift_code = shift_code * @torus.height + forward(previous, place, @torus.height)
+    previous = place
+  }
+
+  x = @shifts.place_of(shift_code)
+  Spot { x: u16(x), y: u16(forward(@offsets[x], first, @torus.height)) }
+}
+
+// Returns where one column of the window is in the column sequence.
+fn Paper.column_place(self, window: [u8], column: Size) -> Int {
+  var code = 0
+  for row in 0..@design.rows {
+    code = code * @design.kinds + window[row * @design.columns + column]
+  }
+
+  @column.place_of(code)
+}

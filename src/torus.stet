@@ -1,0 +1,31 @@
+// Places and sizes on a sheet whose edges wrap around. x runs to the right, and y runs down.
+import ./sequence
+
+pub type Side = Int where 1 <= it <= sequence.max_size
+
+pub data Spot { x: u16, y: u16 }
+pub data Torus { width: Side, height: Side }
+
+pub fn Torus.has(self, spot: Spot) -> Bool { spot.x < @width and spot.y < @height }
+
+pub fn Torus.area(self) -> Int { @width * @height }
+
+// Returns the spot that any point of the plane falls on.
+pub fn Torus.wrap(self, x: Int, y: Int) -> Spot {
+  Spot { x: u16(x.floor_mod(@width)), y: u16(y.floor_mod(@height)) }
+}
+
+// Returns how far it is forward from one place to another, around a loop of this size.
+pub fn forward(from: Int, to: Int, size: Side) -> Int {
+  require 0 <= from < size, 0 <= to < size
+
+  if to >= from { to - from } else { to - from + size }
+}
+
+test "points beyond any edge wrap around" {
+  torus = Torus { width: 10, height: 4 }
+  expect torus.wrap(-1, -1) == Spot { x: 9, y: 3 }
+  expect torus.wrap(10, 9) == Spot { x: 0, y: 1 }
+}
+
+expect forward(2, 7, 10) == 5 and forward(7, 1, 10) == 4 and forward(3, 3, 10) == 0
