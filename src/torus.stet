@@ -6,6 +6,19 @@ pub type Side = Int where 1 <= it <= sequence.max_size
 pub data Spot { x: u16, y: u16 }
 pub data Torus { width: Side, height: Side }
 
+pub Spot is Shown {
+  fn text(self) -> Text { "{@x},{@y}" }
+}
+
+pub Spot is FromText {
+  misfit = "must be a spot on the paper, as in 12,34"
+
+  fn read(text: Str) -> Spot? {
+    (x, some(y)) = text.cut(',') else return none
+    Spot { x: try u16.of(try x.parse_digits(10)), y: try u16.of(try y.parse_digits(10)) }
+  }
+}
+
 pub fn Torus.has(self, spot: Spot) -> Bool { spot.x < @width and spot.y < @height }
 
 pub fn Torus.area(self) -> Int { @width * @height }
