@@ -1,22 +1,29 @@
 // dotpen: reads the command line and the input, and writes what the other modules work out.
 import cli
 import io
+import ./glimpses
 import ./options { Extent, Options, Patch }
 import ./paper { DesignError, Paper }
 import ./printing
-import ./torus { Spot }
+import ./torus { Spot, Stroke }
 
 // How much of the paper is printed unless the user says.
 const screenful = Extent { width: 40, height: 16 }
 
 // Each case has the message for the user.
-type Failure = bad_option(LogLine) | write_failed(LogLine)
+type Failure =
+  | bad_option(LogLine)
+  | bad_glimpse(LogLine)
+  | read_failed(LogLine)
+  | write_failed(LogLine)
 
 fn main() -> u8 {
   given = cli.read<Options>("dotpen") catch e { return cli.report(e) }
   run(given) catch failure {
     return match failure {
       :bad_option(message) => cli.report(cli.invalid("dotpen", message))
+      :bad_glimpse(message) => io.report(1, "dotpen: {message}")
+      :read_failed(message) => io.report(2, "dotpen: {message}")
       :write_failed(message) => io.report(3, "dotpen: the output is incomplete: {message}")
     }
   }
@@ -28,6 +35,7 @@ fn run(given: Options) {
   sheet = Paper(given.design()) catch e { fail Failure.bad_option(e.message) }
   match given.command {
     :paper(patch) => print_paper(sheet, patch)
+    :locate(file) => print_spots(read_strokes(sheet, file?.path()))
   }
 }
 
@@ -44,6 +52,32 @@ fn print_paper(sheet: Paper, patch: Patch) {
   })
 
   io.print_error(printing.describe(sheet))
+}
+
+// Reads standard input if there's no file.
+fn read_strokes(sheet: Paper, file: Path?) -> List<Stroke> {
+  var decoder = glimpses.Decoder(sheet), line_number = 0
+  input = io.reader_or_stdin(file) catch e { fail Failure.read_failed("{e}") }
+  input.each_line(line => {
+    line_number += 1
+    decoder.add_line(sheet, line)
+  }) catch e {
+    fail match e {
+      glimpses.Problem(problem) => Failure.bad_glimpse("line {line_number}: {problem.message}")
+      io.Error(error) => Failure.read_failed("{error}")
+    }
+  }
+
+  decoder.finish()
+}
+
+fn print_spots(strokes: [Stroke]) {
+  print(add => {
+    for number, stroke in strokes {
+      if number > 0 { add("\n") }
+      for spot in stroke { add("{spot}\n") }
+    }
+  })
 }
 
 fn check_on_paper(sheet: Paper, at: Spot) {

@@ -4,7 +4,9 @@ import server/scenarios { CommandResult, run_command, start_command }
 // The options for a paper of 9 x 9 dots.
 const tiny = "--kinds 3 --window 2x2"
 
-fn with_tool(scene: fn()) { scenarios.run(main, autostart: false, scene) }
+fn with_tool(scene: fn()) {
+  scenarios.run(main, autostart: false, files: [("corner", "20/10\n")], scene)
+}
 
 fn usage_error(message: Str) -> CommandResult {
   CommandResult { exit_code: 2, stderr: "dotpen: {message} (see --help)\n" }
@@ -44,6 +46,27 @@ test "a large paper is cut to a screenful, unless all of it is asked for" with s
   with_tool(() => {
     expect run_command("paper --digits").stdout.size == 41 * 16
     expect run_command("paper --window 2x3 --digits --whole").stdout.size == 126 * 125
+  })
+}
+
+test "windows that are copied from the printed paper are located" with scenarios {
+  with_tool(() => {
+    expect run_command("locate {tiny}", input: "00/22\r\n01/22\n\n22/22\n22/21")
+      == CommandResult { stdout: "0,0\n1,0\n\n0,1\n1,1\n" }
+    expect run_command("locate {tiny} corner") == CommandResult { stdout: "8,8\n" }
+    expect run_command("locate", input: "") == CommandResult {}
+  })
+}
+
+test "input that can't be read is reported" with scenarios {
+  with_tool(() => {
+    expect run_command("locate {tiny}", input: "00/22\n\n00/23\n") == CommandResult {
+      exit_code: 1,
+      stderr: "dotpen: line 3: the glimpse has a dot that isn't one of the paper's kinds\n",
+    }
+
+    expect run_command("locate missing")
+      == CommandResult { exit_code: 2, stderr: "dotpen: \"missing\": no such file or folder\n" }
   })
 }
 

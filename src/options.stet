@@ -11,7 +11,8 @@ pub data Options {
 }
 
 pub type Command =
-  | paper(Patch)  // print some or all of the paper
+  | paper(Patch)                   // print some or all of the paper
+  | locate(file: cli.FileOrDash?)  // print where each glimpse came from
 
 pub data Patch {
   at: Spot = Spot { x: 0, y: 0 },  // the top left corner

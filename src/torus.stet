@@ -6,6 +6,9 @@ pub type Side = Int where 1 <= it <= sequence.max_size
 pub data Spot { x: u16, y: u16 }
 pub data Torus { width: Side, height: Side }
 
+// Where the pen was at each glimpse, from when it was put down until it was lifted.
+pub type Stroke = List<Spot>
+
 pub Spot is Shown {
   fn text(self) -> Text { "{@x},{@y}" }
 }
