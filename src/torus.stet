@@ -31,6 +31,13 @@ pub fn Torus.wrap(self, x: Int, y: Int) -> Spot {
   Spot { x: u16(x.floor_mod(@width)), y: u16(y.floor_mod(@height)) }
 }
 
+// Returns the fewest steps from one spot to another, where a step may be diagonal or cross an edge.
+pub fn Torus.distance(self, a: Spot, b: Spot) -> Int {
+  max(apart(a.x, b.x, @width), apart(a.y, b.y, @height))
+}
+
+fn apart(a: Int, b: Int, size: Side) -> Int { min(forward(a, b, size), forward(b, a, size)) }
+
 // Returns how far it is forward from one place to another, around a loop of this size.
 pub fn forward(from: Int, to: Int, size: Side) -> Int {
   require 0 <= from < size, 0 <= to < size
@@ -42,6 +49,13 @@ test "points beyond any edge wrap around" {
   torus = Torus { width: 10, height: 4 }
   expect torus.wrap(-1, -1) == Spot { x: 9, y: 3 }
   expect torus.wrap(10, 9) == Spot { x: 0, y: 1 }
+}
+
+test "a distance is measured the short way around" {
+  torus = Torus { width: 10, height: 20 }
+  expect torus.distance(Spot { x: 0, y: 0 }, Spot { x: 9, y: 19 }) == 1
+  expect torus.distance(Spot { x: 1, y: 2 }, Spot { x: 6, y: 19 }) == 5
+  expect torus.distance(Spot { x: 1, y: 15 }, Spot { x: 1, y: 3 }) == 8
 }
 
 expect forward(2, 7, 10) == 5 and forward(7, 1, 10) == 4 and forward(3, 3, 10) == 0
