@@ -84,7 +84,7 @@ pub fn flower(torus: Torus, center: Spot, seed: Int) -> List<Stroke> {
 
 // One stroke of exactly `length` spots, which loops about at random.
 pub fn scribble(torus: Torus, start: Spot, seed: Int, length: Size) -> List<Stroke> {
-  require length >= 1
+  if length == 0 { return [] }
 
   var rng = random.new(seed), hand = Hand { torus, origin: start }
   var x = 0.0, y = 0.0, heading = tau * rng.float(), bend = 0.0

@@ -30,3 +30,5 @@ test "a scribble is as long as was asked" (seed: Int, length: Length) {
   expect_unbroken(strokes)
   expect strokes is [stroke] and stroke.size == length
 }
+
+expect scribble(sheet, Spot { x: 0, y: 0 }, 1, 0) == []

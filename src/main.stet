@@ -2,8 +2,9 @@
 import cli
 import io
 import ./glimpses
-import ./options { Extent, Options, Patch }
+import ./options { Doodling, Extent, Options, Patch }
 import ./paper { DesignError, Paper }
+import ./pen { Pen }
 import ./printing
 import ./torus { Spot, Stroke }
 
@@ -35,6 +36,11 @@ fn run(given: Options) {
   sheet = Paper(given.design()) catch e { fail Failure.bad_option(e.message) }
   match given.command {
     :paper(patch) => print_paper(sheet, patch)
+    :pen(doodling, answer) => {
+      check_on_paper(sheet, doodling.at)
+      strokes = doodling.strokes(sheet.torus)
+      if answer.truth { print_spots(strokes) } else { print_glimpses(sheet, strokes, doodling) }
+    }
     :locate(file) => print_spots(read_strokes(sheet, file?.path()))
   }
 }
@@ -52,6 +58,11 @@ fn print_paper(sheet: Paper, patch: Patch) {
   })
 
   io.print_error(printing.describe(sheet))
+}
+
+fn print_glimpses(sheet: Paper, strokes: [Stroke], doodling: Doodling) {
+  var toy = Pen(sheet, doodling.misread, doodling.seed)
+  print(add => toy.trace(sheet, strokes, line => add(line)))
 }
 
 // Reads standard input if there's no file.

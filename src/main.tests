@@ -58,6 +58,17 @@ test "windows that are copied from the printed paper are located" with scenarios
   })
 }
 
+test "clean glimpses give back the doodle point for point" with scenarios {
+  design = each("", tiny, "--kinds 2 --window 4x3")
+  doodle = each("cat", "flower --seed 7", "scribble --length 300 --at 5,7")
+  with_tool(() => {
+    seen = run_command("pen {design} --doodle {doodle}").stdout
+    truth = run_command("pen {design} --doodle {doodle} --truth").stdout
+    expect truth.lines().size >= 300
+    expect run_command("locate {design}", input: seen) == CommandResult { stdout: truth }
+  })
+}
+
 test "input that can't be read is reported" with scenarios {
   with_tool(() => {
     expect run_command("locate {tiny}", input: "00/22\n\n00/23\n") == CommandResult {
@@ -79,6 +90,10 @@ test "options that make no sense are refused" with scenarios {
       == usage_error("--window must be a width and a height from 1 to 65536, as in 3x4")
     expect run_command("paper --at 3125,0")
       == usage_error("--at is off the paper, which is 3125x3125")
+    expect run_command("pen --at 0,3125")
+      == usage_error("--at is off the paper, which is 3125x3125")
+    expect run_command("pen --misread 101") == usage_error("--misread: must be from 0 to 100")
+    expect run_command("pen --length 5") == usage_error("--length is only for --doodle scribble")
     expect run_command("paper --whole --size 1x1")
       == usage_error("--whole and --size can't be used together")
   })

@@ -1,7 +1,9 @@
 // The command line. The comments on its fields and cases are its help.
 import cli
+import ./doodles
 import ./paper { Design, Kinds }
-import ./torus { Side, Spot }
+import ./pen { Percent }
+import ./torus { Side, Spot, Stroke, Torus }
 
 // Prints dot paper, and finds a toy pen on it from the few dots that the pen sees.
 pub data Options {
@@ -12,6 +14,7 @@ pub data Options {
 
 pub type Command =
   | paper(Patch)                   // print some or all of the paper
+  | pen(Doodling, Answer)          // print what the pen sees along a doodle
   | locate(file: cli.FileOrDash?)  // print where each glimpse came from
 
 pub data Patch {
@@ -21,11 +24,37 @@ pub data Patch {
   digits: Bool,                    // print each dot as a digit
 } where not (whole and size is not none), "--whole and --size can't be used together"
 
+pub type Doodle = cat | flower | scribble
+
+pub data Doodling {
+  doodle: Doodle = :cat,           // what to draw
+  length: Size?,                   // how many glimpses the scribble has, if not 1500
+  at: Spot = Spot { x: 0, y: 0 },  // where to draw it
+  misread: Percent = 0.0,          // the percentage of glimpses that have a wrong dot
+  seed: Int = 1,                   // chooses the flower, the scribble and the wrong dots
+} where length is none or doodle == :scribble, "--length is only for --doodle scribble"
+
+pub data Answer {
+  truth: Bool,  // print where the pen really is, and not what it sees
+}
+
 pub Options is cli.Cli { window as "--window WxH", command as "COMMAND" }
 Patch is cli.Cli { at as "--at X,Y", size as "--size WxH" }
 
+Doodling is cli.Cli {
+  doodle as "--doodle", at as "--at X,Y", misread as "--misread PERCENT"
+}
+
 pub fn Options.design(self) -> Design {
   Design { kinds: @kinds, columns: @window.width, rows: @window.height }
+}
+
+pub fn Doodling.strokes(self, torus: Torus) -> List<Stroke> {
+  match @doodle {
+    :cat => doodles.cat(torus, @at)
+    :flower => doodles.flower(torus, @at, @seed)
+    :scribble => doodles.scribble(torus, @at, @seed, @length else 1500)
+  }
 }
 
 pub data Extent { width: Side, height: Side }

@@ -1,0 +1,44 @@
+// The simulated pen. It's held upright, and now and then it takes a dot for another kind.
+import random
+import ./glimpses
+import ./paper { Paper }
+import ./torus { Spot, Stroke }
+
+pub type Percent = F64 where 0.0 <= it <= 100.0, "must be from 0 to 100"
+
+pub type Pen {
+  window: List<u8>,  // What it saw last.
+  pub readonly misread_count: Int = 0,
+  misread: Percent,
+  rng: random.Rng,
+}
+
+// `misread` is the share of glimpses that get one wrong dot.
+pub fn Pen.new(paper: Paper, misread: Percent, seed: Int) -> Pen {
+  // A stream of its own keeps the errors independent of a doodle that has the same seed.
+  Pen { window: List.filled(paper.window_size(), u8(0)), misread, rng: random.stream(seed, 1) }
+}
+
+// Follows the strokes, and sends a line for each glimpse and each lift.
+pub fn Pen.trace<E>(edit self, paper: Paper, strokes: [Stroke], send: fn([u8]) fails E) {
+  var line = List<u8>()
+  for number, stroke in strokes {
+    if number > 0 { send("\n") }
+    for spot in stroke {
+      @glimpse(paper, spot)
+      line.clear()
+      glimpses.write(@window, paper.design, edit line)
+      send(line)
+    }
+  }
+}
+
+fn Pen.glimpse(edit self, paper: Paper, spot: Spot) {
+  paper.look(spot, edit @window)
+  if not @rng.chance(@misread / 100.0) { return }
+
+  kinds = paper.design.kinds
+  at = @rng.below(@window.size)
+  @window[at] = u8((@window[at] + @rng.between(1, kinds - 1)) % kinds)
+  @misread_count += 1
+}
