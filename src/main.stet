@@ -2,7 +2,8 @@
 import cli
 import io
 import ./glimpses
-import ./options { Doodling, Extent, Options, Patch }
+import ./jumps { Motion, Sighting }
+import ./options { Doodling, Extent, Judging, Options, Patch }
 import ./paper { DesignError, Paper }
 import ./pen { Pen }
 import ./printing
@@ -41,7 +42,8 @@ fn run(given: Options) {
       strokes = doodling.strokes(sheet.torus)
       if answer.truth { print_spots(strokes) } else { print_glimpses(sheet, strokes, doodling) }
     }
-    :locate(file) => print_spots(read_strokes(sheet, file?.path()))
+    :locate(file, judging) =>
+      print_sightings(judge(sheet, read_strokes(sheet, file?.path()), judging))
   }
 }
 
@@ -80,6 +82,24 @@ fn read_strokes(sheet: Paper, file: Path?) -> List<Stroke> {
   }
 
   decoder.finish()
+}
+
+fn judge(sheet: Paper, strokes: [Stroke], judging: Judging) -> List<List<Sighting>> {
+  motion = Motion { torus: sheet.torus, max_step: judging.max_step }
+  strokes.map(stroke => motion.judge(stroke))
+}
+
+fn print_sightings(strokes: [List<Sighting>]) {
+  print(add => {
+    for number, stroke in strokes {
+      if number > 0 { add("\n") }
+      for Sighting { spot, verdict } in stroke {
+        add(if verdict == :plausible { "{spot}\n" } else { "{spot} {verdict.name}\n" })
+      }
+    }
+  })
+
+  io.print_error(jumps.summary(strokes))
 }
 
 fn print_spots(strokes: [Stroke]) {

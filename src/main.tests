@@ -12,6 +12,10 @@ fn usage_error(message: Str) -> CommandResult {
   CommandResult { exit_code: 2, stderr: "dotpen: {message} (see --help)\n" }
 }
 
+fn located_cleanly(stdout: Str, glimpses: Str) -> CommandResult {
+  CommandResult { stdout, stderr: "Located {glimpses}, and flagged 0 strays and 0 jumps.\n" }
+}
+
 test "a small paper is printed whole" with scenarios {
   with_tool(() => {
     expect run_command("paper {tiny} --digits") == CommandResult {
@@ -52,9 +56,9 @@ test "a large paper is cut to a screenful, unless all of it is asked for" with s
 test "windows that are copied from the printed paper are located" with scenarios {
   with_tool(() => {
     expect run_command("locate {tiny}", input: "00/22\r\n01/22\n\n22/22\n22/21")
-      == CommandResult { stdout: "0,0\n1,0\n\n0,1\n1,1\n" }
-    expect run_command("locate {tiny} corner") == CommandResult { stdout: "8,8\n" }
-    expect run_command("locate", input: "") == CommandResult {}
+      == located_cleanly("0,0\n1,0\n\n0,1\n1,1\n", "4 glimpses")
+    expect run_command("locate {tiny} corner") == located_cleanly("8,8\n", "1 glimpse")
+    expect run_command("locate", input: "") == located_cleanly("", "0 glimpses")
   })
 }
 
@@ -64,8 +68,40 @@ test "clean glimpses give back the doodle point for point" with scenarios {
   with_tool(() => {
     seen = run_command("pen {design} --doodle {doodle}").stdout
     truth = run_command("pen {design} --doodle {doodle} --truth").stdout
-    expect truth.lines().size >= 300
-    expect run_command("locate {design}", input: seen) == CommandResult { stdout: truth }
+    count = truth.lines().count(line => not line.is_empty())
+    expect count >= 300
+    expect run_command("locate {design}", input: seen)
+      == located_cleanly(truth, "{count.with_commas()} glimpses")
+  })
+}
+
+test "the misread glimpses are flagged as strays, and the rest are untouched" with scenarios {
+  with_tool(() => {
+    truth = run_command("pen --truth").stdout
+    clean = run_command("pen").stdout
+    seen = run_command("pen --misread 10").stdout
+    found = run_command("locate", input: seen).stdout
+    (true_lines, clean_lines, seen_lines) = (truth.lines(), clean.lines(), seen.lines())
+    expect seen != clean and found.lines().size == true_lines.size
+    for at, line in found.lines() {
+      if seen_lines[at] == clean_lines[at] {
+        expect line == true_lines[at]
+      } else {
+        expect line.ends_with(" stray") and not line.starts_with("{true_lines[at]} ")
+      }
+    }
+  })
+}
+
+test "a jump is flagged, unless the pen was lifted or is fast enough" with scenarios {
+  with_tool(() => {
+    here = run_command("pen --doodle scribble --length 2").stdout
+    there = run_command("pen --doodle scribble --length 2 --at 0,100").stdout
+    jumped = run_command("locate", input: here + there)
+    expect jumped.stdout.lines()[2] == "0,100 jump"
+    expect jumped.stderr == "Located 4 glimpses, and flagged 0 strays and 1 jump.\n"
+    expect run_command("locate", input: "{here}\n{there}").stdout.lines()[3] == "0,100"
+    expect run_command("locate --max-step 101", input: here + there).stdout.lines()[2] == "0,100"
   })
 }
 

@@ -13,9 +13,9 @@ pub data Options {
 }
 
 pub type Command =
-  | paper(Patch)                   // print some or all of the paper
-  | pen(Doodling, Answer)          // print what the pen sees along a doodle
-  | locate(file: cli.FileOrDash?)  // print where each glimpse came from
+  | paper(Patch)                            // print some or all of the paper
+  | pen(Doodling, Answer)                   // print what the pen sees along a doodle
+  | locate(file: cli.FileOrDash?, Judging)  // print where each glimpse came from
 
 pub data Patch {
   at: Spot = Spot { x: 0, y: 0 },  // the top left corner
@@ -36,6 +36,10 @@ pub data Doodling {
 
 pub data Answer {
   truth: Bool,  // print where the pen really is, and not what it sees
+}
+
+pub data Judging {
+  max_step: Side = 3,  // the most dots that the pen can move between glimpses
 }
 
 pub Options is cli.Cli { window as "--window WxH", command as "COMMAND" }

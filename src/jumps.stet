@@ -1,0 +1,66 @@
+// Flags the glimpses that the pen can't have moved to.
+//
+// A misread window is as valid as any other, so only its neighbors in time can give it away. The
+// pen moves at most `max_step` dots for each glimpse, and a misread one nearly always lands much
+// further off than that.
+import ./torus { Side, Spot, Torus }
+
+// How many later glimpses are asked about a doubtful one. A longer run of wrong glimpses that agree
+// with each other is taken for a jump.
+const lookahead = 8
+
+pub type Verdict =
+  | plausible
+  | stray  // The pen can't have been here, so this is probably a misread.
+  | jump   // The pen can't have got here, but the glimpses that follow carry on from here.
+
+pub data Sighting { spot: Spot, verdict: Verdict }
+
+pub data Motion { torus: Torus, max_step: Side }
+
+// Gives a verdict on each spot of one stroke.
+pub fn Motion.judge(self, stroke: [Spot]) -> List<Sighting> {
+  var sightings = List<Sighting>(), last_kept: Size? = none
+  for at, spot in stroke {
+    verdict = @verdict(stroke, last_kept, at)
+    if verdict != :stray { last_kept = at }
+    sightings.push(Sighting { spot, verdict })
+  }
+
+  sightings
+}
+
+fn Motion.verdict(self, stroke: [Spot], last_kept: Size?, at: Size) -> Verdict {
+  // The start of a stroke may be misread too. A lone tap has nothing to be compared with.
+  from = last_kept else {
+    return if stroke.size == 1 or @carries_on(stroke, at, after: at) { :plausible } else { :stray }
+  }
+
+  if @can_move(stroke, from, at) { return :plausible }
+  if @carries_on(stroke, from, after: at) { return :stray }
+  if @carries_on(stroke, at, after: at) { :jump } else { :stray }
+}
+
+// Whether the pen could get from one glimpse to any of the next few that follow `after`.
+fn Motion.carries_on(self, stroke: [Spot], from: Size, after: Size) -> Bool {
+  for to in after + 1..min(after + 1 + lookahead, stroke.size) {
+    if @can_move(stroke, from, to) { return true }
+  }
+
+  false
+}
+
+fn Motion.can_move(self, stroke: [Spot], from: Size, to: Size) -> Bool {
+  @torus.distance(stroke[from], stroke[to]) <= (to - from) * @max_step
+}
+
+pub fn summary(strokes: [List<Sighting>]) -> Text {
+  total = strokes.sum(stroke => stroke.size)
+  strays = count(strokes, :stray).with_noun("stray", "strays")
+  jumps = count(strokes, :jump).with_noun("jump", "jumps")
+  "Located {total.with_noun("glimpse", "glimpses")}, and flagged {strays} and {jumps}."
+}
+
+fn count(strokes: [List<Sighting>], verdict: Verdict) -> Int {
+  strokes.sum(stroke => stroke.count(sighting => sighting.verdict == verdict))
+}
