@@ -3,7 +3,7 @@
 // A misread window is as valid as any other, so only its neighbors in time can give it away. The
 // pen moves at most `max_step` dots for each glimpse, and a misread one nearly always lands much
 // further off than that.
-import ./torus { Side, Spot, Torus }
+import ./torus { Side, Spot, Stroke, Torus }
 
 // How many later glimpses are asked about a doubtful one. A longer run of wrong glimpses that agree
 // with each other is taken for a jump.
@@ -18,8 +18,13 @@ pub data Sighting { spot: Spot, verdict: Verdict }
 
 pub data Motion { torus: Torus, max_step: Side }
 
+// The pen may go anywhere while it's lifted, so each stroke is judged by itself.
+pub fn Motion.judge_all(self, strokes: [Stroke]) -> List<List<Sighting>> {
+  strokes.map(stroke => @judge(stroke))
+}
+
 // Gives a verdict on each spot of one stroke.
-pub fn Motion.judge(self, stroke: [Spot]) -> List<Sighting> {
+fn Motion.judge(self, stroke: [Spot]) -> List<Sighting> {
   var sightings = List<Sighting>(), last_kept: Size? = none
   for at, spot in stroke {
     verdict = @verdict(stroke, last_kept, at)
@@ -52,6 +57,11 @@ fn Motion.carries_on(self, stroke: [Spot], from: Size, after: Size) -> Bool {
 
 fn Motion.can_move(self, stroke: [Spot], from: Size, to: Size) -> Bool {
   @torus.distance(stroke[from], stroke[to]) <= (to - from) * @max_step
+}
+
+// Returns all the spots but the strays.
+pub fn kept_spots(strokes: [List<Sighting>]) -> List<Spot> {
+  strokes.flat_map(stroke => stroke.filter(each => each.verdict != :stray).map(each => each.spot))
 }
 
 pub fn summary(strokes: [List<Sighting>]) -> Text {

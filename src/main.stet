@@ -3,9 +3,10 @@ import cli
 import io
 import ./glimpses
 import ./jumps { Motion, Sighting }
-import ./options { Doodling, Extent, Judging, Options, Patch }
+import ./options { Canvas, Doodling, Extent, Judging, Options, Patch }
 import ./paper { DesignError, Paper }
 import ./pen { Pen }
+import ./picture
 import ./printing
 import ./torus { Spot, Stroke }
 
@@ -42,8 +43,9 @@ fn run(given: Options) {
       strokes = doodling.strokes(sheet.torus)
       if answer.truth { print_spots(strokes) } else { print_glimpses(sheet, strokes, doodling) }
     }
-    :locate(file, judging) =>
-      print_sightings(judge(sheet, read_strokes(sheet, file?.path()), judging))
+    :locate(file, judging) => print_sightings(read_sightings(sheet, file?.path(), judging))
+    :draw(file, judging, canvas) =>
+      redraw(sheet, read_sightings(sheet, file?.path(), judging), canvas)
   }
 }
 
@@ -68,7 +70,7 @@ fn print_glimpses(sheet: Paper, strokes: [Stroke], doodling: Doodling) {
 }
 
 // Reads standard input if there's no file.
-fn read_strokes(sheet: Paper, file: Path?) -> List<Stroke> {
+fn read_sightings(sheet: Paper, file: Path?, judging: Judging) -> List<List<Sighting>> {
   var decoder = glimpses.Decoder(sheet), line_number = 0
   input = io.reader_or_stdin(file) catch e { fail Failure.read_failed("{e}") }
   input.each_line(line => {
@@ -81,12 +83,7 @@ fn read_strokes(sheet: Paper, file: Path?) -> List<Stroke> {
     }
   }
 
-  decoder.finish()
-}
-
-fn judge(sheet: Paper, strokes: [Stroke], judging: Judging) -> List<List<Sighting>> {
-  motion = Motion { torus: sheet.torus, max_step: judging.max_step }
-  strokes.map(stroke => motion.judge(stroke))
+  Motion { torus: sheet.torus, max_step: judging.max_step }.judge_all(decoder.finish())
 }
 
 fn print_sightings(strokes: [List<Sighting>]) {
@@ -98,6 +95,16 @@ fn print_sightings(strokes: [List<Sighting>]) {
       }
     }
   })
+
+  io.print_error(jumps.summary(strokes))
+}
+
+fn redraw(sheet: Paper, strokes: [List<Sighting>], canvas: Canvas) {
+  spots = jumps.kept_spots(strokes)
+  if picture.draw(spots, sheet.torus, canvas.size.width, canvas.size.height) is some(drawn) {
+    print(add => add(drawn.text))
+    io.print_error(drawn.caption())
+  }
 
   io.print_error(jumps.summary(strokes))
 }

@@ -105,6 +105,33 @@ test "a jump is flagged, unless the pen was lifted or is fast enough" with scena
   })
 }
 
+test "a doodle is redrawn without its strays" with scenarios {
+  with_tool(() => {
+    // These are at 0,0 and 1,0, then far away, and then at 1,1 and 0,1.
+    seen = "01/00/01/03/31\n12/00/14/31/10\n00/00/00/00/00\n00/14/31/10/44\n00/01/03/31/44\n"
+    expect run_command("draw", input: seen) == CommandResult {
+      stdout: "⠛\n",
+      stderr: """
+        The picture's top left is at 0,0, and its scale is 1:1.
+        Located 5 glimpses, and flagged 1 stray and 0 jumps.
+
+        """,
+    }
+
+    expect run_command("draw", input: "\n") == located_cleanly("", "0 glimpses")
+  })
+}
+
+test "a doodle looks the same across the wrapped corner as in the middle" with scenarios {
+  with_tool(() => {
+    corner = run_command("draw", input: run_command("pen --at 0,0").stdout).stdout
+    middle = run_command("draw", input: run_command("pen --at 1500,1500").stdout).stdout
+    expect corner == middle and corner.lines().size == 19
+    expect run_command("draw --size 80x10", input: run_command("pen").stdout).stdout.lines().size
+      == 10
+  })
+}
+
 test "input that can't be read is reported" with scenarios {
   with_tool(() => {
     expect run_command("locate {tiny}", input: "00/22\n\n00/23\n") == CommandResult {

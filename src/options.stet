@@ -13,9 +13,10 @@ pub data Options {
 }
 
 pub type Command =
-  | paper(Patch)                            // print some or all of the paper
-  | pen(Doodling, Answer)                   // print what the pen sees along a doodle
-  | locate(file: cli.FileOrDash?, Judging)  // print where each glimpse came from
+  | paper(Patch)                                  // print some or all of the paper
+  | pen(Doodling, Answer)                         // print what the pen sees along a doodle
+  | locate(file: cli.FileOrDash?, Judging)        // print where each glimpse came from
+  | draw(file: cli.FileOrDash?, Judging, Canvas)  // redraw a doodle from its glimpses
 
 pub data Patch {
   at: Spot = Spot { x: 0, y: 0 },  // the top left corner
@@ -42,12 +43,18 @@ pub data Judging {
   max_step: Side = 3,  // the most dots that the pen can move between glimpses
 }
 
+pub data Canvas {
+  size: Extent = Extent { width: 80, height: 24 },  // the most characters that the picture may take
+}
+
 pub Options is cli.Cli { window as "--window WxH", command as "COMMAND" }
 Patch is cli.Cli { at as "--at X,Y", size as "--size WxH" }
 
 Doodling is cli.Cli {
   doodle as "--doodle", at as "--at X,Y", misread as "--misread PERCENT"
 }
+
+Canvas is cli.Cli { size as "--size WxH" }
 
 pub fn Options.design(self) -> Design {
   Design { kinds: @kinds, columns: @window.width, rows: @window.height }
