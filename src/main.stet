@@ -1,6 +1,7 @@
 // dotpen: reads the command line and the input, and writes what the other modules work out.
 import cli
 import io
+import ./demo
 import ./glimpses
 import ./jumps { Motion, Sighting }
 import ./options { Canvas, Doodling, Extent, Judging, Options, Patch }
@@ -36,7 +37,11 @@ fn main() -> u8 {
 
 fn run(given: Options) {
   sheet = Paper(given.design()) catch e { fail Failure.bad_option(e.message) }
-  match given.command {
+  match given.command else :demo(Doodling {}, Judging {}, Canvas {}) {
+    :demo(doodling, judging, canvas) => {
+      check_on_paper(sheet, doodling.at)
+      print(add => add(demo.tour(sheet, doodling, judging, canvas)))
+    }
     :paper(patch) => print_paper(sheet, patch)
     :pen(doodling, answer) => {
       check_on_paper(sheet, doodling.at)

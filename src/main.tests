@@ -132,6 +132,29 @@ test "a doodle looks the same across the wrapped corner as in the middle" with s
   })
 }
 
+test "with no command, the demo works through a window and redraws the cat" with scenarios {
+  with_tool(() => {
+    tour = run_command("").stdout
+    expect tour.contains("The pen sends 02/40/03/22/10.")
+    expect tour.contains("so the pen is at 1234,567.")
+    expect tour.contains(run_command("draw", input: run_command("pen").stdout).stdout)
+    expect tour.contains("That's the doodle, point for point.")
+  })
+}
+
+test "the demo scores a pen that misreads" with scenarios {
+  with_tool(() => {
+    expect run_command("demo --misread 10").stdout
+      .ends_with("  right: 759, with 0 flagged by mistake\n  wrong: 88, with 88 flagged\n")
+  })
+}
+
+test "the demo copes with the smallest papers, an empty doodle and a useless pen" with scenarios {
+  design = each("--kinds 3 --window 2x1", "--kinds 2 --window 3x1")
+  doodle = each("--doodle scribble --length 0", "--misread 100")
+  with_tool(() => { expect run_command("demo {design} {doodle}").exit_code == 0 })
+}
+
 test "input that can't be read is reported" with scenarios {
   with_tool(() => {
     expect run_command("locate {tiny}", input: "00/22\n\n00/23\n") == CommandResult {

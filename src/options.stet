@@ -9,10 +9,11 @@ import ./torus { Side, Spot, Stroke, Torus }
 pub data Options {
   kinds: Kinds = paper.standard.kinds,  // how many kinds of dot there are
   window: Extent = standard_window,     // how many dots the pen sees
-  command: Command,
+  command: Command?,
 }
 
 pub type Command =
+  | demo(Doodling, Judging, Canvas)               // show how it all works (the default)
   | paper(Patch)                                  // print some or all of the paper
   | pen(Doodling, Answer)                         // print what the pen sees along a doodle
   | locate(file: cli.FileOrDash?, Judging)        // print where each glimpse came from
@@ -29,7 +30,7 @@ pub type Doodle = cat | flower | scribble
 
 pub data Doodling {
   doodle: Doodle = :cat,           // what to draw
-  length: Size?,                   // how many glimpses the scribble has, if not 1500
+  length: Size? = none,            // how many glimpses the scribble has, if not 1500
   at: Spot = Spot { x: 0, y: 0 },  // where to draw it
   misread: Percent = 0.0,          // the percentage of glimpses that have a wrong dot
   seed: Int = 1,                   // chooses the flower, the scribble and the wrong dots

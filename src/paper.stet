@@ -64,9 +64,12 @@ pub fn Paper.table_bytes(self) -> Int {
   @column.table_bytes() + @shifts.table_bytes() + 2 * @offsets.size
 }
 
+// Returns the place in the column sequence of a column's top dot.
+pub fn Paper.offset(self, x: Size) -> Int { @offsets[x % @torus.width] }
+
 // Returns the kind of a dot. The pattern repeats beyond the right and bottom edges.
 pub fn Paper.dot(self, x: Size, y: Size) -> u8 {
-  u8(@column.digits[(y + @offsets[x % @torus.width]) % @torus.height])
+  u8(@column.digits[(y + @offset(x)) % @torus.height])
 }
 
 // Fills the window with the dots at a spot.
@@ -95,7 +98,7 @@ pub fn Paper.locate(self, window: [u8]) -> Spot {
 }
 
 // Returns where one column of the window is in the column sequence.
-fn Paper.column_place(self, window: [u8], column: Size) -> Int {
+pub fn Paper.column_place(self, window: [u8], column: Size) -> Int {
   var code = 0
   for row in 0..@design.rows {
     code = code * @design.kinds + window[row * @design.columns + column]

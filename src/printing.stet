@@ -24,6 +24,23 @@ pub fn row(paper: Paper, from: Spot, count: Size, style: Style) -> Text {
   line
 }
 
+// Shows the window at a spot, in brackets, with some of the paper around it.
+pub fn scrap(paper: Paper, spot: Spot) -> Text {
+  Design { columns, rows, .. } = paper.design
+  margin = 8
+  var lines = List<Text>()
+  for down in -1..=rows {
+    y = spot.y + down
+    before = row(paper, paper.torus.wrap(spot.x - margin, y), margin, :symbols)
+    inside = row(paper, paper.torus.wrap(spot.x, y), columns, :symbols)
+    after = row(paper, paper.torus.wrap(spot.x + columns, y), margin, :symbols)
+    (open, close) = if 0 <= down < rows { ("[", "]") } else { (" ", " ") }
+    lines.push("  {before}{open}{inside}{close}{after}")
+  }
+
+  lines.join("\n")
+}
+
 pub fn describe(paper: Paper) -> Text {
   Design { kinds, columns, rows } = paper.design
   Torus { width, height } = paper.torus
