@@ -25,14 +25,71 @@ pub fn Motion.judge_all(self, strokes: [Stroke]) -> List<List<Sighting>> {
 
 // Gives a verdict on each spot of one stroke.
 fn Motion.judge(self, stroke: [Spot]) -> List<Sighting> {
+  require every spot in stroke { @torus.has(spot) }
+
+  // No spot is lost or moved.
+  claim result.size == stroke.size and every at, spot in stroke { result[at].spot == spot }
+
+  // A pen that keeps to its speed is never flagged.
+  claim if @keeps_to_speed(stroke) {
+    every each in result { each.verdict == :plausible }
+  }
+
+  // If two glimpses in a row are too far apart, at least one of them is flagged.
+  claim every at in 1..stroke.size {
+    if @torus.distance(stroke[at - 1], stroke[at]) > @max_step {
+      result[at - 1].verdict != :plausible or result[at].verdict != :plausible
+    }
+  }
+
+  // Leaving out the strays doesn't hide a jump either.
+  claim every from in 0..stroke.size {
+    every to in from + 1..stroke.size {
+      if is_next_kept(result, from, to) and result[to].verdict != :jump {
+        @torus.distance(stroke[from], stroke[to]) <= (to - from) * @max_step
+      }
+    }
+  }
+
   var sightings = List<Sighting>(), last_kept: Size? = none
   for at, spot in stroke {
+    invariant sightings.size == at and every i in 0..at { sightings[i].spot == stroke[i] }
+    invariant if last_kept is some(kept) { kept < at and sightings[kept].verdict != :stray }
+    invariant every i in 0..at {
+      if sightings[i].verdict != :stray { last_kept is some(kept) and i <= kept }
+    }
+
+    invariant if @keeps_to_speed(stroke) {
+      every i in 0..at { sightings[i].verdict == :plausible }
+    }
+
+    invariant every from in 0..at {
+      every to in from + 1..at {
+        if is_next_kept(sightings, from, to) and sightings[to].verdict != :jump {
+          @torus.distance(stroke[from], stroke[to]) <= (to - from) * @max_step
+        }
+      }
+    }
+
     verdict = @verdict(stroke, last_kept, at)
     if verdict != :stray { last_kept = at }
     sightings.push(Sighting { spot, verdict })
   }
 
   sightings
+}
+
+spec fn Motion.keeps_to_speed(self, stroke: [Spot]) -> Bool {
+  (every spot in stroke { @torus.has(spot) })
+    and every at in 1..stroke.size { @torus.distance(stroke[at - 1], stroke[at]) <= @max_step }
+}
+
+// Whether these two are kept, with only strays between them.
+spec fn is_next_kept(sightings: [Sighting], from: Int, to: Int) -> Bool {
+  0 <= from < to < sightings.size
+    and sightings[from].verdict != :stray
+    and sightings[to].verdict != :stray
+    and every between in from + 1..to { sightings[between].verdict == :stray }
 }
 
 fn Motion.verdict(self, stroke: [Spot], last_kept: Size?, at: Size) -> Verdict {

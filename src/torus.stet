@@ -33,10 +33,17 @@ pub fn Torus.wrap(self, x: Int, y: Int) -> Spot {
 
 // Returns the fewest steps from one spot to another, where a step may be diagonal or cross an edge.
 pub fn Torus.distance(self, a: Spot, b: Spot) -> Int {
+  require @has(a), @has(b)
+  claim never panics
+
   max(apart(a.x, b.x, @width), apart(a.y, b.y, @height))
 }
 
-fn apart(a: Int, b: Int, size: Side) -> Int { min(forward(a, b, size), forward(b, a, size)) }
+fn apart(a: Int, b: Int, size: Side) -> Int {
+  claim result == min((a - b).abs(), size - (a - b).abs())
+
+  min(forward(a, b, size), forward(b, a, size))
+}
 
 // Returns how far it is forward from one place to another, around a loop of this size.
 pub fn forward(from: Int, to: Int, size: Side) -> Int {
