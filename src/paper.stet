@@ -8,7 +8,9 @@
 //
 // A window is a list of its dots, a row at a time from the top left, which is the spot that it's
 // at.
-import ./sequence { Sequence }
+part proofs/paper
+
+import ./sequence { Sequence, word_code }
 import ./torus { Side, Spot, Torus, forward }
 
 // These choose the pattern. Changing one would make all printed paper unreadable.
@@ -36,6 +38,15 @@ pub type Paper {
   shifts: Sequence,
   offsets: List<u16>,
 }
+  claim @column.base == @design.kinds and @column.order == @design.rows
+  claim @shifts.base == @torus.height and @shifts.order == @design.columns - 1
+  claim @column.digits.size == @torus.height and @shifts.digits.size == @torus.width
+  claim @offsets.size == @torus.width and every offset in @offsets { offset < @torus.height }
+
+  // Each column is shifted from the one before, and so is the first from the last.
+  claim every x in 0..@torus.width {
+    @offsets[(x + 1) % @torus.width] == (@offsets[x] + @shifts.digits[x]) % @torus.height
+  }
 
 pub fn Paper.new(design: Design) -> Paper {
   if design.columns == 1 { fail DesignError.one_column }
@@ -49,7 +60,18 @@ pub fn Paper.new(design: Design) -> Paper {
   column = Sequence(design.kinds, design.rows, column_seed)
   shifts = Sequence(height, design.columns - 1, shift_seed)
   var offsets = List<u16>(), offset = 0
-  for shift in shifts.digits {
+  for x, shift in shifts.digits {
+    invariant offsets.size == x and 0 <= offset < height and every each in offsets { each < height }
+    invariant if x == 0 {
+      offset == 0
+    } else {
+      offsets[0] == 0 and offset == (offsets[x - 1] + shifts.digits[x - 1]) % height
+    }
+
+    invariant every i in 1..x {
+      offsets[i] == (offsets[i - 1] + shifts.digits[i - 1]) % height
+    }
+
     offsets.push(u16(offset))
     offset = (offset + shift) % height
   }
@@ -69,12 +91,34 @@ pub fn Paper.offset(self, x: Size) -> Int { @offsets[x % @torus.width] }
 
 // Returns the kind of a dot. The pattern repeats beyond the right and bottom edges.
 pub fn Paper.dot(self, x: Size, y: Size) -> u8 {
+  claim result == @column.digits[@place_under(x, y)]
+
   u8(@column.digits[(y + @offset(x)) % @torus.height])
+}
+
+// Whether these are the dots of the window at a spot.
+pub spec fn Paper.shows(self, spot: Spot, window: [u8]) -> Bool {
+  @torus.has(spot)
+    and window.size == @design.columns * @design.rows
+    and every at in 0..window.size {
+      window[at]
+        == @column.digits[
+          @place_under(spot.x + at % @design.columns, spot.y + at / @design.columns)
+        ]
+    }
+}
+
+// The place in the column sequence that a dot is copied from.
+spec fn Paper.place_under(self, x: Int, y: Int) -> Int {
+  claim 0 <= result < @torus.height
+
+  if x < 0 or y < 0 { 0 } else { (y + @offsets[x % @torus.width]) % @torus.height }
 }
 
 // Fills the window with the dots at a spot.
 pub fn Paper.look(self, spot: Spot, edit window: [u8]) {
   require window.size == @window_size()
+  claim if @torus.has(spot) { @shows(spot, window) }
 
   for at in 0..window.size {
     window[at] = @dot(spot.x + at % @design.columns, spot.y + at / @design.columns)
@@ -84,23 +128,72 @@ pub fn Paper.look(self, spot: Spot, edit window: [u8]) {
 // Returns the one spot that has this window.
 pub fn Paper.locate(self, window: [u8]) -> Spot {
   require window.size == @window_size()
+  claim @torus.has(result)
+
+  // A clean window decodes to where it came from, even if it lies across the edges.
+  claim every spot: Spot {
+    if @shows(spot, window) { result == spot }
+  }
 
   first = @column_place(window, 0)
   var previous = first, shift_code = 0
   for column in 1..@design.columns {
+    invariant every spot: Spot {
+      if @shows(spot, window) {
+        previous == @place_under(spot.x + column - 1, spot.y)
+          and shift_code == word_code(@shifts.digits, @torus.height, spot.x, column - 1)
+      }
+    }
+
+    prove every spot: Spot { @is_shifted(spot.x + column - 1, spot.y) } by {
+      shift_between_columns(self, spot.x + column - 1, spot.y)
+    }
+
     place = @column_place(window, column)
     shift_code = shift_code * @torus.height + forward(previous, place, @torus.height)
     previous = place
   }
 
   x = @shifts.place_of(shift_code)
+  prove every spot: Spot {
+    if @shows(spot, window) { x == spot.x }
+  }
+
+  prove every spot: Spot {
+    if @torus.has(spot) {
+      wrapped(@place_under(spot.x, spot.y) - @offsets[spot.x], @torus.height) == spot.y
+    }
+  } by {
+    row_from_place(self, spot)
+  }
+
   Spot { x: u16(x), y: u16(forward(@offsets[x], first, @torus.height)) }
 }
 
 // Returns where one column of the window is in the column sequence.
 pub fn Paper.column_place(self, window: [u8], column: Size) -> Int {
+  require window.size == @window_size(), column < @design.columns
+  claim every spot: Spot {
+    if @shows(spot, window) { result == @place_under(spot.x + column, spot.y) }
+  }
+
   var code = 0
   for row in 0..@design.rows {
+    invariant every spot: Spot {
+      if @shows(spot, window) {
+        code == word_code(@column.digits, @design.kinds, @place_under(spot.x + column, spot.y), row)
+      }
+    }
+
+    prove every spot: Spot {
+      if @shows(spot, window) {
+        window[row * @design.columns + column]
+          == @column.digits[(@place_under(spot.x + column, spot.y) + row) % @torus.height]
+      }
+    } by {
+      dot_in_column(self, spot, window, column, row)
+    }
+
     code = code * @design.kinds + window[row * @design.columns + column]
   }
 

@@ -15,9 +15,27 @@ pub type Sequence {
   pub readonly digits: List<u16>,
   places: List<u16>,  // Where each word starts, by its code.
 }
+  claim 1 <= @digits.size <= max_size and every digit in @digits { digit < @base }
+
+  // Every word is found where it starts, so no word appears twice.
+  claim every place in 0..@digits.size {
+    is_found(@places, word_code(@digits, @base, place, @order), place)
+  }
+
+spec fn is_found(places: [u16], code: Int, place: Int) -> Bool {
+  0 <= code < places.size and places[code] == place
+}
+
+// The code of the word of this length that starts at a place in the loop.
+pub spec fn word_code(digits: [u16], base: Int, place: Int, length: Int) -> Int {
+  if length <= 0 or digits.size == 0 or place < 0 { return 0 }
+  word_code(digits, base, place, length - 1) * base + digits[(place + length - 1) % digits.size]
+}
 
 // Returns how many words there are, or none if that's too many for a sequence.
 pub fn word_count(base: Base, order: Size) -> Size? {
+  claim if result is some(words) { words == base.power(order) }
+
   var count = 1
   for _ in 0..order {
     count *= base
@@ -31,6 +49,8 @@ pub fn word_count(base: Base, order: Size) -> Size? {
 // words near each other, and then a misread word would be hard to tell from a small move.
 pub fn Sequence.new(base: Base, order: Size, seed: Int) -> Sequence {
   require order >= 1
+  claim result.base == base and result.order == order
+  claim result.digits.size == base.power(order)
 
   size = word_count(base, order) else panic("the sequence is too long")
   var digits = List.filled(size, u16(0)), places = List.filled(size, u16(0))
@@ -39,7 +59,34 @@ pub fn Sequence.new(base: Base, order: Size, seed: Int) -> Sequence {
     places[code] = u16(place)
   }
 
+  // Nothing is proved about the tour, so the type's claims rest on this check of its result.
+  if not is_de_bruijn(digits, places, base, order) { panic("the tour missed a word") }
   Sequence { base, order, digits, places }
+}
+
+fn is_de_bruijn(digits: [u16], places: [u16], base: Base, order: Size) -> Bool {
+  claim if result {
+    (every digit in digits { digit < base }) and every place in 0..digits.size {
+      is_found(places, word_code(digits, base, place, order), place)
+    }
+  }
+
+  for place in 0..digits.size {
+    invariant every done in 0..place {
+      digits[done] < base and is_found(places, word_code(digits, base, done, order), done)
+    }
+
+    var code = 0
+    for i in 0..order {
+      invariant code == word_code(digits, base, place, i) and code >= 0
+
+      code = code * base + digits[(place + i) % digits.size]
+    }
+
+    if digits[place] >= base or code >= places.size or places[code] != place { return false }
+  }
+
+  true
 }
 
 // Returns the code of every word, in a random order in which each word overlaps the next in all but
@@ -68,6 +115,12 @@ fn tour(base: Base, size: Size, seed: Int) -> List<Int> {
 pub fn Sequence.size(self) -> Size { @digits.size }
 
 // Returns where the word with this code starts.
-pub fn Sequence.place_of(self, code: Int) -> Int { @places[code] }
+pub fn Sequence.place_of(self, code: Int) -> Int {
+  claim every place in 0..@digits.size {
+    if code == word_code(@digits, @base, place, @order) { result == place }
+  }
+
+  @places[code]
+}
 
 pub fn Sequence.table_bytes(self) -> Int { 2 * (@digits.size + @places.size) }

@@ -36,3 +36,10 @@ test "a sequence that's too long is noticed before its size overflows" {
   expect word_count(2, 17) is none
   expect word_count(max_size, 1 << 40) is none
 }
+
+test "the check refuses a repeated word, a wrong table and a digit that's too large" {
+  expect is_de_bruijn([0, 0, 1, 1], [0, 1, 3, 2], 2, 2)
+  expect not is_de_bruijn([0, 1, 0, 1], [0, 0, 1, 0], 2, 2)
+  expect not is_de_bruijn([0, 0, 1, 1], [0, 1, 2, 3], 2, 2)
+  expect not is_de_bruijn([0, 2], [0, 0, 1], 2, 1)
+}

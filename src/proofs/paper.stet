@@ -1,0 +1,67 @@
+// The arithmetic behind the proof that a window is located where it came from.
+part of paper
+
+// A difference of two places in a loop, counted forward.
+spec fn wrapped(difference: Int, size: Int) -> Int {
+  if difference >= 0 { difference } else { difference + size }
+}
+
+// Whether the dot to the right of this one is a whole shift further along the column sequence.
+spec fn Paper.is_shifted(self, x: Int, y: Int) -> Bool {
+  x >= 0
+    and wrapped(@place_under(x + 1, y) - @place_under(x, y), @torus.height)
+      == @shifts.digits[x % @torus.width]
+}
+
+proof fn add_remainder(a: Int, b: Int, size: Int) {
+  require a >= 0, b >= 0, size >= 1
+  claim (a % size + b) % size == (a + b) % size
+}
+
+proof fn undo_step(from: Int, step: Int, size: Int) {
+  require 0 <= from < size, 0 <= step < size
+  claim wrapped((from + step) % size - from, size) == step
+}
+
+// Going down a window's column goes along the column sequence.
+proof fn dot_in_column(paper: Paper, spot: Spot, window: [u8], column: Int, row: Int) {
+  require paper.shows(spot, window),
+    0 <= column < paper.design.columns,
+    0 <= row < paper.design.rows
+  claim window[row * paper.design.columns + column]
+    == paper.column.digits[(paper.place_under(spot.x + column, spot.y) + row) % paper.torus.height]
+
+  at = row * paper.design.columns + column
+  prove 0 <= at < window.size
+    and at % paper.design.columns == column
+    and at / paper.design.columns == row
+  add_remainder(
+    spot.y + paper.offsets[(spot.x + column) % paper.torus.width],
+    row,
+    paper.torus.height,
+  )
+}
+
+// Neighboring columns differ by the same shift in every row.
+proof fn shift_between_columns(paper: Paper, x: Int, y: Int) {
+  require x >= 0, y >= 0
+  claim paper.is_shifted(x, y)
+
+  Torus { width, height } = paper.torus
+  offset = paper.offsets[x % width]
+  shift = paper.shifts.digits[x % width]
+  add_remainder(x, 1, width)
+  prove paper.offsets[(x + 1) % width] == (offset + shift) % height
+  add_remainder(offset + shift, y, height)
+  add_remainder(y + offset, shift, height)
+  undo_step((y + offset) % height, shift, height)
+}
+
+// Taking away a column's offset leaves the row.
+proof fn row_from_place(paper: Paper, spot: Spot) {
+  require paper.torus.has(spot)
+  claim wrapped(paper.place_under(spot.x, spot.y) - paper.offsets[spot.x], paper.torus.height)
+    == spot.y
+
+  undo_step(paper.offsets[spot.x], spot.y, paper.torus.height)
+}
