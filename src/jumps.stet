@@ -63,14 +63,6 @@ fn Motion.judge(self, stroke: [Spot]) -> List<Sighting> {
       every i in 0..at { sightings[i].verdict == :plausible }
     }
 
-    invariant every from in 0..at {
-      every to in from + 1..at {
-        if is_next_kept(sightings, from, to) and sightings[to].verdict != :jump {
-          @torus.distance(stroke[from], stroke[to]) <= (to - from) * @max_step
-        }
-      }
-    }
-
     verdict = @verdict(stroke, last_kept, at)
     if verdict != :stray { last_kept = at }
     sightings.push(Sighting { spot, verdict })

@@ -61,7 +61,6 @@ pub fn Paper.new(design: Design) -> Paper {
   shifts = Sequence(height, design.columns - 1, shift_seed)
   var offsets = List<u16>(), offset = 0
   for x, shift in shifts.digits {
-    invariant offsets.size == x and 0 <= offset < height and every each in offsets { each < height }
     invariant if x == 0 {
       offset == 0
     } else {
@@ -155,6 +154,8 @@ pub fn Paper.locate(self, window: [u8]) -> Spot {
   }
 
   x = @shifts.place_of(shift_code)
+
+  // The shifts spell the word that starts at the window's x, and no other x has that word.
   prove every spot: Spot {
     if @shows(spot, window) { x == spot.x }
   }

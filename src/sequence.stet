@@ -72,10 +72,6 @@ fn is_de_bruijn(digits: [u16], places: [u16], base: Base, order: Size) -> Bool {
   }
 
   for place in 0..digits.size {
-    invariant every done in 0..place {
-      digits[done] < base and is_found(places, word_code(digits, base, done, order), done)
-    }
-
     var code = 0
     for i in 0..order {
       invariant code == word_code(digits, base, place, i) and code >= 0

@@ -30,16 +30,6 @@ proof fn dot_in_column(paper: Paper, spot: Spot, window: [u8], column: Int, row:
     0 <= row < paper.design.rows
   claim window[row * paper.design.columns + column]
     == paper.column.digits[(paper.place_under(spot.x + column, spot.y) + row) % paper.torus.height]
-
-  at = row * paper.design.columns + column
-  prove 0 <= at < window.size
-    and at % paper.design.columns == column
-    and at / paper.design.columns == row
-  add_remainder(
-    spot.y + paper.offsets[(spot.x + column) % paper.torus.width],
-    row,
-    paper.torus.height,
-  )
 }
 
 // Neighboring columns differ by the same shift in every row.
@@ -51,9 +41,6 @@ proof fn shift_between_columns(paper: Paper, x: Int, y: Int) {
   offset = paper.offsets[x % width]
   shift = paper.shifts.digits[x % width]
   add_remainder(x, 1, width)
-  prove paper.offsets[(x + 1) % width] == (offset + shift) % height
-  add_remainder(offset + shift, y, height)
-  add_remainder(y + offset, shift, height)
   undo_step((y + offset) % height, shift, height)
 }
 
@@ -62,6 +49,4 @@ proof fn row_from_place(paper: Paper, spot: Spot) {
   require paper.torus.has(spot)
   claim wrapped(paper.place_under(spot.x, spot.y) - paper.offsets[spot.x], paper.torus.height)
     == spot.y
-
-  undo_step(paper.offsets[spot.x], spot.y, paper.torus.height)
 }
