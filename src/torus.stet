@@ -35,15 +35,16 @@ pub fn Torus.wrap(self, x: Int, y: Int) -> Spot {
 pub fn Torus.distance(self, a: Spot, b: Spot) -> Int {
   require @has(a), @has(b)
   claim never panics
+  claim result == max(short_way(a.x - b.x, @width), short_way(a.y - b.y, @height))
 
   max(apart(a.x, b.x, @width), apart(a.y, b.y, @height))
 }
 
-fn apart(a: Int, b: Int, size: Side) -> Int {
-  claim result == min((a - b).abs(), size - (a - b).abs())
-
-  min(forward(a, b, size), forward(b, a, size))
+spec fn short_way(difference: Int, size: Int) -> Int {
+  min(difference.abs(), size - difference.abs())
 }
+
+fn apart(a: Int, b: Int, size: Side) -> Int { min(forward(a, b, size), forward(b, a, size)) }
 
 // Returns how far it is forward from one place to another, around a loop of this size.
 pub fn forward(from: Int, to: Int, size: Side) -> Int {
