@@ -84,3 +84,24 @@ test "a design that can't be made is refused" {
   expect Paper(Design { kinds: 3, columns: 2, rows: 11 }) fails :too_large
   expect Paper(Design { kinds: 2, columns: 18, rows: 1 }) fails :too_large
 }
+
+// The proofs start from checks that panic, so this shows that no design that's allowed fails them.
+test "every design that fits can be made, and works across its corner" {
+  set_time_limit(120s)
+  kinds = each(2..=10)
+  for columns in 2..=17 {
+    for rows in 1..=16 {
+      design = Design { kinds, columns, rows }
+      fits = (kinds.checked_pow(rows * (columns - 1)) else Int.max_value()) <= 65_536
+      if not fits or (columns == 2 and kinds % 2 == 0) {
+        expect Paper(design) fails DesignError(_)
+        continue
+      }
+
+      paper = Paper(design)
+      corner = paper.torus.wrap(-1, -1)
+      expect paper.torus.area() == kinds.pow(rows * columns)
+      expect paper.locate(window_at(paper, corner)) == corner
+    }
+  }
+}
