@@ -15,3 +15,19 @@
 5. No jump that's too far for the pen goes unflagged.
 6. The decoder never holds the paper. Its tables grow with the paper's sides, and not with its area.
 7. The same options always print the same paper, so paper that's been printed stays readable.
+
+## Other rules
+- The picture shows the smallest part of the paper that has the whole doodle, even across the edges.
+  It's shrunk by a whole factor if it doesn't fit in `--size`, and points aren't joined by lines.
+- A doodle that's larger than the paper wraps around onto itself.
+- `--at` is the middle of the cat or the flower, and the start of the scribble. By default it's 0,0,
+  so the doodle crosses both edges.
+- The simulated pen moves one dot for each glimpse, and a misread glimpse has exactly one wrong dot.
+- The pen's reach grows by `--max-step` for each stray since the last glimpse that was kept.
+- Up to 8 wrong glimpses in a row are strays even if they agree, provided that the pen then comes
+  back. A longer run that agrees is a jump there and a jump back.
+- The first glimpse of a stroke is a stray unless one of the next 8 is within reach of it. So in a
+  stroke of two glimpses that are too far apart, both are strays.
+- Flags don't change the exit code. A line that isn't a glimpse stops the run before anything is
+  printed, and spaces around a glimpse are ignored.
+- Strokes are held in memory, at about 10 bytes for each glimpse.
