@@ -62,6 +62,16 @@ test "windows that are copied from the printed paper are located" with scenarios
   })
 }
 
+test "a byte-order mark is ignored, but only at the start" with scenarios {
+  mark = "\u{feff}"
+  with_tool(() => {
+    expect run_command("locate {tiny}", input: "{mark}00/22\n")
+      == located_cleanly("0,0\n", "1 glimpse")
+    expect run_command("locate {tiny}", input: mark) == located_cleanly("\n", "0 glimpses")
+    expect run_command("locate {tiny}", input: "\n{mark}00/22\n").exit_code == 1
+  })
+}
+
 test "clean glimpses give back the doodle point for point" with scenarios {
   design = each("", tiny, "--kinds 2 --window 4x3")
   doodle = each("cat", "flower --seed 7", "scribble --length 300 --at 5,7")
