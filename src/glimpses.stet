@@ -18,7 +18,14 @@ pub fn write(window: [u8], design: Design, edit out: List<u8>) {
   out.push('\n')
 }
 
-// Fills the window from one line.
+// Fills the window from a line, or returns false if the line is blank.
+pub fn read_line(line: [u8], design: Design, edit window: [u8]) -> Bool {
+  glimpse = line.trim()
+  if glimpse.is_empty() { return false }
+  parse(glimpse, design, edit window)
+  true
+}
+
 fn parse(line: [u8], design: Design, edit window: [u8]) {
   stride = design.columns + 1
   if line.size != design.rows * stride - 1 { fail Problem.wrong_shape }

@@ -2,13 +2,14 @@
 import cli
 import io
 import ./demo
-import ./glimpses
 import ./jumps { Motion, Sighting }
 import ./options { Canvas, Doodling, Extent, Judging, Options, Patch }
 import ./paper { DesignError, Paper }
 import ./pen { Pen }
 import ./picture
 import ./printing
+import ./recording
+import ./scanner { BadLine, Scanner, Track }
 import ./torus { Spot, Stroke }
 
 // How much of the paper is printed unless the user says.
@@ -76,19 +77,18 @@ fn print_glimpses(sheet: Paper, strokes: [Stroke], doodling: Doodling) {
 
 // Reads standard input if there's no file.
 fn read_sightings(sheet: Paper, file: Path?, judging: Judging) -> List<List<Sighting>> {
-  var decoder = glimpses.Decoder(sheet), line_number = 0
-  input = io.reader_or_stdin(file) catch e { fail Failure.read_failed("{e}") }
-  input.each_line(line => {
-    line_number += 1
-    decoder.add_line(sheet, line)
+  reader = Scanner(sheet)
+  var track = Track {}, line_count = 0
+  recording.each_block(io.reader_or_stdin(file), text => {
+    line_count += reader.scan(text, edit track)
   }) catch e {
     fail match e {
-      glimpses.Problem(problem) => Failure.bad_glimpse("line {line_number}: {problem.message}")
+      BadLine(bad) => Failure.bad_glimpse("line {line_count + bad.number}: {bad.problem.message}")
       io.Error(error) => Failure.read_failed("{error}")
     }
   }
 
-  Motion { torus: sheet.torus, max_step: judging.max_step }.judge_all(decoder.finish())
+  Motion { torus: sheet.torus, max_step: judging.max_step }.judge_all(track.strokes())
 }
 
 fn print_sightings(strokes: [List<Sighting>]) {

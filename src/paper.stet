@@ -88,6 +88,12 @@ pub fn Paper.table_bytes(self) -> Int {
 // Returns the place in the column sequence of a column's top dot.
 pub fn Paper.offset(self, x: Size) -> Int { @offsets[x % @torus.width] }
 
+// Returns the place in the column sequence of the column of dots that has this code.
+pub fn Paper.place_of_column(self, code: Int) -> Int { @column.place_of(code) }
+
+// Returns the x of the windows whose shifts have this code.
+pub fn Paper.x_of_shifts(self, code: Int) -> Int { @shifts.place_of(code) }
+
 // Returns the kind of a dot. The pattern repeats beyond the right and bottom edges.
 pub fn Paper.dot(self, x: Size, y: Size) -> u8 {
   claim result == @column.digits[@place_under(x, y)]

@@ -1,0 +1,55 @@
+// Made-up recordings, and the plain way to read one, for the tests that compare the fast code.
+import sim
+import ./glimpses
+import ./paper { Design, Paper }
+import ./scanner { BadLine }
+import ./torus { Spot, Stroke }
+
+pub fn any_paper() -> Paper {
+  Paper(sim.one_of([
+    Design { kinds: 3, columns: 2, rows: 5 },
+    Design { kinds: 3, columns: 2, rows: 5 },
+    paper.standard,
+    Design { kinds: 2, columns: 4, rows: 3 },
+  ]))
+}
+
+// Returns the lines of a pen that wanders, and at rates that differ from one call to the next, is
+// lifted, jumps, glimpses somewhere else or pads a line.
+pub fn any_recording(sheet: Paper, line_count: Size) -> List<u8> {
+  torus = sheet.torus
+  [lifts, jumps, misreads, pads] =
+    List.filled_by(4, _ => sim.one_of([2, 8, 40, 100_000])) else panic("there are four")
+  var text = List<u8>(), window = List.filled(sheet.window_size(), u8(0))
+  var pen = Spot { x: 0, y: 0 }
+  for _ in 0..line_count {
+    if Sim.below(pads) == 1 { text.extend(sim.one_of([" ", "\t", "               "])) }
+    if Sim.below(lifts) == 1 {
+      text.push('\n')
+      continue
+    }
+
+    elsewhere = torus.wrap(Sim.below(torus.width), Sim.below(torus.height))
+    pen = torus.wrap(pen.x + Sim.below(7) - 3, pen.y + Sim.below(7) - 3)
+    if Sim.below(jumps) == 1 {
+      pen = sim.one_of([elsewhere, torus.wrap(pen.x + 2, pen.y - 2)])
+    }
+
+    sheet.look(if Sim.below(misreads) == 1 { elsewhere } else { pen }, edit window)
+    glimpses.write(window, sheet.design, edit text)
+    if Sim.below(pads) == 1 { text.insert(text.size - 1, sim.one_of([u8('\r'), u8(' ')])) }
+  }
+
+  if Sim.below(2) == 1 { _ = text.pop() }
+  text
+}
+
+// Decodes a line at a time.
+pub fn plain_strokes(sheet: Paper, text: [u8]) -> List<Stroke> {
+  var decoder = glimpses.Decoder(sheet)
+  for at, line in text.lines() {
+    decoder.add_line(sheet, line) catch problem { fail BadLine { number: at + 1, problem } }
+  }
+
+  decoder.finish()
+}

@@ -1,0 +1,229 @@
+// Decodes many lines of glimpses at once.
+//
+// A *usual* line is a glimpse of a 2x5 window, just as the pen writes it. Those are checked and
+// located 16 at a time, in vectors. Any other line, even one with a space after it, is read alone.
+import masks
+import cpu/simd
+import cpu/simd512
+import ./glimpses { Problem }
+import ./paper { Paper }
+import ./torus { Spot, Stroke }
+
+const model_line = "00/00/00/00/00\n"
+const line_size = 15
+const batch_lines = 16
+const batch_size = batch_lines * line_size
+
+// A vector of 64 bytes holds four whole lines, so the loads go a little past a batch.
+const four_lines = 4 * line_size
+const batch_reach = batch_size + 64 - four_lines
+
+// The least that each byte of a vector may be. The last four may be anything.
+const lowest_bytes = vector_of(at => if at < four_lines { model_line[at % line_size] } else { 0 })
+
+fn vector_of(byte_at: fn(Int) -> u8) -> [u8; 64] {
+  var bytes = [u8(0); 64]
+  for at in 0..64 { bytes[at] = byte_at(at) }
+  bytes
+}
+
+// Where the pen was. Each lift is the number of spots that came before it.
+pub data Track { spots: List<Spot> = [], lifts: List<Size> = [] }
+
+fn Track.line_count(self) -> Size { @spots.size + @lifts.size }
+
+fn Track.lift(edit self) { @lifts.push(@spots.size) }
+
+pub fn Track.strokes(self) -> List<Stroke> {
+  ends = @lifts + [@spots.size]
+  List.filled_by(ends.size, i => copy @spots[(if i == 0 { 0 } else { ends[i - 1] })..ends[i]])
+}
+
+// The first line of a text is number 1.
+pub data BadLine { number: Size, problem: Problem }
+
+pub type Scanner { paper: read Paper, vectors: Vectors? }
+
+// The paper's tables, in the form that vectors look things up in.
+type Vectors {
+  kinds: u8,
+  leeway: [u8; 64],    // How far each byte may be above its `lowest_bytes`.
+  places: List<u32>,   // A column's place in the column sequence, by its code.
+  columns: List<u32>,  // By a shift: its x in the low half, and that column's offset in the high.
+} where 1 <= places.size <= 65_535, columns.size == places.size
+
+pub fn Scanner.new(paper: Paper) -> Scanner {
+  is_2x5 = paper.design.columns == 2 and paper.design.rows == 5
+  Scanner { paper, vectors: if is_2x5 { Vectors(paper) } else { none } }
+}
+
+fn Vectors.new(paper: Paper) -> Vectors {
+  kinds = u8(paper.design.kinds)
+  Vectors {
+    kinds,
+    leeway: vector_of(at => match lowest_bytes[at] {
+      '0' => kinds - 1
+      0 => 255
+      else => 0
+    }),
+    places: List.filled_by(paper.torus.height, code => u32(paper.place_of_column(code))),
+    columns: List.filled_by(paper.torus.height, shift => {
+      x = paper.x_of_shifts(shift)
+      u32(x | (paper.offset(x) << 16))
+    }),
+  }
+}
+
+// Adds the text's lines to the track, and returns how many there were.
+pub fn Scanner.scan(self, text: [u8], edit track: Track) -> Size {
+  before = track.line_count()
+  var window = List.filled(@paper.window_size(), u8(0)), at: Size = 0
+  while at < text.size {
+    if @vectors is some(vectors) and looks_usual(text[at..]) {
+      at += vectors.scan(text[at..], edit track)
+    }
+
+    end = at + text[at..].find_or_end('\n')
+    is_glimpse = glimpses.read_line(text[at..end], @paper.design, edit window) catch problem {
+      fail BadLine { number: track.line_count() - before + 1, problem }
+    }
+
+    if is_glimpse { track.spots.push(@paper.locate(window)) } else { track.lift() }
+    at = end + 1
+  }
+
+  track.line_count() - before
+}
+
+// This saves trying a batch at each line of a recording that has no usual ones, as with CR LF.
+fn looks_usual(text: [u8]) -> Bool { text.size >= batch_reach and text[line_size - 1] == '\n' }
+
+// Reads blank lines and usual ones, and returns how many bytes they took. It stops at any other
+// line, and always leaves the last few bytes.
+simd fn Vectors.scan(self, text: [u8], edit track: Track) -> Size {
+  simd512.enable()
+  simd.enable_gathers()
+
+  var at: Size = 0
+  while at + batch_reach <= text.size {
+    batch = load_batch(text[at..at + batch_reach])
+    first = track.spots.size
+    track.spots.extend([Spot { x: 0, y: 0 }; batch_lines])
+    @locate(@column_codes(batch), edit track.spots[first..first + batch_lines])
+    if @is_all_usual(batch) {
+      at += batch_size
+      continue
+    }
+
+    count = @count_usual(batch)
+    track.spots.truncate(first + count)
+    at += count * line_size
+    if text[at] != '\n' { break }
+    track.lift()
+    at += 1
+  }
+
+  at
+}
+
+// Four vectors of four lines. In a usual line, each dot is its kind, and the other bytes are 0.
+type Batch = [u8; 256]
+
+inline fn load_batch(text: [u8]) -> Batch {
+  require text.size == batch_reach
+
+  var batch = [u8(0); 256]
+  for quarter in 0..4 {
+    for k in 0..64 {
+      batch[64 * quarter + k] = text[four_lines * quarter + k] -% lowest_bytes[k]
+    }
+  }
+
+  batch
+}
+
+inline fn line_start(line: Int) -> Int { line / 4 * 64 + line % 4 * line_size }
+
+inline fn Vectors.is_all_usual(self, batch: Batch) -> Bool {
+  var highest = [u8(0); 64]
+  for quarter in 0..4 {
+    for k in 0..64 { highest[k] = max(highest[k], batch[64 * quarter + k]) }
+  }
+
+  masks.bitmask_x64(k => highest[k] > @leeway[k]) == 0
+}
+
+// Returns how many lines come before the first unusual one, in a way that takes no branch.
+inline fn Vectors.count_usual(self, batch: Batch) -> Size {
+  var usual_bytes: Size = 0
+  for quarter in reverse 0..4 {
+    unusual = masks.bitmask_x64(k => batch[64 * quarter + k] > @leeway[k])
+    usual_bytes = min(unusual.trailing_zeros(), four_lines) + Int(unusual == 0) * usual_bytes
+  }
+
+  usual_bytes / line_size
+}
+
+// Returns the code of each line's left column, and then of its right. Those of an unusual line mean
+// nothing, and may wrap.
+inline fn Vectors.column_codes(self, batch: Batch) -> [i32; 32] {
+  kinds = u16(@kinds)
+  (upper_weight, lower_weight) = (i16.wrap(kinds *% kinds *% kinds), i16(kinds))
+  var codes = [i32(0); 32]
+  for half in 0..2 {
+    // Each column has four bytes for its top four dots, and four for its bottom dot and zeros.
+    var tops = [u8(0); 64], bottoms = [u8(0); 64]
+    for k in 0..64 {
+      tops[k] = batch[line_start(8 * half + k / 8) + k % 4 * 3 + k / 4 % 2]
+    }
+
+    for k in 0..64 {
+      bottoms[k] =
+        batch[line_start(8 * half + k / 8) + (if k % 4 == 0 { 12 + k / 4 % 2 } else { 14 })]
+    }
+
+    // The product's high byte is the first dot times `kinds`, plus the second.
+    var pairs = [i16(0); 32]
+    for k in 0..32 {
+      pairs[k] = i16((tops[..].load_le16(2 * k) *% ((kinds << 8) | 1)) >> 8)
+    }
+
+    for k in 0..16 {
+      codes[16 * half + k] = i32(pairs[2 * k]) * upper_weight + i32(pairs[2 * k + 1]) * lower_weight
+    }
+
+    for k in 0..16 {
+      codes[16 * half + k] +%= i32.wrap(bottoms[..].load_le32(4 * k))
+    }
+  }
+
+  codes
+}
+
+// Does what `Paper.locate` does, for 16 windows. Each `min` only changes an unusual line's number,
+// whose spot is thrown away.
+inline fn Vectors.locate(self, codes: [i32; 32], edit spots: [Spot]) {
+  require spots.size == batch_lines
+
+  (places, columns) = (@places[..], @columns[..])
+  (height, last) = (u32(places.size), u32(u16(places.size - 1)))
+  var left = [u32(0); 16], right = [u32(0); 16], shift = [u32(0); 16], found = [u32(0); 16]
+  for k in 0..16 { left[k] = u32.wrap(codes[2 * k]) }
+  for k in 0..16 { right[k] = u32.wrap(codes[2 * k + 1]) }
+  for k in 0..16 { left[k] = places[Int(min(left[k], last))] }
+  for k in 0..16 { right[k] = places[Int(min(right[k], last))] }
+  for k in 0..16 { shift[k] = min(forward(left[k], right[k], height), last) }
+  for k in 0..16 { found[k] = columns[Int(shift[k])] }
+
+  // The column's offset gives way to y.
+  for k in 0..16 {
+    found[k] = (found[k] & 0xffff) | (forward(found[k] >> 16, left[k], height) <<% 16)
+  }
+
+  for k in 0..16 {
+    spots[k] = Spot { x: u16.wrap(found[k]), y: u16(found[k] >> 16) }
+  }
+}
+
+// `torus.forward` without a branch. A difference that's below zero wraps to a huge one.
+inline fn forward(from: u32, to: u32, size: u32) -> u32 { min(to -% from, to -% from +% size) }

@@ -1,0 +1,58 @@
+import ./paper { Design }
+import ./samples { any_paper, any_recording, plain_strokes }
+
+fn expect_plain_answer(reader: Scanner, text: [u8]) {
+  var track = Track {}
+  expected = plain_strokes(reader.paper, text) catch bad {
+    _ = reader.scan(text, edit track) catch found {
+      expect found == bad
+      return
+    }
+
+    panic("a bad line was accepted")
+  }
+
+  expect reader.scan(text, edit track) == text.lines().size
+  expect track.strokes() == expected
+}
+
+// Glimpses from all over the paper.
+fn usual_lines(sheet: Paper, count: Size) -> List<u8> {
+  var text = List<u8>(), window = List.filled(sheet.window_size(), u8(0))
+  for i in 0..count {
+    sheet.look(sheet.torus.wrap(-i * 1931, i * 2359), edit window)
+    glimpses.write(window, sheet.design, edit text)
+  }
+
+  text
+}
+
+test "a recording is read as it would be a line at a time" (line_count: u8) {
+  sheet = any_paper()
+  expect_plain_answer(Scanner(sheet), any_recording(sheet, line_count))
+}
+
+test "so is one with any number of kinds, up to the largest codes" {
+  kinds = each(3, 5, 7, 9)
+  sheet = Paper(Design { kinds, columns: 2, rows: 5 })
+  highest = model_line.replace("0", "{kinds - 1}").repeat(20)
+  expect_plain_answer(Scanner(sheet), concat([highest, usual_lines(sheet, 3000)]))
+}
+
+test "a wrong byte is noticed anywhere in a batch" {
+  sheet = Paper(paper.standard)
+  (reader, clean) = (Scanner(sheet), usual_lines(sheet, 34))
+  byte = each(u8(0), u8('\n'), u8('\n' + 1), u8('.'), u8('/'), u8('0'), u8('4'), u8('5'), u8(0xb0))
+  for at in 0..batch_reach + line_size {
+    var text = copy clean
+    text[at] = byte
+    expect_plain_answer(reader, text)
+  }
+}
+
+test "a recording may stop at any byte" {
+  sheet = Paper(paper.standard)
+  (reader, text) =
+    (Scanner(sheet), concat([usual_lines(sheet, 17), "\n\n", usual_lines(sheet, 17)]))
+  for end in 0..=text.size { expect_plain_answer(reader, text[..end]) }
+}
