@@ -1,6 +1,6 @@
 // A guided tour, which goes from the paper to the redrawn doodle and checks the result.
 import ./glimpses
-import ./jumps { Motion, Sighting }
+import ./jumps { Motion, Sighting, Tally }
 import ./options { Canvas, Doodling, Judging }
 import ./paper { Paper }
 import ./pen { Pen }
@@ -28,7 +28,7 @@ pub fn tour(paper: Paper, doodling: Doodling, judging: Judging, canvas: Canvas) 
     explain(paper, example),
     "Now the pen draws a {doodling.doodle.name}, and the decoder redraws it from the glimpses alone.",
     redraw(paper, found, canvas),
-    "{jumps.summary(found)}\n{score(truth, found).text()}\n",
+    "{Tally.of(found).summary()}\n{score(truth, found).text()}\n",
   ].join("\n\n")
 }
 

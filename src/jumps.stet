@@ -7,7 +7,7 @@ import ./torus { Side, Spot, Stroke, Torus }
 
 // How many later glimpses are asked about a doubtful one. A longer run of wrong glimpses that agree
 // with each other is taken for a jump.
-const lookahead = 8
+pub const lookahead = 8
 
 pub type Verdict =
   | plausible
@@ -84,7 +84,7 @@ spec fn is_next_kept(sightings: [Sighting], from: Int, to: Int) -> Bool {
     and every between in from + 1..to { sightings[between].verdict == :stray }
 }
 
-fn Motion.verdict(self, stroke: [Spot], last_kept: Size?, at: Size) -> Verdict {
+pub fn Motion.verdict(self, stroke: [Spot], last_kept: Size?, at: Size) -> Verdict {
   // The start of a stroke may be misread too. A lone tap has nothing to be compared with.
   from = last_kept else {
     return if stroke.size == 1 or @carries_on(stroke, at, after: at) { :plausible } else { :stray }
@@ -113,11 +113,25 @@ pub fn kept_spots(strokes: [List<Sighting>]) -> List<Spot> {
   strokes.flat_map(stroke => stroke.filter(each => each.verdict != :stray).map(each => each.spot))
 }
 
-pub fn summary(strokes: [List<Sighting>]) -> Text {
-  total = strokes.sum(stroke => stroke.size)
-  strays = count(strokes, :stray).with_noun("stray", "strays")
-  jumps = count(strokes, :jump).with_noun("jump", "jumps")
-  "Located {total.with_noun("glimpse", "glimpses")}, and flagged {strays} and {jumps}."
+pub data Tally { glimpses: Int = 0, strays: Int = 0, jumps: Int = 0 }
+
+pub fn Tally.of(strokes: [List<Sighting>]) -> Tally {
+  Tally {
+    glimpses: strokes.sum(stroke => stroke.size),
+    strays: count(strokes, :stray),
+    jumps: count(strokes, :jump),
+  }
+}
+
+pub fn Tally.add(edit self, more: Tally) {
+  @glimpses += more.glimpses
+  @strays += more.strays
+  @jumps += more.jumps
+}
+
+pub fn Tally.summary(self) -> Text {
+  (strays, jumps) = (@strays.with_noun("stray", "strays"), @jumps.with_noun("jump", "jumps"))
+  "Located {@glimpses.with_noun("glimpse", "glimpses")}, and flagged {strays} and {jumps}."
 }
 
 fn count(strokes: [List<Sighting>], verdict: Verdict) -> Int {

@@ -2,7 +2,7 @@
 import cli
 import io
 import ./demo
-import ./jumps { Motion, Sighting }
+import ./jumps { Motion, Sighting, Tally }
 import ./options { Canvas, Doodling, Extent, Judging, Options, Patch }
 import ./paper { DesignError, Paper }
 import ./pen { Pen }
@@ -11,6 +11,7 @@ import ./printing
 import ./recording
 import ./scanner { BadLine, Scanner, Track }
 import ./torus { Spot, Stroke }
+import ./tracker { Stretch, Tracker }
 
 // How much of the paper is printed unless the user says.
 const screenful = Extent { width: 40, height: 16 }
@@ -50,8 +51,7 @@ fn run(given: Options) {
       if answer.truth { print_spots(strokes) } else { print_glimpses(sheet, strokes, doodling) }
     }
     :locate(file, judging) => print_sightings(read_sightings(sheet, file?.path(), judging))
-    :draw(file, judging, canvas) =>
-      redraw(sheet, read_sightings(sheet, file?.path(), judging), canvas)
+    :draw(file, judging, canvas) => redraw(sheet, file?.path(), judging, canvas)
   }
 }
 
@@ -101,17 +101,39 @@ fn print_sightings(strokes: [List<Sighting>]) {
     }
   })
 
-  io.print_error(jumps.summary(strokes))
+  io.print_error(Tally.of(strokes).summary())
 }
 
-fn redraw(sheet: Paper, strokes: [List<Sighting>], canvas: Canvas) {
-  spots = jumps.kept_spots(strokes)
+fn redraw(sheet: Paper, file: Path?, judging: Judging, canvas: Canvas) {
+  var spots = List<Spot>(), tally = Tally {}
+  follow(sheet, file, judging, stretch => {
+    stretch.each_kept_run(kept => spots.extend(kept))
+    tally.add(stretch.tally())
+  })
+
   if picture.draw(spots, sheet.torus, canvas.size.width, canvas.size.height) is some(drawn) {
     print(add => add(drawn.text))
     io.print_error(drawn.caption())
   }
 
-  io.print_error(jumps.summary(strokes))
+  io.print_error(tally.summary())
+}
+
+// Reads standard input if there's no file.
+fn follow(sheet: Paper, file: Path?, judging: Judging, use: fn(Stretch)) {
+  reader = Scanner(sheet)
+  var pen_tracker = Tracker(reader, Motion { torus: sheet.torus, max_step: judging.max_step })
+  var line_count = 0
+  recording.each_block(io.reader_or_stdin(file), text => {
+    line_count += pen_tracker.add(text, use)
+  }) catch e {
+    fail match e {
+      BadLine(bad) => Failure.bad_glimpse("line {line_count + bad.number}: {bad.problem.message}")
+      io.Error(error) => Failure.read_failed("{error}")
+    }
+  }
+
+  pen_tracker.finish(use)
 }
 
 fn print_spots(strokes: [Stroke]) {

@@ -1,9 +1,11 @@
 // Made-up recordings, and the plain way to read one, for the tests that compare the fast code.
 import sim
 import ./glimpses
+import ./jumps { Motion, Sighting }
 import ./paper { Design, Paper }
 import ./scanner { BadLine }
 import ./torus { Spot, Stroke }
+import ./tracker { Stretch }
 
 pub fn any_paper() -> Paper {
   Paper(sim.one_of([
@@ -52,4 +54,28 @@ pub fn plain_strokes(sheet: Paper, text: [u8]) -> List<Stroke> {
   }
 
   decoder.finish()
+}
+
+pub fn any_motion(sheet: Paper) -> Motion {
+  Motion { torus: sheet.torus, max_step: sim.one_of([3, 3, 3, 1, 2, 60, 65_536]) }
+}
+
+// Adds a stretch to the strokes so far, in the form that `Motion.judge_all` gives.
+pub fn add_sightings(stretch: Stretch, edit strokes: List<List<Sighting>>) {
+  expect stretch.marks.is_sorted_by(mark => mark.at)
+  for at in 0..=stretch.spots.size {
+    var verdict: jumps.Verdict = :plausible
+    for mark in stretch.marks.filter(mark => mark.at == at) {
+      expect verdict == :plausible
+      match mark.event {
+        :lift => strokes.push([])
+        :stray => verdict = :stray
+        :jump => verdict = :jump
+      }
+    }
+
+    if stretch.spots.get(at) is some(spot) {
+      strokes[strokes.size - 1].push(Sighting { spot, verdict })
+    }
+  }
 }

@@ -22,6 +22,15 @@ pub Spot is FromText {
   }
 }
 
+// Loads 16 spots into a vector, which has the x and then the y of each.
+pub inline fn coordinates(spots: [Spot]) -> [u16; 32] {
+  require spots.size == 16
+
+  var lanes = [u16(0); 32]
+  for k in 0..16 { (lanes[2 * k], lanes[2 * k + 1]) = (spots[k].x, spots[k].y) }
+  lanes
+}
+
 pub fn Torus.has(self, spot: Spot) -> Bool { spot.x < @width and spot.y < @height }
 
 pub fn Torus.area(self) -> Int { @width * @height }

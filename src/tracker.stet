@@ -1,0 +1,143 @@
+// Judges a recording as it goes by, and keeps only the few spots that later verdicts depend on.
+//
+// The verdicts are those of `Motion.judge_all`. Nearly every spot is a short step from one that was
+// kept, which makes it plausible, so vectors skip those and the rule is only asked about the rest.
+import masks
+import cpu/simd512
+import ./jumps { Motion, Tally, lookahead }
+import ./scanner { Scanner, Track }
+import ./torus { Spot, coordinates }
+
+// A lift comes before the spot that it's at, which may be one past the last.
+pub type Event = lift | stray | jump
+pub data Mark { at: Size, event: Event }
+
+// Part of a recording, once it's judged. The marks are in order, and unmarked spots are plausible.
+pub data Stretch { spots: [Spot], marks: [Mark] }
+
+pub fn Stretch.tally(self) -> Tally {
+  Tally {
+    glimpses: @spots.size,
+    strays: @marks.count(mark => mark.event == :stray),
+    jumps: @marks.count(mark => mark.event == :jump),
+  }
+}
+
+// Passes on all the spots but the strays.
+pub fn Stretch.each_kept_run(self, use: fn([Spot])) {
+  var start: Size = 0
+  for mark in @marks {
+    if mark.event != :stray { continue }
+    use(@spots[start..mark.at])
+    start = mark.at + 1
+  }
+
+  use(@spots[start..])
+}
+
+// How far the verdicts on a stroke have got, counted from the first spot that's still held.
+data Progress { judged: Size = 0, last_kept: Size? = none }
+
+pub type Tracker {
+  scanner: read Scanner,
+  motion: Motion,
+  track: Track = Track {},
+  progress: Progress = Progress {},
+  marks: List<Mark> = [],
+}
+
+pub fn Tracker.new(scanner: Scanner, motion: Motion) -> Tracker { Tracker { scanner, motion } }
+
+// Takes whole lines, and returns how many. The verdicts on the last few wait for the next call.
+pub fn Tracker.add<E>(edit self, text: [u8], use: fn(Stretch) fails E) -> Size {
+  line_count = @scanner.scan(text, edit @track)
+  @pass_on(lookahead, use)
+  line_count
+}
+
+pub fn Tracker.finish<E>(edit self, use: fn(Stretch) fails E) { @pass_on(0, use) }
+
+fn Tracker.pass_on<E>(edit self, held_back: Size, use: fn(Stretch) fails E) {
+  from = @progress.judged
+  @marks.clear()
+  last_start = judge_track(@motion, @track, held_back, edit @progress, edit @marks)
+  use(Stretch { spots: @track.spots[from..last_start + @progress.judged], marks: @marks })
+
+  spent = @progress.last_kept else @progress.judged
+  @track.spots.remove_range(0, last_start + spent)
+  @track.lifts.clear()
+  @progress = Progress {
+    judged: @progress.judged - spent,
+    last_kept: @progress.last_kept.map(_ => 0),
+  }
+}
+
+// Judges all but the end of the last stroke, and returns where that stroke starts. The marks count
+// from the first spot that had no verdict.
+simd fn judge_track(
+  motion: Motion,
+  track: Track,
+  held_back: Size,
+  edit progress: Progress,
+  edit marks: List<Mark>,
+) -> Size {
+  simd512.enable()
+
+  from = progress.judged
+  var start: Size = 0, at = progress.judged, last_kept = progress.last_kept
+  for number in 0..=track.lifts.size {
+    is_last = number == track.lifts.size
+    stroke = track.spots[start..if is_last { track.spots.size } else { track.lifts[number] }]
+    end = if is_last { stroke.size - held_back } else { stroke.size }
+    while at < end {
+      if last_kept is some(kept) and kept + 1 == at {
+        at = skip_short_steps(track.spots[start..], at, end, motion.max_step)
+        last_kept = at - 1
+        if at == end { break }
+      }
+
+      match motion.verdict(stroke, last_kept, at) {
+        :plausible => last_kept = at
+        :stray => marks.push(Mark { at: start + at - from, event: :stray })
+        :jump => {
+          marks.push(Mark { at: start + at - from, event: :jump })
+          last_kept = at
+        }
+      }
+
+      at += 1
+    }
+
+    if is_last { break }
+    (start, at, last_kept) = (start + stroke.size, 0, none)
+    marks.push(Mark { at: start - from, event: :lift })
+  }
+
+  progress = Progress { judged: at, last_kept }
+  start
+}
+
+// Returns a place up to `end`, such that each spot from `from` until there is within a step of the
+// one before. It stops short at an edge of the paper, and near the end of `spots`.
+inline fn skip_short_steps(spots: [Spot], from: Size, end: Size, max_step: Int) -> Size {
+  require 1 <= from <= end
+
+  limit = u16(min(max_step, 0xffff))
+  var at = from
+  while at < end and at + 32 <= spots.size {
+    var long: u64 = 0
+    for half in 0..2 {
+      first = at + 16 * half
+      (before, after) =
+        (coordinates(spots[first - 1..first + 15]), coordinates(spots[first..first + 16]))
+      long |= u64(masks.bitmask_x32(k => apart(before[k], after[k]) > limit)) << (32 * half)
+    }
+
+    if long != 0 { return min(at + long.trailing_zeros() / 2, end) }
+    at += 32
+  }
+
+  min(at, end)
+}
+
+inline fn apart(a: u16, b: u16) -> u16 { max(a, b) - min(a, b) }
