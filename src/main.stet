@@ -2,16 +2,17 @@
 import cli
 import io
 import ./demo
-import ./jumps { Motion, Sighting, Tally }
+import ./jumps { Motion, Tally }
+import ./listing
 import ./options { Canvas, Doodling, Extent, Judging, Options, Patch }
 import ./paper { DesignError, Paper }
 import ./pen { Pen }
 import ./picture
 import ./printing
 import ./recording
-import ./scanner { BadLine, Scanner, Track }
+import ./scanner { BadLine, Scanner }
 import ./torus { Spot, Stroke }
-import ./tracker { Stretch, Tracker }
+import ./tracker { Mark, Stretch, Tracker }
 
 // How much of the paper is printed unless the user says.
 const screenful = Extent { width: 40, height: 16 }
@@ -50,7 +51,7 @@ fn run(given: Options) {
       strokes = doodling.strokes(sheet.torus)
       if answer.truth { print_spots(strokes) } else { print_glimpses(sheet, strokes, doodling) }
     }
-    :locate(file, judging) => print_sightings(read_sightings(sheet, file?.path(), judging))
+    :locate(file, judging) => locate(sheet, file?.path(), judging)
     :draw(file, judging, canvas) => redraw(sheet, file?.path(), judging, canvas)
   }
 }
@@ -75,33 +76,25 @@ fn print_glimpses(sheet: Paper, strokes: [Stroke], doodling: Doodling) {
   print(add => toy.trace(sheet, strokes, line => add(line)))
 }
 
-// Reads standard input if there's no file.
-fn read_sightings(sheet: Paper, file: Path?, judging: Judging) -> List<List<Sighting>> {
-  reader = Scanner(sheet)
-  var track = Track {}, line_count = 0
-  recording.each_block(io.reader_or_stdin(file), text => {
-    line_count += reader.scan(text, edit track)
-  }) catch e {
-    fail match e {
-      BadLine(bad) => Failure.bad_glimpse("line {line_count + bad.number}: {bad.problem.message}")
-      io.Error(error) => Failure.read_failed("{error}")
-    }
-  }
+// The answers are held back, since nothing is printed if any line is bad.
+fn locate(sheet: Paper, file: Path?, judging: Judging) {
+  var held = List<(List<Spot>, List<Mark>)>(), tally = Tally {}
+  follow(sheet, file, judging, stretch => {
+    held.push((copy stretch.spots, copy stretch.marks))
+    tally.add(stretch.tally())
+  })
 
-  Motion { torus: sheet.torus, max_step: judging.max_step }.judge_all(track.strokes())
-}
-
-fn print_sightings(strokes: [List<Sighting>]) {
+  longest = listing.longest_line(sheet.torus)
+  var lines = List<u8>()
   print(add => {
-    for number, stroke in strokes {
-      if number > 0 { add("\n") }
-      for Sighting { spot, verdict } in stroke {
-        add(if verdict == :plausible { "{spot}\n" } else { "{spot} {verdict.name}\n" })
-      }
+    for (spots, marks) in held {
+      lines.clear()
+      listing.write(Stretch { spots, marks }, longest, edit lines)
+      add(lines)
     }
   })
 
-  io.print_error(Tally.of(strokes).summary())
+  io.print_error(tally.summary())
 }
 
 fn redraw(sheet: Paper, file: Path?, judging: Judging, canvas: Canvas) {

@@ -4,8 +4,8 @@ import ./glimpses
 import ./jumps { Motion, Sighting }
 import ./paper { Design, Paper }
 import ./scanner { BadLine }
-import ./torus { Spot, Stroke }
-import ./tracker { Stretch }
+import ./torus { Spot, Stroke, Torus }
+import ./tracker { Mark, Stretch }
 
 pub fn any_paper() -> Paper {
   Paper(sim.one_of([
@@ -79,3 +79,36 @@ pub fn add_sightings(stretch: Stretch, edit strokes: List<List<Sighting>>) {
     }
   }
 }
+
+pub fn plain_listing(strokes: [List<Sighting>]) -> Text {
+  var text = ""
+  for number, stroke in strokes {
+    if number > 0 { text.add("\n") }
+    for Sighting { spot, verdict } in stroke {
+      text.add(if verdict == :plausible { "{spot}\n" } else { "{spot} {verdict.name}\n" })
+    }
+  }
+
+  text
+}
+
+// Returns spots that wander, often near where a number gains a digit, with marks among them.
+pub fn any_spots_and_marks(torus: Torus, count: Size) -> (List<Spot>, List<Mark>) {
+  (leaps, events) = (sim.one_of([2, 30, 1000]), sim.one_of([2, 30, 1000]))
+  var spots = List<Spot>(), marks = List<Mark>(), pen = torus.wrap(1234, 567)
+  for at in 0..=count {
+    for _ in 0..2 {
+      if Sim.below(events) == 1 { marks.push(Mark { at, event: :lift }) }
+    }
+
+    if at == count { break }
+    if Sim.below(events) == 1 { marks.push(Mark { at, event: sim.one_of([:stray, :jump]) }) }
+    if Sim.below(leaps) == 1 { pen = torus.wrap(any_coordinate(), any_coordinate()) }
+    pen = torus.wrap(pen.x + Sim.below(19) - 9, pen.y + Sim.below(19) - 9)
+    spots.push(pen)
+  }
+
+  (spots, marks)
+}
+
+fn any_coordinate() -> Int { sim.one_of([0, 10, 100, 1000, 10_000, Sim.below(65_536)]) }

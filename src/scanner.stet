@@ -7,7 +7,7 @@ import cpu/simd
 import cpu/simd512
 import ./glimpses { Problem }
 import ./paper { Paper }
-import ./torus { Spot, Stroke }
+import ./torus { Spot }
 
 const model_line = "00/00/00/00/00\n"
 const line_size = 15
@@ -33,11 +33,6 @@ pub data Track { spots: List<Spot> = [], lifts: List<Size> = [] }
 fn Track.line_count(self) -> Size { @spots.size + @lifts.size }
 
 fn Track.lift(edit self) { @lifts.push(@spots.size) }
-
-pub fn Track.strokes(self) -> List<Stroke> {
-  ends = @lifts + [@spots.size]
-  List.filled_by(ends.size, i => copy @spots[(if i == 0 { 0 } else { ends[i - 1] })..ends[i]])
-}
 
 // The first line of a text is number 1.
 pub data BadLine { number: Size, problem: Problem }

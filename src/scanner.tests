@@ -1,5 +1,11 @@
 import ./paper { Design }
 import ./samples { any_paper, any_recording, plain_strokes }
+import ./torus { Stroke }
+
+fn Track.strokes(self) -> List<Stroke> {
+  ends = @lifts + [@spots.size]
+  List.filled_by(ends.size, i => copy @spots[(if i == 0 { 0 } else { ends[i - 1] })..ends[i]])
+}
 
 fn expect_plain_answer(reader: Scanner, text: [u8]) {
   var track = Track {}
