@@ -10,9 +10,10 @@ import ./pen { Pen }
 import ./picture
 import ./printing
 import ./recording
+import ./relay
 import ./scanner { BadLine, Scanner }
 import ./torus { Spot, Stroke }
-import ./tracker { Mark, Stretch, Tracker }
+import ./tracker { Mark, Stretch }
 
 // How much of the paper is printed unless the user says.
 const screenful = Extent { width: 40, height: 16 }
@@ -76,21 +77,39 @@ fn print_glimpses(sheet: Paper, strokes: [Stroke], doodling: Doodling) {
   print(add => toy.trace(sheet, strokes, line => add(line)))
 }
 
-// The answers are held back, since nothing is printed if any line is bad.
+// Nothing is printed if any line is bad. So a large file is checked first, and the answers to a
+// stream are held until it ends.
 fn locate(sheet: Paper, file: Path?, judging: Judging) {
-  var held = List<(List<Spot>, List<Mark>)>(), tally = Tally {}
-  follow(sheet, file, judging, stretch => {
-    held.push((copy stretch.spots, copy stretch.marks))
-    tally.add(stretch.tally())
-  })
-
+  (reader, motion) = (Scanner(sheet), Motion { torus: sheet.torus, max_step: judging.max_step })
   longest = listing.longest_line(sheet.torus)
-  var lines = List<u8>()
-  print(add => {
-    for (spots, marks) in held {
-      lines.clear()
-      listing.write(Stretch { spots, marks }, longest, edit lines)
-      add(lines)
+  tally = reading(() => match recording.open(file) {
+    :large_file(pieces) => {
+      pieces.check(reader)
+      relay.replay<u8>(
+        pieces,
+        reader,
+        motion,
+        (stretch, edit lines) => listing.write(stretch, longest, edit lines),
+        lines => print(add => add(lines)),
+      )
+    }
+    :stream(input) => {
+      var held = List<(List<Spot>, List<Mark>)>(), lines = List<u8>()
+      counts = recording.follow(
+        input,
+        reader,
+        motion,
+        stretch => held.push((copy stretch.spots, copy stretch.marks)),
+      )
+      print(add => {
+        for (spots, marks) in held {
+          lines.clear()
+          listing.write(Stretch { spots, marks }, longest, edit lines)
+          add(lines)
+        }
+      })
+
+      counts
     }
   })
 
@@ -98,11 +117,11 @@ fn locate(sheet: Paper, file: Path?, judging: Judging) {
 }
 
 fn redraw(sheet: Paper, file: Path?, judging: Judging, canvas: Canvas) {
-  var spots = List<Spot>(), tally = Tally {}
-  follow(sheet, file, judging, stretch => {
+  (reader, motion) = (Scanner(sheet), Motion { torus: sheet.torus, max_step: judging.max_step })
+  var spots = List<Spot>()
+  tally = reading(() => recording.follow(io.reader_or_stdin(file), reader, motion, stretch => {
     stretch.each_kept_run(kept => spots.extend(kept))
-    tally.add(stretch.tally())
-  })
+  }))
 
   if picture.draw(spots, sheet.torus, canvas.size.width, canvas.size.height) is some(drawn) {
     print(add => add(drawn.text))
@@ -112,21 +131,14 @@ fn redraw(sheet: Paper, file: Path?, judging: Judging, canvas: Canvas) {
   io.print_error(tally.summary())
 }
 
-// Reads standard input if there's no file.
-fn follow(sheet: Paper, file: Path?, judging: Judging, use: fn(Stretch)) {
-  reader = Scanner(sheet)
-  var pen_tracker = Tracker(reader, Motion { torus: sheet.torus, max_step: judging.max_step })
-  var line_count = 0
-  recording.each_block(io.reader_or_stdin(file), text => {
-    line_count += pen_tracker.add(text, use)
-  }) catch e {
+fn reading(work: fn() -> Tally fails BadLine | io.Error | Failure) -> Tally {
+  work() catch e {
     fail match e {
-      BadLine(bad) => Failure.bad_glimpse("line {line_count + bad.number}: {bad.problem.message}")
+      BadLine(bad) => Failure.bad_glimpse("line {bad.number}: {bad.problem.message}")
       io.Error(error) => Failure.read_failed("{error}")
+      Failure(failure) => failure
     }
   }
-
-  pen_tracker.finish(use)
 }
 
 fn print_spots(strokes: [Stroke]) {

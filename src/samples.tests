@@ -1,8 +1,10 @@
 // Made-up recordings, and the plain way to read one, for the tests that compare the fast code.
+import io
 import sim
 import ./glimpses
 import ./jumps { Motion, Sighting }
 import ./paper { Design, Paper }
+import ./pieces { PieceSize, Pieces }
 import ./scanner { BadLine }
 import ./torus { Spot, Stroke, Torus }
 import ./tracker { Mark, Stretch }
@@ -112,3 +114,9 @@ pub fn any_spots_and_marks(torus: Torus, count: Size) -> (List<Spot>, List<Mark>
 }
 
 fn any_coordinate() -> Int { sim.one_of([0, 10, 100, 1000, 10_000, Sim.below(65_536)]) }
+
+// Saves a file on the test's disk.
+pub fn as_pieces(text: [u8], piece_size: PieceSize) -> Pieces {
+  io.save("recording", text, durable: false)
+  Pieces { file: io.open("recording"), size: text.size, piece_size }
+}

@@ -37,6 +37,11 @@ fn Track.lift(edit self) { @lifts.push(@spots.size) }
 // The first line of a text is number 1.
 pub data BadLine { number: Size, problem: Problem }
 
+// Counts from some earlier lines instead.
+pub fn BadLine.after(self, line_count: Size) -> BadLine {
+  BadLine { ..self, number: line_count + @number }
+}
+
 pub type Scanner { paper: read Paper, vectors: Vectors? }
 
 // The paper's tables, in the form that vectors look things up in.
@@ -76,25 +81,58 @@ pub fn Scanner.scan(self, text: [u8], edit track: Track) -> Size {
   while at < text.size {
     if @vectors is some(vectors) and looks_usual(text[at..]) {
       at += vectors.scan(text[at..], edit track)
+      if text.size - at < batch_reach { at += vectors.scan(padded(text[at..]), edit track) }
+      if at == text.size { break }
     }
 
-    end = at + text[at..].find_or_end('\n')
-    is_glimpse = glimpses.read_line(text[at..end], @paper.design, edit window) catch problem {
-      fail BadLine { number: track.line_count() - before + 1, problem }
-    }
-
+    line_number = track.line_count() - before + 1
+    is_glimpse = @read_line(text, edit at, line_number, edit window)
     if is_glimpse { track.spots.push(@paper.locate(window)) } else { track.lift() }
-    at = end + 1
   }
 
   track.line_count() - before
 }
 
+// Returns or fails as `scan` does, but locates nothing.
+pub fn Scanner.check(self, text: [u8]) -> Size {
+  var window = List.filled(@paper.window_size(), u8(0)), at: Size = 0, line_count: Size = 0
+  while at < text.size {
+    if @vectors is some(vectors) and looks_usual(text[at..]) {
+      at += vectors.skip(text[at..], edit line_count)
+      if text.size - at < batch_reach { at += vectors.skip(padded(text[at..]), edit line_count) }
+      if at == text.size { break }
+    }
+
+    line_count += 1
+    _ = @read_line(text, edit at, line_count, edit window)
+  }
+
+  line_count
+}
+
+// Moves past one line. Returns false if it's blank, and otherwise fills the window.
+fn Scanner.read_line(self, text: [u8], edit at: Size, number: Size, edit window: [u8]) -> Bool {
+  line = text[at..at + text[at..].find_or_end('\n')]
+  at += line.size + 1
+  glimpses.read_line(line, @paper.design, edit window) catch problem {
+    fail BadLine { number, problem }
+  }
+}
+
 // This saves trying a batch at each line of a recording that has no usual ones, as with CR LF.
-fn looks_usual(text: [u8]) -> Bool { text.size >= batch_reach and text[line_size - 1] == '\n' }
+fn looks_usual(text: [u8]) -> Bool { text.get(line_size - 1) == '\n' }
+
+// Lets the vectors read the end of a text too. They stop at the zeros.
+fn padded(end: [u8]) -> [u8; 2 * batch_reach] {
+  require end.size < batch_reach
+
+  var bytes = [u8(0); 2 * batch_reach]
+  bytes[..end.size].copy_from(end)
+  bytes
+}
 
 // Reads blank lines and usual ones, and returns how many bytes they took. It stops at any other
-// line, and always leaves the last few bytes.
+// line, or where there's too little text left for a batch.
 simd fn Vectors.scan(self, text: [u8], edit track: Track) -> Size {
   simd512.enable()
   simd.enable_gathers()
@@ -118,6 +156,28 @@ simd fn Vectors.scan(self, text: [u8], edit track: Track) -> Size {
     at += 1
   }
 
+  at
+}
+
+// Passes over the lines that `scan` would read, and counts them.
+simd fn Vectors.skip(self, text: [u8], edit line_count: Size) -> Size {
+  simd512.enable()
+
+  var at: Size = 0, blanks: Size = 0
+  while at + batch_reach <= text.size {
+    batch = load_batch(text[at..at + batch_reach])
+    if @is_all_usual(batch) {
+      at += batch_size
+      continue
+    }
+
+    at += @count_usual(batch) * line_size
+    if text[at] != '\n' { break }
+    blanks += 1
+    at += 1
+  }
+
+  line_count += blanks + (at - blanks) / line_size
   at
 }
 

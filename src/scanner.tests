@@ -11,14 +11,14 @@ fn expect_plain_answer(reader: Scanner, text: [u8]) {
   var track = Track {}
   expected = plain_strokes(reader.paper, text) catch bad {
     _ = reader.scan(text, edit track) catch found {
-      expect found == bad
+      expect found == bad and (reader.check(text) catch e { -e.number }) == -bad.number
       return
     }
 
     panic("a bad line was accepted")
   }
 
-  expect reader.scan(text, edit track) == text.lines().size
+  expect reader.scan(text, edit track) == text.lines().size == reader.check(text)
   expect track.strokes() == expected
 }
 

@@ -15,7 +15,7 @@ pub data Mark { at: Size, event: Event }
 // Part of a recording, once it's judged. The marks are in order, and unmarked spots are plausible.
 pub data Stretch { spots: [Spot], marks: [Mark] }
 
-pub fn Stretch.tally(self) -> Tally {
+fn Stretch.tally(self) -> Tally {
   Tally {
     glimpses: @spots.size,
     strays: @marks.count(mark => mark.event == :stray),
@@ -38,7 +38,13 @@ pub fn Stretch.each_kept_run(self, use: fn([Spot])) {
 // How far the verdicts on a stroke have got, counted from the first spot that's still held.
 data Progress { judged: Size = 0, last_kept: Size? = none }
 
+// All that the verdicts on later lines depend on.
+pub type OpenStroke { spots: List<Spot> = [], progress: Progress = Progress {} }
+
+pub fn OpenStroke.new() -> OpenStroke { OpenStroke {} }
+
 pub type Tracker {
+  pub readonly tally: Tally = Tally {},
   scanner: read Scanner,
   motion: Motion,
   track: Track = Track {},
@@ -47,6 +53,25 @@ pub type Tracker {
 }
 
 pub fn Tracker.new(scanner: Scanner, motion: Motion) -> Tracker { Tracker { scanner, motion } }
+
+pub fn Tracker.open_stroke(self) -> OpenStroke {
+  OpenStroke { spots: @track.spots, progress: @progress }
+}
+
+// Forgets the lines so far, and carries on from this stroke.
+pub fn Tracker.resume(edit self, stroke: OpenStroke) {
+  @track.spots.clear()
+  @track.spots.extend(stroke.spots)
+  @track.lifts.clear()
+  (@progress, @tally) = (stroke.progress, Tally {})
+}
+
+// Returns the stroke that a recording of only these lines would leave open.
+pub fn Tracker.stroke_after(edit self, text: [u8]) -> OpenStroke {
+  @resume(OpenStroke())
+  _ = @add(text, _ => {})
+  @open_stroke()
+}
 
 // Takes whole lines, and returns how many. The verdicts on the last few wait for the next call.
 pub fn Tracker.add<E>(edit self, text: [u8], use: fn(Stretch) fails E) -> Size {
@@ -61,7 +86,9 @@ fn Tracker.pass_on<E>(edit self, held_back: Size, use: fn(Stretch) fails E) {
   from = @progress.judged
   @marks.clear()
   last_start = judge_track(@motion, @track, held_back, edit @progress, edit @marks)
-  use(Stretch { spots: @track.spots[from..last_start + @progress.judged], marks: @marks })
+  stretch = Stretch { spots: @track.spots[from..last_start + @progress.judged], marks: @marks }
+  @tally.add(stretch.tally())
+  use(stretch)
 
   spent = @progress.last_kept else @progress.judged
   @track.spots.remove_range(0, last_start + spent)

@@ -17,16 +17,16 @@ test "the verdicts are the plain ones, wherever the text is cut" (line_count: Li
 
   tracker.finish(it => stretches.push((copy it.spots, copy it.marks)))
 
-  var found: List<List<Sighting>> = [[]], kept = List<Spot>(), tally = Tally {}
+  var found: List<List<Sighting>> = [[]], kept = List<Spot>()
   for (spots, marks) in stretches {
     stretch = Stretch { spots, marks }
     add_sightings(stretch, edit found)
     stretch.each_kept_run(run => kept.extend(run))
-    tally.add(stretch.tally())
   }
 
   expected = motion.judge_all(plain_strokes(sheet, text))
-  expect found == expected and kept == jumps.kept_spots(expected) and tally == Tally.of(expected)
+  expect found == expected and kept == jumps.kept_spots(expected)
+  expect tracker.tally == Tally.of(expected)
 }
 
 test "a step that's one dot too long stops the skipping, in any lane and direction" {

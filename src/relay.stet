@@ -1,0 +1,148 @@
+// Works through a large file's pieces on every core.
+//
+// A verdict can depend on any earlier glimpse of its stroke, but in practice only on the last few.
+// So a core guesses how the stroke stands from its piece's lead-in, and does the work, which is a
+// *leg*. A baton then goes from leg to leg with the truth, and a leg whose guess was wrong is run
+// again. So the answers are always those of one core that reads the file in order.
+//
+// This is much like `cores.fold`, but it uses the same few buffers throughout.
+import cores
+import tasks
+import ./jumps { Motion, Tally }
+import ./pieces { Piece, Pieces }
+import ./scanner { BadLine, Scanner }
+import ./tracker { OpenStroke, Stretch, Tracker }
+
+// With a leg for each core and these, a core can usually carry on while its last leg waits.
+const spare_legs = 4
+
+// What some pieces have come to.
+data Baton { stroke: OpenStroke = OpenStroke(), line_count: Size = 0, tally: Tally = Tally {} }
+
+data Leg<T> {
+  number: Size,
+  items: List<T>,
+  guess: OpenStroke? = none,
+  outcome: Baton = Baton {},  // Of this piece alone.
+}
+
+type Start<T> = run(Leg<T>) | wait | done
+
+port Relay<T: Owned> {
+  start() -> Start<T>
+  hand_in(take leg: Leg<T>) -> (Baton, Leg<T>)?
+  pass_on(take baton: Baton, take spent: List<T>) -> (Baton, Leg<T>)?
+  tally() -> Tally
+}
+
+locked type Race<T: Owned> {
+  piece_count: Size,
+  buffers: List<List<T>>,  // A leg can't start without one.
+  started: Size = 0,
+  delivered: Size = 0,
+  waiting: List<Leg<T>> = [],
+  baton: Baton? = Baton {},  // It's none while a core is delivering.
+}
+
+const buffer_freed = tasks.Notify.new()
+
+Race is Relay<T> {
+  fn start(edit self) -> Start<T> {
+    if @started == @piece_count { return :done }
+    items = @buffers.pop() else return :wait
+    @started += 1
+    :run(Leg { number: @started - 1, items })
+  }
+
+  fn hand_in(edit self, take leg: Leg<T>) -> (Baton, Leg<T>)? {
+    @waiting.push(leg)
+    @next_to_deliver()
+  }
+
+  fn pass_on(edit self, take baton: Baton, take spent: List<T>) -> (Baton, Leg<T>)? {
+    @baton = baton
+    @delivered += 1
+    @buffers.push(spent)
+    buffer_freed.wake_all()
+    @next_to_deliver()
+  }
+
+  fn tally(self) -> Tally { @baton?.tally else panic("the race is over") }
+}
+
+fn Race.next_to_deliver<T: Owned>(edit self) -> (Baton, Leg<T>)? {
+  at = try @waiting.find_where(leg => leg.number == @delivered)
+  (try @baton.take(), @waiting.swap_remove(at))
+}
+
+// `prepare` turns stretches into items, on all cores at once, and may be called again for the same
+// lines. `deliver` gets the items in order.
+pub fn replay<T: Plain, E: Copy>(
+  file: Pieces,
+  scanner: Scanner,
+  motion: Motion,
+  prepare: concurrent fn(Stretch, edit List<T>),
+  deliver: concurrent fn([T]) fails E,
+) -> Tally {
+  core_count = min(cores.count(), file.count())
+  buffers = List.filled(core_count + spare_legs, List<T>())
+  with Relay<T> = Race<T> { piece_count: file.count(), buffers } {
+    cores.each(core_count, _ => {
+      var runner = Runner { file, tracker: Tracker(scanner, motion) }
+      while start_leg<T>() is some(started) {
+        var leg = started
+
+        // A failure counts as a wrong guess, so that it's reported in its turn.
+        runner.run(edit leg, none, prepare) catch _ { leg.guess = none }
+        var next = Relay<T>.hand_in(leg)
+        while take next is some((so_far, ready)) {
+          var due = ready
+          if due.guess != so_far.stroke {
+            runner.run(edit due, so_far.stroke, prepare) catch BadLine(bad) {
+              fail bad.after(so_far.line_count)
+            }
+          }
+
+          deliver(due.items)
+          due.outcome.line_count += so_far.line_count
+          due.outcome.tally.add(so_far.tally)
+          next = Relay<T>.pass_on(take due.outcome, take due.items)
+        }
+      }
+    })
+
+    Relay<T>.tally()
+  }
+}
+
+// Returns none if every leg has started, or another core has failed.
+fn start_leg<T: Owned>() -> Leg<T>? {
+  :ok(:run(leg)) = buffer_freed.wait_for_item(() => {
+    start = Relay<T>.start()
+    if start is :wait { none } else { start }
+  }) else return none
+
+  leg
+}
+
+type Runner { file: read Pieces, tracker: Tracker, piece: Piece = Piece() }
+
+// Guesses the stroke if it isn't known.
+fn Runner.run<T: Plain>(
+  edit self,
+  edit leg: Leg<T>,
+  known: OpenStroke?,
+  prepare: fn(Stretch, edit List<T>),
+) {
+  @file.read(leg.number, edit @piece)
+  stroke = known else @tracker.stroke_after(@piece.lead_in())
+  @tracker.resume(stroke)
+  leg.guess = stroke
+  leg.items.clear()
+  line_count = @tracker.add(@piece.lines(), stretch => prepare(stretch, edit leg.items))
+  if leg.number == @file.count() - 1 {
+    @tracker.finish(stretch => prepare(stretch, edit leg.items))
+  }
+
+  leg.outcome = Baton { stroke: @tracker.open_stroke(), line_count, tally: @tracker.tally }
+}

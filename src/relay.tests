@@ -1,0 +1,88 @@
+import io
+import sim
+import system { FakeDisk }
+import ./glimpses
+import ./listing
+import ./paper { Design, Paper }
+import ./samples { any_motion, any_paper, any_recording, as_pieces, plain_listing, plain_strokes }
+
+type LineCount = Int where 1 <= it <= 600
+type SmallSize = Int where 10 <= it <= 3000
+
+locked type Printer { text: List<u8> = [] }
+
+locked port Printed = Printer { add, all }
+
+fn Printer.add(edit self, more: [u8]) { @text.extend(more) }
+
+fn Printer.all(self) -> List<u8> { @text }
+
+with Fs, Disk, FileInfo, FileControl = FakeDisk.new()
+
+fn listed(file: Pieces, sheet: Paper, motion: Motion) -> (Text, Tally) {
+  with Printed = Printer {} {
+    tally = replay<u8>(
+      file,
+      Scanner(sheet),
+      motion,
+      (stretch, edit lines) => listing.write(
+        stretch,
+        listing.longest_line(sheet.torus),
+        edit lines,
+      ),
+      lines => Printed.add(lines),
+    )
+
+    (Printed.all().utf8_lossy(), tally)
+  }
+}
+
+fn plainly_listed(text: [u8], sheet: Paper, motion: Motion) -> (Text, Tally) {
+  strokes = motion.judge_all(plain_strokes(sheet, text))
+  (plain_listing(strokes), Tally.of(strokes))
+}
+
+// A pen that rests, and then has glimpses too scattered to believe, for longer than a lead-in. They
+// go on being strays only because of where it rested, so the guesses about them are wrong.
+fn misleading(sheet: Paper) -> List<u8> {
+  var text = List<u8>(), window = List.filled(sheet.window_size(), u8(0))
+  for i in 0..300 {
+    sheet.look(
+      if i < 20 { sheet.torus.wrap(0, 0) } else { sheet.torus.wrap(120, i * 97) },
+      edit window,
+    )
+    glimpses.write(window, sheet.design, edit text)
+  }
+
+  text
+}
+
+test "pieces of any size give the plain answers" (line_count: LineCount, piece_size: SmallSize) {
+  sheet = any_paper()
+  (motion, text) = (any_motion(sheet), any_recording(sheet, line_count))
+  expect listed(as_pieces(text, piece_size), sheet, motion) == plainly_listed(text, sheet, motion)
+}
+
+test "wrong guesses are mended, in whatever order the cores finish" {
+  sheet = Paper(Design { kinds: 3, columns: 2, rows: 5 })
+  (motion, text) = (Motion { torus: sheet.torus, max_step: 1 }, misleading(sheet))
+  (file, expected) = (as_pieces(text, 300), plainly_listed(text, sheet, motion))
+  simulate(() => {
+    found = listed(file, sheet, motion) catch io.Error(_) {
+      expect Sim.has_faults()
+      return
+    }
+
+    expect found == expected
+  })
+}
+
+test "the first bad line is reported, though a later one may be seen sooner" {
+  sheet = Paper(Design { kinds: 3, columns: 2, rows: 5 })
+  var text = misleading(sheet)
+  (text[15 * 99], text[15 * 101]) = ('7', '/')
+  expect listed(as_pieces(text, 300), sheet, Motion {
+    torus: sheet.torus,
+    max_step: 1,
+  }) fails BadLine { number: 100, problem: :unknown_dot }
+}
