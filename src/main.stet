@@ -2,14 +2,14 @@
 import cli
 import io
 import ./demo
-import ./jumps { Motion, Tally }
+import ./jumps { Motion }
 import ./listing
 import ./options { Canvas, Doodling, Extent, Judging, Options, Patch }
 import ./paper { DesignError, Paper }
 import ./pen { Pen }
-import ./picture
 import ./printing
 import ./recording
+import ./redrawing
 import ./relay
 import ./scanner { BadLine, Scanner }
 import ./torus { Spot, Stroke }
@@ -85,13 +85,14 @@ fn locate(sheet: Paper, file: Path?, judging: Judging) {
   tally = reading(() => match recording.open(file) {
     :large_file(pieces) => {
       pieces.check(reader)
-      relay.replay<u8>(
+      relay.replay(
         pieces,
         reader,
         motion,
-        (stretch, edit lines) => listing.write(stretch, longest, edit lines),
-        lines => print(add => add(lines)),
-      )
+        (),
+        (stretch: Stretch, edit lines: List<u8>) => listing.write(stretch, longest, edit lines),
+        (lines, edit _) => print(add => add(lines)),
+      ).1
     }
     :stream(input) => {
       var held = List<(List<Spot>, List<Mark>)>(), lines = List<u8>()
@@ -118,12 +119,12 @@ fn locate(sheet: Paper, file: Path?, judging: Judging) {
 
 fn redraw(sheet: Paper, file: Path?, judging: Judging, canvas: Canvas) {
   (reader, motion) = (Scanner(sheet), Motion { torus: sheet.torus, max_step: judging.max_step })
-  var spots = List<Spot>()
-  tally = reading(() => recording.follow(io.reader_or_stdin(file), reader, motion, stretch => {
-    stretch.each_kept_run(kept => spots.extend(kept))
-  }))
+  (found, tally) = reading(() => match recording.open(file) {
+    :large_file(pieces) => redrawing.from_file(pieces, reader, motion, canvas.size)
+    :stream(input) => redrawing.from_stream(input, reader, motion, canvas.size)
+  })
 
-  if picture.draw(spots, sheet.torus, canvas.size.width, canvas.size.height) is some(drawn) {
+  if found is some(drawn) {
     print(add => add(drawn.text))
     io.print_error(drawn.caption())
   }
@@ -131,7 +132,7 @@ fn redraw(sheet: Paper, file: Path?, judging: Judging, canvas: Canvas) {
   io.print_error(tally.summary())
 }
 
-fn reading(work: fn() -> Tally fails BadLine | io.Error | Failure) -> Tally {
+fn reading<T: Owned>(work: fn() -> T fails BadLine | io.Error | Failure) -> T {
   work() catch e {
     fail match e {
       BadLine(bad) => Failure.bad_glimpse("line {bad.number}: {bad.problem.message}")

@@ -1,3 +1,6 @@
+import sim
+import ./samples { any_spots_and_marks }
+
 type Room = Int where 1 <= it <= 12
 
 const sheet = Torus { width: 50, height: 70 }
@@ -49,9 +52,44 @@ test "a picture is shrunk to fit" (points: List<(u8, u8)>, columns: Room, rows: 
   expect pixels(text) == Set.of(moved.map(spot => (Int(spot.x) / scale, Int(spot.y) / scale)))
 }
 
+fn span_of(places: [Int], loop_size: Size) -> Span? {
+  covering_span(List.filled_by(loop_size, place => places.has(place)))
+}
+
 test "the span leaves out the longest gap" {
-  expect covering_span([4], 10) == Span { start: 4, size: 1 }
-  expect covering_span([9, 1, 0], 10) == Span { start: 9, size: 3 }
-  expect covering_span([2, 7], 10) == Span { start: 2, size: 6 }
-  expect covering_span([2, 1, 0], 3) == Span { start: 0, size: 3 }
+  expect span_of([4], 10) == Span { start: 4, size: 1 }
+  expect span_of([9, 1, 0], 10) == Span { start: 9, size: 3 }
+  expect span_of([2, 7], 10) == Span { start: 2, size: 6 }
+  expect span_of([2, 1, 0], 3) == Span { start: 0, size: 3 }
+}
+
+test "a coverage that's full has the whole paper in its frame" (columns: Room, rows: Room) {
+  var coverage = Coverage(sheet)
+  for i in 0..70 {
+    expect not coverage.is_full()
+    coverage.add([sheet.wrap(i + 7, i + 9)])
+  }
+
+  expect coverage.is_full() and coverage.frame(columns, rows) == Frame.whole(sheet, columns, rows)
+}
+
+test "vectors find the kept spots' pixels" (width: Side, height: Side, room: Side, count: u8) {
+  torus = Torus { width, height }
+  (spots, marks) = any_spots_and_marks(torus, count)
+  (across, down) =
+    (Span { start: Sim.below(width), size: width }, Span { start: Sim.below(height), size: height })
+  (frame, stretch) = (Frame(torus, across, down, room, room), Stretch { spots, marks })
+  var expected = List<Pixel>(), found = List<Pixel>()
+  stretch.each_kept_run(run => expected.extend(run.map(spot => frame.pixel(spot))))
+  expected.dedup()
+  frame.add_pixels(stretch, edit found)
+  expect found == expected
+}
+
+test "vectors divide exactly, all along the widest paper" {
+  span = Span { start: each(0, 65_535), size: 65_536 }
+  torus = Torus { width: 65_536, height: 65_536 }
+  frame = Frame { torus, across: span, down: span, scale: each(1, 2, 33, 255, 257, 21_846, 32_768) }
+  spots = List.filled_by(65_536, i => torus.wrap(i, -i))
+  expect frame.all_pixels(spots) == spots.map(spot => frame.pixel(spot))
 }

@@ -17,36 +17,40 @@ import ./tracker { OpenStroke, Stretch, Tracker }
 const spare_legs = 4
 
 // What some pieces have come to.
-data Baton { stroke: OpenStroke = OpenStroke(), line_count: Size = 0, tally: Tally = Tally {} }
+data Outcome { stroke: OpenStroke = OpenStroke(), line_count: Size = 0, tally: Tally = Tally {} }
 
 data Leg<T> {
   number: Size,
   items: List<T>,
   guess: OpenStroke? = none,
-  outcome: Baton = Baton {},  // Of this piece alone.
+  outcome: Outcome = Outcome {},
 }
+
+// Whichever core has the baton delivers the next leg's items to the total.
+data Baton<S> { so_far: Outcome, total: S }
 
 type Start<T> = run(Leg<T>) | wait | done
 
-port Relay<T: Owned> {
+// A core that's given the baton also gets the leg that's due.
+port Relay<T: Owned, S: Owned> {
   start() -> Start<T>
-  hand_in(take leg: Leg<T>) -> (Baton, Leg<T>)?
-  pass_on(take baton: Baton, take spent: List<T>) -> (Baton, Leg<T>)?
-  tally() -> Tally
+  hand_in(take leg: Leg<T>) -> (Baton<S>, Leg<T>)?
+  pass_on(take baton: Baton<S>, take spent: List<T>) -> (Baton<S>, Leg<T>)?
+  finish() -> Baton<S>
 }
 
-locked type Race<T: Owned> {
+locked type Race<T: Owned, S: Owned> {
   piece_count: Size,
   buffers: List<List<T>>,  // A leg can't start without one.
+  baton: Baton<S>?,
   started: Size = 0,
   delivered: Size = 0,
   waiting: List<Leg<T>> = [],
-  baton: Baton? = Baton {},  // It's none while a core is delivering.
 }
 
 const buffer_freed = tasks.Notify.new()
 
-Race is Relay<T> {
+Race is Relay<T, S> {
   fn start(edit self) -> Start<T> {
     if @started == @piece_count { return :done }
     items = @buffers.pop() else return :wait
@@ -54,12 +58,12 @@ Race is Relay<T> {
     :run(Leg { number: @started - 1, items })
   }
 
-  fn hand_in(edit self, take leg: Leg<T>) -> (Baton, Leg<T>)? {
+  fn hand_in(edit self, take leg: Leg<T>) -> (Baton<S>, Leg<T>)? {
     @waiting.push(leg)
     @next_to_deliver()
   }
 
-  fn pass_on(edit self, take baton: Baton, take spent: List<T>) -> (Baton, Leg<T>)? {
+  fn pass_on(edit self, take baton: Baton<S>, take spent: List<T>) -> (Baton<S>, Leg<T>)? {
     @baton = baton
     @delivered += 1
     @buffers.push(spent)
@@ -67,58 +71,67 @@ Race is Relay<T> {
     @next_to_deliver()
   }
 
-  fn tally(self) -> Tally { @baton?.tally else panic("the race is over") }
+  fn finish(edit self) -> Baton<S> {
+    if @delivered < @piece_count { panic("a piece wasn't delivered") }
+    @baton.take() else panic("the last core hands the baton back")
+  }
 }
 
-fn Race.next_to_deliver<T: Owned>(edit self) -> (Baton, Leg<T>)? {
+fn Race.next_to_deliver<T: Owned, S: Owned>(edit self) -> (Baton<S>, Leg<T>)? {
   at = try @waiting.find_where(leg => leg.number == @delivered)
   (try @baton.take(), @waiting.swap_remove(at))
 }
 
 // `prepare` turns stretches into items, on all cores at once, and may be called again for the same
-// lines. `deliver` gets the items in order.
-pub fn replay<T: Plain, E: Copy>(
+// lines. `deliver` adds the items to the total, in order.
+pub fn replay<T: Plain, S: Copy + Owned, E: Copy>(
   file: Pieces,
   scanner: Scanner,
   motion: Motion,
+  take total: S,
   prepare: concurrent fn(Stretch, edit List<T>),
-  deliver: concurrent fn([T]) fails E,
-) -> Tally {
+  deliver: concurrent fn([T], edit S) fails E,
+) -> (S, Tally) {
   core_count = min(cores.count(), file.count())
   buffers = List.filled(core_count + spare_legs, List<T>())
-  with Relay<T> = Race<T> { piece_count: file.count(), buffers } {
+  with Relay<T, S> = Race<T, S> {
+    piece_count: file.count(),
+    buffers,
+    baton: Baton { so_far: Outcome {}, total },
+  } {
     cores.each(core_count, _ => {
       var runner = Runner { file, tracker: Tracker(scanner, motion) }
-      while start_leg<T>() is some(started) {
+      while take start_leg<T, S>() is some(started) {
         var leg = started
 
         // A failure counts as a wrong guess, so that it's reported in its turn.
         runner.run(edit leg, none, prepare) catch _ { leg.guess = none }
-        var next = Relay<T>.hand_in(leg)
-        while take next is some((so_far, ready)) {
-          var due = ready
-          if due.guess != so_far.stroke {
-            runner.run(edit due, so_far.stroke, prepare) catch BadLine(bad) {
-              fail bad.after(so_far.line_count)
-            }
-          }
-
-          deliver(due.items)
-          due.outcome.line_count += so_far.line_count
-          due.outcome.tally.add(so_far.tally)
-          next = Relay<T>.pass_on(take due.outcome, take due.items)
+        var next = Relay<T, S>.hand_in(leg)
+        while take next is some((given, ready)) {
+          var baton = given, due = ready
+          runner.mend(edit due, baton.so_far, prepare)
+          deliver(due.items, edit baton.total)
+          baton.so_far.add(take due.outcome)
+          next = Relay<T, S>.pass_on(baton, take due.items)
         }
       }
     })
 
-    Relay<T>.tally()
+    last = Relay<T, S>.finish()
+    (take last.total, last.so_far.tally)
   }
 }
 
+fn Outcome.add(edit self, take next: Outcome) {
+  @line_count += next.line_count
+  @tally.add(next.tally)
+  @stroke = take next.stroke
+}
+
 // Returns none if every leg has started, or another core has failed.
-fn start_leg<T: Owned>() -> Leg<T>? {
+fn start_leg<T: Owned, S: Owned>() -> Leg<T>? {
   :ok(:run(leg)) = buffer_freed.wait_for_item(() => {
-    start = Relay<T>.start()
+    start = Relay<T, S>.start()
     if start is :wait { none } else { start }
   }) else return none
 
@@ -144,5 +157,16 @@ fn Runner.run<T: Plain>(
     @tracker.finish(stretch => prepare(stretch, edit leg.items))
   }
 
-  leg.outcome = Baton { stroke: @tracker.open_stroke(), line_count, tally: @tracker.tally }
+  leg.outcome = Outcome { stroke: @tracker.open_stroke(), line_count, tally: @tracker.tally }
+}
+
+// Runs the leg again, unless its guess was right.
+fn Runner.mend<T: Plain>(
+  edit self,
+  edit leg: Leg<T>,
+  so_far: Outcome,
+  prepare: fn(Stretch, edit List<T>),
+) {
+  if leg.guess == so_far.stroke { return }
+  @run(edit leg, so_far.stroke, prepare) catch BadLine(bad) { fail bad.after(so_far.line_count) }
 }

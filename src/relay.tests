@@ -9,32 +9,20 @@ import ./samples { any_motion, any_paper, any_recording, as_pieces, plain_listin
 type LineCount = Int where 1 <= it <= 600
 type SmallSize = Int where 10 <= it <= 3000
 
-locked type Printer { text: List<u8> = [] }
-
-locked port Printed = Printer { add, all }
-
-fn Printer.add(edit self, more: [u8]) { @text.extend(more) }
-
-fn Printer.all(self) -> List<u8> { @text }
-
 with Fs, Disk, FileInfo, FileControl = FakeDisk.new()
 
 fn listed(file: Pieces, sheet: Paper, motion: Motion) -> (Text, Tally) {
-  with Printed = Printer {} {
-    tally = replay<u8>(
-      file,
-      Scanner(sheet),
-      motion,
-      (stretch, edit lines) => listing.write(
-        stretch,
-        listing.longest_line(sheet.torus),
-        edit lines,
-      ),
-      lines => Printed.add(lines),
-    )
+  longest = listing.longest_line(sheet.torus)
+  (text, tally) = replay(
+    file,
+    Scanner(sheet),
+    motion,
+    List<u8>(),
+    (stretch: Stretch, edit lines: List<u8>) => listing.write(stretch, longest, edit lines),
+    (lines, edit all) => all.extend(lines),
+  )
 
-    (Printed.all().utf8_lossy(), tally)
-  }
+  (text.utf8_lossy(), tally)
 }
 
 fn plainly_listed(text: [u8], sheet: Paper, motion: Motion) -> (Text, Tally) {

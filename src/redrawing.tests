@@ -1,0 +1,53 @@
+import sim
+import system { FakeDisk, FakeStdin }
+import ./glimpses
+import ./paper { Design, Paper }
+import ./samples { any_motion, any_paper, any_recording, as_pieces, plain_strokes }
+
+type LineCount = Int where 1 <= it <= 600
+type SmallSize = Int where 10 <= it <= 3000
+type Room = Int where 1 <= it <= 40
+
+with Fs, Disk, FileInfo, FileControl = FakeDisk.new(), Stdin = FakeStdin.new("")
+
+fn expect_plain_picture(sheet: Paper, text: [u8], piece_size: SmallSize, room: Extent) {
+  (reader, motion, file) = (Scanner(sheet), any_motion(sheet), as_pieces(text, piece_size))
+  strokes = motion.judge_all(plain_strokes(sheet, text))
+  drawn = picture.draw(jumps.kept_spots(strokes), sheet.torus, room.width, room.height)
+  expect from_file(file, reader, motion, room) == (drawn, Tally.of(strokes))
+  expect from_stream(file.file.reader(), reader, motion, room) == (drawn, Tally.of(strokes))
+}
+
+test "a file and a stream both give the plain picture" (
+  line_count: LineCount,
+  piece_size: SmallSize,
+  width: Room,
+  height: Room,
+) {
+  sheet = any_paper()
+  expect_plain_picture(sheet, any_recording(sheet, line_count), piece_size, Extent {
+    width,
+    height,
+  })
+}
+
+test "so do those that go on after they've covered the paper" (
+  piece_size: SmallSize,
+  width: Room,
+  height: Room,
+) {
+  sheet = Paper(Design { kinds: 3, columns: 2, rows: 5 })
+  var text = List<u8>(), window = List.filled(sheet.window_size(), u8(0))
+  for i in 0..243 {
+    sheet.look(sheet.torus.wrap(i, i + 50), edit window)
+    glimpses.write(window, sheet.design, edit text)
+  }
+
+  text.append(any_recording(sheet, 600))
+  expect_plain_picture(sheet, text, piece_size, Extent { width, height })
+}
+
+test "a recording with nothing to draw has no picture" {
+  text = each("\n\n", "00/00/00/00/00\n02/40/03/22/10\n")
+  expect_plain_picture(Paper(paper.standard), text, 10, Extent { width: 80, height: 24 })
+}
