@@ -1,6 +1,7 @@
 // Draws spots in Braille characters, each of which has 2 x 4 pixels.
 import masks
 import cpu/simd512
+import ./bits
 import ./torus { Side, Spot, Torus, coordinates, forward }
 import ./tracker { Stretch }
 
@@ -89,23 +90,7 @@ inline fn add_changes(pixels: [Pixel], edit out: List<Pixel>) {
   var at = 1
   while at + 64 < pixels.size {
     block = pixels[at - 1..at + 65]
-    var changes = masks.bitmask_x64(k => block[k + 1] != block[k])
-
-    // There are seldom more than eight. Taking that many regardless saves a branch that can't be
-    // predicted.
-    end = out.size + changes.count_ones()
-    loop {
-      out.extend([u32(0); 8])
-      edit slots = out[out.size - 8..out.size]
-      for k in 0..8 {
-        slots[k] = block[1 + masks.first_set_bit(changes)]
-        changes = masks.clear_first_set_bit(changes)
-      }
-
-      if changes == 0 { break }
-    }
-
-    out.truncate(end)
+    bits.add_for_each(masks.bitmask_x64(k => block[k + 1] != block[k]), edit out, k => block[k + 1])
     at += 64
   }
 

@@ -4,6 +4,7 @@
 // kept, which makes it plausible, so vectors skip those and the rule is only asked about the rest.
 import masks
 import cpu/simd512
+import ./bits
 import ./jumps { Motion, Tally, lookahead }
 import ./scanner { Scanner, Track }
 import ./torus { Spot, coordinates }
@@ -111,14 +112,16 @@ simd fn judge_track(
   simd512.enable()
 
   from = progress.judged
-  var start: Size = 0, at = progress.judged, last_kept = progress.last_kept
+  long_steps = find_long_steps(track.spots, from, motion.max_step)
+  var passed: Size = 0, start: Size = 0, at = progress.judged, last_kept = progress.last_kept
   for number in 0..=track.lifts.size {
     is_last = number == track.lifts.size
     stroke = track.spots[start..if is_last { track.spots.size } else { track.lifts[number] }]
     end = if is_last { stroke.size - held_back } else { stroke.size }
     while at < end {
       if last_kept is some(kept) and kept + 1 == at {
-        at = skip_short_steps(track.spots[start..], at, end, motion.max_step)
+        while long_steps[passed] < start + at { passed += 1 }
+        at = min(long_steps[passed] - start, end)
         last_kept = at - 1
         if at == end { break }
       }
@@ -144,27 +147,38 @@ simd fn judge_track(
   start
 }
 
-// Returns a place up to `end`, such that each spot from `from` until there is within a step of the
-// one before. It stops short at an edge of the paper, and near the end of `spots`.
-inline fn skip_short_steps(spots: [Spot], from: Size, end: Size, max_step: Int) -> Size {
-  require 1 <= from <= end
-
+// Returns the places, from `from` on, whose spots are more than a step from the one before. A step
+// across an edge of the paper counts as long. The list ends with the number of spots.
+inline fn find_long_steps(spots: [Spot], from: Size, max_step: Int) -> List<Int> {
   limit = u16(min(max_step, 0xffff))
-  var at = from
-  while at < end and at + 32 <= spots.size {
+  var places = List<Int>(), at = max(from, 1)
+  while at + 64 <= spots.size {
     var long: u64 = 0
-    for half in 0..2 {
-      first = at + 16 * half
-      (before, after) =
-        (coordinates(spots[first - 1..first + 15]), coordinates(spots[first..first + 16]))
-      long |= u64(masks.bitmask_x32(k => apart(before[k], after[k]) > limit)) << (32 * half)
+    for quarter in 0..4 {
+      first = at + 16 * quarter
+      before = coordinates(spots[first - 1..first + 15])
+      after = coordinates(spots[first..first + 16])
+      var excess = [u16(0); 32], both = [u32(0); 16]
+      for k in 0..32 { excess[k] = apart(before[k], after[k]).saturating_sub(limit) }
+      for k in 0..16 {
+        both[k] = u32(excess[2 * k]) | (u32(excess[2 * k + 1]) << 16)
+      }
+
+      long |= u64(masks.bitmask_x16(k => both[k] != 0)) << (16 * quarter)
     }
 
-    if long != 0 { return min(at + long.trailing_zeros() / 2, end) }
-    at += 32
+    bits.add_for_each(long, edit places, k => at + k)
+    at += 64
   }
 
-  min(at, end)
+  for i in at..spots.size {
+    if max(apart(spots[i - 1].x, spots[i].x), apart(spots[i - 1].y, spots[i].y)) > limit {
+      places.push(i)
+    }
+  }
+
+  places.push(spots.size)
+  places
 }
 
 inline fn apart(a: u16, b: u16) -> u16 { max(a, b) - min(a, b) }

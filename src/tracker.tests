@@ -29,16 +29,16 @@ test "the verdicts are the plain ones, wherever the text is cut" (line_count: Li
   expect tracker.tally == Tally.of(expected)
 }
 
-test "a step that's one dot too long stops the skipping, in any lane and direction" {
+test "a step that's one dot too long is found, in any lane and direction" {
   (across, down) = each((4, 0), (-4, 0), (0, 4), (0, -4))
-  for at in 1..65 {
-    spots = List.filled_by(65, i => if i < at {
+  for at in 1..80 {
+    spots = List.filled_by(80, i => if i < at {
       Spot { x: u16(9 + i % 2 * 3), y: 9 }
     } else {
       Spot { x: u16(9 + (at - 1) % 2 * 3 + across), y: u16(9 + down) }
     })
 
-    expect skip_short_steps(spots, 1, 65, 3) == at and skip_short_steps(spots, 1, 60, 4) == 60
+    expect find_long_steps(spots, 0, 3) == [at, 80] and find_long_steps(spots, 0, 4) == [80]
   }
 }
 
