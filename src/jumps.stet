@@ -105,7 +105,7 @@ fn Motion.carries_on(self, stroke: [Spot], from: Size, after: Size) -> Bool {
 }
 
 fn Motion.can_move(self, stroke: [Spot], from: Size, to: Size) -> Bool {
-  @torus.distance(stroke[from], stroke[to]) <= (to - from) * @max_step
+  @torus.is_within(stroke[from], stroke[to], (to - from) * @max_step)
 }
 
 // Returns all the spots but the strays.

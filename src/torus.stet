@@ -49,6 +49,15 @@ pub fn Torus.distance(self, a: Spot, b: Spot) -> Int {
   max(apart(a.x, b.x, @width), apart(a.y, b.y, @height))
 }
 
+// It's quicker than `distance` for spots that are far apart, since x alone usually settles it.
+pub inline fn Torus.is_within(self, a: Spot, b: Spot, reach: Int) -> Bool {
+  require @has(a), @has(b)
+  claim result == (@distance(a, b) <= reach)
+
+  (across, down) = ((Int(a.x) - b.x).abs(), (Int(a.y) - b.y).abs())
+  min(across, @width - across) <= reach and min(down, @height - down) <= reach
+}
+
 spec fn short_way(difference: Int, size: Int) -> Int {
   min(difference.abs(), size - difference.abs())
 }
