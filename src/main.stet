@@ -2,18 +2,20 @@
 import cli
 import io
 import ./demo
-import ./jumps { Motion }
+import ./jumps { Motion, Tally }
 import ./listing
 import ./options { Canvas, Doodling, Extent, Judging, Options, Patch }
 import ./paper { DesignError, Paper }
 import ./pen { Pen }
+import ./pieces { Pieces }
 import ./printing
 import ./recording
 import ./redrawing
 import ./relay
 import ./scanner { BadLine, Scanner }
+import ./tape { Tape }
 import ./torus { Spot, Stroke }
-import ./tracker { Mark, Stretch }
+import ./tracker { Stretch }
 
 // How much of the paper is printed unless the user says.
 const screenful = Extent { width: 40, height: 16 }
@@ -77,44 +79,44 @@ fn print_glimpses(sheet: Paper, strokes: [Stroke], doodling: Doodling) {
   print(add => toy.trace(sheet, strokes, line => add(line)))
 }
 
-// Nothing is printed if any line is bad. So a large file is checked first, and the answers to a
-// stream are held until it ends.
 fn locate(sheet: Paper, file: Path?, judging: Judging) {
   (reader, motion) = (Scanner(sheet), Motion { torus: sheet.torus, max_step: judging.max_step })
-  longest = listing.longest_line(sheet.torus)
   tally = reading(() => match recording.open(file) {
-    :large_file(pieces) => {
-      pieces.check(reader)
-      relay.replay(
-        pieces,
-        reader,
-        motion,
-        (),
-        (stretch: Stretch, edit lines: List<u8>) => listing.write(stretch, longest, edit lines),
-        (lines, edit _) => print(add => add(lines)),
-      ).1
-    }
-    :stream(input) => {
-      var held = List<(List<Spot>, List<Mark>)>(), lines = List<u8>()
-      counts = recording.follow(
-        input,
-        reader,
-        motion,
-        stretch => held.push((copy stretch.spots, copy stretch.marks)),
-      )
-      print(add => {
-        for (spots, marks) in held {
-          lines.clear()
-          listing.write(Stretch { spots, marks }, longest, edit lines)
-          add(lines)
-        }
-      })
-
-      counts
-    }
+    :large_file(pieces) => locate_in_file(pieces, reader, motion)
+    :stream(input) => locate_in_stream(input, reader, motion)
   })
 
   io.print_error(tally.summary())
+}
+
+// Nothing is printed if any line is bad, so all of them are checked first.
+fn locate_in_file(file: Pieces, reader: Scanner, motion: Motion) -> Tally {
+  file.check(reader)
+  longest = listing.longest_line(motion.torus)
+  (_, tally) = relay.replay(
+    file,
+    reader,
+    motion,
+    (),
+    (stretch: Stretch, edit lines: List<u8>) => listing.write(stretch, longest, edit lines),
+    (lines, edit _) => print(add => add(lines)),
+  )
+
+  tally
+}
+
+// For the same reason, the answers are held until the stream ends.
+fn locate_in_stream(take input: io.Reader, reader: Scanner, motion: Motion) -> Tally {
+  var held = Tape(), lines = List<u8>()
+  tally = recording.follow(input, reader, motion, stretch => held.add(stretch))
+  longest = listing.longest_line(motion.torus)
+  print(add => held.play(stretch => {
+    lines.clear()
+    listing.write(stretch, longest, edit lines)
+    add(lines)
+  }))
+
+  tally
 }
 
 fn redraw(sheet: Paper, file: Path?, judging: Judging, canvas: Canvas) {

@@ -11,8 +11,9 @@ import ./pieces { Pieces }
 import ./recording
 import ./relay
 import ./scanner { Scanner }
+import ./tape { Tape }
 import ./torus { Spot }
-import ./tracker { Mark, Stretch }
+import ./tracker { Stretch }
 
 // Stops the first reading of a file.
 data WholePaper {}
@@ -66,21 +67,23 @@ pub fn from_stream(
   motion: Motion,
   room: Extent,
 ) -> (Picture?, Tally) {
-  var coverage = Coverage(motion.torus), held = List<(List<Spot>, List<Mark>)>()
+  var coverage = Coverage(motion.torus), held = Tape()
   var started: Sketch? = none
   tally = recording.follow(input, scanner, motion, stretch => {
     if edit started is some(sketch) { return sketch.draw(stretch) }
-    held.push((copy stretch.spots, copy stretch.marks))
+    held.add(stretch)
     stretch.each_kept_run(run => coverage.add(run))
-    if coverage.is_full() { started = sketch_of(replace(edit held, []), coverage, room) }
+    if coverage.is_full() {
+      started = sketch_of(replace(edit held, Tape()), coverage, room)
+    }
   })
 
   sketch = take started else sketch_of(held, coverage, room)
   (sketch?.finish(), tally)
 }
 
-fn sketch_of(held: [(List<Spot>, List<Mark>)], coverage: Coverage, room: Extent) -> Sketch? {
+fn sketch_of(held: Tape, coverage: Coverage, room: Extent) -> Sketch? {
   var sketch = Sketch(try coverage.frame(room.width, room.height))
-  for (spots, marks) in held { sketch.draw(Stretch { spots, marks }) }
+  held.play(stretch => sketch.draw(stretch))
   sketch
 }
