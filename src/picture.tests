@@ -93,3 +93,10 @@ test "vectors divide exactly, all along the widest paper" {
   spots = List.filled_by(65_536, i => torus.wrap(i, -i))
   expect frame.all_pixels(spots) == spots.map(spot => frame.pixel(spot))
 }
+
+test "a sketch has no room for a pixel beyond its last character" {
+  frame = Frame.whole(sheet, 25, 18)
+  sketch = Sketch(frame)
+  expect sketch.has_room_for([frame.pixel(sheet.wrap(0, 0)), frame.pixel(sheet.wrap(-1, -1))])
+  expect not sketch.has_room_for([each(u32(50), u32(72 << 16))])
+}

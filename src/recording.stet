@@ -19,7 +19,11 @@ pub fn open(path: Path?) -> Recording {
   input = io.reader_or_stdin(path)
   if input.size() is some(size) and size > small_file_size {
     opened = if path is some(named) { io.open(named) } else { io.open_stdin() }
-    if take opened is some(file) { return :large_file(Pieces { file, size, piece_size }) }
+
+    // The path may lead to another file by now, so the size is asked for again.
+    if take opened is some(file) {
+      return :large_file(Pieces { size: file.size(), file, piece_size })
+    }
   }
 
   :stream(input)

@@ -51,3 +51,7 @@ test "a recording with nothing to draw has no picture" {
   text = each("\n\n", "00/00/00/00/00\n02/40/03/22/10\n")
   expect_plain_picture(Paper(paper.standard), text, 10, Extent { width: 80, height: 24 })
 }
+
+test "an empty file has no pieces and no picture" {
+  expect_plain_picture(Paper(paper.standard), "", 10, Extent { width: 80, height: 24 })
+}
