@@ -15,6 +15,7 @@
 5. No jump that's too far for the pen goes unflagged.
 6. The decoder never holds the paper. Its tables grow with the paper's sides, and not with its area.
 7. The same options always print the same paper, so paper that's been printed stays readable.
+8. The answers don't depend on the number of cores, or on whether the input is a file or a pipe.
 
 ## Other rules
 - The picture shows the smallest part of the paper that has the whole doodle, even across the edges.
@@ -30,4 +31,6 @@
   stroke of two glimpses that are too far apart, both are strays.
 - Flags don't change the exit code. A line that isn't a glimpse stops the run before anything is
   printed, and spaces around a glimpse are ignored.
-- Strokes are held in memory, at about 10 bytes for each glimpse.
+- `pen` and `demo` hold their strokes in memory, at up to about 10 bytes for each glimpse.
+- A file of over 512 KB is read twice, up to the size that it had at the start, and mustn't be
+  rewritten meanwhile. If it is, `locate` may print some lines and then stop with an error.

@@ -28,8 +28,8 @@ Every column is the same de Bruijn sequence, shifted, and the shifts between nei
 second one. So the shifts inside a window give x, and its place in the column then gives y.
 
 The standard paper has 5 kinds of dot and a window that's 2 wide and 5 high. That makes a square of
-3125 x 3125, or 9,765,625 dots, and the decoder needs only 31 KB of tables. It locates a million
-glimpses in about 0.15 s.
+3125 x 3125, or 9,765,625 dots, and the decoder needs only 31 KB of tables. `locate` and `draw` add
+a 25 KB copy of them for vector instructions.
 
 For another paper, give the same `--kinds K --window WxH` to each command. It will be K^H dots high
 and K^(H(W-1)) wide, and neither may be over 65,536. With W = 2, K has to be odd.
@@ -47,9 +47,30 @@ A misread goes unnoticed if it lands within the pen's reach, or is the only glim
 With 1% of a million glimpses misread on the standard paper, 9,866 of the 9,867 were flagged, and no
 clean one was. Smaller papers and worse pens hide more.
 
+## Speed
+
+These are for 40 million glimpses (600 MB) on the standard paper, on 4 cores with AVX-512.
+`slow/time.sh` measures them, along with some unusual inputs.
+
+| | From a file | From a pipe |
+|-|-|-|
+| `locate` | 0.13 s and 7 MB, or 0.23 s into a file | 0.6 s and 62 MB |
+| `draw` | 0.09 s and 6 MB | 0.5 s and 3 MB |
+
+- A large file is read in pieces, on every core. `locate` reads it twice, first to check it.
+- `draw` also reads it twice, first to find what to show. That stops early if the doodles reach every
+  row and column of the paper, as they do here. Otherwise `draw` takes about twice as long.
+- A pipe is read on one core, and its glimpses are held at about 1.5 bytes each. `draw` stops holding
+  them once they've reached every row and column.
+- Lines of a 2x5 window, as the pen writes them, are decoded 16 at a time. Other windows, and lines
+  with spaces or CR LF, take up to 20 times as long.
+
 ## What's proved and what's tested
 
-Proved, for every paper and for calls that return:
+There are two decoders. The plain one reads a line at a time, and `demo` uses it. `locate` and `draw`
+use a fast one, which is only tested to give the same answers.
+
+Proved of the plain decoder, for every paper and for calls that return:
 
 - A cleanly seen window is located exactly where it came from, even across the edges, so no window is
   on the paper twice. Any window is located somewhere on the paper. These rest on two facts that are
@@ -61,6 +82,8 @@ Proved, for every paper and for calls that return:
 
 Only tested:
 
+- The fast decoder gives the plain one's positions, flags, picture and errors, wherever its input is
+  cut and in whatever order the cores finish. So the rules above are only tested for `locate` and `draw`.
 - Every possible window is on the paper, and is located without a panic. That's tried on all the
   windows of the standard paper and of nine small ones. Every allowed design passes the two checks.
 - A misread dot gives a wrong position, and it's the misread glimpse that gets the flag.

@@ -42,6 +42,8 @@ fn parse(line: [u8], design: Design, edit window: [u8]) {
 
 // Turns lines into strokes as they arrive. Every blank line starts a stroke, even if that leaves an
 // empty one, so the strokes can be printed line for line with the input.
+//
+// This is the plain decoder, which the demo uses, and which `Scanner` is tested against.
 pub type Decoder { pub readonly strokes: List<Stroke>, window: List<u8> }
 
 pub fn Decoder.new(paper: Paper) -> Decoder {

@@ -18,7 +18,8 @@ pub data Sighting { spot: Spot, verdict: Verdict }
 
 pub data Motion { torus: Torus, max_step: Side }
 
-// The pen may go anywhere while it's lifted, so each stroke is judged by itself.
+// The pen may go anywhere while it's lifted, so each stroke is judged by itself. The demo uses
+// this, and `Tracker` is tested against it.
 pub fn Motion.judge_all(self, strokes: [Stroke]) -> List<List<Sighting>> {
   strokes.map(stroke => @judge(stroke))
 }
