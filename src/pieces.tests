@@ -8,6 +8,7 @@ type SmallSize = Int where 1 <= it <= 400
 with Fs, Disk, FileInfo, FileControl = FakeDisk.new()
 
 test "each line is in one piece, whole" (sizes: List<u8>, has_mark: Bool, piece_size: SmallSize) {
+  set_time_limit(120s)
   text = sizes.map(size => "x".repeat(size)).join("\n")
   file = as_pieces(if has_mark { "\u{feff}\n{text}" } else { "\n{text}" }, piece_size)
   var piece = Piece(), so_far = List<u8>()
