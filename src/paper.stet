@@ -22,6 +22,11 @@ pub type Kinds = Int where 2 <= it <= 10
 
 pub data Design { kinds: Kinds, columns: Side, rows: Side }
 
+// Whether these dots are the right number, and the right kinds, to be a window.
+pub spec fn Design.allows(self, window: [u8]) -> Bool {
+  window.size == @columns * @rows and every dot in window { dot < @kinds }
+}
+
 // A square of nearly ten million dots.
 pub const standard = Design { kinds: 5, columns: 2, rows: 5 }
 
@@ -49,6 +54,8 @@ pub type Paper {
   }
 
 pub fn Paper.new(design: Design) -> Paper {
+  claim if succeeds { result.design == design }
+
   if design.columns == 1 { fail DesignError.one_column }
 
   // The edges only join if all the shifts add up to a multiple of the height. With two columns they
@@ -82,6 +89,9 @@ pub fn Paper.new(design: Design) -> Paper {
 pub fn Paper.window_size(self) -> Size { @design.columns * @design.rows }
 
 pub fn Paper.table_bytes(self) -> Int {
+  // The tables grow with the paper's sides, and not with its area.
+  claim result == 4 * @torus.height + 6 * @torus.width
+
   @column.table_bytes() + @shifts.table_bytes() + 2 * @offsets.size
 }
 
@@ -140,6 +150,9 @@ pub fn Paper.locate(self, window: [u8]) -> Spot {
     if @shows(spot, window) { result == spot }
   }
 
+  // Every possible window is on the paper, at the spot that's returned.
+  claim if @design.allows(window) { @shows(result, window) }
+
   first = @column_place(window, 0)
   var previous = first, shift_code = 0
   for column in 1..@design.columns {
@@ -150,11 +163,34 @@ pub fn Paper.locate(self, window: [u8]) -> Spot {
       }
     }
 
+    invariant every spot: Spot {
+      if @design.allows(window)
+          and @torus.has(spot)
+          and first == @place_under(spot.x, spot.y)
+          and shift_code == word_code(@shifts.digits, @torus.height, spot.x, column - 1) {
+        previous == @place_under(spot.x + column - 1, spot.y) and every done in 0..column {
+          @has_column(window, done, @place_under(spot.x + done, spot.y))
+        }
+      }
+    }
+
     prove every spot: Spot { @is_shifted(spot.x + column - 1, spot.y) } by {
       shift_between_columns(self, spot.x + column - 1, spot.y)
     }
 
     place = @column_place(window, column)
+    prove every spot: Spot {
+      @shifts.ends_in(spot.x, column - 1, shift_code, forward(previous, place, @torus.height))
+    } by {
+      sequence.split_code(
+        @shifts,
+        spot.x,
+        column - 1,
+        shift_code,
+        forward(previous, place, @torus.height),
+      )
+    }
+
     shift_code = shift_code * @torus.height + forward(previous, place, @torus.height)
     previous = place
   }
@@ -174,7 +210,19 @@ pub fn Paper.locate(self, window: [u8]) -> Spot {
     row_from_place(self, spot)
   }
 
-  Spot { x: u16(x), y: u16(forward(@offsets[x], first, @torus.height)) }
+  found = Spot { x: u16(x), y: u16(forward(@offsets[x], first, @torus.height)) }
+  prove first == @place_under(found.x, found.y)
+  prove if @design.allows(window) { @shows(found, window) } by {
+    shown_by_columns(self, found, window)
+  }
+
+  found
+}
+
+// A window with any dots misread is located somewhere on the paper, but never where the pen was.
+pub proof fn misread_is_elsewhere(paper: Paper, spot: Spot, clean: [u8], seen: [u8]) {
+  require paper.shows(spot, clean), paper.design.allows(seen), seen != clean
+  claim if paper.locate(seen) returns found { paper.torus.has(found) and found != spot }
 }
 
 // Returns where one column of the window is in the column sequence.
@@ -184,12 +232,27 @@ pub fn Paper.column_place(self, window: [u8], column: Size) -> Int {
     if @shows(spot, window) { result == @place_under(spot.x + column, spot.y) }
   }
 
+  claim 0 <= result < @torus.height
+  claim if @design.allows(window) { @has_column(window, column, result) }
+
   var code = 0
   for row in 0..@design.rows {
     invariant every spot: Spot {
       if @shows(spot, window) {
         code == word_code(@column.digits, @design.kinds, @place_under(spot.x + column, spot.y), row)
       }
+    }
+
+    invariant every place in 0..@torus.height {
+      if @design.allows(window) and code == word_code(@column.digits, @design.kinds, place, row) {
+        every done in 0..row { @has_dot(window, column, done, place) }
+      }
+    }
+
+    prove every place in 0..@torus.height {
+      @column.ends_in(place, row, code, window[row * @design.columns + column])
+    } by {
+      sequence.split_code(@column, place, row, code, window[row * @design.columns + column])
     }
 
     prove every spot: Spot {

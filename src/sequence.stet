@@ -16,6 +16,7 @@ pub type Sequence {
   places: List<u16>,  // Where each word starts, by its code.
 }
   claim 1 <= @digits.size <= max_size and every digit in @digits { digit < @base }
+  claim @places.size == @digits.size == @base.power(@order)
 
   // Every word is found where it starts, so no word appears twice.
   claim every place in 0..@digits.size {
@@ -28,6 +29,8 @@ spec fn is_found(places: [u16], code: Int, place: Int) -> Bool {
 
 // The code of the word of this length that starts at a place in the loop.
 pub spec fn word_code(digits: [u16], base: Int, place: Int, length: Int) -> Int {
+  claim if base >= 0 { result >= 0 }
+
   if length <= 0 or digits.size == 0 or place < 0 { return 0 }
   word_code(digits, base, place, length - 1) * base + digits[(place + length - 1) % digits.size]
 }
@@ -116,7 +119,44 @@ pub fn Sequence.place_of(self, code: Int) -> Int {
     if code == word_code(@digits, @base, place, @order) { result == place }
   }
 
+  // Every code has a word, so that a table's entry is never just a filler.
+  claim 0 <= result < @digits.size and word_code(@digits, @base, result, @order) == code
+
+  proof has_every_word(self, code)
   @places[code]
 }
 
+// There are as many places as words, and no two places have the same one.
+proof fn has_every_word(sequence: Sequence, code: Int) {
+  claim if 0 <= code < sequence.places.size {
+    any place in 0..sequence.digits.size {
+      word_code(sequence.digits, sequence.base, place, sequence.order) == code
+    }
+  }
+
+  pigeonhole_in_range(
+    range_list(0, sequence.digits.size),
+    place => word_code(sequence.digits, sequence.base, place, sequence.order),
+    0,
+    sequence.digits.size,
+  )
+}
+
 pub fn Sequence.table_bytes(self) -> Int { 2 * (@digits.size + @places.size) }
+
+// If a word's code is `front` and then the digit `last`, then so is the word.
+pub spec fn Sequence.ends_in(self, place: Int, length: Int, front: Int, last: Int) -> Bool {
+  if place >= 0
+      and length >= 0
+      and 0 <= last < @base
+      and front * @base + last == word_code(@digits, @base, place, length + 1) {
+    front == word_code(@digits, @base, place, length)
+      and last == @digits[(place + length) % @digits.size]
+  } else {
+    true
+  }
+}
+
+pub proof fn split_code(sequence: Sequence, place: Int, length: Int, front: Int, last: Int) {
+  claim sequence.ends_in(place, length, front, last)
+}

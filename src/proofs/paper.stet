@@ -50,3 +50,44 @@ proof fn row_from_place(paper: Paper, spot: Spot) {
   claim wrapped(paper.place_under(spot.x, spot.y) - paper.offsets[spot.x], paper.torus.height)
     == spot.y
 }
+
+// Whether a window's dot is the one that's `row` places after this one in the column sequence.
+spec fn Paper.has_dot(self, window: [u8], column: Int, row: Int, place: Int) -> Bool {
+  place + row >= 0
+    and window.get(row * @design.columns + column) is some(dot)
+    and dot == @column.digits[(place + row) % @torus.height]
+}
+
+// Whether a window's column is the word at this place in the column sequence.
+spec fn Paper.has_column(self, window: [u8], column: Int, place: Int) -> Bool {
+  every row in 0..@design.rows { @has_dot(window, column, row, place) }
+}
+
+// A spot shows a window if it has each of its columns.
+proof fn shown_by_columns(paper: Paper, spot: Spot, window: [u8]) {
+  require paper.torus.has(spot), paper.design.allows(window)
+  require every column in 0..paper.design.columns {
+    paper.has_column(window, column, paper.place_under(spot.x + column, spot.y))
+  }
+
+  claim paper.shows(spot, window)
+
+  columns = paper.design.columns
+  prove every at in 0..window.size {
+    window[at]
+      == paper.column.digits[paper.place_under(spot.x + at % columns, spot.y + at / columns)]
+  } by {
+    prove paper.has_column(window, at % columns, paper.place_under(spot.x + at % columns, spot.y))
+    prove paper.has_dot(
+      window,
+      at % columns,
+      at / columns,
+      paper.place_under(spot.x + at % columns, spot.y),
+    )
+    add_remainder(
+      spot.y + paper.offsets[(spot.x + at % columns) % paper.torus.width],
+      at / columns,
+      paper.torus.height,
+    )
+  }
+}
