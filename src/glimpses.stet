@@ -1,18 +1,58 @@
 // What the pen sends, as text. Each line is one glimpse, which is the window's rows from the top
 // with a slash between them, and a digit for each dot, as in 01/24/30/11/42. A blank line means
 // that the pen was lifted.
+part proofs/glimpses
+
 import ./paper { Design, Paper }
-import ./torus { Stroke }
+import ./torus { Spot, Stroke }
 
 pub table Problem | message: LogLine {
   wrong_shape     | "the glimpse isn't the shape of the window"
   unknown_dot     | "the glimpse has a dot that isn't one of the paper's kinds"
 }
 
+// Whether this text, with nothing around it, is the glimpse of this window.
+pub spec fn spells(text: [u8], design: Design, window: [u8]) -> Bool {
+  design.allows(window)
+    and text.size == design.rows * (design.columns + 1) - 1
+    and every row in 0..design.rows { spells_row(text, design, window, row, design.columns) }
+}
+
+// Whether the text has the slash before a row, and so many of the row's digits.
+pub spec fn spells_row(text: [u8], design: Design, window: [u8], row: Int, count: Int) -> Bool {
+  start = row * (design.columns + 1)
+  (row == 0 or text.get(start - 1) == '/') and every column in 0..count {
+    window.get(row * design.columns + column) is some(dot)
+      and text.get(start + column) is some(digit)
+      and digit == '0' + dot
+  }
+}
+
 pub fn write(window: [u8], design: Design, edit out: List<u8>) {
+  // It adds one line, which spells the window.
+  spec start = old out.size
+  claim (old out).is_prefix_of(out) and out.size > start and out.last() == '\n'
+  claim if design.allows(window) { spells(out[start..out.size - 1], design, window) }
+
   for row in 0..design.rows {
+    invariant (old out).is_prefix_of(out)
+      and out.size == start + max(row * (design.columns + 1) - 1, 0)
+    invariant every done in 0..row {
+      spells_row(out[start..], design, window, done, design.columns)
+    }
+
     if row > 0 { out.push('/') }
-    for column in 0..design.columns { out.push('0' + window[row * design.columns + column]) }
+    for column in 0..design.columns {
+      invariant (old out).is_prefix_of(out)
+        and out.size == start + row * (design.columns + 1) + column
+      invariant every done in 0..row {
+        spells_row(out[start..], design, window, done, design.columns)
+      }
+
+      invariant spells_row(out[start..], design, window, row, column)
+
+      out.push('0' + window[row * design.columns + column])
+    }
   }
 
   out.push('\n')
@@ -20,23 +60,66 @@ pub fn write(window: [u8], design: Design, edit out: List<u8>) {
 
 // Fills the window from a line, or returns false if the line is blank.
 pub fn read_line(line: [u8], design: Design, edit window: [u8]) -> Bool {
+  proved require window.size == design.columns * design.rows
+  claim if line.trim().is_empty() {
+    succeeds and not result
+  } else {
+    fails or result and spells(line.trim(), design, window)
+  }
+
+  // Every glimpse is accepted, and reads back as the window that it spells.
+  claim every written: List<u8> {
+    if spells(line.trim(), design, written) { succeeds and window == written }
+  }
+
   glimpse = line.trim()
   if glimpse.is_empty() { return false }
   parse(glimpse, design, edit window)
   true
 }
 
+// A line that `write` wrote is one that `read_line` accepts.
+pub proof fn newline_is_ignored(line: [u8], design: Design, window: [u8]) {
+  require line.last() == '\n', spells(line[..line.size - 1], design, window)
+  claim line.trim() == line[..line.size - 1]
+
+  text = line[..line.size - 1]
+  prove spells_row(text, design, window, 0, design.columns) and text[0] >= '0'
+  prove spells_row(text, design, window, design.rows - 1, design.columns)
+  prove window.get((design.rows - 1) * design.columns + (design.columns - 1)) is not none
+    and text[text.size - 1] >= '0'
+}
+
 fn parse(line: [u8], design: Design, edit window: [u8]) {
+  proved require window.size == design.columns * design.rows
+  claim if succeeds { spells(line, design, window) }
+  claim every written: List<u8> {
+    if spells(line, design, written) { succeeds and window == written }
+  }
+
   stride = design.columns + 1
   if line.size != design.rows * stride - 1 { fail Problem.wrong_shape }
   for row in 0..design.rows {
+    invariant every done in 0..row { spells_row(line, design, window, done, design.columns) }
+    invariant every at in 0..row * design.columns { window[at] < design.kinds }
+
     if row > 0 and line[row * stride - 1] != '/' { fail Problem.wrong_shape }
     for column in 0..design.columns {
+      invariant every done in 0..row { spells_row(line, design, window, done, design.columns) }
+      invariant spells_row(line, design, window, row, column)
+      invariant every at in 0..row * design.columns + column { window[at] < design.kinds }
+
       byte = line[row * stride + column]
       if byte == '/' { fail Problem.wrong_shape }
       if byte < '0' or byte - '0' >= design.kinds { fail Problem.unknown_dot }
       window[row * design.columns + column] = byte - '0'
     }
+  }
+
+  prove every written: List<u8> {
+    if spells(line, design, written) { window == written }
+  } by {
+    spells_one_window(line, design, window, written)
   }
 }
 
@@ -51,6 +134,8 @@ pub fn Decoder.new(paper: Paper) -> Decoder {
 }
 
 pub fn Decoder.add_line(edit self, paper: Paper, line: [u8]) {
+  require @window.size == paper.window_size()
+
   glimpse = line.trim()
   if glimpse.is_empty() {
     @strokes.push(Stroke())

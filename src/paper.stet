@@ -143,6 +143,8 @@ pub fn Paper.look(self, spot: Spot, edit window: [u8]) {
 // Returns the one spot that has this window.
 pub fn Paper.locate(self, window: [u8]) -> Spot {
   require window.size == @window_size()
+  proved require @design.allows(window)
+  claim never panics
   claim @torus.has(result)
 
   // A clean window decodes to where it came from, even if it lies across the edges.
@@ -151,11 +153,12 @@ pub fn Paper.locate(self, window: [u8]) -> Spot {
   }
 
   // Every possible window is on the paper, at the spot that's returned.
-  claim if @design.allows(window) { @shows(result, window) }
+  claim @shows(result, window)
 
   first = @column_place(window, 0)
   var previous = first, shift_code = 0
   for column in 1..@design.columns {
+    invariant 0 <= shift_code < Int(@torus.height).power(column - 1)
     invariant every spot: Spot {
       if @shows(spot, window) {
         previous == @place_under(spot.x + column - 1, spot.y)
@@ -164,8 +167,7 @@ pub fn Paper.locate(self, window: [u8]) -> Spot {
     }
 
     invariant every spot: Spot {
-      if @design.allows(window)
-          and @torus.has(spot)
+      if @torus.has(spot)
           and first == @place_under(spot.x, spot.y)
           and shift_code == word_code(@shifts.digits, @torus.height, spot.x, column - 1) {
         previous == @place_under(spot.x + column - 1, spot.y) and every done in 0..column {
@@ -179,19 +181,13 @@ pub fn Paper.locate(self, window: [u8]) -> Spot {
     }
 
     place = @column_place(window, column)
-    prove every spot: Spot {
-      @shifts.ends_in(spot.x, column - 1, shift_code, forward(previous, place, @torus.height))
-    } by {
-      sequence.split_code(
-        @shifts,
-        spot.x,
-        column - 1,
-        shift_code,
-        forward(previous, place, @torus.height),
-      )
+    shift = forward(previous, place, @torus.height)
+    prove every spot: Spot { @shifts.ends_in(spot.x, column - 1, shift_code, shift) } by {
+      sequence.split_code(@shifts, spot.x, column - 1, shift_code, shift)
     }
 
-    shift_code = shift_code * @torus.height + forward(previous, place, @torus.height)
+    proof power_grows_with_exponent(@torus.height, column, @design.columns - 1)
+    shift_code = shift_code * @torus.height + shift
     previous = place
   }
 
@@ -212,17 +208,23 @@ pub fn Paper.locate(self, window: [u8]) -> Spot {
 
   found = Spot { x: u16(x), y: u16(forward(@offsets[x], first, @torus.height)) }
   prove first == @place_under(found.x, found.y)
-  prove if @design.allows(window) { @shows(found, window) } by {
-    shown_by_columns(self, found, window)
-  }
+  prove @shows(found, window) by { shown_by_columns(self, found, window) }
 
   found
+}
+
+// No window is on the paper twice.
+pub proof fn shown_once(paper: Paper, a: Spot, b: Spot, window: [u8]) {
+  require paper.shows(a, window), paper.shows(b, window)
+  claim a == b
+
+  prove paper.locate(window) == a
 }
 
 // A window with any dots misread is located somewhere on the paper, but never where the pen was.
 pub proof fn misread_is_elsewhere(paper: Paper, spot: Spot, clean: [u8], seen: [u8]) {
   require paper.shows(spot, clean), paper.design.allows(seen), seen != clean
-  claim if paper.locate(seen) returns found { paper.torus.has(found) and found != spot }
+  claim paper.torus.has(paper.locate(seen)) and paper.locate(seen) != spot
 }
 
 // Returns where one column of the window is in the column sequence.
@@ -237,6 +239,7 @@ pub fn Paper.column_place(self, window: [u8], column: Size) -> Int {
 
   var code = 0
   for row in 0..@design.rows {
+    invariant if @design.allows(window) { 0 <= code < Int(@design.kinds).power(row) }
     invariant every spot: Spot {
       if @shows(spot, window) {
         code == word_code(@column.digits, @design.kinds, @place_under(spot.x + column, spot.y), row)
@@ -264,6 +267,7 @@ pub fn Paper.column_place(self, window: [u8], column: Size) -> Int {
       dot_in_column(self, spot, window, column, row)
     }
 
+    proof power_grows_with_exponent(@design.kinds, row + 1, @design.rows)
     code = code * @design.kinds + window[row * @design.columns + column]
   }
 

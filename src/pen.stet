@@ -34,6 +34,12 @@ pub fn Pen.trace<E>(edit self, paper: Paper, strokes: [Stroke], send: fn([u8]) f
 }
 
 fn Pen.glimpse(edit self, paper: Paper, spot: Spot) {
+  // The pen sees what's under it, unless it counts a misread. Then it sees some other window.
+  claim if paper.torus.has(spot) {
+    paper.design.allows(@window)
+      and paper.shows(spot, @window) == (@misread_count == old @misread_count)
+  }
+
   paper.look(spot, edit @window)
   if not @rng.chance(@misread / 100.0) { return }
 

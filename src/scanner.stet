@@ -112,6 +112,8 @@ pub fn Scanner.check(self, text: [u8]) -> Size {
 
 // Moves past one line. Returns false if it's blank, and otherwise fills the window.
 fn Scanner.read_line(self, text: [u8], edit at: Size, number: Size, edit window: [u8]) -> Bool {
+  proved require window.size == @paper.window_size()
+
   line = text[at..at + text[at..].find_or_end('\n')]
   at += line.size + 1
   glimpses.read_line(line, @paper.design, edit window) catch problem {
