@@ -27,6 +27,13 @@ pub spec fn Design.allows(self, window: [u8]) -> Bool {
   window.size == @columns * @rows and every dot in window { dot < @kinds }
 }
 
+// The number that the top dots of a window's column spell.
+pub spec fn Design.column_code(self, window: [u8], column: Int, rows: Int) -> Int {
+  if rows <= 0 { return 0 }
+  @column_code(window, column, rows - 1) * @kinds
+    + (window.get((rows - 1) * @columns + column) else 0)
+}
+
 // A square of nearly ten million dots.
 pub const standard = Design { kinds: 5, columns: 2, rows: 5 }
 
@@ -155,6 +162,13 @@ pub fn Paper.locate(self, window: [u8]) -> Spot {
   // Every possible window is on the paper, at the spot that's returned.
   claim @shows(result, window)
 
+  // This is the arithmetic that `Scanner` does in vectors.
+  claim if @design.columns == 2 {
+    (left, right) = (@column_place(window, 0), @column_place(window, 1))
+    result.x == @x_of_shifts(forward(left, right, @torus.height))
+      and result.y == forward(@offset(result.x), left, @torus.height)
+  }
+
   first = @column_place(window, 0)
   var previous = first, shift_code = 0
   for column in 1..@design.columns {
@@ -230,16 +244,20 @@ pub proof fn misread_is_elsewhere(paper: Paper, spot: Spot, clean: [u8], seen: [
 // Returns where one column of the window is in the column sequence.
 pub fn Paper.column_place(self, window: [u8], column: Size) -> Int {
   require window.size == @window_size(), column < @design.columns
+  proved require @design.allows(window)
+  claim never panics
   claim every spot: Spot {
     if @shows(spot, window) { result == @place_under(spot.x + column, spot.y) }
   }
 
+  claim result == @place_of_column(@design.column_code(window, column, @design.rows))
   claim 0 <= result < @torus.height
-  claim if @design.allows(window) { @has_column(window, column, result) }
+  claim @has_column(window, column, result)
 
   var code = 0
   for row in 0..@design.rows {
-    invariant if @design.allows(window) { 0 <= code < Int(@design.kinds).power(row) }
+    invariant code == @design.column_code(window, column, row)
+    invariant 0 <= code < Int(@design.kinds).power(row)
     invariant every spot: Spot {
       if @shows(spot, window) {
         code == word_code(@column.digits, @design.kinds, @place_under(spot.x + column, spot.y), row)
@@ -247,7 +265,7 @@ pub fn Paper.column_place(self, window: [u8], column: Size) -> Int {
     }
 
     invariant every place in 0..@torus.height {
-      if @design.allows(window) and code == word_code(@column.digits, @design.kinds, place, row) {
+      if code == word_code(@column.digits, @design.kinds, place, row) {
         every done in 0..row { @has_dot(window, column, done, place) }
       }
     }

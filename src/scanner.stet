@@ -2,10 +2,13 @@
 //
 // A *usual* line is a glimpse of a 2x5 window, just as the pen writes it. Those are checked and
 // located 16 at a time, in vectors. Any other line, even one with a space after it, is read alone.
+part proofs/scanner
+
 import masks
 import cpu/simd
 import cpu/simd512
 import ./glimpses { Problem }
+import ./meaning { Line, line_of, lines_in }
 import ./paper { Paper }
 import ./torus { Spot }
 
@@ -43,6 +46,7 @@ pub fn BadLine.after(self, line_count: Size) -> BadLine {
 }
 
 pub type Scanner { paper: read Paper, vectors: Vectors? }
+  claim if @vectors is some(vectors) { identical(vectors.paper, @paper) }
 
 // The paper's tables, in the form that vectors look things up in.
 type Vectors {
@@ -50,7 +54,15 @@ type Vectors {
   leeway: [u8; 64],    // How far each byte may be above its `lowest_bytes`.
   places: List<u32>,   // A column's place in the column sequence, by its code.
   columns: List<u32>,  // By a shift: its x in the low half, and that column's offset in the high.
+  paper: ProofOnly<Paper>,
 } where 1 <= places.size <= 65_535, columns.size == places.size
+  claim @paper.design.columns == 2 and @paper.design.rows == 5 and @kinds == @paper.design.kinds
+  claim @places.size == @paper.torus.height
+  claim every at in 0..64 { @leeway[at] == leeway_at(at, @kinds) }
+  claim every code, place in @places { place == @paper.place_of_column(code) }
+  claim every shift, column in @columns {
+    column & 0xffff == @paper.x_of_shifts(shift) and column >> 16 == @paper.offset(column & 0xffff)
+  }
 
 pub fn Scanner.new(paper: Paper) -> Scanner {
   is_2x5 = paper.design.columns == 2 and paper.design.rows == 5
@@ -58,6 +70,9 @@ pub fn Scanner.new(paper: Paper) -> Scanner {
 }
 
 fn Vectors.new(paper: Paper) -> Vectors {
+  proved require paper.design.columns == 2 and paper.design.rows == 5
+  claim identical(result.paper, paper)
+
   kinds = u8(paper.design.kinds)
   Vectors {
     kinds,
@@ -71,6 +86,7 @@ fn Vectors.new(paper: Paper) -> Vectors {
       x = paper.x_of_shifts(shift)
       u32(x | (paper.offset(x) << 16))
     }),
+    paper: proof_only(paper),
   }
 }
 
@@ -188,6 +204,7 @@ type Batch = [u8; 256]
 
 inline fn load_batch(text: [u8]) -> Batch {
   require text.size == batch_reach
+  claim is_loaded(result, text)
 
   var batch = [u8(0); 256]
   for quarter in 0..4 {
@@ -202,9 +219,24 @@ inline fn load_batch(text: [u8]) -> Batch {
 inline fn line_start(line: Int) -> Int { line / 4 * 64 + line % 4 * line_size }
 
 inline fn Vectors.is_all_usual(self, batch: Batch) -> Bool {
+  claim if result {
+    every line in 0..batch_lines { @is_usual(batch, line) }
+  }
+
   var highest = [u8(0); 64]
   for quarter in 0..4 {
+    invariant every done in 0..quarter {
+      every k in 0..64 { batch[64 * done + k] <= highest[k] }
+    }
+
     for k in 0..64 { highest[k] = max(highest[k], batch[64 * quarter + k]) }
+  }
+
+  prove if every k in 0..64 { highest[k] <= @leeway[k] } {
+    every line in 0..batch_lines { @is_usual(batch, line) }
+  } by {
+    prove @has_usual_bytes(batch, 0, batch_size)
+    usual_bytes_make_usual_lines(self, batch, batch_size)
   }
 
   masks.bitmask_x64(k => highest[k] > @leeway[k]) == 0
@@ -212,18 +244,31 @@ inline fn Vectors.is_all_usual(self, batch: Batch) -> Bool {
 
 // Returns how many lines come before the first unusual one, in a way that takes no branch.
 inline fn Vectors.count_usual(self, batch: Batch) -> Size {
+  claim result <= batch_lines and every line in 0..result { @is_usual(batch, line) }
+
   var usual_bytes: Size = 0
   for quarter in reverse 0..4 {
+    invariant usual_bytes <= (4 - quarter) * four_lines
+    invariant @has_usual_bytes(batch, quarter, quarter * four_lines + usual_bytes)
+
     unusual = masks.bitmask_x64(k => batch[64 * quarter + k] > @leeway[k])
     usual_bytes = min(unusual.trailing_zeros(), four_lines) + Int(unusual == 0) * usual_bytes
   }
 
+  proof usual_bytes_make_usual_lines(self, batch, usual_bytes)
   usual_bytes / line_size
 }
 
 // Returns the code of each line's left column, and then of its right. Those of an unusual line mean
 // nothing, and may wrap.
 inline fn Vectors.column_codes(self, batch: Batch) -> [i32; 32] {
+  claim every line in 0..batch_lines {
+    if @is_usual(batch, line) {
+      result[2 * line] == @code_at(batch, line_start(line))
+        and result[2 * line + 1] == @code_at(batch, line_start(line) + 1)
+    }
+  }
+
   kinds = u16(@kinds)
   (upper_weight, lower_weight) = (i16.wrap(kinds *% kinds *% kinds), i16(kinds))
   var codes = [i32(0); 32]
@@ -261,6 +306,9 @@ inline fn Vectors.column_codes(self, batch: Batch) -> [i32; 32] {
 // whose spot is thrown away.
 inline fn Vectors.locate(self, codes: [i32; 32], edit spots: [Spot]) {
   require spots.size == batch_lines
+  claim every line in 0..batch_lines {
+    if @spot_for(codes[2 * line], codes[2 * line + 1]) is some(spot) { spots[line] == spot }
+  }
 
   (places, columns) = (@places[..], @columns[..])
   (height, last) = (u32(places.size), u32(u16(places.size - 1)))

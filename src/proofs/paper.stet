@@ -91,3 +91,12 @@ proof fn shown_by_columns(paper: Paper, spot: Spot, window: [u8]) {
     )
   }
 }
+
+pub proof fn code_is_in_range(paper: Paper, window: [u8], column: Int) {
+  require paper.design.allows(window)
+  claim 0 <= paper.design.column_code(window, column, paper.design.rows) < paper.torus.height
+
+  prove every rows in 0..=paper.design.rows {
+    0 <= paper.design.column_code(window, column, rows) < Int(paper.design.kinds).power(rows)
+  }
+}
