@@ -5,6 +5,11 @@ import ./torus { Spot }
 
 pub spec type Line = blank | glimpse(Spot) | bad
 
+pub spec fn as_lines(spots: [Spot]) -> List<Line> { spots.map(spot => Line.glimpse(spot)) }
+
+// Whether a line starts here, or would if the text went on.
+pub spec fn is_line_start(text: [u8], at: Int) -> Bool { at == 0 or text.get(at - 1) == '\n' }
+
 // Only the last line may lack its newline.
 pub spec fn lines_in(paper: Paper, text: [u8]) -> List<Line> {
   decreases text.size
@@ -75,4 +80,34 @@ pub proof fn lines_join(paper: Paper, front: [u8], back: [u8]) {
       and (front + back)[end + 1..] == front[end + 1..] + back
     lines_join(paper, front[end + 1..], back)
   }
+}
+
+pub proof fn lines_carry_on(paper: Paper, text: [u8], start: Int, end: Int) {
+  require 0 <= start <= end <= text.size, is_line_start(text, start)
+  claim lines_in(paper, text[..end])
+    == lines_in(paper, text[..start]) + lines_in(paper, text[start..end])
+
+  prove text[..end] == text[..start] + text[start..end]
+
+  lines_join(paper, text[..start], text[start..end])
+}
+
+// What the line that starts here adds, and where it is among all of the text's.
+pub proof fn next_line(paper: Paper, text: [u8], start: Int) {
+  require 0 <= start < text.size, is_line_start(text, start)
+
+  spec end = start + text[start..].find_or_end('\n')
+  spec before = lines_in(paper, text[..start])
+  claim lines_in(paper, text[..min(end + 1, text.size)])
+    == before + [line_of(paper, text[start..end])]
+  claim (before + [line_of(paper, text[start..end])]).is_prefix_of(lines_in(paper, text))
+
+  line = text[start..min(end + 1, text.size)]
+  prove every k in 0..line.size { line[k] == text[start..][k] }
+  prove end == text.size or line[end - start] == '\n'
+  prove line.find_or_end('\n') == end - start
+  prove line[..end - start] == text[start..end] == text[start..][..end - start]
+  prove lines_in(paper, line) == [line_of(paper, text[start..end])]
+  lines_carry_on(paper, text, start, min(end + 1, text.size))
+  lines_carry_on(paper, text, start, text.size)
 }

@@ -106,10 +106,20 @@ pub fn Paper.table_bytes(self) -> Int {
 pub fn Paper.offset(self, x: Size) -> Int { @offsets[x % @torus.width] }
 
 // Returns the place in the column sequence of the column of dots that has this code.
-pub fn Paper.place_of_column(self, code: Int) -> Int { @column.place_of(code) }
+pub fn Paper.place_of_column(self, code: Int) -> Int {
+  proved require 0 <= code < @torus.height
+  claim never panics
+
+  @column.place_of(code)
+}
 
 // Returns the x of the windows whose shifts have this code.
-pub fn Paper.x_of_shifts(self, code: Int) -> Int { @shifts.place_of(code) }
+pub fn Paper.x_of_shifts(self, code: Int) -> Int {
+  proved require 0 <= code < @torus.width
+  claim never panics
+
+  @shifts.place_of(code)
+}
 
 // Returns the kind of a dot. The pattern repeats beyond the right and bottom edges.
 pub fn Paper.dot(self, x: Size, y: Size) -> u8 {

@@ -8,7 +8,7 @@ import masks
 import cpu/simd
 import cpu/simd512
 import ./glimpses { Problem }
-import ./meaning { Line, line_of, lines_in }
+import ./meaning { Line, as_lines, is_line_start, line_of, lines_in }
 import ./paper { Paper }
 import ./torus { Spot }
 
@@ -35,10 +35,35 @@ pub data Track { spots: List<Spot> = [], lifts: List<Size> = [] }
 
 fn Track.line_count(self) -> Size { @spots.size + @lifts.size }
 
-fn Track.lift(edit self) { @lifts.push(@spots.size) }
+pub spec fn Track.is_in_order(self) -> Bool { are_in_order(@lifts, 0, @spots.size) }
+
+// The lines that it stands for.
+pub spec fn Track.lines(self) -> List<Line> { lines_from(@spots, 0, @lifts) }
+
+// Whether this is an earlier track with these lines added.
+pub spec fn Track.extends(self, earlier: Track, added: [Line]) -> Bool {
+  @is_in_order()
+    and earlier.spots.is_prefix_of(@spots)
+    and (every at in earlier.lifts.size..@lifts.size { @lifts[at] >= earlier.spots.size })
+    and @spots.size + @lifts.size == earlier.spots.size + earlier.lifts.size + added.size
+    and @lines() == earlier.lines() + added
+    and not added.has(:bad)
+}
+
+fn Track.lift(edit self) {
+  proved require @is_in_order()
+  claim @extends(old self, [Line.blank])
+
+  proof one_more_lift(@spots, 0, @lifts, @spots.size)
+  @lifts.push(@spots.size)
+}
 
 // The first line of a text is number 1.
 pub data BadLine { number: Size, problem: Problem }
+
+pub spec fn BadLine.is_first_in(self, lines: [Line]) -> Bool {
+  lines.get(@number - 1) == Line.bad and not lines[..@number - 1].has(:bad)
+}
 
 // Counts from some earlier lines instead.
 pub fn BadLine.after(self, line_count: Size) -> BadLine {
@@ -90,19 +115,43 @@ fn Vectors.new(paper: Paper) -> Vectors {
   }
 }
 
+pub spec fn Scanner.lines_in(self, text: [u8]) -> List<Line> { lines_in(@paper, text) }
+
 // Adds the text's lines to the track, and returns how many there were.
 pub fn Scanner.scan(self, text: [u8], edit track: Track) -> Size {
+  proved require track.is_in_order()
+  spec lines = @lines_in(text)
+  claim if succeeds { track.extends(old track, lines) and result == lines.size }
+  claim if fails bad { bad.is_first_in(lines) }
+
   before = track.line_count()
   var window = List.filled(@paper.window_size(), u8(0)), at: Size = 0
   while at < text.size {
+    invariant at > text.size or is_line_start(text, at)
+    invariant track.extends(old track, @lines_in(text[..min(at, text.size)]))
+
     if @vectors is some(vectors) and looks_usual(text[at..]) {
+      spec start = at
       at += vectors.scan(text[at..], edit track)
-      if text.size - at < batch_reach { at += vectors.scan(padded(text[at..]), edit track) }
+      proof rest_carries_on(@paper, text, start, text[start..], at - start)
+      prove track.extends(old track, @lines_in(text[..at]))
+      if text.size - at < batch_reach {
+        spec middle = at
+        at += vectors.scan(padded(text[at..]), edit track)
+        proof rest_carries_on(@paper, text, middle, padded(text[middle..]), at - middle)
+        prove track.extends(old track, @lines_in(text[..at]))
+      }
+
       if at == text.size { break }
     }
 
+    proof meaning.next_line(@paper, text, at)
     line_number = track.line_count() - before + 1
     is_glimpse = @read_line(text, edit at, line_number, edit window)
+    proof if is_glimpse {
+      more_spots(track.spots, 0, track.lifts, [@paper.locate(window)])
+    }
+
     if is_glimpse { track.spots.push(@paper.locate(window)) } else { track.lift() }
   }
 
@@ -111,14 +160,31 @@ pub fn Scanner.scan(self, text: [u8], edit track: Track) -> Size {
 
 // Returns or fails as `scan` does, but locates nothing.
 pub fn Scanner.check(self, text: [u8]) -> Size {
+  spec lines = @lines_in(text)
+  claim if succeeds { not lines.has(:bad) and result == lines.size }
+  claim if fails bad { bad.is_first_in(lines) }
+
   var window = List.filled(@paper.window_size(), u8(0)), at: Size = 0, line_count: Size = 0
   while at < text.size {
+    spec done = @lines_in(text[..min(at, text.size)])
+
+    invariant at > text.size or is_line_start(text, at)
+    invariant line_count == done.size and not done.has(:bad)
+
     if @vectors is some(vectors) and looks_usual(text[at..]) {
+      spec start = at
       at += vectors.skip(text[at..], edit line_count)
-      if text.size - at < batch_reach { at += vectors.skip(padded(text[at..]), edit line_count) }
+      proof rest_carries_on(@paper, text, start, text[start..], at - start)
+      if text.size - at < batch_reach {
+        spec middle = at
+        at += vectors.skip(padded(text[at..]), edit line_count)
+        proof rest_carries_on(@paper, text, middle, padded(text[middle..]), at - middle)
+      }
+
       if at == text.size { break }
     }
 
+    proof meaning.next_line(@paper, text, at)
     line_count += 1
     _ = @read_line(text, edit at, line_count, edit window)
   }
@@ -128,10 +194,29 @@ pub fn Scanner.check(self, text: [u8]) -> Size {
 
 // Moves past one line. Returns false if it's blank, and otherwise fills the window.
 fn Scanner.read_line(self, text: [u8], edit at: Size, number: Size, edit window: [u8]) -> Bool {
-  proved require window.size == @paper.window_size()
+  proved require window.size == @paper.window_size(), at <= text.size
+  spec end = old at + text[old at..].find_or_end('\n')
+  spec meant = line_of(@paper, text[old at..end])
+  claim at == end + 1
+  claim if fails bad { meant == :bad and bad.number == number }
+  claim if succeeds {
+    if result {
+      @paper.design.allows(window) and meant == :glimpse(@paper.locate(window))
+    } else {
+      meant == :blank
+    }
+  }
 
   line = text[at..at + text[at..].find_or_end('\n')]
   at += line.size + 1
+  prove every dots: List<u8> {
+    if glimpses.spells(line.trim(), @paper.design, dots) {
+      line_of(@paper, line) == :glimpse(@paper.locate(dots))
+    }
+  } by {
+    meaning.glimpse_means_its_spot(@paper, line, dots, @paper.locate(dots))
+  }
+
   glimpses.read_line(line, @paper.design, edit window) catch problem {
     fail BadLine { number, problem }
   }
@@ -143,6 +228,7 @@ fn looks_usual(text: [u8]) -> Bool { text.get(line_size - 1) == '\n' }
 // Lets the vectors read the end of a text too. They stop at the zeros.
 fn padded(end: [u8]) -> [u8; 2 * batch_reach] {
   require end.size < batch_reach
+  claim every at, byte in result { byte == (end.get(at) else 0) }
 
   var bytes = [u8(0); 2 * batch_reach]
   bytes[..end.size].copy_from(end)
@@ -152,24 +238,55 @@ fn padded(end: [u8]) -> [u8; 2 * batch_reach] {
 // Reads blank lines and usual ones, and returns how many bytes they took. It stops at any other
 // line, or where there's too little text left for a batch.
 simd fn Vectors.scan(self, text: [u8], edit track: Track) -> Size {
+  proved require track.is_in_order()
+  claim is_line_start(text, result) and track.extends(old track, lines_in(@paper, text[..result]))
+
   simd512.enable()
   simd.enable_gathers()
 
   var at: Size = 0
   while at + batch_reach <= text.size {
+    invariant is_line_start(text, at) and track.extends(old track, lines_in(@paper, text[..at]))
+
+    spec earlier = track
     batch = load_batch(text[at..at + batch_reach])
     first = track.spots.size
     track.spots.extend([Spot { x: 0, y: 0 }; batch_lines])
     @locate(@column_codes(batch), edit track.spots[first..first + batch_lines])
+    prove every line in 0..batch_lines {
+      if @is_usual(batch, line) and @spot_in(batch, line) is some(spot) {
+        track.spots[first + line] == spot
+      }
+    }
+
     if @is_all_usual(batch) {
+      proof {
+        batch_carries_on(self, text, at, batch, batch_lines)
+        prove track.spots == earlier.spots + @spots_in(batch, batch_lines)
+        spots_extend(
+          old track,
+          lines_in(@paper, text[..at]),
+          earlier,
+          @spots_in(batch, batch_lines),
+          track,
+        )
+      }
+
       at += batch_size
       continue
     }
 
     count = @count_usual(batch)
     track.spots.truncate(first + count)
+    proof {
+      batch_carries_on(self, text, at, batch, count)
+      prove track.spots == earlier.spots + @spots_in(batch, count)
+      spots_extend(old track, lines_in(@paper, text[..at]), earlier, @spots_in(batch, count), track)
+    }
+
     at += count * line_size
     if text[at] != '\n' { break }
+    proof blank_carries_on(@paper, text, at)
     track.lift()
     at += 1
   }
@@ -179,18 +296,29 @@ simd fn Vectors.scan(self, text: [u8], edit track: Track) -> Size {
 
 // Passes over the lines that `scan` would read, and counts them.
 simd fn Vectors.skip(self, text: [u8], edit line_count: Size) -> Size {
+  claim is_line_start(text, result)
+  claim line_count == old line_count + lines_in(@paper, text[..result]).size
+  claim not lines_in(@paper, text[..result]).has(:bad)
+
   simd512.enable()
 
   var at: Size = 0, blanks: Size = 0
   while at + batch_reach <= text.size {
+    invariant is_line_start(text, at) and not lines_in(@paper, text[..at]).has(:bad)
+    invariant at - blanks == (lines_in(@paper, text[..at]).size - blanks) * line_size
+
     batch = load_batch(text[at..at + batch_reach])
     if @is_all_usual(batch) {
+      proof batch_carries_on(self, text, at, batch, batch_lines)
       at += batch_size
       continue
     }
 
-    at += @count_usual(batch) * line_size
+    count = @count_usual(batch)
+    proof batch_carries_on(self, text, at, batch, count)
+    at += count * line_size
     if text[at] != '\n' { break }
+    proof blank_carries_on(@paper, text, at)
     blanks += 1
     at += 1
   }

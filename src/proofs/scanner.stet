@@ -112,12 +112,12 @@ proof fn usual_line_means_its_spot(vectors: Vectors, text: [u8], batch: Batch, l
   require text.size >= batch_reach,
     is_loaded(batch, text[..batch_reach]),
     vectors.is_usual(batch, line)
+  claim is_line_start(text, (line + 1) * line_size)
   claim vectors.spot_in(batch, line) is some(spot)
-    and lines_in(vectors.paper, text[line * line_size..])
-      == [Line.glimpse(spot)] + lines_in(vectors.paper, text[(line + 1) * line_size..])
+    and lines_in(vectors.paper, text[line * line_size..(line + 1) * line_size])
+      == [Line.glimpse(spot)]
 
-  rest = text[line * line_size..]
-  bytes = rest[..line_size]
+  bytes = text[line * line_size..(line + 1) * line_size]
   prove every k in 0..line_size { batch[line_start(line) + k] == bytes[k] -% model_line[k] } by {
     lane = line % 4 * line_size + k
     prove batch[64 * (line / 4) + lane]
@@ -135,11 +135,8 @@ proof fn usual_line_means_its_spot(vectors: Vectors, text: [u8], batch: Batch, l
     same_code(vectors, batch, line_start(line), bytes, column)
   }
 
-  prove rest[line_size - 1] == '\n'
-    and every k in 0..line_size - 1 { rest[k] == bytes[k] and bytes[k] != '\n' }
-  prove rest.find_or_end('\n') == line_size - 1
-  prove rest[..line_size - 1] == bytes[..line_size - 1]
-    and rest[line_size..] == text[(line + 1) * line_size..]
+  prove bytes[line_size - 1] == '\n' and every k in 0..line_size - 1 { bytes[k] != '\n' }
+  prove bytes.find_or_end('\n') == line_size - 1
 }
 
 proof fn lanes_repeat_the_model(lane: Int) {
@@ -158,4 +155,103 @@ proof fn same_code(vectors: Vectors, batch: Batch, start: Int, line: [u8], colum
   }
 
   unfold vectors.paper.design.column_code(window_in(line), column, 5) 6
+}
+
+spec fn Vectors.spots_in(self, batch: Batch, count: Size) -> List<Spot> {
+  range_list(0, count).map(line => @spot_in(batch, line) else Spot { x: 0, y: 0 })
+}
+
+// The usual lines at the start of a batch carry on from the lines before it.
+proof fn batch_carries_on(vectors: Vectors, text: [u8], at: Size, batch: Batch, count: Size) {
+  require at + batch_reach <= text.size,
+    is_line_start(text, at),
+    is_loaded(batch, text[at..at + batch_reach])
+  require count <= batch_lines, every line in 0..count { vectors.is_usual(batch, line) }
+  decreases count
+  claim is_line_start(text, at + count * line_size)
+  claim every line in 0..count { vectors.spot_in(batch, line) is not none }
+  claim lines_in(vectors.paper, text[..at + count * line_size])
+    == lines_in(vectors.paper, text[..at]) + as_lines(vectors.spots_in(batch, count))
+
+  if count > 0 {
+    (start, end) = (at + (count - 1) * line_size, at + count * line_size)
+    batch_carries_on(vectors, text, at, batch, count - 1)
+    prove text[at..][..batch_reach] == text[at..at + batch_reach]
+    usual_line_means_its_spot(vectors, text[at..], batch, count - 1)
+    prove text[at..][(count - 1) * line_size..count * line_size] == text[start..end]
+    meaning.lines_carry_on(vectors.paper, text, start, end)
+    prove as_lines(vectors.spots_in(batch, count))
+      == as_lines(vectors.spots_in(batch, count - 1)) + lines_in(vectors.paper, text[start..end])
+  }
+}
+
+// The lines of the strokes from the one that starts at this spot, which `lifts` ends.
+pub spec fn lines_from(spots: [Spot], start: Int, lifts: [Size]) -> List<Line> {
+  decreases lifts.size
+
+  end = if lifts.is_empty() { spots.size } else { lifts[0] }
+  if not (0 <= start <= end <= spots.size) { return [] }
+  if lifts.is_empty() { return as_lines(spots[start..]) }
+  as_lines(spots[start..end]) + [Line.blank] + lines_from(spots, end, lifts[1..])
+}
+
+pub spec fn are_in_order(lifts: [Size], start: Int, end: Int) -> Bool {
+  0 <= start <= end and every j, lift in lifts {
+    start <= lift <= end and every i in 0..j { lifts[i] <= lift }
+  }
+}
+
+proof fn more_spots(spots: [Spot], start: Int, lifts: [Size], more: [Spot]) {
+  require are_in_order(lifts, start, spots.size)
+  decreases lifts.size
+  claim lines_from(spots + more, start, lifts) == lines_from(spots, start, lifts) + as_lines(more)
+
+  if lifts.is_empty() {
+    prove (spots + more)[start..] == spots[start..] + more
+  } else {
+    prove (spots + more)[start..lifts[0]] == spots[start..lifts[0]]
+    more_spots(spots, lifts[0], lifts[1..], more)
+  }
+}
+
+proof fn one_more_lift(spots: [Spot], start: Int, lifts: [Size], lift: Size) {
+  require are_in_order(lifts, start, spots.size), lift == spots.size
+  decreases lifts.size
+  claim lines_from(spots, start, lifts + [lift]) == lines_from(spots, start, lifts) + [Line.blank]
+
+  if lifts.is_empty() {
+    unfold lines_from(spots, start, lifts + [lift]) 2
+  } else {
+    prove (lifts + [lift])[1..] == lifts[1..] + [lift]
+    one_more_lift(spots, lifts[0], lifts[1..], lift)
+  }
+}
+
+proof fn spots_extend(first: Track, added: [Line], second: Track, more: [Spot], third: Track) {
+  require second.extends(first, added),
+    third.spots == second.spots + more,
+    third.lifts == second.lifts
+  claim third.extends(first, added + as_lines(more))
+
+  more_spots(second.spots, 0, second.lifts, more)
+}
+
+proof fn blank_carries_on(paper: Paper, text: [u8], at: Size) {
+  require is_line_start(text, at), text.get(at) == '\n'
+  claim lines_in(paper, text[..at + 1]) == lines_in(paper, text[..at]) + [Line.blank]
+
+  meaning.next_line(paper, text, at)
+}
+
+// Whole lines of the rest of a text are lines of the text, even if the rest is padded with zeros.
+proof fn rest_carries_on(paper: Paper, text: [u8], at: Size, rest: [u8], size: Int) {
+  require is_line_start(text, at), is_line_start(rest, size)
+  require every k, byte in rest { byte == (text.get(at + k) else 0) }
+  claim is_line_start(text, at + size)
+  claim lines_in(paper, text[..at + size])
+    == lines_in(paper, text[..at]) + lines_in(paper, rest[..size])
+
+  prove at + size <= text.size and rest[..size] == text[at..at + size]
+
+  meaning.lines_carry_on(paper, text, at, at + size)
 }
