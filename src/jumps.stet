@@ -3,6 +3,8 @@
 // A misread window is as valid as any other, so only its neighbors in time can give it away. The
 // pen moves at most `max_step` dots for each glimpse, and a misread one nearly always lands much
 // further off than that.
+import ./meaning { as_lines }
+import ./rulings { Case, Past }
 import ./torus { Side, Spot, Stroke, Torus }
 
 // How many later glimpses are asked about a doubtful one. A longer run of wrong glimpses that agree
@@ -21,12 +23,27 @@ pub data Motion { torus: Torus, max_step: Side }
 // The pen may go anywhere while it's lifted, so each stroke is judged by itself. The demo uses
 // this, and `Tracker` is tested against it.
 pub fn Motion.judge_all(self, strokes: [Stroke]) -> List<List<Sighting>> {
+  claim result.size == strokes.size
+  claim every number, stroke in strokes { @is_judged(stroke, result[number]) }
+
   strokes.map(stroke => @judge(stroke))
+}
+
+// A recording of just this stroke.
+pub spec fn Motion.case_of(self, stroke: [Spot]) -> Case {
+  Case { motion: self, lines: as_lines(stroke) }
+}
+
+spec fn Motion.is_judged(self, stroke: [Spot], sightings: [Sighting]) -> Bool {
+  sightings.size == stroke.size
+    and every at, sighting in sightings { @case_of(stroke).answer(at) == sighting }
 }
 
 // Gives a verdict on each spot of one stroke.
 fn Motion.judge(self, stroke: [Spot]) -> List<Sighting> {
   require every spot in stroke { @torus.has(spot) }
+
+  claim @is_judged(stroke, result)
 
   // No spot is lost or moved.
   claim result.size == stroke.size and every at, spot in stroke { result[at].spot == spot }
@@ -64,6 +81,9 @@ fn Motion.judge(self, stroke: [Spot]) -> List<Sighting> {
       every i in 0..at { sightings[i].verdict == :plausible }
     }
 
+    invariant @case_of(stroke).past_before(at) == past_at(stroke, last_kept, at)
+    invariant every i in 0..at { @case_of(stroke).answer(i) == sightings[i] }
+
     verdict = @verdict(stroke, last_kept, at)
     if verdict != :stray { last_kept = at }
     sightings.push(Sighting { spot, verdict })
@@ -85,7 +105,15 @@ spec fn is_next_kept(sightings: [Sighting], from: Int, to: Int) -> Bool {
     and every between in from + 1..to { sightings[between].verdict == :stray }
 }
 
+pub spec fn past_at(stroke: [Spot], last_kept: Size?, at: Int) -> Past {
+  if last_kept is some(kept) and stroke.get(kept) is some(spot) { return :kept(spot, at - kept) }
+  if at == 0 { :lifted } else { :doubted }
+}
+
 pub fn Motion.verdict(self, stroke: [Spot], last_kept: Size?, at: Size) -> Verdict {
+  proved require at < stroke.size, if last_kept is some(kept) { kept < at }
+  claim result == @case_of(stroke).ruling(past_at(stroke, last_kept, at), stroke[at], at)
+
   // The start of a stroke may be misread too. A lone tap has nothing to be compared with.
   from = last_kept else {
     return if stroke.size == 1 or @carries_on(stroke, at, after: at) { :plausible } else { :stray }
@@ -98,8 +126,14 @@ pub fn Motion.verdict(self, stroke: [Spot], last_kept: Size?, at: Size) -> Verdi
 
 // Whether the pen could get from one glimpse to any of the next few that follow `after`.
 fn Motion.carries_on(self, stroke: [Spot], from: Size, after: Size) -> Bool {
+  proved require from <= after < stroke.size
+  claim result == @case_of(stroke).is_confirmed(stroke[from], after - from, after)
+
   for to in after + 1..min(after + 1 + lookahead, stroke.size) {
-    if @can_move(stroke, from, to) { return true }
+    if @can_move(stroke, from, to) {
+      proof rulings.confirms(@case_of(stroke), stroke[from], after - from, after, to)
+      return true
+    }
   }
 
   false
@@ -111,6 +145,12 @@ fn Motion.can_move(self, stroke: [Spot], from: Size, to: Size) -> Bool {
 
 // Returns all the spots but the strays.
 pub fn kept_spots(strokes: [List<Sighting>]) -> List<Spot> {
+  claim every spot: Spot {
+    result.has(spot) == any stroke in strokes {
+      any each in stroke { each.spot == spot and each.verdict != :stray }
+    }
+  }
+
   strokes.flat_map(stroke => stroke.filter(each => each.verdict != :stray).map(each => each.spot))
 }
 

@@ -44,7 +44,7 @@ pub fn Torus.wrap(self, x: Int, y: Int) -> Spot {
 pub fn Torus.distance(self, a: Spot, b: Spot) -> Int {
   require @has(a), @has(b)
   claim never panics
-  claim result == max(short_way(a.x - b.x, @width), short_way(a.y - b.y, @height))
+  claim result == @steps_between(a, b)
 
   max(apart(a.x, b.x, @width), apart(a.y, b.y, @height))
 }
@@ -56,6 +56,15 @@ pub inline fn Torus.is_within(self, a: Spot, b: Spot, reach: Int) -> Bool {
 
   (across, down) = ((Int(a.x) - b.x).abs(), (Int(a.y) - b.y).abs())
   min(across, @width - across) <= reach and min(down, @height - down) <= reach
+}
+
+pub spec fn Torus.steps_between(self, a: Spot, b: Spot) -> Int {
+  max(short_way(a.x - b.x, @width), short_way(a.y - b.y, @height))
+}
+
+pub proof fn no_detour_is_shorter(torus: Torus, a: Spot, b: Spot, c: Spot) {
+  require torus.has(a), torus.has(b), torus.has(c)
+  claim torus.steps_between(a, c) <= torus.steps_between(a, b) + torus.steps_between(b, c)
 }
 
 spec fn short_way(difference: Int, size: Int) -> Int {

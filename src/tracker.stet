@@ -37,7 +37,8 @@ pub fn Stretch.each_kept_run(self, use: fn([Spot])) {
 }
 
 // How far the verdicts on a stroke have got, counted from the first spot that's still held.
-data Progress { judged: Size = 0, last_kept: Size? = none }
+type Progress { judged: Size = 0, last_kept: Size? = none }
+  claim if @last_kept is some(kept) { kept < @judged }
 
 // All that the verdicts on later lines depend on.
 pub type OpenStroke { spots: List<Spot> = [], progress: Progress = Progress {} }

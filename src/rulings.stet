@@ -1,0 +1,141 @@
+// The right answer for each line of a recording, and what follows from that. This is only for
+// claims, and none of it is built.
+part proofs/rulings
+
+import ./jumps { Motion, Sighting, Verdict, lookahead }
+import ./meaning { Line }
+import ./torus { Spot }
+
+// What's known of a stroke when one of its glimpses comes.
+pub spec type Past =
+  | lifted                      // This is its first.
+  | doubted                     // It has had only strays.
+  | kept(spot: Spot, age: Int)  // The last that wasn't a stray was so many glimpses ago.
+
+// Some lines of a recording, to its end. A whole recording starts with the pen lifted.
+pub spec data Case { motion: Motion, past: Past = :lifted, lines: List<Line> }
+
+// A blank line's answer is none.
+pub spec fn Case.answers(self) -> List<Sighting?> {
+  range_list(0, @lines.size).map(at => @answer(at))
+}
+
+pub spec fn Case.answer(self, at: Int) -> Sighting? {
+  spot = try @spot(at)
+  Sighting { spot, verdict: @ruling(@past_before(at), spot, at) }
+}
+
+pub spec fn Case.spot(self, at: Int) -> Spot? {
+  if @lines.get(at) is some(:glimpse(spot)) { spot } else { none }
+}
+
+pub spec fn Case.past_before(self, at: Int) -> Past {
+  if at <= 0 { return @past }
+  spot = @spot(at - 1) else return :lifted
+  past = @past_before(at - 1)
+  if @ruling(past, spot, at - 1) != :stray { return :kept(spot, 1) }
+  if past is :kept(from, age) { :kept(from, age + 1) } else { :doubted }
+}
+
+pub spec fn Case.ruling(self, past: Past, spot: Spot, at: Int) -> Verdict {
+  match past {
+    :kept(from, age) if @can_reach(from, spot, age) => :plausible
+    :kept(from, age) if @is_confirmed(from, age, at) => :stray
+    :kept(_, _) => if @is_confirmed(spot, 0, at) { :jump } else { :stray }
+    :lifted if @spot(at + 1) is none => :plausible
+    else => if @is_confirmed(spot, 0, at) { :plausible } else { :stray }
+  }
+}
+
+// Whether one of the stroke's next few glimpses is within reach of where the pen was `age` ago.
+pub spec fn Case.is_confirmed(self, from: Spot, age: Int, at: Int) -> Bool {
+  any later in at + 1..=at + lookahead {
+    @spot(later) is some(to) and @is_unbroken(at, later) and @can_reach(from, to, age + later - at)
+  }
+}
+
+// Whether the pen stays down between two lines.
+pub spec fn Case.is_unbroken(self, from: Int, to: Int) -> Bool {
+  every between in from + 1..to { @spot(between) is not none }
+}
+
+pub spec fn Case.can_reach(self, from: Spot, to: Spot, glimpses: Int) -> Bool {
+  @motion.torus.steps_between(from, to) <= glimpses * @motion.max_step
+}
+
+spec fn Case.verdict(self, at: Int) -> Verdict? { @answer(at)?.verdict }
+
+spec fn Case.keeps_to_speed(self) -> Bool {
+  @past == :lifted and every at in 0..@lines.size {
+    if @spot(at) is some(to) {
+      @motion.torus.has(to) and if @spot(at - 1) is some(from) { @can_reach(from, to, 1) }
+    }
+  }
+}
+
+// A pen that keeps to its speed is never flagged.
+pub proof fn steady_pen_is_believed(case: Case, at: Int) {
+  require case.keeps_to_speed()
+  claim if case.spot(at) is some(spot) { case.answer(at) == Sighting { spot, verdict: :plausible } }
+
+  if at > 0 { steady_pen_is_believed(case, at - 1) }
+  if case.spot(at) is some(spot) and case.spot(at + 1) is not none {
+    confirms(case, spot, 0, at, at + 1)
+  }
+}
+
+// If two glimpses in a row are too far apart, at least one of them is flagged.
+pub proof fn long_step_is_flagged(case: Case, at: Int) {
+  claim if case.spot(at - 1) is some(from)
+      and case.spot(at) is some(to)
+      and case.motion.torus.steps_between(from, to) > case.motion.max_step {
+    case.verdict(at - 1) == :stray or case.verdict(at) is some(:stray | :jump)
+  }
+}
+
+// After a glimpse that's kept and any number of strays, the next is flagged just if the pen can't
+// have got there. So strays neither hide a jump nor cast doubt on a good glimpse.
+pub proof fn strays_change_nothing(case: Case, from: Int, to: Int) {
+  require from < to, case.verdict(from) is some(:plausible | :jump)
+  require every between in from + 1..to { case.verdict(between) == :stray }
+  claim if case.spot(from) is some(here) and case.spot(to) is some(there) {
+    (case.verdict(to) == :plausible)
+      == (case.motion.torus.steps_between(here, there) <= (to - from) * case.motion.max_step)
+  }
+
+  past_after_strays(case, from, to)
+}
+
+// A steady pen misreads one glimpse of a stroke that has at least three, and it lands out of reach
+// of the glimpses around it. Then that one is a stray, and no other is flagged.
+pub proof fn lone_misread_gets_the_flag(truth: Case, seen: Case, misread: Int) {
+  require is_lone_misread(truth, seen, misread)
+  claim seen.verdict(misread) == :stray
+  claim every at in 0..seen.lines.size {
+    if at != misread and truth.spot(at) is some(spot) {
+      seen.answer(at) == Sighting { spot, verdict: :plausible }
+    }
+  }
+
+  verdict_near_misread(truth, seen, misread, misread)
+  prove every at in 0..seen.lines.size {
+    if at != misread and seen.spot(at) is not none { seen.verdict(at) == :plausible }
+  } by {
+    verdict_near_misread(truth, seen, misread, at)
+  }
+}
+
+spec fn is_lone_misread(truth: Case, seen: Case, misread: Int) -> Bool {
+  truth.keeps_to_speed()
+    and truth.spot(misread) is not none
+    and seen.spot(misread) is some(wrong)
+    and seen == Case { ..truth, lines: truth.lines.with_item_at(misread, :glimpse(wrong)) }
+    and (any first in misread - 2..=misread {
+      every at in first..first + 3 { truth.spot(at) is not none }
+    })
+    and every near in misread - 1..=misread + lookahead {
+      if near != misread and truth.spot(near) is some(spot) {
+        not truth.can_reach(wrong, spot, (near - misread).abs())
+      }
+    }
+}
