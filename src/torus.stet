@@ -25,6 +25,7 @@ pub Spot is FromText {
 // Loads 16 spots into a vector, which has the x and then the y of each.
 pub inline fn coordinates(spots: [Spot]) -> [u16; 32] {
   require spots.size == 16
+  claim every k, spot in spots { result[2 * k] == spot.x and result[2 * k + 1] == spot.y }
 
   var lanes = [u16(0); 32]
   for k in 0..16 { (lanes[2 * k], lanes[2 * k + 1]) = (spots[k].x, spots[k].y) }

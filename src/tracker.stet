@@ -2,6 +2,8 @@
 //
 // The verdicts are those of `Motion.judge_all`. Nearly every spot is a short step from one that was
 // kept, which makes it plausible, so vectors skip those and the rule is only asked about the rest.
+part proofs/tracker
+
 import masks
 import cpu/simd512
 import ./bits
@@ -151,28 +153,33 @@ simd fn judge_track(
 // Returns the places, from `from` on, whose spots are more than a step from the one before. A step
 // across an edge of the paper counts as long. The list ends with the number of spots.
 inline fn find_long_steps(spots: [Spot], from: Size, max_step: Int) -> List<Int> {
+  proved require max_step >= 0
+  claim lists_long_steps(result, spots, from, spots.size + 1, max_step)
+
   limit = u16(min(max_step, 0xffff))
   var places = List<Int>(), at = max(from, 1)
   while at + 64 <= spots.size {
+    invariant lists_long_steps(places, spots, from, min(at, spots.size), max_step)
+
     var long: u64 = 0
     for quarter in 0..4 {
-      first = at + 16 * quarter
-      before = coordinates(spots[first - 1..first + 15])
-      after = coordinates(spots[first..first + 16])
-      var excess = [u16(0); 32], both = [u32(0); 16]
-      for k in 0..32 { excess[k] = apart(before[k], after[k]).saturating_sub(limit) }
-      for k in 0..16 {
-        both[k] = u32(excess[2 * k]) | (u32(excess[2 * k + 1]) << 16)
+      invariant every k in 0..16 * quarter {
+        has_bit(long, k) or is_short_step(spots, at + k, max_step)
       }
 
-      long |= u64(masks.bitmask_x16(k => both[k] != 0)) << (16 * quarter)
+      found = long_steps_x16(spots, at + 16 * quarter, limit)
+      proof quarter_is_added(long, found, quarter)
+      long |= u64(found) << (16 * quarter)
     }
 
+    proof mask_lists_long_steps(places, spots, from, at, max_step, long)
     bits.add_for_each(long, edit places, k => at + k)
     at += 64
   }
 
   for i in at..spots.size {
+    invariant lists_long_steps(places, spots, from, min(i, spots.size), max_step)
+
     if max(apart(spots[i - 1].x, spots[i].x), apart(spots[i - 1].y, spots[i].y)) > limit {
       places.push(i)
     }
@@ -180,6 +187,23 @@ inline fn find_long_steps(spots: [Spot], from: Size, max_step: Int) -> List<Int>
 
   places.push(spots.size)
   places
+}
+
+// Returns a bit for each of 16 spots, which is set if the step to it is long.
+inline fn long_steps_x16(spots: [Spot], first: Size, limit: u16) -> u16 {
+  claim every k in 0..16 {
+    (result >> k) & 1 == 1 or is_short_step(spots, first + k, limit)
+  }
+
+  before = coordinates(spots[first - 1..first + 15])
+  after = coordinates(spots[first..first + 16])
+  var excess = [u16(0); 32], both = [u32(0); 16]
+  for k in 0..32 { excess[k] = apart(before[k], after[k]).saturating_sub(limit) }
+  for k in 0..16 {
+    both[k] = u32(excess[2 * k]) | (u32(excess[2 * k + 1]) << 16)
+  }
+
+  masks.bitmask_x16(k => both[k] != 0)
 }
 
 inline fn apart(a: u16, b: u16) -> u16 { max(a, b) - min(a, b) }
