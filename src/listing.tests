@@ -12,12 +12,12 @@ fn expect_plain_lines(stretch: Stretch, torus: Torus) {
 test "the lines are the plain ones" (width: Side, height: Side, count: u8) {
   torus = Torus { width, height }
   (spots, marks) = any_spots_and_marks(torus, count)
-  expect_plain_lines(Stretch { spots, marks }, torus)
+  expect_plain_lines(Stretch(spots, marks), torus)
 }
 
 test "every number is written right, beside one of any length" {
   other = each(u16(0), u16(99), u16(100), u16(9999), u16(65_535))
   spots = List.filled_by(65_536, x => Spot { x: u16(x), y: other })
     + List.filled_by(65_536, y => Spot { x: other, y: u16(y) })
-  expect_plain_lines(Stretch { spots, marks: [] }, Torus { width: 65_536, height: 65_536 })
+  expect_plain_lines(Stretch(spots, []), Torus { width: 65_536, height: 65_536 })
 }

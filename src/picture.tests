@@ -78,7 +78,7 @@ test "vectors find the kept spots' pixels" (width: Side, height: Side, room: Sid
   (spots, marks) = any_spots_and_marks(torus, count)
   (across, down) =
     (Span { start: Sim.below(width), size: width }, Span { start: Sim.below(height), size: height })
-  (frame, stretch) = (Frame(torus, across, down, room, room), Stretch { spots, marks })
+  (frame, stretch) = (Frame(torus, across, down, room, room), Stretch(spots, marks))
   var expected = List<Pixel>(), found = List<Pixel>()
   stretch.each_kept_run(run => expected.extend(run.map(spot => frame.pixel(spot))))
   expected.dedup()

@@ -1,6 +1,6 @@
 // Holds the stretches of a recording that can't be read again, at about a byte for each spot.
 import ./torus { Spot }
-import ./tracker { Mark, Stretch }
+import ./tracker { Mark, Stretch, marks_fit }
 
 // Stretches are gathered until they have this many spots, since a slow pipe gives tiny ones.
 const reel_spots = 4096
@@ -10,8 +10,10 @@ const reel_spots = 4096
 const leap: u8 = 0
 
 type Reel { steps: List<u8>, leaps: List<Spot>, marks: List<Mark> }
+  claim marks_fit(@marks, @steps.size)
 
 pub type Tape { reels: List<Reel> = [], spots: List<Spot> = [], marks: List<Mark> = [] }
+  claim marks_fit(@marks, @spots.size)
 
 pub fn Tape.new() -> Tape { Tape {} }
 
@@ -31,13 +33,15 @@ pub fn Tape.play<E>(self, use: fn(Stretch) fails E) {
   for reel in @reels {
     spots.grow_to(reel.steps.size, Spot { x: 0, y: 0 })
     reel.unpack(edit spots[..reel.steps.size])
-    use(Stretch { spots: spots[..reel.steps.size], marks: reel.marks })
+    use(Stretch(spots[..reel.steps.size], reel.marks))
   }
 
-  use(Stretch { spots: @spots, marks: @marks })
+  use(Stretch(@spots, @marks))
 }
 
 simd fn Reel.new(spots: [Spot], marks: [Mark]) -> Reel {
+  proved require marks_fit(marks, spots.size)
+
   var steps = List.filled(spots.size, leap), leaps = List<Spot>()
   for i in 1..spots.size { steps[i] = step(spots[i - 1], spots[i]) }
 

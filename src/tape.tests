@@ -12,8 +12,8 @@ test "a tape gives back what was put on it" (side: Side, counts: [SpotCount; 5])
   var tape = Tape(), added = (List<Spot>(), List<Mark>()), played = (List<Spot>(), List<Mark>())
   for count in counts {
     (spots, marks) = any_spots_and_marks(Torus { width: side, height: side }, count)
-    tape.add(Stretch { spots, marks })
-    join(Stretch { spots, marks }, edit added)
+    tape.add(Stretch(spots, marks))
+    join(Stretch(spots, marks), edit added)
   }
 
   tape.play(stretch => join(stretch, edit played))

@@ -2,13 +2,15 @@
 //
 // The verdicts are those of `Motion.judge_all`. Nearly every spot is a short step from one that was
 // kept, which makes it plausible, so vectors skip those and the rule is only asked about the rest.
-part proofs/tracker
+part proofs/stretch, proofs/tracker
 
 import masks
 import cpu/simd512
 import ./bits
-import ./jumps { Motion, Tally, lookahead }
-import ./scanner { Scanner, Track }
+import ./jumps { Motion, Sighting, Tally, Verdict, lookahead, past_at }
+import ./meaning { Line, as_lines }
+import ./rulings { Case }
+import ./scanner { Scanner, Track, are_in_order, lines_from }
 import ./torus { Spot, coordinates }
 
 // A lift comes before the spot that it's at, which may be one past the last.
@@ -16,7 +18,50 @@ pub type Event = lift | stray | jump
 pub data Mark { at: Size, event: Event }
 
 // Part of a recording, once it's judged. The marks are in order, and unmarked spots are plausible.
-pub data Stretch { spots: [Spot], marks: [Mark] }
+pub type Stretch { pub readonly spots: [Spot], pub readonly marks: [Mark] }
+  claim marks_fit(@marks, @spots.size)
+
+pub fn Stretch.new(spots: [Spot], marks: [Mark]) -> Stretch {
+  proved require marks_fit(marks, spots.size)
+
+  Stretch { spots, marks }
+}
+
+// What it says of each of its lines.
+pub spec fn Stretch.answers(self) -> List<Sighting?> { answers_in(@spots, @marks) }
+
+pub spec fn answers_in(spots: [Spot], marks: [Mark]) -> List<Sighting?> {
+  decreases marks.size
+
+  mark = marks.last() else return believed(spots)
+  if mark.end() > spots.size { return [] }
+  answers_in(spots[..mark.at], marks[..marks.size - 1])
+    + [mark.answer(spots)]
+    + believed(spots[mark.end()..])
+}
+
+pub spec fn believed(spots: [Spot]) -> List<Sighting?> {
+  spots.map(spot => some(Sighting { spot, verdict: :plausible }))
+}
+
+pub spec fn Mark.answer(self, spots: [Spot]) -> Sighting? {
+  match @event {
+    :lift => none
+    :stray => Sighting { spot: try spots.get(@at), verdict: :stray }
+    :jump => Sighting { spot: try spots.get(@at), verdict: :jump }
+  }
+}
+
+// The first spot that comes after the mark.
+pub spec fn Mark.end(self) -> Int {
+  if @event == :lift { @at } else { @at + 1 }
+}
+
+pub spec fn marks_fit(marks: [Mark], spot_count: Int) -> Bool {
+  every j, mark in marks {
+    mark.end() <= spot_count and every i in 0..j { marks[i].end() <= mark.at }
+  }
+}
 
 fn Stretch.tally(self) -> Tally {
   Tally {
@@ -44,6 +89,7 @@ type Progress { judged: Size = 0, last_kept: Size? = none }
 
 // All that the verdicts on later lines depend on.
 pub type OpenStroke { spots: List<Spot> = [], progress: Progress = Progress {} }
+  claim @progress.judged <= @spots.size
 
 pub fn OpenStroke.new() -> OpenStroke { OpenStroke {} }
 
@@ -56,9 +102,16 @@ pub type Tracker {
   marks: List<Mark> = [],
 }
 
+// It's ready for more lines unless a call has failed since it began or resumed.
+pub spec fn Tracker.is_ready(self) -> Bool {
+  @track.lifts.is_empty() and @progress.judged <= @track.spots.size
+}
+
 pub fn Tracker.new(scanner: Scanner, motion: Motion) -> Tracker { Tracker { scanner, motion } }
 
 pub fn Tracker.open_stroke(self) -> OpenStroke {
+  proved require @is_ready()
+
   OpenStroke { spots: @track.spots, progress: @progress }
 }
 
@@ -79,16 +132,25 @@ pub fn Tracker.stroke_after(edit self, text: [u8]) -> OpenStroke {
 
 // Takes whole lines, and returns how many. The verdicts on the last few wait for the next call.
 pub fn Tracker.add<E>(edit self, text: [u8], use: fn(Stretch) fails E) -> Size {
+  proved require @is_ready()
+  claim if succeeds { @is_ready() }
+
   line_count = @scanner.scan(text, edit @track)
   @pass_on(lookahead, use)
   line_count
 }
 
-pub fn Tracker.finish<E>(edit self, use: fn(Stretch) fails E) { @pass_on(0, use) }
+pub fn Tracker.finish<E>(edit self, use: fn(Stretch) fails E) {
+  proved require @is_ready()
+
+  @pass_on(0, use)
+}
 
 fn Tracker.pass_on<E>(edit self, held_back: Size, use: fn(Stretch) fails E) {
+  proved require are_in_order(@track.lifts, @progress.judged, @track.spots.size)
+  claim if succeeds { @is_ready() }
+
   from = @progress.judged
-  @marks.clear()
   last_start = judge_track(@motion, @track, held_back, edit @progress, edit @marks)
   stretch = Stretch { spots: @track.spots[from..last_start + @progress.judged], marks: @marks }
   @tally.add(stretch.tally())
@@ -112,21 +174,81 @@ simd fn judge_track(
   edit progress: Progress,
   edit marks: List<Mark>,
 ) -> Size {
+  spec case = case_of(motion, track, old progress)
+  proved require are_in_order(track.lifts, progress.judged, track.spots.size)
+  claim result == (track.lifts.last() else 0)
+  claim result + progress.judged
+    == max(track.spots.size - held_back, max(result, old progress.judged))
+  claim has_got_to(case, track, old progress.judged, result, progress, marks)
+
   simd512.enable()
 
   from = progress.judged
+  marks.clear()
   long_steps = find_long_steps(track.spots, from, motion.max_step)
   var passed: Size = 0, start: Size = 0, at = progress.judged, last_kept = progress.last_kept
   for number in 0..=track.lifts.size {
+    invariant start == if number == 0 { 0 } else { track.lifts[number - 1] }
+    invariant every i in 0..passed { long_steps.get(i) is some(place) and place < start + at }
+    invariant at == if number == 0 { from } else { 0 }
+    invariant if last_kept is some(kept) { kept < at }
+    invariant has_answered(
+      case,
+      start + at - from + number,
+      track.spots[from..],
+      start + at - from,
+      marks,
+    )
+    invariant case.past_before(start + at - from + number)
+      == past_at(track.spots[start..], last_kept, at)
+
     is_last = number == track.lifts.size
     stroke = track.spots[start..if is_last { track.spots.size } else { track.lifts[number] }]
     end = if is_last { stroke.size - held_back } else { stroke.size }
+
+    // A spot's line is its place in the stroke plus this.
+    spec offset = start - from + number
+    proof stroke_in_track(case, track, from, number, start, stroke)
     while at < end {
+      invariant from <= start + at and at <= max(end, from - start) or at == 0 and from <= start
+      invariant if last_kept is some(kept) { kept < at }
+      invariant every i in 0..passed { long_steps.get(i) is some(place) and place < start + at }
+      invariant has_answered(case, offset + at, track.spots[from..], start + at - from, marks)
+      invariant case.past_before(offset + at) == past_at(stroke, last_kept, at)
+
       if last_kept is some(kept) and kept + 1 == at {
         while long_steps[passed] < start + at { passed += 1 }
+        proof {
+          next = min(long_steps[passed] - start, end)
+          prove every i in at..next { is_short_step(stroke, i, motion.max_step) } by {
+            prove not long_steps.has(start + i)
+              and is_short_step(track.spots, start + i, motion.max_step)
+          }
+
+          short_steps_are_plausible(case, stroke, offset, at, next)
+          prove every i in start + at - from..start + next - from {
+            track.spots[from..][i] == stroke[i + from - start]
+          }
+
+          run_is_answered(
+            case,
+            offset + at,
+            track.spots[from..],
+            start + at - from,
+            marks,
+            next - at,
+          )
+        }
+
         at = min(long_steps[passed] - start, end)
         last_kept = at - 1
         if at == end { break }
+      }
+
+      proof {
+        same_ruling(case, stroke, offset, past_at(stroke, last_kept, at), at)
+        prove track.spots[from..][start + at - from] == stroke[at]
+        spot_is_answered(case, offset + at, track.spots[from..], start + at - from, marks)
       }
 
       match motion.verdict(stroke, last_kept, at) {
@@ -142,6 +264,7 @@ simd fn judge_track(
     }
 
     if is_last { break }
+    proof lift_is_answered(case, offset + at, track.spots[from..], start + at - from, marks)
     (start, at, last_kept) = (start + stroke.size, 0, none)
     marks.push(Mark { at: start - from, event: :lift })
   }

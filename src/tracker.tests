@@ -19,7 +19,7 @@ test "the verdicts are the plain ones, wherever the text is cut" (line_count: Li
 
   var found: List<List<Sighting>> = [[]], kept = List<Spot>()
   for (spots, marks) in stretches {
-    stretch = Stretch { spots, marks }
+    stretch = Stretch(spots, marks)
     add_sightings(stretch, edit found)
     stretch.each_kept_run(run => kept.extend(run))
   }

@@ -71,3 +71,54 @@ proof fn verdict_near_misread(truth: Case, seen: Case, misread: Int, at: Int) {
 
   unfold seen.past_before(at) 2
 }
+
+// Whether so many lines after one of `a` and one of `b` agree, and they're all that a verdict asks.
+pub spec fn have_same_outlook(a: Case, in_a: Int, b: Case, in_b: Int, count: Int) -> Bool {
+  a.motion == b.motion
+    and count >= 1
+    and (count >= lookahead or a.spot(in_a + count) is none)
+    and every ahead in 1..=count { a.spot(in_a + ahead) == b.spot(in_b + ahead) }
+}
+
+proof fn still_confirmed(a: Case, in_a: Int, b: Case, in_b: Int, from: Spot, age: Int, count: Int) {
+  require have_same_outlook(a, in_a, b, in_b, count)
+  claim if a.is_confirmed(from, age, in_a) { b.is_confirmed(from, age, in_b) }
+
+  prove every later in in_a + 1..=in_a + lookahead {
+    if a.spot(later) is some(to)
+        and a.is_unbroken(in_a, later)
+        and a.can_reach(from, to, age + later - in_a) {
+      b.is_confirmed(from, age, in_b)
+    }
+  } by {
+    ahead = later - in_a
+    prove ahead <= count and a.spot(in_a + ahead) == b.spot(in_b + ahead)
+    prove every between in in_b + 1..in_b + ahead { b.spot(between) is not none } by {
+      prove a.spot(in_a + (between - in_b)) == b.spot(in_b + (between - in_b))
+    }
+
+    confirms(b, from, age, in_b, in_b + ahead)
+  }
+}
+
+pub proof fn same_outlook_same_ruling(
+  a: Case,
+  in_a: Int,
+  b: Case,
+  in_b: Int,
+  past: Past,
+  spot: Spot,
+  count: Int,
+) {
+  require have_same_outlook(a, in_a, b, in_b, count)
+  claim a.ruling(past, spot, in_a) == b.ruling(past, spot, in_b)
+
+  prove a.spot(in_a + 1) == b.spot(in_b + 1) and have_same_outlook(b, in_b, a, in_a, count)
+
+  still_confirmed(a, in_a, b, in_b, spot, 0, count)
+  still_confirmed(b, in_b, a, in_a, spot, 0, count)
+  if past is :kept(from, age) {
+    still_confirmed(a, in_a, b, in_b, from, age, count)
+    still_confirmed(b, in_b, a, in_a, from, age, count)
+  }
+}

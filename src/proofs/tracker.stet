@@ -60,3 +60,170 @@ proof fn mask_lists_long_steps(
     cases has_bit(long, place - at)
   }
 }
+
+// The lines of a track that have no verdict yet, as if the recording ended with them.
+spec fn case_of(motion: Motion, track: Track, progress: Progress) -> Case {
+  Case {
+    motion,
+    past: past_at(track.spots, progress.last_kept, progress.judged),
+    lines: lines_from(track.spots, progress.judged, track.lifts),
+  }
+}
+
+// Whether so many spots, with these marks, give the right answers for so many lines.
+spec fn has_answered(
+  case: Case,
+  line_count: Int,
+  spots: [Spot],
+  count: Int,
+  marks: [Mark],
+) -> Bool {
+  0 <= line_count <= case.lines.size
+    and 0 <= count <= spots.size
+    and marks_fit(marks, count)
+    and answers_in(spots[..count], marks) == case.answers()[..line_count]
+}
+
+// Whether the spots from `from` on are judged, up to some way into the stroke at `start`.
+spec fn has_got_to(
+  case: Case,
+  track: Track,
+  from: Size,
+  start: Size,
+  progress: Progress,
+  marks: [Mark],
+) -> Bool {
+  count = start + progress.judged - from
+  line_count = count + track.lifts.size
+  max(from, start) <= track.spots.size
+    and has_answered(case, line_count, track.spots[from..], count, marks)
+    and case.past_before(line_count)
+      == past_at(track.spots[start..], progress.last_kept, progress.judged)
+}
+
+proof fn run_is_answered(case: Case, line: Int, spots: [Spot], at: Int, marks: [Mark], size: Int) {
+  require has_answered(case, line, spots, at, marks),
+    size >= 0,
+    at + size <= spots.size,
+    line + size <= case.lines.size
+  require every i in at..at + size {
+    case.answer(line + i - at) == Sighting { spot: spots[i], verdict: :plausible }
+  }
+
+  claim has_answered(case, line + size, spots, at + size, marks)
+
+  more_spots(spots, marks, at, at + size)
+  prove case.answers()[line..line + size] == believed(spots[at..at + size])
+}
+
+proof fn spot_is_answered(case: Case, line: Int, spots: [Spot], at: Size, marks: [Mark]) {
+  require has_answered(case, line, spots, at, marks)
+  require case.spot(line) is some(spot) and spots.get(at) == spot
+  claim case.answer(line) is some(answer) and match answer.verdict {
+    :plausible => has_answered(case, line + 1, spots, at + 1, marks)
+    :stray => has_answered(case, line + 1, spots, at + 1, marks + [Mark { at, event: :stray }])
+    :jump => has_answered(case, line + 1, spots, at + 1, marks + [Mark { at, event: :jump }])
+  }
+
+  prove case.answers()[..line + 1] == case.answers()[..line] + [case.answer(line)]
+
+  more_spots(spots, marks, at, at + 1)
+  one_more_mark(spots, marks, Mark { at, event: :stray })
+  one_more_mark(spots, marks, Mark { at, event: :jump })
+}
+
+proof fn lift_is_answered(case: Case, line: Int, spots: [Spot], at: Size, marks: [Mark]) {
+  require has_answered(case, line, spots, at, marks),
+    line < case.lines.size,
+    case.spot(line) is none
+  claim has_answered(case, line + 1, spots, at, marks + [Mark { at, event: :lift }])
+
+  prove case.answers()[..line + 1] == case.answers()[..line] + [case.answer(line)]
+
+  one_more_mark(spots, marks, Mark { at, event: :lift })
+}
+
+// Whether a whole stroke starts at this line, which may be before the first.
+spec fn has_stroke(case: Case, stroke: [Spot], offset: Int) -> Bool {
+  case.spot(offset + stroke.size) is none and every line in max(offset, 0)..offset + stroke.size {
+    case.spot(line) == stroke[line - offset]
+  }
+}
+
+proof fn stroke_in_lines(spots: [Spot], from: Int, lifts: [Size], number: Int) {
+  require are_in_order(lifts, from, spots.size), 0 <= number <= lifts.size
+  decreases lifts.size
+
+  spec lines = lines_from(spots, from, lifts)
+  spec start = if number == 0 { from } else { lifts[number - 1] }
+  spec end = lifts.get(number) else spots.size
+  claim lines.size == spots.size - from + lifts.size
+  claim lines[start - from + number..end - from + number] == as_lines(spots[start..end])
+  claim number == lifts.size or lines[end - from + number] == :blank
+
+  if not lifts.is_empty() {
+    stroke_in_lines(spots, lifts[0], lifts[1..], max(number - 1, 0))
+  }
+}
+
+proof fn stroke_in_track(
+  case: Case,
+  track: Track,
+  from: Int,
+  number: Int,
+  start: Int,
+  stroke: [Spot],
+) {
+  require are_in_order(track.lifts, from, track.spots.size), 0 <= number <= track.lifts.size
+  require case.lines == lines_from(track.spots, from, track.lifts)
+  require start == if number == 0 { 0 } else { track.lifts[number - 1] }
+  require stroke == track.spots[start..(track.lifts.get(number) else track.spots.size)]
+  claim has_stroke(case, stroke, start - from + number)
+  claim case.lines.size == track.spots.size - from + track.lifts.size
+
+  stroke_in_lines(track.spots, from, track.lifts, number)
+  offset = start - from + number
+  first = max(offset, 0)
+  prove every line in first..offset + stroke.size {
+    case.lines[line] == :glimpse(stroke[line - offset])
+  } by {
+    prove case.lines[first..offset + stroke.size][line - first]
+      == :glimpse(track.spots[start + line - offset])
+  }
+}
+
+// A glimpse's own stroke decides its verdict.
+proof fn same_ruling(case: Case, stroke: [Spot], offset: Int, past: rulings.Past, at: Int) {
+  require has_stroke(case, stroke, offset), 0 <= at < stroke.size, offset + at >= 0
+  claim case.spot(offset + at) == stroke[at]
+  claim case.ruling(past, stroke[at], offset + at)
+    == case.motion.case_of(stroke).ruling(past, stroke[at], at)
+
+  rulings.same_outlook_same_ruling(
+    case,
+    offset + at,
+    case.motion.case_of(stroke),
+    at,
+    past,
+    stroke[at],
+    stroke.size - at,
+  )
+}
+
+proof fn short_steps_are_plausible(case: Case, stroke: [Spot], offset: Int, from: Int, to: Int) {
+  require has_stroke(case, stroke, offset), 1 <= from <= to <= stroke.size, offset + from >= 0
+  require case.past_before(offset + from) == :kept(stroke[from - 1], 1)
+  require every at in from..to { is_short_step(stroke, at, case.motion.max_step) }
+  decreases to
+  claim case.past_before(offset + to) == :kept(stroke[to - 1], 1)
+  claim every line in offset + from..offset + to {
+    case.answer(line) == Sighting { spot: stroke[line - offset], verdict: :plausible }
+  }
+
+  if from < to {
+    short_steps_are_plausible(case, stroke, offset, from, to - 1)
+    prove is_short_step(stroke, to - 1, case.motion.max_step)
+      and case.can_reach(stroke[to - 2], stroke[to - 1], 1)
+    prove case.spot(offset + to - 1) == stroke[to - 1]
+  }
+}
