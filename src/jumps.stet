@@ -156,6 +156,12 @@ pub fn kept_spots(strokes: [List<Sighting>]) -> List<Spot> {
 
 pub data Tally { glimpses: Int = 0, strays: Int = 0, jumps: Int = 0 }
 
+pub spec fn Tally.counts(self, answers: [Sighting?]) -> Bool {
+  @glimpses == answers.count(answer => answer is not none)
+    and @strays == answers.count(answer => answer?.verdict == :stray)
+    and @jumps == answers.count(answer => answer?.verdict == :jump)
+}
+
 pub fn Tally.of(strokes: [List<Sighting>]) -> Tally {
   Tally {
     glimpses: strokes.sum(stroke => stroke.size),

@@ -15,6 +15,8 @@ pub spec type Past =
 // Some lines of a recording, to its end. A whole recording starts with the pen lifted.
 pub spec data Case { motion: Motion, past: Past = :lifted, lines: List<Line> }
 
+pub spec fn Case.followed_by(self, later: [Line]) -> Case { Case { ..self, lines: @lines + later } }
+
 // A blank line's answer is none.
 pub spec fn Case.answers(self) -> List<Sighting?> {
   range_list(0, @lines.size).map(at => @answer(at))

@@ -10,7 +10,7 @@ import ./bits
 import ./jumps { Motion, Sighting, Tally, Verdict, lookahead, past_at }
 import ./meaning { Line, as_lines }
 import ./rulings { Case }
-import ./scanner { Scanner, Track, are_in_order, lines_from }
+import ./scanner { BadLine, Scanner, Track, are_in_order, lines_from }
 import ./torus { Spot, coordinates }
 
 // A lift comes before the spot that it's at, which may be one past the last.
@@ -64,6 +64,8 @@ pub spec fn marks_fit(marks: [Mark], spot_count: Int) -> Bool {
 }
 
 fn Stretch.tally(self) -> Tally {
+  claim result.counts(@answers()) by { flags_are_marks(@spots, @marks) }
+
   Tally {
     glimpses: @spots.size,
     strays: @marks.count(mark => mark.event == :stray),
@@ -87,11 +89,25 @@ pub fn Stretch.each_kept_run(self, use: fn([Spot])) {
 type Progress { judged: Size = 0, last_kept: Size? = none }
   claim if @last_kept is some(kept) { kept < @judged }
 
+// Between blocks, the strays that began a stroke have been dropped.
+spec fn Progress.is_trimmed(self, spots: [Spot]) -> Bool {
+  @judged <= spots.size and (@last_kept is not none or @judged == 0)
+}
+
 // All that the verdicts on later lines depend on.
 pub type OpenStroke { spots: List<Spot> = [], progress: Progress = Progress {} }
-  claim @progress.judged <= @spots.size
+  claim @progress.is_trimmed(@spots)
 
-pub fn OpenStroke.new() -> OpenStroke { OpenStroke {} }
+// Its spots that have no verdict yet.
+pub spec fn OpenStroke.case(self, motion: Motion) -> Case {
+  case_of(motion, Track { spots: @spots }, @progress)
+}
+
+pub fn OpenStroke.new() -> OpenStroke {
+  claim every motion: Motion { result.case(motion) == Case { motion, lines: [] } }
+
+  OpenStroke {}
+}
 
 pub type Tracker {
   pub readonly tally: Tally = Tally {},
@@ -100,27 +116,49 @@ pub type Tracker {
   track: Track = Track {},
   progress: Progress = Progress {},
   marks: List<Mark> = [],
+  answered: ProofOnly<List<Sighting?>> = proof_only([]),  // What its stretches have said.
 }
 
 // It's ready for more lines unless a call has failed since it began or resumed.
 pub spec fn Tracker.is_ready(self) -> Bool {
-  @track.lifts.is_empty() and @progress.judged <= @track.spots.size
+  @track.lifts.is_empty() and @progress.is_trimmed(@track.spots) and @tally.counts(@answered)
 }
 
-pub fn Tracker.new(scanner: Scanner, motion: Motion) -> Tracker { Tracker { scanner, motion } }
+// The lines that it has taken and not yet answered.
+spec fn Tracker.case(self) -> Case { case_of(@motion, @track, @progress) }
+
+// Any lines that may still come.
+spec data Future { lines: List<Line> }
+
+// All that it has answered and has yet to, if these lines are the rest of the recording.
+spec fn Tracker.outcome(self, rest: [Line]) -> List<Sighting?> {
+  @answered + @case().followed_by(rest).answers()
+}
+
+pub fn Tracker.new(scanner: Scanner, motion: Motion) -> Tracker {
+  claim every all: Future {
+    result.outcome(all.lines) == Case { motion, lines: all.lines }.answers()
+  }
+
+  Tracker { scanner, motion }
+}
 
 pub fn Tracker.open_stroke(self) -> OpenStroke {
   proved require @is_ready()
+  claim result.case(@motion) == @case()
 
   OpenStroke { spots: @track.spots, progress: @progress }
 }
 
 // Forgets the lines so far, and carries on from this stroke.
 pub fn Tracker.resume(edit self, stroke: OpenStroke) {
+  claim @is_ready() and @answered.is_empty() and @case() == stroke.case(@motion)
+
   @track.spots.clear()
   @track.spots.extend(stroke.spots)
   @track.lifts.clear()
   (@progress, @tally) = (stroke.progress, Tally {})
+  @answered = proof_only([])
 }
 
 // Returns the stroke that a recording of only these lines would leave open.
@@ -133,28 +171,54 @@ pub fn Tracker.stroke_after(edit self, text: [u8]) -> OpenStroke {
 // Takes whole lines, and returns how many. The verdicts on the last few wait for the next call.
 pub fn Tracker.add<E>(edit self, text: [u8], use: fn(Stretch) fails E) -> Size {
   proved require @is_ready()
-  claim if succeeds { @is_ready() }
+  spec lines = (old @scanner).lines_in(text)
+  claim if succeeds { @is_ready() and result == lines.size and not lines.has(:bad) }
+  claim if fails BadLine(bad) { bad.is_first_in(lines) }
+
+  // It doesn't matter where a recording is cut.
+  claim every later: Future {
+    if succeeds {
+      @outcome(later.lines) == (old self).outcome(lines + later.lines)
+    }
+  }
 
   line_count = @scanner.scan(text, edit @track)
+  proof scan_adds_to_case(@motion, old @track, @track, @progress, lines)
+  prove every later: Future {
+    @outcome(later.lines) == (old self).outcome(lines + later.lines)
+  } by {
+    prove @case().followed_by(later.lines) == (old self).case().followed_by(lines + later.lines)
+  }
+
   @pass_on(lookahead, use)
   line_count
 }
 
 pub fn Tracker.finish<E>(edit self, use: fn(Stretch) fails E) {
   proved require @is_ready()
+  claim if succeeds { @answered == (old self).outcome([]) }
 
   @pass_on(0, use)
 }
 
 fn Tracker.pass_on<E>(edit self, held_back: Size, use: fn(Stretch) fails E) {
   proved require are_in_order(@track.lifts, @progress.judged, @track.spots.size)
+  proved require @progress.is_trimmed(@track.spots), @tally.counts(@answered)
   claim if succeeds { @is_ready() }
+  claim if succeeds and held_back == 0 { @answered == old @answered + (old self).case().answers() }
+  claim every later: Future {
+    if succeeds and held_back >= lookahead {
+      @outcome(later.lines) == (old self).outcome(later.lines)
+    }
+  }
 
   from = @progress.judged
   last_start = judge_track(@motion, @track, held_back, edit @progress, edit @marks)
   stretch = Stretch { spots: @track.spots[from..last_start + @progress.judged], marks: @marks }
   @tally.add(stretch.tally())
   use(stretch)
+  @answered = proof_only(@answered + stretch.answers())
+  spec judged = @progress
 
   spent = @progress.last_kept else @progress.judged
   @track.spots.remove_range(0, last_start + spent)
@@ -162,6 +226,22 @@ fn Tracker.pass_on<E>(edit self, held_back: Size, use: fn(Stretch) fails E) {
   @progress = Progress {
     judged: @progress.judged - spent,
     last_kept: @progress.last_kept.map(_ => 0),
+  }
+
+  proof stroke_in_lines((old @track).spots, from, (old @track).lifts, 0)
+  prove every later: Future {
+    if held_back >= lookahead { @outcome(later.lines) == (old self).outcome(later.lines) }
+  } by {
+    rest_is_enough(
+      @motion,
+      old @track,
+      old @progress,
+      last_start,
+      judged,
+      @marks,
+      @case(),
+      later.lines,
+    )
   }
 }
 

@@ -122,3 +122,75 @@ pub proof fn same_outlook_same_ruling(
     still_confirmed(b, in_b, a, in_a, from, age, count)
   }
 }
+
+// Whether so many lines have all the later ones that their verdicts ask about.
+pub spec fn Case.is_settled(self, count: Int) -> Bool {
+  0 <= count <= @lines.size and (@spot(count - 1) is none or count + lookahead <= @lines.size)
+}
+
+proof fn settled_answers_stay(case: Case, settled: Int, later: [Line], count: Int) {
+  require case.is_settled(settled), 0 <= count <= settled
+  decreases count
+
+  spec longer = case.followed_by(later)
+  claim longer.past_before(count) == case.past_before(count)
+  claim every at in 0..count { longer.answer(at) == case.answer(at) }
+
+  if count > 0 {
+    last = count - 1
+    settled_answers_stay(case, settled, later, last)
+    prove longer.spot(last) == case.spot(last)
+    if case.spot(last) is some(spot) {
+      outlook = if case.spot(settled - 1) is none { settled - count } else { lookahead }
+      same_outlook_same_ruling(case, last, longer, last, case.past_before(last), spot, outlook)
+    }
+  }
+}
+
+// Whether `rest` can stand for the lines of `case` from this one on. It may forget that a stroke
+// began with strays, which only matters to the stroke's last glimpse.
+pub spec fn Case.goes_on_as(self, line: Int, rest: Case) -> Bool {
+  0 <= line <= @lines.size
+    and rest.motion == @motion
+    and rest.lines == @lines[line..]
+    and (rest.past == @past_before(line)
+      or rest.past == :lifted and @past_before(line) == :doubted and rest.spot(1) is not none)
+}
+
+proof fn later_answers_stay(case: Case, line: Int, rest: Case, count: Int) {
+  require case.goes_on_as(line, rest), count >= 0
+  decreases count
+  claim count == 0 or rest.past_before(count) == case.past_before(line + count)
+  claim every at in 0..count { rest.answer(at) == case.answer(line + at) }
+
+  if count > 0 {
+    last = count - 1
+    later_answers_stay(case, line, rest, last)
+    prove rest.spot(last) == case.spot(line + last)
+    if rest.spot(last) is some(spot) {
+      same_outlook_same_ruling(
+        rest,
+        last,
+        case,
+        line + last,
+        case.past_before(line + last),
+        spot,
+        lookahead,
+      )
+    }
+  }
+}
+
+// So lines that are settled can be answered and forgotten, whatever comes later.
+pub proof fn answers_split(case: Case, count: Int, rest: Case, later: [Line]) {
+  require case.is_settled(count), case.goes_on_as(count, rest)
+  claim case.followed_by(later).answers()
+    == case.answers()[..count] + rest.followed_by(later).answers()
+
+  (longer, longer_rest) = (case.followed_by(later), rest.followed_by(later))
+  settled_answers_stay(case, count, later, count)
+  prove longer_rest.lines == longer.lines[count..]
+  later_answers_stay(longer, count, longer_rest, longer_rest.lines.size)
+  prove longer.answers()[..count] == case.answers()[..count]
+  prove longer.answers()[count..] == longer_rest.answers()
+}

@@ -22,3 +22,17 @@ pub proof fn one_more_mark(spots: [Spot], marks: [Mark], mark: Mark) {
   prove (marks + [mark])[..marks.size] == marks
     and spots[..mark.end()][..mark.at] == spots[..mark.at]
 }
+
+proof fn flags_are_marks(spots: [Spot], marks: [Mark]) {
+  require marks_fit(marks, spots.size)
+  decreases marks.size
+
+  spec answers = answers_in(spots, marks)
+  claim answers.count(answer => answer is not none) == spots.size
+  claim answers.count(answer => answer?.verdict == :stray)
+    == marks.count(mark => mark.event == :stray)
+  claim answers.count(answer => answer?.verdict == :jump)
+    == marks.count(mark => mark.event == :jump)
+
+  if marks.last() is some(mark) { flags_are_marks(spots[..mark.at], marks[..marks.size - 1]) }
+}

@@ -227,3 +227,70 @@ proof fn short_steps_are_plausible(case: Case, stroke: [Spot], offset: Int, from
     prove case.spot(offset + to - 1) == stroke[to - 1]
   }
 }
+
+proof fn scan_adds_to_case(
+  motion: Motion,
+  before: Track,
+  after: Track,
+  progress: Progress,
+  lines: [Line],
+) {
+  require before.lifts.is_empty(),
+    progress.judged <= before.spots.size,
+    after.extends(before, lines)
+  claim are_in_order(after.lifts, progress.judged, after.spots.size)
+  claim case_of(motion, after, progress) == case_of(motion, before, progress).followed_by(lines)
+
+  from = progress.judged
+  prove are_in_order(after.lifts, from, after.spots.size)
+  lines_from_later(before.spots, from, before.lifts)
+  lines_from_later(after.spots, from, after.lifts)
+}
+
+proof fn lines_from_later(spots: [Spot], from: Int, lifts: [Size]) {
+  require are_in_order(lifts, from, spots.size)
+  claim lines_from(spots, 0, lifts)[from..] == lines_from(spots, from, lifts)
+
+  end = lifts.first() else spots.size
+  prove as_lines(spots[..end])[from..] == as_lines(spots[from..end])
+}
+
+// Once a track is judged this far, only the end of its last stroke matters to what comes later.
+proof fn rest_is_enough(
+  motion: Motion,
+  track: Track,
+  before: Progress,
+  start: Size,
+  after: Progress,
+  marks: [Mark],
+  rest: Case,
+  later: [Line],
+) {
+  spec case = case_of(motion, track, before)
+  spec from = before.judged
+  spec end = start + after.judged
+
+  require are_in_order(track.lifts, from, track.spots.size), start == (track.lifts.last() else 0)
+  require has_got_to(case, track, from, start, after, marks)
+  require end == max(start, from) or end + lookahead <= track.spots.size
+  require rest.motion == motion, rest.lines == as_lines(track.spots[end..])
+  require rest.past
+    == if after.last_kept is none {
+      rulings.Past.lifted
+    } else {
+      past_at(track.spots[start..], after.last_kept, after.judged)
+    }
+
+  require before.last_kept is not none or from == 0
+
+  claim case.followed_by(later).answers()
+    == answers_in(track.spots[from..end], marks) + rest.followed_by(later).answers()
+
+  (lifts, count) = (track.lifts, end - from + track.lifts.size)
+  stroke_in_lines(track.spots, from, lifts, lifts.size)
+  stroke_in_lines(track.spots, from, lifts, max(lifts.size - 1, 0))
+  first = max(start, from)
+  prove case.lines[count..] == case.lines[first - from + lifts.size..][end - first..] == rest.lines
+  prove track.spots[from..][..end - from] == track.spots[from..end]
+  rulings.answers_split(case, count, rest, later)
+}
