@@ -2,10 +2,13 @@
 //
 // Spots in a row nearly always have the same number of digits. So vectors work out four digits of
 // each number, for 16 spots at a time, and one shuffle turns those of four spots into their lines.
+part proofs/listing
+
 import masks
 import cpu/simd512
+import ./jumps { Sighting }
 import ./torus { Spot, Torus, coordinates }
-import ./tracker { Stretch }
+import ./tracker { Mark, Stretch, answers_in, believed }
 
 const batch_spots = 16
 const most_digits = 4
@@ -57,11 +60,27 @@ fn Layout.new(x_digits: Int, y_digits: Int) -> Layout {
   layout
 }
 
+// What `locate` should print.
+pub spec fn printed(answers: [Sighting?]) -> List<u8> {
+  answers.flat_map(answer => line_for(answer))
+}
+
+spec fn line_for(answer: Sighting?) -> [u8] {
+  Sighting { spot, verdict } = answer else return "\n"
+  signed_decimal(spot.x) + "," + signed_decimal(spot.y) + match verdict {
+    :plausible => "\n"
+    :stray => " stray\n"
+    :jump => " jump\n"
+  }
+}
+
 // Returns the most bytes that a line takes, without a flag.
 pub fn longest_line(torus: Torus) -> Size { "{torus.wrap(-1, -1)}\n".size }
 
 // Adds a line for each spot and each lift. `longest` is the paper's `longest_line`.
 pub simd fn write(stretch: Stretch, longest: Size, edit out: List<u8>) {
+  claim out == old out + printed(stretch.answers())
+
   simd512.enable()
 
   Stretch { spots, marks } = stretch
@@ -69,6 +88,9 @@ pub simd fn write(stretch: Stretch, longest: Size, edit out: List<u8>) {
   out.grow_by(spots.size * longest + marks.size * " stray".size + batch_room, 0)
   edit room = out[..]
   for number in 0..=marks.size {
+    invariant next == if number == 0 { 0 } else { marks[number - 1].end() }
+    invariant holds(room, end, old out + printed(answers_in(spots[..next], marks[..number])))
+
     until = if marks.get(number) is some(mark) {
       mark.at + Int(mark.event != :lift)
     } else {
@@ -76,8 +98,15 @@ pub simd fn write(stretch: Stretch, longest: Size, edit out: List<u8>) {
     }
 
     while next < until {
+      invariant next <= until and tracker.marks_fit(marks[..number], next)
+      invariant holds(room, end, old out + printed(answers_in(spots[..next], marks[..number])))
+
+      spec from = next
       (next, end) = write_alike(spots, next, until, edit room, end)
+      proof run_is_printed(spots, marks[..number], from, next)
     }
+
+    proof if number < marks.size { mark_is_printed(spots, marks, number) }
 
     // A flag goes over the newline of its spot.
     match marks.get(number)?.event else break {
@@ -91,6 +120,8 @@ pub simd fn write(stretch: Stretch, longest: Size, edit out: List<u8>) {
 }
 
 inline fn put(text: [u8], edit room: [u8], at: Size) -> Size {
+  claim holds(room, result, (old room)[..at] + text)
+
   room[at..at + text.size].copy_from(text)
   at + text.size
 }
@@ -104,22 +135,55 @@ inline fn write_alike(
   edit room: [u8],
   start: Size,
 ) -> (Size, Size) {
+  proved require from < until, start <= room.size
+  claim from <= result.0 <= min(until, spots.size)
+  claim holds(room, result.1, (old room)[..start] + lines_for(spots[from..result.0]))
+
   Spot { x, y } = spots[from]
   if from + batch_spots > spots.size or max(x, y) >= powers_of_ten[most_digits] {
     return (from + 1, put_number(y, '\n', edit room, put_number(x, ',', edit room, start)))
   }
 
   layout = layouts[most_digits * extra_digits(x) + extra_digits(y)]
+  spec shape = Shape { x_digits: 1 + extra_digits(x), y_digits: 1 + extra_digits(y) }
+  proof layouts_are_right(shape)
   var next = from, end = start
   loop {
+    invariant from <= next < until and next + batch_spots <= spots.size
+    invariant holds(room, end, (old room)[..start] + lines_for(spots[from..next]))
+
     numbers = coordinates(spots[next..next + batch_spots])
     write_batch(numbers, layout, edit room[end..end + batch_room])
     unlike = masks.bitmask_x32(k => numbers[k] -% layout.lowest[k] >= layout.counts[k])
     if unlike != 0 or next + 2 * batch_spots > spots.size or next + batch_spots >= until {
       count = min(unlike.trailing_zeros() / 2, until - next)
+      proof batch_is_printed(
+        shape,
+        layout,
+        spots[next..next + batch_spots],
+        numbers,
+        room[end..end + batch_room],
+        count,
+      )
+      prove spots[from..next + count]
+        == spots[from..next] + spots[next..next + batch_spots][..count]
+      prove room[..end + count * layout.line_size]
+        == room[..end] + room[end..end + batch_room][..count * layout.line_size]
       return (next + count, end + count * layout.line_size)
     }
 
+    proof batch_is_printed(
+      shape,
+      layout,
+      spots[next..next + batch_spots],
+      numbers,
+      room[end..end + batch_room],
+      batch_spots,
+    )
+    prove spots[from..next + batch_spots]
+      == spots[from..next] + spots[next..next + batch_spots][..batch_spots]
+    prove room[..end + batch_spots * layout.line_size]
+      == room[..end] + room[end..end + batch_room][..batch_spots * layout.line_size]
     (next, end) = (next + batch_spots, end + batch_spots * layout.line_size)
   }
 }
@@ -131,12 +195,16 @@ inline fn extra_digits(number: u16) -> Int {
 // Writes 16 lines. From the first spot that has another layout, they mean nothing.
 inline fn write_batch(numbers: [u16; 32], layout: Layout, edit room: [u8]) {
   require room.size == batch_room
+  claim has_quarters(room, numbers, layout, 4)
 
   var upper = [u16(0); 32], lower = [u16(0); 32]
   for k in 0..32 { upper[k] = numbers[k] / 100 }
   for k in 0..32 { lower[k] = two_digits(numbers[k] -% upper[k] *% 100) }
   for k in 0..32 { upper[k] = two_digits(upper[k]) }
+  prove every k in 0..32 { has_digits(numbers[k], upper[k], lower[k]) }
   for half in 0..2 {
+    invariant has_quarters(room, numbers, layout, 2 * half)
+
     // The first two digits of eight spots' numbers, and then their last two.
     var both = [u16(0); 32], digits = [u8(0); 64]
     for k in 0..32 {
@@ -144,30 +212,54 @@ inline fn write_batch(numbers: [u16; 32], layout: Layout, edit room: [u8]) {
     }
 
     for k in 0..32 { digits[..].store_le16(2 * k, both[k]) }
+    prove every k in 0..32 {
+      digits[2 * k] == both[k] % 256 and digits[2 * k + 1] == both[k] / 256
+    }
+
+    proof half_has_digits(numbers, upper, lower, half, both, digits)
     for quarter in 0..2 {
+      invariant has_quarters(room, numbers, layout, 2 * half + quarter)
+
       var lines = [u8(0); 64]
       for k in 0..64 {
         lines[k] = digits[Int((layout.sources[k] +% u8(16 * quarter)) & 63)]
       }
 
       at = (8 * half + 4 * quarter) * layout.line_size
+      spec before = room
       for k in 0..64 {
         room[at + k] = (lines[k] & layout.kept_bits[k]) | layout.added_bits[k]
       }
+
+      proof quarter_is_written(before, room, numbers, layout, half, quarter, digits, lines, at)
     }
   }
 }
 
 // The tens in the low byte and the ones in the high, for a number below 100.
 inline fn two_digits(number: u16) -> u16 {
+  claim if number < 100 { result == number / 10 + 256 * (number % 10) }
+
   tens = u16((u32(number) * 6554) >> 16)
   (number <<% 8) -% tens *% (10 * 256 - 1)
 }
 
 fn put_number(number: u16, ending: u8, edit room: [u8], at: Size) -> Size {
+  claim holds(room, result, (old room)[..at] + signed_decimal(number) + [ending])
+
   end = at + 1 + extra_digits(number) + Int(number >= 10_000)
+  proof decimal_digits(number)
   var rest = number
-  for place in reverse at..end { (room[place], rest) = (u8('0' + rest % 10), rest / 10) }
+  for place in reverse at..end {
+    invariant rest == shortened(number, end - place)
+    invariant every i in place..end {
+      room.get(i) is some(byte) and byte == '0' + shortened(number, end - 1 - i) % 10
+    }
+
+    (room[place], rest) = (u8('0' + rest % 10), rest / 10)
+  }
+
+  prove room[at..end] == signed_decimal(number)
   room[end] = ending
   end + 1
 }
