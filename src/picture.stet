@@ -1,9 +1,11 @@
 // Draws spots in Braille characters, each of which has 2 x 4 pixels.
+part proofs/picture
+
 import masks
 import cpu/simd512
 import ./bits
 import ./torus { Side, Spot, Torus, coordinates, forward }
-import ./tracker { Stretch }
+import ./tracker { Mark, Stretch, is_stray }
 
 const first_braille = 0x2800
 
@@ -29,12 +31,25 @@ pub fn draw(spots: [Spot], torus: Torus, max_columns: Side, max_rows: Side) -> P
 
 // Which columns and rows of the paper have spots in them.
 pub type Coverage { torus: Torus, xs: List<Bool>, ys: List<Bool> }
+  claim @xs.size == @torus.width and @ys.size == @torus.height
+
+pub spec fn Coverage.covers(self, spot: Spot) -> Bool {
+  @xs.get(spot.x) == true and @ys.get(spot.y) == true
+}
 
 pub fn Coverage.new(torus: Torus) -> Coverage {
   Coverage { torus, xs: List.filled(torus.width, false), ys: List.filled(torus.height, false) }
 }
 
 pub fn Coverage.add(edit self, spots: [Spot]) {
+  claim every x, is_used in @xs {
+    is_used == ((old @xs)[x] or any spot in spots { spot.x == x })
+  }
+
+  claim every y, is_used in @ys {
+    is_used == ((old @ys)[y] or any spot in spots { spot.y == y })
+  }
+
   edit xs = @xs[..]
   edit ys = @ys[..]
   for spot in spots { (xs[spot.x], ys[spot.y]) = (true, true) }
@@ -44,14 +59,41 @@ pub fn Coverage.add(edit self, spots: [Spot]) {
 pub fn Coverage.is_full(self) -> Bool { not @xs.has(false) and not @ys.has(false) }
 
 pub fn Coverage.frame(self, max_columns: Side, max_rows: Side) -> Frame? {
+  claim every spot: Spot {
+    if @covers(spot) { result is some(frame) and frame.shows(spot) }
+  }
+
+  // So `draw` loses nothing by stopping its first reading early.
+  claim if @is_full() { result == Frame.whole(@torus, max_columns, max_rows) }
+
   (across, down) = (try covering_span(@xs), try covering_span(@ys))
   Frame(@torus, across, down, max_columns, max_rows)
 }
 
 // The part of the paper that's shown.
 pub type Frame { torus: Torus, across: Span, down: Span, scale: Side }
+  claim @across.is_within(@torus.width) and @down.is_within(@torus.height)
+
+// How far a spot is to the right of the frame's corner, and how far below it.
+spec fn Frame.place_of(self, spot: Spot) -> (Int, Int) {
+  (@across.place_of(spot.x, @torus.width), @down.place_of(spot.y, @torus.height))
+}
+
+pub spec fn Frame.shows(self, spot: Spot) -> Bool {
+  @torus.has(spot) and @place_of(spot).0 < @across.size and @place_of(spot).1 < @down.size
+}
+
+pub spec fn Frame.pixel_of(self, spot: Spot) -> Int {
+  @place_of(spot).0 / @scale + 65_536 * (@place_of(spot).1 / @scale)
+}
 
 fn Frame.new(torus: Torus, across: Span, down: Span, max_columns: Side, max_rows: Side) -> Frame {
+  proved require across.is_within(torus.width), down.is_within(torus.height)
+
+  // It fits in the room, and is only shrunk if it has to be.
+  claim across.size <= 2 * max_columns * result.scale and down.size <= 4 * max_rows * result.scale
+  claim if across.size <= 2 * max_columns and down.size <= 4 * max_rows { result.scale == 1 }
+
   scale = max(across.size.ceil_div(2 * max_columns), down.size.ceil_div(4 * max_rows))
   Frame { torus, across, down, scale }
 }
@@ -66,19 +108,43 @@ pub fn Frame.whole(torus: Torus, max_columns: Side, max_rows: Side) -> Frame {
 pub type Pixel = u32
 
 fn Frame.pixel(self, spot: Spot) -> Pixel {
+  claim result == @pixel_of(spot)
+
   x = forward(@across.start, spot.x, @torus.width) / @scale
   y = forward(@down.start, spot.y, @torus.height) / @scale
   u32(x | (y << 16))
 }
 
+// Whether some spot that isn't a stray has this pixel.
+pub spec fn Frame.lights(self, stretch: Stretch, pixel: Pixel) -> Bool {
+  any spot in stretch.spots { stretch.keeps(spot) and @pixel_of(spot) == pixel }
+}
+
 // Adds the pixels of all but the strays. It leaves out those that only repeat the one before.
 pub simd fn Frame.add_pixels(self, stretch: Stretch, edit out: List<Pixel>) {
+  spec is_on_paper = every spot in stretch.spots { @torus.has(spot) }
+  claim every pixel: Pixel {
+    if is_on_paper {
+      out.has(pixel) == ((old out).has(pixel) or @lights(stretch, pixel))
+    }
+  }
+
   simd512.enable()
 
   var pixels = @all_pixels(stretch.spots), first: Size = 0
-  for mark in stretch.marks {
+  spec own = pixels
+  for number, mark in stretch.marks {
+    invariant hides_strays(pixels, own, first, stretch.marks[..number])
+
+    proof hiding_goes_on(pixels, own, first, stretch.marks, number)
     if mark.event != :stray { continue }
     if mark.at == first { first += 1 } else { pixels[mark.at] = pixels[mark.at - 1] }
+  }
+
+  prove every pixel: Pixel {
+    if is_on_paper { pixels[first..].has(pixel) == @lights(stretch, pixel) }
+  } by {
+    only_kept_are_left(self, stretch, pixels, own, first, pixel)
   }
 
   add_changes(pixels[first..], edit out)
@@ -86,21 +152,32 @@ pub simd fn Frame.add_pixels(self, stretch: Stretch, edit out: List<Pixel>) {
 
 // Adds the first pixel, and each that differs from the one before.
 inline fn add_changes(pixels: [Pixel], edit out: List<Pixel>) {
+  claim has_both(out, old out, pixels)
+
   out.push(pixels.first() else return)
   var at = 1
   while at + 64 < pixels.size {
+    invariant has_both(out, old out, pixels[..at])
+
     block = pixels[at - 1..at + 65]
-    bits.add_for_each(masks.bitmask_x64(k => block[k + 1] != block[k]), edit out, k => block[k + 1])
+    changes = masks.bitmask_x64(k => block[k + 1] != block[k])
+    proof changes_are_enough(out, old out, pixels, at, block, changes)
+    bits.add_for_each(changes, edit out, k => block[k + 1])
     at += 64
   }
 
   for i in at..pixels.size {
+    invariant has_both(out, old out, pixels[..i])
+
+    prove pixels[..i + 1] == pixels[..i] + [pixels[i]] and pixels[..i].has(pixels[i - 1])
     if pixels[i] != pixels[i - 1] { out.push(pixels[i]) }
   }
 }
 
 // Returns each spot's `pixel`, and works out 16 at a time.
 inline fn Frame.all_pixels(self, spots: [Spot]) -> List<Pixel> {
+  claim result.size == spots.size and @are_pixels_of(result, spots)
+
   // A side of 65,536 wraps to 0, as the differences that it's added to do.
   var starts = [u16(0); 32], sides = [u16(0); 32]
   for k in 0..32 {
@@ -116,9 +193,18 @@ inline fn Frame.all_pixels(self, spots: [Spot]) -> List<Pixel> {
   var pixels = List<Pixel>()
   pixels.reserve(spots.size)
   for batch in 0..spots.size / 16 {
+    invariant pixels.size == 16 * batch and @are_pixels_of(pixels, spots)
+
     var lanes = coordinates(spots[16 * batch..16 * batch + 16]), quotients = [u16(0); 32]
     for k in 0..32 {
       lanes[k] = lanes[k] -% starts[k] +% (if lanes[k] < starts[k] { sides[k] } else { 0 })
+    }
+
+    prove every k in 0..16 {
+      if @torus.has(spots[16 * batch + k]) {
+        (x, y) = @place_of(spots[16 * batch + k])
+        lanes[2 * k] == x and lanes[2 * k + 1] == y
+      }
     }
 
     // The reciprocal is rounded down, so this may be one too small at first.
@@ -130,9 +216,17 @@ inline fn Frame.all_pixels(self, spots: [Spot]) -> List<Pixel> {
       quotients[k] +%= if lanes[k] -% quotients[k] *% scale >= scale { 1 } else { 0 }
     }
 
+    prove every k in 0..32 { quotients[k] == lanes[k] / scale } by {
+      reciprocal_divides(lanes[k], scale)
+    }
+
     var found = [u32(0); 16]
     for k in 0..16 {
       found[k] = u32(quotients[2 * k]) | (u32(quotients[2 * k + 1]) << 16)
+    }
+
+    prove every k in 0..16 {
+      if @torus.has(spots[16 * batch + k]) { found[k] == @pixel_of(spots[16 * batch + k]) }
     }
 
     pixels.extend(found)
@@ -144,29 +238,97 @@ inline fn Frame.all_pixels(self, spots: [Spot]) -> List<Pixel> {
 
 // A picture that's being drawn.
 pub type Sketch { frame: Frame, columns: Size, cells: List<u8> }
+  claim @columns >= 1
+  claim every spot: Spot {
+    if @frame.shows(spot) {
+      u32.of(@frame.pixel_of(spot)) is some(pixel) and @has_place_for(pixel)
+    }
+  }
+
+spec fn Sketch.has_place_for(self, pixel: Pixel) -> Bool {
+  pixel % 65_536 < 2 * @columns and pixel / 65_536 < 4 * (@cells.size / @columns)
+}
+
+pub spec fn Sketch.is_lit(self, pixel: Pixel) -> Bool { is_lit_in(@cells, @columns, pixel) }
+
+spec fn is_lit_in(cells: [u8], columns: Int, pixel: Pixel) -> Bool {
+  (x, y) = (pixel % 65_536, pixel / 65_536)
+  x < 2 * columns
+    and cells.get(y / 4 * columns + x / 2) is some(cell)
+    and cell & pixel_bits[y % 4][x % 2] != 0
+}
 
 pub fn Sketch.new(frame: Frame) -> Sketch {
+  claim every pixel: Pixel { not result.is_lit(pixel) }
+
   (columns, rows) =
     (frame.across.size.ceil_div(2 * frame.scale), frame.down.size.ceil_div(4 * frame.scale))
+  prove every spot: Spot {
+    if frame.shows(spot) {
+      (x, y) = frame.place_of(spot)
+      0 <= x / frame.scale < min(2 * columns, 65_536)
+        and 0 <= y / frame.scale < min(4 * rows, 65_536)
+    }
+  } by {
+    shrunk_place_fits(frame.place_of(spot).0, frame.across.size, frame.scale, 2)
+    shrunk_place_fits(frame.place_of(spot).1, frame.down.size, frame.scale, 4)
+  }
+
+  prove columns >= 1 and columns * rows / columns == rows
   Sketch { frame, columns, cells: List.filled(columns * rows, u8(0)) }
 }
 
 // Whether `add` has a place for each of these.
 pub fn Sketch.has_room_for(self, pixels: [Pixel]) -> Bool {
+  claim result == every pixel in pixels { @has_place_for(pixel) }
+
   (width, height) = (2 * @columns, 4 * (@cells.size / @columns))
   pixels.all(pixel => (pixel & 0xffff) < width and (pixel >> 16) < height)
 }
 
 pub fn Sketch.add(edit self, pixels: [Pixel]) {
+  spec has_room = every pixel in pixels { (old self).has_place_for(pixel) }
+  claim every other: Pixel {
+    if has_room {
+      @is_lit(other) == ((old self).is_lit(other) or pixels.has(other))
+    }
+  }
+
   columns = @columns
   edit cells = @cells[..]
-  for pixel in pixels {
+  for at, pixel in pixels {
+    invariant every other: Pixel {
+      if has_room {
+        is_lit_in(cells, columns, other) == ((old self).is_lit(other) or pixels[..at].has(other))
+      }
+    }
+
+    spec before = cells
     (x, y) = (Int(pixel & 0xffff), Int(pixel >> 16))
     cells[y / 4 * columns + x / 2] |= pixel_bits[y % 4][x % 2]
+    prove every other: Pixel {
+      if has_room {
+        is_lit_in(cells, columns, other) == (is_lit_in(before, columns, other) or other == pixel)
+      }
+    } by {
+      one_pixel_is_lit(before, cells, columns, pixel, other)
+    }
   }
 }
 
 pub fn Sketch.draw(edit self, stretch: Stretch) {
+  // It lights the pixel of each spot that's kept, and no other.
+  spec frame = old @frame
+  spec is_in_frame = every spot in stretch.spots {
+    if stretch.keeps(spot) { frame.shows(spot) } else { frame.torus.has(spot) }
+  }
+
+  claim every pixel: Pixel {
+    if is_in_frame {
+      @is_lit(pixel) == ((old self).is_lit(pixel) or frame.lights(stretch, pixel))
+    }
+  }
+
   var pixels = List<Pixel>()
   @frame.add_pixels(stretch, edit pixels)
   @add(pixels)
@@ -195,13 +357,46 @@ fn braille(cells: [u8]) -> Text {
 
 data Span { start: Int, size: Int }
 
+spec fn Span.is_within(self, loop_size: Int) -> Bool {
+  0 <= @start < loop_size and 1 <= @size <= loop_size
+}
+
+// How far past its start a place in the loop is.
+spec fn Span.place_of(self, place: Int, loop_size: Int) -> Int {
+  if place >= @start { place - @start } else { place - @start + loop_size }
+}
+
 // Returns the shortest stretch of a loop that has all the used places, which is what's left by the
 // longest gap between them. That keeps a doodle in one piece when it crosses an edge.
 fn covering_span(is_used: [Bool]) -> Span? {
+  claim (result is none) == not is_used.has(true)
+  claim if result is some(span) {
+    span.is_within(is_used.size) and every place, used in is_used {
+      if used { span.place_of(place, is_used.size) < span.size }
+    }
+  }
+
+  claim if result is some(span) and not is_used.has(false) {
+    span == Span { start: 0, size: is_used.size }
+  }
+
   loop_size = is_used.size
   var previous = try is_used.find_last_where(used => used) - loop_size
   var start = 0, longest_step = 0
   for place, used in is_used {
+    invariant -loop_size <= previous < place and is_gap(is_used, previous, place)
+    invariant previous < 0 or is_used[previous]
+    invariant if previous < 0 {
+      longest_step == 0 and previous + loop_size >= place and is_used[previous + loop_size]
+    } else {
+      longest_step >= 1
+    }
+
+    invariant 0 <= start < loop_size
+      and longest_step <= loop_size
+      and is_gap(is_used, start - longest_step, start)
+    invariant is_used.has(false) or previous == place - 1 and start == 0 and longest_step <= 1
+
     if not used { continue }
     if place - previous > longest_step { (start, longest_step) = (place, place - previous) }
     previous = place

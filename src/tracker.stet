@@ -30,6 +30,13 @@ pub fn Stretch.new(spots: [Spot], marks: [Mark]) -> Stretch {
 // What it says of each of its lines.
 pub spec fn Stretch.answers(self) -> List<Sighting?> { answers_in(@spots, @marks) }
 
+pub spec fn Stretch.keeps(self, spot: Spot) -> Bool { is_kept_in(@answers(), spot) }
+
+spec fn is_kept_in(answers: [Sighting?], spot: Spot) -> Bool {
+  answers.has(Sighting { spot, verdict: :plausible })
+    or answers.has(Sighting { spot, verdict: :jump })
+}
+
 pub spec fn answers_in(spots: [Spot], marks: [Mark]) -> List<Sighting?> {
   decreases marks.size
 

@@ -36,3 +36,35 @@ proof fn flags_are_marks(spots: [Spot], marks: [Mark]) {
 
   if marks.last() is some(mark) { flags_are_marks(spots[..mark.at], marks[..marks.size - 1]) }
 }
+
+pub spec fn is_stray(marks: [Mark], at: Int) -> Bool {
+  any mark in marks { mark.at == at and mark.event == :stray }
+}
+
+pub proof fn unmarked_spots_are_kept(spots: [Spot], marks: [Mark], spot: Spot) {
+  require marks_fit(marks, spots.size)
+  decreases marks.size
+  claim is_kept_in(answers_in(spots, marks), spot)
+    == any at in 0..spots.size { spots[at] == spot and not is_stray(marks, at) }
+
+  if marks.last() is some(mark) {
+    (front, earlier) = (spots[..mark.at], marks[..marks.size - 1])
+    unmarked_spots_are_kept(front, earlier, spot)
+    prove marks == earlier + [mark]
+    prove every at in 0..mark.at {
+      spots[at] == front[at] and is_stray(marks, at) == is_stray(earlier, at)
+    }
+
+    prove every at in mark.end()..spots.size { not is_stray(marks, at) }
+    prove is_stray(marks, mark.at) == (mark.event == :stray)
+    believed_spots_are_kept(spots, mark.end(), spot)
+  } else {
+    believed_spots_are_kept(spots, 0, spot)
+  }
+}
+
+proof fn believed_spots_are_kept(spots: [Spot], from: Int, spot: Spot) {
+  require 0 <= from <= spots.size
+  claim is_kept_in(believed(spots[from..]), spot)
+    == any at in from..spots.size { spots[at] == spot }
+}

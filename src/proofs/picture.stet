@@ -1,0 +1,168 @@
+// Why a picture has the kept spots' pixels, and no others.
+part of picture
+
+// Whether nothing is used between two places. One that's below 0 counts back from the loop's end.
+spec fn is_gap(is_used: [Bool], from: Int, to: Int) -> Bool {
+  every place, used in is_used {
+    if from < place < to or from < place - is_used.size < to { not used }
+  }
+}
+
+spec fn Frame.are_pixels_of(self, pixels: [Pixel], spots: [Spot]) -> Bool {
+  pixels.size <= spots.size and every at, pixel in pixels {
+    if @torus.has(spots[at]) { pixel == @pixel_of(spots[at]) }
+  }
+}
+
+proof fn reciprocal_divides(number: u16, scale: u16) {
+  require scale >= 1
+
+  spec guess = (Int(number) * (0xffff / Int(scale))) >> 16
+  claim 0 <= guess * scale <= number
+  claim number / scale == if number - guess * scale >= scale { guess + 1 } else { guess }
+
+  reciprocal = 0xffff / Int(scale)
+  prove 65_536 - scale <= reciprocal * scale <= 65_535
+  prove 65_536 * guess * scale <= number * reciprocal * scale <= 65_535 * Int(number)
+  prove 65_536 * (guess + 1) * scale
+    > number * reciprocal * scale
+    >= Int(number) * (65_536 - Int(scale))
+  prove Int(number) * scale < 65_536 * Int(scale)
+  prove guess * scale <= number < (guess + 2) * scale
+}
+
+// Whether each stray from `first` on repeats the last pixel, and all before `first` are strays.
+spec fn hides_strays(pixels: [Pixel], own: [Pixel], first: Int, marks: [Mark]) -> Bool {
+  0 <= first <= pixels.size == own.size
+    and (every at in 0..first { is_stray(marks, at) })
+    and every at in first..pixels.size {
+      if is_stray(marks, at) {
+        at > first and pixels[at] == pixels[at - 1]
+      } else {
+        pixels[at] == own[at]
+      }
+    }
+}
+
+proof fn hiding_goes_on(pixels: [Pixel], own: [Pixel], first: Int, marks: [Mark], number: Int) {
+  require tracker.marks_fit(marks, own.size),
+    0 <= number < marks.size,
+    hides_strays(pixels, own, first, marks[..number])
+
+  spec at = marks[number].at
+  spec done = marks[..number + 1]
+  claim if marks[number].event != :stray {
+    hides_strays(pixels, own, first, done)
+  } else if at == first {
+    hides_strays(pixels, own, first + 1, done)
+  } else {
+    at > first and hides_strays(pixels.with_item_at(at, pixels[at - 1]), own, first, done)
+  }
+
+  prove done == marks[..number] + [marks[number]]
+  prove every i in 0..own.size {
+    is_stray(done, i) == (is_stray(marks[..number], i) or i == at and marks[number].event == :stray)
+  }
+
+  prove every i in at..own.size { not is_stray(marks[..number], i) }
+  prove not is_stray(marks[..number], at)
+}
+
+proof fn repeats_a_kept_pixel(pixels: [Pixel], own: [Pixel], first: Int, marks: [Mark], at: Int) {
+  require hides_strays(pixels, own, first, marks), first <= at < pixels.size
+  decreases at
+  claim any kept in 0..own.size { own[kept] == pixels[at] and not is_stray(marks, kept) }
+
+  if is_stray(marks, at) { repeats_a_kept_pixel(pixels, own, first, marks, at - 1) }
+}
+
+proof fn only_kept_are_left(
+  frame: Frame,
+  stretch: Stretch,
+  pixels: [Pixel],
+  own: [Pixel],
+  first: Int,
+  pixel: Pixel,
+) {
+  require hides_strays(pixels, own, first, stretch.marks), own.size == stretch.spots.size
+  require every at, spot in stretch.spots { own[at] == frame.pixel_of(spot) }
+  claim pixels[first..].has(pixel) == frame.lights(stretch, pixel)
+
+  prove every spot in stretch.spots {
+    stretch.keeps(spot) == any at in 0..own.size {
+      stretch.spots[at] == spot and not is_stray(stretch.marks, at)
+    }
+  } by {
+    tracker.unmarked_spots_are_kept(stretch.spots, stretch.marks, spot)
+  }
+
+  if pixels[first..].find(pixel) is some(at) {
+    repeats_a_kept_pixel(pixels, own, first, stretch.marks, first + at)
+  } else {
+    prove every at in first..pixels.size { pixels[at] != pixel } by {
+      prove pixels[first..][at - first] != pixel
+    }
+  }
+}
+
+// Whether `out` has every pixel of the other two, and no more.
+spec fn has_both(out: [Pixel], before: [Pixel], added: [Pixel]) -> Bool {
+  every pixel: Pixel { out.has(pixel) == (before.has(pixel) or added.has(pixel)) }
+}
+
+proof fn changes_are_enough(
+  out: [Pixel],
+  before: [Pixel],
+  pixels: [Pixel],
+  at: Int,
+  block: [Pixel],
+  changes: u64,
+) {
+  require 1 <= at < pixels.size - 64,
+    block == pixels[at - 1..at + 65],
+    has_both(out, before, pixels[..at])
+  require every k in 0..64 { has_bit(changes, k) == (block[k + 1] != block[k]) }
+
+  spec added = bits.set_bits(changes).map(k => block[k + 1])
+  claim has_both(out + added, before, pixels[..at + 64])
+
+  prove every k in 0..65 { block[k] == block[0] or added.has(block[k]) } by {
+    cases k == 0 or has_bit(changes, k - 1)
+  }
+
+  prove pixels[..at].has(block[0]) and pixels[..at + 64] == pixels[..at] + block[1..65]
+  prove every pixel in added { block[1..65].has(pixel) }
+  prove every pixel in block[1..65] { pixel == block[0] or added.has(pixel) }
+}
+
+proof fn shrunk_place_fits(place: Int, size: Int, scale: Int, per_cell: Int) {
+  require 0 <= place < size, scale >= 1, per_cell >= 1
+  claim 0 <= place / scale <= place and place / scale < per_cell * size.ceil_div(per_cell * scale)
+}
+
+proof fn one_pixel_is_lit(before: [u8], after: [u8], columns: Int, pixel: Pixel, other: Pixel) {
+  spec x = Int(pixel) % 65_536
+  spec y = Int(pixel) / 65_536
+  spec cell = y / 4 * columns + x / 2
+
+  require x < 2 * columns, 0 <= cell < before.size
+  require after == before.with_item_at(cell, before[cell] | pixel_bits[y % 4][x % 2])
+
+  claim is_lit_in(after, columns, other) == (is_lit_in(before, columns, other) or other == pixel)
+
+  (other_x, other_y) = (Int(other) % 65_536, Int(other) / 65_536)
+  if other_x < 2 * columns and other_y / 4 * columns + other_x / 2 == cell {
+    prove other_y / 4 == y / 4 by { cases other_y / 4 < y / 4, other_y / 4 > y / 4 }
+    bits_are_apart(before[cell], x % 2, y % 4, other_x % 2, other_y % 4)
+  }
+}
+
+proof fn bits_are_apart(cell: u8, x: Int, y: Int, other_x: Int, other_y: Int) {
+  require 0 <= x < 2, 0 <= y < 4, 0 <= other_x < 2, 0 <= other_y < 4
+
+  spec other = pixel_bits[other_y][other_x]
+  claim ((cell | pixel_bits[y][x]) & other != 0)
+    == (cell & other != 0 or x == other_x and y == other_y)
+
+  cases x, y, other_x, other_y
+}
