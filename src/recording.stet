@@ -1,9 +1,13 @@
 // A recording of glimpses, from a file or from standard input.
+part proofs/recording
+
 import io
 import ./jumps { Motion, Tally }
-import ./pieces { Pieces, without_mark }
+import ./meaning { Line, is_line_start }
+import ./pieces { Pieces, unmarked, without_mark }
+import ./rulings { Case }
 import ./scanner { BadLine, Scanner }
-import ./tracker { Stretch, Tracker }
+import ./tracker { Future, Stretch, Tracker }
 
 // A piece and what's made from it fit in a core's own cache.
 const piece_size = 256 * 1024
@@ -36,19 +40,33 @@ pub fn follow<E>(
   motion: Motion,
   use: fn(Stretch) fails E,
 ) -> Tally {
-  var tracker = Tracker(scanner, motion), line_count = 0
-  each_block(input, lines => {
-    line_count += tracker.add(lines, use) catch BadLine(bad) { fail bad.after(line_count) }
-  })
+  // Its stretches have the right answers for all that the stream holds, however that arrives.
+  claim never uses files except [files.read, use]
+  claim every contents: List<u8> {
+    if succeeds and is_source_of(input.name, input.end, contents) and input.position() == 0 {
+      case = Case { motion, lines: scanner.lines_in(unmarked(contents)) }
+      not case.lines.has(:bad)
+        and result.counts(case.answers())
+        and any Tracker.finish(done, _) returned _ { done.answered == case.answers() }
+    }
+  }
 
-  tracker.finish(use)
-  tracker.tally
-}
+  var tracker = Tracker(scanner, motion), line_count = 0, has_ended = false
+  while not has_ended {
+    invariant tracker.is_ready() and tracker.reads_with(scanner)
+    invariant input.name == old input.name and input.end == old input.end
+    invariant every contents: List<u8> {
+      if is_source_of(input.name, input.end, contents) and (old input).position() == 0 {
+        has_taken(tracker, scanner, motion, contents, input.position())
+          and if has_ended {
+            input.position() == contents.size
+          } else {
+            is_line_start(contents, input.position())
+          }
+      }
+    }
 
-// Passes on whole lines as they arrive. Only the last may lack its newline.
-fn each_block<E>(take input: io.Reader, use: fn([u8]) fails E) {
-  var is_first = true
-  loop {
+    // A block has whole lines. Only the last may lack its newline.
     searched = input.buffered().size
     has_ended = input.fill(searched + 1) == searched
     text = input.buffered()
@@ -58,12 +76,37 @@ fn each_block<E>(take input: io.Reader, use: fn([u8]) fails E) {
       searched + 1 + (text[searched..].find_last('\n') else continue)
     }
 
-    if end > 0 {
-      use(if is_first { without_mark(text[..end]) } else { text[..end] })
+    if end == 0 { continue }
+    block = if input.position() == 0 { without_mark(text[..end]) } else { text[..end] }
+    spec earlier = tracker
+    line_count += tracker.add(block, use) catch BadLine(bad) { fail bad.after(line_count) }
+    prove every contents: List<u8> {
+      if is_source_of(input.name, input.end, contents) and (old input).position() == 0 {
+        has_taken(tracker, scanner, motion, contents, input.position() + end)
+      }
+    } by {
+      prove text[..end] == contents[input.position()..input.position() + end]
+      block_is_taken(earlier, tracker, scanner, motion, contents, input.position(), end, block)
     }
 
-    if has_ended { return }
     input.skip(end)
-    is_first = false
   }
+
+  tracker.finish(use)
+  prove every contents: List<u8> {
+    if is_source_of(input.name, input.end, contents) and (old input).position() == 0 {
+      tracker.answered
+        == Case {
+          motion,
+          lines: scanner.lines_in(unmarked(contents)) + Future { lines: [] }.lines,
+        }.answers()
+    }
+  }
+
+  tracker.tally
+}
+
+// Whether all that was read under this name agrees with these contents.
+spec fn is_source_of(name: Str, limit: Int, contents: [u8]) -> Bool {
+  contents.size <= limit and io.holds(name, contents)
 }

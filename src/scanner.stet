@@ -70,7 +70,7 @@ pub fn BadLine.after(self, line_count: Size) -> BadLine {
   BadLine { ..self, number: line_count + @number }
 }
 
-pub type Scanner { paper: read Paper, vectors: Vectors? }
+pub type Scanner { pub readonly paper: read Paper, vectors: Vectors? }
   claim if @vectors is some(vectors) { identical(vectors.paper, @paper) }
 
 // The paper's tables, in the form that vectors look things up in.

@@ -123,7 +123,8 @@ pub type Tracker {
   track: Track = Track {},
   progress: Progress = Progress {},
   marks: List<Mark> = [],
-  answered: ProofOnly<List<Sighting?>> = proof_only([]),  // What its stretches have said.
+  // What its stretches have said.
+  pub readonly answered: ProofOnly<List<Sighting?>> = proof_only([]),
 }
 
 // It's ready for more lines unless a call has failed since it began or resumed.
@@ -134,11 +135,13 @@ pub spec fn Tracker.is_ready(self) -> Bool {
 // The lines that it has taken and not yet answered.
 spec fn Tracker.case(self) -> Case { case_of(@motion, @track, @progress) }
 
+pub spec fn Tracker.reads_with(self, scanner: Scanner) -> Bool { identical(@scanner, scanner) }
+
 // Any lines that may still come.
-spec data Future { lines: List<Line> }
+pub spec data Future { lines: List<Line> }
 
 // All that it has answered and has yet to, if these lines are the rest of the recording.
-spec fn Tracker.outcome(self, rest: [Line]) -> List<Sighting?> {
+pub spec fn Tracker.outcome(self, rest: [Line]) -> List<Sighting?> {
   @answered + @case().followed_by(rest).answers()
 }
 
@@ -181,6 +184,7 @@ pub fn Tracker.add<E>(edit self, text: [u8], use: fn(Stretch) fails E) -> Size {
   spec lines = (old @scanner).lines_in(text)
   claim if succeeds { @is_ready() and result == lines.size and not lines.has(:bad) }
   claim if fails BadLine(bad) { bad.is_first_in(lines) }
+  claim identical(@scanner, old @scanner)
 
   // It doesn't matter where a recording is cut.
   claim every later: Future {
