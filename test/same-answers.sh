@@ -1,0 +1,66 @@
+#!/bin/sh
+# The output, the messages and the exit code don't depend on the number of cores, or on whether the
+# input is a file or a pipe. Each recording is large enough to be read in several pieces.
+set -eu
+. "$(dirname "$0")/doodles.sh"
+
+scribble() { "$PROGRAM" pen --doodle scribble --length "$1" --at "$2"; }
+
+outcome() {
+  status=0
+  "$PROGRAM" "$@" 2> messages || status=$?
+  grep -v '^note: ' messages
+  echo "exit $status"
+}
+
+same() { cmp -s expected - || { echo "$command $input differs: $1"; exit 1; }; }
+
+# Takes a recording, and the exit code and the last message that it should get.
+compare() {
+  input=$1
+  for command in locate draw; do
+    cat "$input" | outcome $command > expected
+    ending=$(tail -n 2 expected)
+    test "$ending" = "$(printf '%s\nexit %s' "$3" "$2")" || { echo "$input: $ending"; exit 1; }
+    for cores in 1 2 3 16; do
+      (export STET_CORES=$cores; outcome $command "$input") | same "on $cores cores"
+    done
+
+    outcome $command < "$input" | same "redirected"
+    { echo heading; cat "$input"; } > headed
+    { read -r _; outcome $command; } < headed | same "redirected, and partly read"
+  done
+}
+
+# Each jump is only one because of where the pen was 300 glimpses before, which is too far back for
+# a core to see from the start of its piece.
+{
+  scribble 10 0,0
+  for i in $(seq 1 300); do scribble 1 1500,$((i * 97 % 3125)); done
+  scribble 10 1500,2500
+  echo
+} > stroke
+repeat 300 stroke > misleading
+compare misleading 0 "Located 96,000 glimpses, and flagged 90,000 strays and 300 jumps."
+
+# A byte-order mark, CR LF, a line that's longer than two pieces, and no last newline.
+{
+  printf '\357\273\277'
+  scribble 20000 0,0 | awk '{ printf "%s\r\n", $0 }'
+  printf '\n%600000s' ''
+  printf '%s' "$(scribble 20000 999,99)"
+} > untidy
+compare untidy 0 "Located 40,000 glimpses, and flagged 0 strays and 0 jumps."
+
+{ cat misleading; echo 00/00; cat misleading; echo 00/00/00/00/05; } > bad
+compare bad 1 "dotpen: line 96301: the glimpse isn't the shape of the window"
+
+# Output that's lost is reported, even by a core other than the first.
+if [ -w /dev/full ]; then
+  for input in stroke misleading; do
+    status=0
+    "$PROGRAM" locate $input > /dev/full 2> messages || status=$?
+    test $status -eq 3
+    grep -q "^dotpen: the output is incomplete" messages
+  done
+fi
