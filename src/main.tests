@@ -1,5 +1,6 @@
 // These tests run the real main on a simulated machine.
-import server/scenarios { CommandResult, run_command, start_command }
+import server/scenarios { CommandResult, run_command, start_command, write_file }
+import ./samples { pixels }
 
 // The options for a paper of 9 x 9 dots.
 const tiny = "--kinds 3 --window 2x2"
@@ -129,6 +130,24 @@ test "a doodle is redrawn without its strays" with scenarios {
     }
 
     expect run_command("draw", input: "\n") == located_cleanly("", "0 glimpses")
+  })
+}
+
+test "the picture has just the doodle's points, from a pipe or a large file" with scenarios {
+  doodle = "--doodle {each("cat", "flower")} --at 1000,2000"
+  with_tool(() => {
+    truth = run_command("pen {doodle} --truth").stdout.lines().filter_map(line => Spot.read(line))
+    left = truth.map(spot => spot.x).min() else panic("the doodle has points")
+    top = truth.map(spot => spot.y).min() else panic("the doodle has points")
+    seen = run_command("pen {doodle}").stdout
+    write_file("large", "{seen}\n".repeat(600_000.ceil_div(seen.size)))
+    for drawn in [run_command("draw", input: seen), run_command("draw large")] {
+      expect drawn.stderr.starts_with(
+        "The picture's top left is at {left},{top}, and its scale is 1:1."
+      )
+      expect pixels(drawn.stdout)
+        == Set.of(truth.map(spot => (Int(spot.x - left), Int(spot.y - top))))
+    }
   })
 }
 

@@ -90,9 +90,10 @@ pub spec fn Frame.pixel_of(self, spot: Spot) -> Int {
 fn Frame.new(torus: Torus, across: Span, down: Span, max_columns: Side, max_rows: Side) -> Frame {
   proved require across.is_within(torus.width), down.is_within(torus.height)
 
-  // It fits in the room, and is only shrunk if it has to be.
+  // It fits in the room, and wouldn't if it were shrunk any less.
   claim across.size <= 2 * max_columns * result.scale and down.size <= 4 * max_rows * result.scale
-  claim if across.size <= 2 * max_columns and down.size <= 4 * max_rows { result.scale == 1 }
+  claim across.size > 2 * max_columns * (result.scale - 1)
+    or down.size > 4 * max_rows * (result.scale - 1)
 
   scale = max(across.size.ceil_div(2 * max_columns), down.size.ceil_div(4 * max_rows))
   Frame { torus, across, down, scale }

@@ -1,26 +1,9 @@
 import sim
-import ./samples { any_spots_and_marks }
+import ./samples { any_spots_and_marks, pixels }
 
 type Room = Int where 1 <= it <= 12
 
 const sheet = Torus { width: 50, height: 70 }
-
-// Reads a picture back. Braille numbers its dots 1, 2, 3 and 7 down the left, and 4, 5, 6 and 8
-// down the right, and dot n is bit n - 1.
-fn pixels(text: Str) -> Set<(Int, Int)> {
-  dots = [(0, 0), (0, 1), (0, 2), (1, 0), (1, 1), (1, 2), (0, 3), (1, 3)]
-  var found = Set<(Int, Int)>()
-  for row, line in text.lines() {
-    for column, character in line.char_list() {
-      if character == ' ' { continue }
-      for bit, (x, y) in dots {
-        if ((Int(character) - 0x2800) >> bit) & 1 == 1 { found.add((2 * column + x, 4 * row + y)) }
-      }
-    }
-  }
-
-  found
-}
 
 test "a line across the paper's corner stays in one piece" {
   spots = List.filled_by(8, i => sheet.wrap(i - 3, i - 3))
@@ -61,6 +44,16 @@ test "the span leaves out the longest gap" {
   expect span_of([9, 1, 0], 10) == Span { start: 9, size: 3 }
   expect span_of([2, 7], 10) == Span { start: 2, size: 6 }
   expect span_of([2, 1, 0], 3) == Span { start: 0, size: 3 }
+}
+
+test "no shorter span has all the used places" {
+  loop_size = each(1..=9)
+  for mask in 1..1 << loop_size {
+    used = List.filled_by(loop_size, place => place).filter(place => (mask >> place) & 1 == 1)
+    sizes =
+      used.filter_map(start => used.map(place => (place - start).floor_mod(loop_size) + 1).max())
+    expect span_of(used, loop_size)?.size == sizes.min()
+  }
 }
 
 test "a coverage that's full has the whole paper in its frame" (columns: Room, rows: Room) {

@@ -120,3 +120,20 @@ pub fn as_pieces(text: [u8], piece_size: PieceSize) -> Pieces {
   io.save("recording", text, durable: false)
   Pieces { file: io.open("recording"), size: text.size, piece_size }
 }
+
+// Reads a picture back. Braille numbers its dots 1, 2, 3 and 7 down the left, and 4, 5, 6 and 8
+// down the right, and dot n is bit n - 1.
+pub fn pixels(text: Str) -> Set<(Int, Int)> {
+  dots = [(0, 0), (0, 1), (0, 2), (1, 0), (1, 1), (1, 2), (0, 3), (1, 3)]
+  var found = Set<(Int, Int)>()
+  for row, line in text.lines() {
+    for column, character in line.char_list() {
+      if character == ' ' { continue }
+      for bit, (x, y) in dots {
+        if ((Int(character) - 0x2800) >> bit) & 1 == 1 { found.add((2 * column + x, 4 * row + y)) }
+      }
+    }
+  }
+
+  found
+}
