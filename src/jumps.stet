@@ -71,18 +71,12 @@ fn Motion.judge(self, stroke: [Spot]) -> List<Sighting> {
 
   var sightings = List<Sighting>(), last_kept: Size? = none
   for at, spot in stroke {
-    invariant sightings.size == at and every i in 0..at { sightings[i].spot == stroke[i] }
     invariant if last_kept is some(kept) { kept < at and sightings[kept].verdict != :stray }
     invariant every i in 0..at {
       if sightings[i].verdict != :stray { last_kept is some(kept) and i <= kept }
     }
 
-    invariant if @keeps_to_speed(stroke) {
-      every i in 0..at { sightings[i].verdict == :plausible }
-    }
-
     invariant @case_of(stroke).past_before(at) == past_at(stroke, last_kept, at)
-    invariant every i in 0..at { @case_of(stroke).answer(i) == sightings[i] }
 
     verdict = @verdict(stroke, last_kept, at)
     if verdict != :stray { last_kept = at }
@@ -130,10 +124,7 @@ fn Motion.carries_on(self, stroke: [Spot], from: Size, after: Size) -> Bool {
   claim result == @case_of(stroke).is_confirmed(stroke[from], after - from, after)
 
   for to in after + 1..min(after + 1 + lookahead, stroke.size) {
-    if @can_move(stroke, from, to) {
-      proof rulings.confirms(@case_of(stroke), stroke[from], after - from, after, to)
-      return true
-    }
+    if @can_move(stroke, from, to) { return true }
   }
 
   false

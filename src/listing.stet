@@ -98,7 +98,6 @@ pub simd fn write(stretch: Stretch, longest: Size, edit out: List<u8>) {
     }
 
     while next < until {
-      invariant next <= until and tracker.marks_fit(marks[..number], next)
       invariant holds(room, end, old out + printed(answers_in(spots[..next], marks[..number])))
 
       spec from = next
@@ -165,10 +164,6 @@ inline fn write_alike(
         room[end..end + batch_room],
         count,
       )
-      prove spots[from..next + count]
-        == spots[from..next] + spots[next..next + batch_spots][..count]
-      prove room[..end + count * layout.line_size]
-        == room[..end] + room[end..end + batch_room][..count * layout.line_size]
       return (next + count, end + count * layout.line_size)
     }
 
@@ -180,10 +175,6 @@ inline fn write_alike(
       room[end..end + batch_room],
       batch_spots,
     )
-    prove spots[from..next + batch_spots]
-      == spots[from..next] + spots[next..next + batch_spots][..batch_spots]
-    prove room[..end + batch_spots * layout.line_size]
-      == room[..end] + room[end..end + batch_room][..batch_spots * layout.line_size]
     (next, end) = (next + batch_spots, end + batch_spots * layout.line_size)
   }
 }
@@ -203,8 +194,6 @@ inline fn write_batch(numbers: [u16; 32], layout: Layout, edit room: [u8]) {
   for k in 0..32 { upper[k] = two_digits(upper[k]) }
   prove every k in 0..32 { has_digits(numbers[k], upper[k], lower[k]) }
   for half in 0..2 {
-    invariant has_quarters(room, numbers, layout, 2 * half)
-
     // The first two digits of eight spots' numbers, and then their last two.
     var both = [u16(0); 32], digits = [u8(0); 64]
     for k in 0..32 {
@@ -216,10 +205,7 @@ inline fn write_batch(numbers: [u16; 32], layout: Layout, edit room: [u8]) {
       digits[2 * k] == both[k] % 256 and digits[2 * k + 1] == both[k] / 256
     }
 
-    proof half_has_digits(numbers, upper, lower, half, both, digits)
     for quarter in 0..2 {
-      invariant has_quarters(room, numbers, layout, 2 * half + quarter)
-
       var lines = [u8(0); 64]
       for k in 0..64 {
         lines[k] = digits[Int((layout.sources[k] +% u8(16 * quarter)) & 63)]
@@ -252,14 +238,10 @@ fn put_number(number: u16, ending: u8, edit room: [u8], at: Size) -> Size {
   var rest = number
   for place in reverse at..end {
     invariant rest == shortened(number, end - place)
-    invariant every i in place..end {
-      room.get(i) is some(byte) and byte == '0' + shortened(number, end - 1 - i) % 10
-    }
 
     (room[place], rest) = (u8('0' + rest % 10), rest / 10)
   }
 
-  prove room[at..end] == signed_decimal(number)
   room[end] = ending
   end + 1
 }

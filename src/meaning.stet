@@ -47,22 +47,17 @@ pub proof fn glimpse_means_its_spot(paper: Paper, line: [u8], window: [u8], spot
   claim line_of(paper, line) == :glimpse(spot)
 
   spelled_dots(line.trim(), paper.design, window)
-  unfold line_of(paper, line)
 }
 
 proof fn spelled_dots(text: [u8], design: Design, window: [u8]) {
   require spells(text, design, window)
   claim dots_in(text, design) == window
 
-  unfold dots_in(text, design)
   prove every at in 0..window.size {
     (text.get(at + at / design.columns) else 0) -% '0' == window[at]
   } by {
     (row, column) = (at / design.columns, at % design.columns)
-    prove 0 <= row < design.rows and at == row * design.columns + column
     prove glimpses.spells_row(text, design, window, row, design.columns)
-    prove text.get(row * (design.columns + 1) + column) is some(digit)
-      and digit == '0' + window[row * design.columns + column]
   }
 }
 
@@ -74,10 +69,6 @@ pub proof fn lines_join(paper: Paper, front: [u8], back: [u8]) {
 
   if not front.is_empty() {
     end = front.find_or_end('\n')
-    prove end < front.size and (front + back)[end] == '\n'
-    prove (front + back).find_or_end('\n') == end
-    prove (front + back)[..end] == front[..end]
-      and (front + back)[end + 1..] == front[end + 1..] + back
     lines_join(paper, front[end + 1..], back)
   }
 }
@@ -86,8 +77,6 @@ pub proof fn lines_carry_on(paper: Paper, text: [u8], start: Int, end: Int) {
   require 0 <= start <= end <= text.size, is_line_start(text, start)
   claim lines_in(paper, text[..end])
     == lines_in(paper, text[..start]) + lines_in(paper, text[start..end])
-
-  prove text[..end] == text[..start] + text[start..end]
 
   lines_join(paper, text[..start], text[start..end])
 }
@@ -102,12 +91,5 @@ pub proof fn next_line(paper: Paper, text: [u8], start: Int) {
     == before + [line_of(paper, text[start..end])]
   claim (before + [line_of(paper, text[start..end])]).is_prefix_of(lines_in(paper, text))
 
-  line = text[start..min(end + 1, text.size)]
-  prove every k in 0..line.size { line[k] == text[start..][k] }
-  prove end == text.size or line[end - start] == '\n'
-  prove line.find_or_end('\n') == end - start
-  prove line[..end - start] == text[start..end] == text[start..][..end - start]
-  prove lines_in(paper, line) == [line_of(paper, text[start..end])]
-  lines_carry_on(paper, text, start, min(end + 1, text.size))
   lines_carry_on(paper, text, start, text.size)
 }

@@ -226,8 +226,6 @@ pub fn Paper.locate(self, window: [u8]) -> Spot {
     if @torus.has(spot) {
       wrapped(@place_under(spot.x, spot.y) - @offsets[spot.x], @torus.height) == spot.y
     }
-  } by {
-    row_from_place(self, spot)
   }
 
   found = Spot { x: u16(x), y: u16(forward(@offsets[x], first, @torus.height)) }

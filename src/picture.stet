@@ -135,9 +135,9 @@ pub simd fn Frame.add_pixels(self, stretch: Stretch, edit out: List<Pixel>) {
   var pixels = @all_pixels(stretch.spots), first: Size = 0
   spec own = pixels
   for number, mark in stretch.marks {
+    // A stray takes the pixel before it, so it adds nothing.
     invariant hides_strays(pixels, own, first, stretch.marks[..number])
 
-    proof hiding_goes_on(pixels, own, first, stretch.marks, number)
     if mark.event != :stray { continue }
     if mark.at == first { first += 1 } else { pixels[mark.at] = pixels[mark.at - 1] }
   }
@@ -168,9 +168,6 @@ inline fn add_changes(pixels: [Pixel], edit out: List<Pixel>) {
   }
 
   for i in at..pixels.size {
-    invariant has_both(out, old out, pixels[..i])
-
-    prove pixels[..i + 1] == pixels[..i] + [pixels[i]] and pixels[..i].has(pixels[i - 1])
     if pixels[i] != pixels[i - 1] { out.push(pixels[i]) }
   }
 }
@@ -270,12 +267,8 @@ pub fn Sketch.new(frame: Frame) -> Sketch {
       0 <= x / frame.scale < min(2 * columns, 65_536)
         and 0 <= y / frame.scale < min(4 * rows, 65_536)
     }
-  } by {
-    shrunk_place_fits(frame.place_of(spot).0, frame.across.size, frame.scale, 2)
-    shrunk_place_fits(frame.place_of(spot).1, frame.down.size, frame.scale, 4)
   }
 
-  prove columns >= 1 and columns * rows / columns == rows
   Sketch { frame, columns, cells: List.filled(columns * rows, u8(0)) }
 }
 
@@ -385,17 +378,14 @@ fn covering_span(is_used: [Bool]) -> Span? {
   var previous = try is_used.find_last_where(used => used) - loop_size
   var start = 0, longest_step = 0
   for place, used in is_used {
-    invariant -loop_size <= previous < place and is_gap(is_used, previous, place)
-    invariant previous < 0 or is_used[previous]
+    // The span will leave out the longest step so far, which passes over nothing that's used.
+    invariant is_gap(is_used, previous, place) and is_gap(is_used, start - longest_step, start)
     invariant if previous < 0 {
       longest_step == 0 and previous + loop_size >= place and is_used[previous + loop_size]
     } else {
       longest_step >= 1
     }
 
-    invariant 0 <= start < loop_size
-      and longest_step <= loop_size
-      and is_gap(is_used, start - longest_step, start)
     invariant is_used.has(false) or previous == place - 1 and start == 0 and longest_step <= 1
 
     if not used { continue }

@@ -47,15 +47,6 @@ proof fn cut_is_at(file: Pieces, contents: [u8], number: Int, newline: Int) {
 
   claim file.cut(contents, number)
     == min(newline + 1 + contents[newline..].find_or_end('\n'), contents.size)
-
-  (near, far) = (
-    share - 1 + contents[share - 1..].find_or_end('\n'),
-    newline + contents[newline..].find_or_end('\n'),
-  )
-  prove near == contents.size
-    or contents[near] == '\n' and contents[newline..][near - newline] == '\n'
-  prove far == contents.size or contents[share - 1..][far - (share - 1)] == '\n'
-  prove near == far
 }
 
 // Whether the file has held just these bytes, each time that it was read.

@@ -40,8 +40,9 @@ pub fn follow<E>(
   motion: Motion,
   use: fn(Stretch) fails E,
 ) -> Tally {
-  // Its stretches have the right answers for all that the stream holds, however that arrives.
   claim never uses files except [files.read, use]
+
+  // Its stretches have the right answers for all that the stream holds, however that arrives.
   claim every contents: List<u8> {
     if succeeds and is_source_of(input.name, input.end, contents) and input.position() == 0 {
       case = Case { motion, lines: scanner.lines_in(unmarked(contents)) }

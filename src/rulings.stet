@@ -81,9 +81,6 @@ pub proof fn steady_pen_is_believed(case: Case, at: Int) {
   claim if case.spot(at) is some(spot) { case.answer(at) == Sighting { spot, verdict: :plausible } }
 
   if at > 0 { steady_pen_is_believed(case, at - 1) }
-  if case.spot(at) is some(spot) and case.spot(at + 1) is not none {
-    confirms(case, spot, 0, at, at + 1)
-  }
 }
 
 // If two glimpses in a row are too far apart, at least one of them is flagged.
@@ -122,8 +119,6 @@ pub proof fn lone_misread_gets_the_flag(truth: Case, seen: Case, misread: Int) {
   verdict_near_misread(truth, seen, misread, misread)
   prove every at in 0..seen.lines.size {
     if at != misread and seen.spot(at) is not none { seen.verdict(at) == :plausible }
-  } by {
-    verdict_near_misread(truth, seen, misread, at)
   }
 }
 

@@ -136,9 +136,7 @@ pub fn Scanner.scan(self, text: [u8], edit track: Track) -> Size {
       proof rest_carries_on(@paper, text, start, text[start..], at - start)
       prove track.extends(old track, @lines_in(text[..at]))
       if text.size - at < batch_reach {
-        spec middle = at
         at += vectors.scan(padded(text[at..]), edit track)
-        proof rest_carries_on(@paper, text, middle, padded(text[middle..]), at - middle)
         prove track.extends(old track, @lines_in(text[..at]))
       }
 
@@ -304,7 +302,6 @@ simd fn Vectors.skip(self, text: [u8], edit line_count: Size) -> Size {
 
   var at: Size = 0, blanks: Size = 0
   while at + batch_reach <= text.size {
-    invariant is_line_start(text, at) and not lines_in(@paper, text[..at]).has(:bad)
     invariant at - blanks == (lines_in(@paper, text[..at]).size - blanks) * line_size
 
     batch = load_batch(text[at..at + batch_reach])
@@ -362,9 +359,6 @@ inline fn Vectors.is_all_usual(self, batch: Batch) -> Bool {
 
   prove if every k in 0..64 { highest[k] <= @leeway[k] } {
     every line in 0..batch_lines { @is_usual(batch, line) }
-  } by {
-    prove @has_usual_bytes(batch, 0, batch_size)
-    usual_bytes_make_usual_lines(self, batch, batch_size)
   }
 
   masks.bitmask_x64(k => highest[k] > @leeway[k]) == 0
@@ -376,14 +370,12 @@ inline fn Vectors.count_usual(self, batch: Batch) -> Size {
 
   var usual_bytes: Size = 0
   for quarter in reverse 0..4 {
-    invariant usual_bytes <= (4 - quarter) * four_lines
     invariant @has_usual_bytes(batch, quarter, quarter * four_lines + usual_bytes)
 
     unusual = masks.bitmask_x64(k => batch[64 * quarter + k] > @leeway[k])
     usual_bytes = min(unusual.trailing_zeros(), four_lines) + Int(unusual == 0) * usual_bytes
   }
 
-  proof usual_bytes_make_usual_lines(self, batch, usual_bytes)
   usual_bytes / line_size
 }
 

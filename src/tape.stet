@@ -107,9 +107,7 @@ fn Reel.unpack(self, edit spots: [Spot]) {
   for i, packed in @steps {
     invariant leaps_used == leaps_in(@steps, @spots, i).size
     invariant i == 0 or @spots[i - 1] == Spot { x, y }
-    invariant every done in 0..i { spots[done] == @spots[done] }
 
-    proof leaps_only_grow(@steps, @spots, i + 1, @steps.size)
     if packed == leap {
       (x, y) = (@leaps[leaps_used].x, @leaps[leaps_used].y)
       leaps_used += 1

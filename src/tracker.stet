@@ -195,11 +195,6 @@ pub fn Tracker.add<E>(edit self, text: [u8], use: fn(Stretch) fails E) -> Size {
 
   line_count = @scanner.scan(text, edit @track)
   proof scan_adds_to_case(@motion, old @track, @track, @progress, lines)
-  prove every later: Future {
-    @outcome(later.lines) == (old self).outcome(lines + later.lines)
-  } by {
-    prove @case().followed_by(later.lines) == (old self).case().followed_by(lines + later.lines)
-  }
 
   @pass_on(lookahead, use)
   line_count
@@ -279,19 +274,9 @@ simd fn judge_track(
   long_steps = find_long_steps(track.spots, from, motion.max_step)
   var passed: Size = 0, start: Size = 0, at = progress.judged, last_kept = progress.last_kept
   for number in 0..=track.lifts.size {
-    invariant start == if number == 0 { 0 } else { track.lifts[number - 1] }
     invariant every i in 0..passed { long_steps.get(i) is some(place) and place < start + at }
     invariant at == if number == 0 { from } else { 0 }
     invariant if last_kept is some(kept) { kept < at }
-    invariant has_answered(
-      case,
-      start + at - from + number,
-      track.spots[from..],
-      start + at - from,
-      marks,
-    )
-    invariant case.past_before(start + at - from + number)
-      == past_at(track.spots[start..], last_kept, at)
 
     is_last = number == track.lifts.size
     stroke = track.spots[start..if is_last { track.spots.size } else { track.lifts[number] }]
@@ -301,8 +286,6 @@ simd fn judge_track(
     spec offset = start - from + number
     proof stroke_in_track(case, track, from, number, start, stroke)
     while at < end {
-      invariant from <= start + at and at <= max(end, from - start) or at == 0 and from <= start
-      invariant if last_kept is some(kept) { kept < at }
       invariant every i in 0..passed { long_steps.get(i) is some(place) and place < start + at }
       invariant has_answered(case, offset + at, track.spots[from..], start + at - from, marks)
       invariant case.past_before(offset + at) == past_at(stroke, last_kept, at)
@@ -317,9 +300,6 @@ simd fn judge_track(
           }
 
           short_steps_are_plausible(case, stroke, offset, at, next)
-          prove every i in start + at - from..start + next - from {
-            track.spots[from..][i] == stroke[i + from - start]
-          }
 
           run_is_answered(
             case,
@@ -338,7 +318,6 @@ simd fn judge_track(
 
       proof {
         same_ruling(case, stroke, offset, past_at(stroke, last_kept, at), at)
-        prove track.spots[from..][start + at - from] == stroke[at]
         spot_is_answered(case, offset + at, track.spots[from..], start + at - from, marks)
       }
 
@@ -355,7 +334,6 @@ simd fn judge_track(
     }
 
     if is_last { break }
-    proof lift_is_answered(case, offset + at, track.spots[from..], start + at - from, marks)
     (start, at, last_kept) = (start + stroke.size, 0, none)
     marks.push(Mark { at: start - from, event: :lift })
   }
@@ -373,16 +351,9 @@ inline fn find_long_steps(spots: [Spot], from: Size, max_step: Int) -> List<Int>
   limit = u16(min(max_step, 0xffff))
   var places = List<Int>(), at = max(from, 1)
   while at + 64 <= spots.size {
-    invariant lists_long_steps(places, spots, from, min(at, spots.size), max_step)
-
     var long: u64 = 0
     for quarter in 0..4 {
-      invariant every k in 0..16 * quarter {
-        has_bit(long, k) or is_short_step(spots, at + k, max_step)
-      }
-
       found = long_steps_x16(spots, at + 16 * quarter, limit)
-      proof quarter_is_added(long, found, quarter)
       long |= u64(found) << (16 * quarter)
     }
 

@@ -7,9 +7,7 @@ proof fn spells_one_window(text: [u8], design: Design, a: [u8], b: [u8]) {
 
   prove every at in 0..a.size { a[at] == b[at] } by {
     (row, column) = (at / design.columns, at % design.columns)
-    prove 0 <= row < design.rows and at == row * design.columns + column
     prove spells_row(text, design, a, row, design.columns)
       and spells_row(text, design, b, row, design.columns)
-    prove a.get(row * design.columns + column) == b.get(row * design.columns + column)
   }
 }

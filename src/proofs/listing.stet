@@ -17,7 +17,6 @@ proof fn run_is_printed(spots: [Spot], marks: [Mark], from: Int, to: Int) {
   claim printed(answers_in(spots[..to], marks))
     == printed(answers_in(spots[..from], marks)) + lines_for(spots[from..to])
 
-  tracker.more_spots(spots, marks, from, to)
   believed_is_printed(spots[from..to])
 }
 
@@ -82,34 +81,6 @@ spec fn is_digit_for(digit: Int, numbers: [u16], first_lane: Int, source: Int) -
     and (number >= 10_000 or digit == digit_at(number, source / 32 * 2 + source % 2))
 }
 
-proof fn half_has_digits(
-  numbers: [u16; 32],
-  upper: [u16; 32],
-  lower: [u16; 32],
-  half: Int,
-  both: [u16; 32],
-  digits: [u8; 64],
-) {
-  require 0 <= half < 2, every k in 0..32 { has_digits(numbers[k], upper[k], lower[k]) }
-  require every k in 0..32 {
-    both[k] == if k < 16 { upper[16 * half + k] } else { lower[16 * half + k - 16] }
-  }
-
-  require every k in 0..32 {
-    digits[2 * k] == both[k] % 256 and digits[2 * k + 1] == both[k] / 256
-  }
-
-  claim every source in 0..64 { is_digit_for(digits[source], numbers, 16 * half, source) }
-
-  prove every source in 0..64 { is_digit_for(digits[source], numbers, 16 * half, source) } by {
-    (k, lane) = (source / 2, 16 * half + source % 32 / 2)
-    prove digits[source] == if source % 2 == 0 { both[k] % 256 } else { both[k] / 256 }
-    prove both[k] == if source < 32 { upper[lane] } else { lower[lane] }
-    prove has_digits(numbers[lane], upper[lane], lower[lane])
-    cases source < 32, source % 2 == 0
-  }
-}
-
 // Whether this is the byte that the layout asks for, at some place in a quarter of a batch's lines.
 spec fn is_laid_out(byte: u8, numbers: [u16; 32], layout: Layout, quarter: Int, at: Int) -> Bool {
   require 0 <= at < 64
@@ -170,24 +141,7 @@ proof fn quarter_is_written(
 
   prove every at in 0..64 {
     is_laid_out(room[start + at], numbers, layout, 2 * half + quarter, at)
-  } by {
-    source = layout.sources[at]
-    if source < 64 and source % 32 < 16 {
-      prove lines[at] == digits[source + 16 * quarter]
-      prove is_digit_for(lines[at], numbers, 16 * half, source + 16 * quarter)
-      prove is_digit_for(lines[at], numbers, 8 * (2 * half + quarter), source)
-      prove if lines[at] < 10 { (lines[at] & 0xff) | '0' == lines[at] + '0' }
-    }
   }
-
-  prove every done in 0..2 * half + quarter {
-    has_quarter(room, numbers, layout, done, 4 * done * layout.line_size)
-  } by {
-    prove has_quarter(before, numbers, layout, done, 4 * done * layout.line_size)
-    prove 4 * done * layout.line_size + 4 * layout.line_size <= start
-  }
-
-  prove has_quarter(room, numbers, layout, 2 * half + quarter, start)
 }
 
 spec data Shape { x_digits: Int, y_digits: Int }
@@ -261,17 +215,7 @@ proof fn number_is_printed(
 
   claim room[start..end] == signed_decimal(numbers[k]) and room[end] == ending_of(lane)
 
-  digits = shape.digits(lane)
-  prove layout.has_range(k, digits) and layout.has_number(lane, shape.start(lane), digits)
-  prove numbers[k] < 10_000 and digits == 1 + extra_digits(numbers[k]) by { cases digits }
   decimal_digits(numbers[k])
-  prove is_laid_out(room[end], numbers, layout, quarter, end - base)
-  prove every i in 0..digits { room[start + i] == signed_decimal(numbers[k])[i] } by {
-    (at, place) = (shape.start(lane) + i, most_digits - digits + i)
-    prove layout.has_digit(at, lane, place)
-      and is_laid_out(room[base + at], numbers, layout, quarter, at)
-    prove room[base + at] == '0' + digit_at(numbers[k], place) by { cases place }
-  }
 }
 
 proof fn line_is_printed(shape: Shape, layout: Layout, numbers: [u16; 32], room: [u8], line: Int) {
@@ -286,14 +230,10 @@ proof fn line_is_printed(shape: Shape, layout: Layout, numbers: [u16; 32], room:
   (quarter, lane) = (line / 4, line % 4 * 2)
   base = 4 * quarter * layout.line_size
   (comma, newline) = (start + shape.x_digits, start + layout.line_size - 1)
-  prove base + shape.start(lane) == start and base + shape.start(lane + 1) == comma + 1 by {
-    cases line
-  }
+  prove base + shape.start(lane) == start and base + shape.start(lane + 1) == comma + 1
 
   number_is_printed(shape, layout, numbers, room, quarter, base, lane)
   number_is_printed(shape, layout, numbers, room, quarter, base, lane + 1)
-  prove room[start..newline + 1]
-    == room[start..comma] + [room[comma]] + room[comma + 1..newline] + [room[newline]]
 }
 
 // A batch's lines are right, as far as its numbers have the layout's lengths.
@@ -317,7 +257,6 @@ proof fn batch_is_printed(
     start = (count - 1) * layout.line_size
     batch_is_printed(shape, layout, spots, numbers, room, count - 1)
     line_is_printed(shape, layout, numbers, room, count - 1)
-    prove spots[..count] == spots[..count - 1] + [spots[count - 1]]
     prove room[..start + layout.line_size] == room[..start] + room[start..start + layout.line_size]
   }
 }

@@ -13,11 +13,6 @@ spec fn Paper.is_shifted(self, x: Int, y: Int) -> Bool {
       == @shifts.digits[x % @torus.width]
 }
 
-proof fn add_remainder(a: Int, b: Int, size: Int) {
-  require a >= 0, b >= 0, size >= 1
-  claim (a % size + b) % size == (a + b) % size
-}
-
 proof fn undo_step(from: Int, step: Int, size: Int) {
   require 0 <= from < size, 0 <= step < size
   claim wrapped((from + step) % size - from, size) == step
@@ -40,15 +35,7 @@ proof fn shift_between_columns(paper: Paper, x: Int, y: Int) {
   Torus { width, height } = paper.torus
   offset = paper.offsets[x % width]
   shift = paper.shifts.digits[x % width]
-  add_remainder(x, 1, width)
   undo_step((y + offset) % height, shift, height)
-}
-
-// Taking away a column's offset leaves the row.
-proof fn row_from_place(paper: Paper, spot: Spot) {
-  require paper.torus.has(spot)
-  claim wrapped(paper.place_under(spot.x, spot.y) - paper.offsets[spot.x], paper.torus.height)
-    == spot.y
 }
 
 // Whether a window's dot is the one that's `row` places after this one in the column sequence.
@@ -77,17 +64,11 @@ proof fn shown_by_columns(paper: Paper, spot: Spot, window: [u8]) {
     window[at]
       == paper.column.digits[paper.place_under(spot.x + at % columns, spot.y + at / columns)]
   } by {
-    prove paper.has_column(window, at % columns, paper.place_under(spot.x + at % columns, spot.y))
     prove paper.has_dot(
       window,
       at % columns,
       at / columns,
       paper.place_under(spot.x + at % columns, spot.y),
-    )
-    add_remainder(
-      spot.y + paper.offsets[(spot.x + at % columns) % paper.torus.width],
-      at / columns,
-      paper.torus.height,
     )
   }
 }

@@ -22,13 +22,7 @@ proof fn reciprocal_divides(number: u16, scale: u16) {
   claim number / scale == if number - guess * scale >= scale { guess + 1 } else { guess }
 
   reciprocal = 0xffff / Int(scale)
-  prove 65_536 - scale <= reciprocal * scale <= 65_535
   prove 65_536 * guess * scale <= number * reciprocal * scale <= 65_535 * Int(number)
-  prove 65_536 * (guess + 1) * scale
-    > number * reciprocal * scale
-    >= Int(number) * (65_536 - Int(scale))
-  prove Int(number) * scale < 65_536 * Int(scale)
-  prove guess * scale <= number < (guess + 2) * scale
 }
 
 // Whether each stray from `first` on repeats the last pixel, and all before `first` are strays.
@@ -42,38 +36,6 @@ spec fn hides_strays(pixels: [Pixel], own: [Pixel], first: Int, marks: [Mark]) -
         pixels[at] == own[at]
       }
     }
-}
-
-proof fn hiding_goes_on(pixels: [Pixel], own: [Pixel], first: Int, marks: [Mark], number: Int) {
-  require tracker.marks_fit(marks, own.size),
-    0 <= number < marks.size,
-    hides_strays(pixels, own, first, marks[..number])
-
-  spec at = marks[number].at
-  spec done = marks[..number + 1]
-  claim if marks[number].event != :stray {
-    hides_strays(pixels, own, first, done)
-  } else if at == first {
-    hides_strays(pixels, own, first + 1, done)
-  } else {
-    at > first and hides_strays(pixels.with_item_at(at, pixels[at - 1]), own, first, done)
-  }
-
-  prove done == marks[..number] + [marks[number]]
-  prove every i in 0..own.size {
-    is_stray(done, i) == (is_stray(marks[..number], i) or i == at and marks[number].event == :stray)
-  }
-
-  prove every i in at..own.size { not is_stray(marks[..number], i) }
-  prove not is_stray(marks[..number], at)
-}
-
-proof fn repeats_a_kept_pixel(pixels: [Pixel], own: [Pixel], first: Int, marks: [Mark], at: Int) {
-  require hides_strays(pixels, own, first, marks), first <= at < pixels.size
-  decreases at
-  claim any kept in 0..own.size { own[kept] == pixels[at] and not is_stray(marks, kept) }
-
-  if is_stray(marks, at) { repeats_a_kept_pixel(pixels, own, first, marks, at - 1) }
 }
 
 proof fn only_kept_are_left(
@@ -94,14 +56,6 @@ proof fn only_kept_are_left(
     }
   } by {
     tracker.unmarked_spots_are_kept(stretch.spots, stretch.marks, spot)
-  }
-
-  if pixels[first..].find(pixel) is some(at) {
-    repeats_a_kept_pixel(pixels, own, first, stretch.marks, first + at)
-  } else {
-    prove every at in first..pixels.size { pixels[at] != pixel } by {
-      prove pixels[first..][at - first] != pixel
-    }
   }
 }
 
@@ -126,18 +80,11 @@ proof fn changes_are_enough(
   spec added = bits.set_bits(changes).map(k => block[k + 1])
   claim has_both(out + added, before, pixels[..at + 64])
 
-  prove every k in 0..65 { block[k] == block[0] or added.has(block[k]) } by {
-    cases k == 0 or has_bit(changes, k - 1)
-  }
+  prove every k in 0..65 { block[k] == block[0] or added.has(block[k]) }
 
   prove pixels[..at].has(block[0]) and pixels[..at + 64] == pixels[..at] + block[1..65]
   prove every pixel in added { block[1..65].has(pixel) }
   prove every pixel in block[1..65] { pixel == block[0] or added.has(pixel) }
-}
-
-proof fn shrunk_place_fits(place: Int, size: Int, scale: Int, per_cell: Int) {
-  require 0 <= place < size, scale >= 1, per_cell >= 1
-  claim 0 <= place / scale <= place and place / scale < per_cell * size.ceil_div(per_cell * scale)
 }
 
 proof fn one_pixel_is_lit(before: [u8], after: [u8], columns: Int, pixel: Pixel, other: Pixel) {
@@ -152,7 +99,6 @@ proof fn one_pixel_is_lit(before: [u8], after: [u8], columns: Int, pixel: Pixel,
 
   (other_x, other_y) = (Int(other) % 65_536, Int(other) / 65_536)
   if other_x < 2 * columns and other_y / 4 * columns + other_x / 2 == cell {
-    prove other_y / 4 == y / 4 by { cases other_y / 4 < y / 4, other_y / 4 > y / 4 }
     bits_are_apart(before[cell], x % 2, y % 4, other_x % 2, other_y % 4)
   }
 }
@@ -163,6 +109,4 @@ proof fn bits_are_apart(cell: u8, x: Int, y: Int, other_x: Int, other_y: Int) {
   spec other = pixel_bits[other_y][other_x]
   claim ((cell | pixel_bits[y][x]) & other != 0)
     == (cell & other != 0 or x == other_x and y == other_y)
-
-  cases x, y, other_x, other_y
 }

@@ -48,12 +48,5 @@ proof fn block_is_taken(
   lines = scanner.lines_in(front) + added
   prove every later: Future {
     after.outcome(later.lines) == Case { motion, lines: lines + later.lines }.answers()
-  } by {
-    rest = Future { lines: added + later.lines }
-    prove before.outcome(rest.lines)
-      == Case { motion, lines: scanner.lines_in(front) + rest.lines }.answers()
   }
-
-  nothing = Future { lines: [] }
-  prove after.outcome(nothing.lines) == Case { motion, lines: lines + nothing.lines }.answers()
 }

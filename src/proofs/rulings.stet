@@ -1,12 +1,6 @@
 // The inductions behind the claims about flags.
 part of rulings
 
-pub proof fn confirms(case: Case, from: Spot, age: Int, at: Int, later: Int) {
-  require at < later <= at + lookahead, case.is_unbroken(at, later)
-  require case.spot(later) is some(to) and case.can_reach(from, to, age + later - at)
-  claim case.is_confirmed(from, age, at)
-}
-
 proof fn past_after_strays(case: Case, from: Int, to: Int) {
   require from < to, case.verdict(from) is some(:plausible | :jump)
   require every between in from + 1..to { case.verdict(between) == :stray }
@@ -45,10 +39,6 @@ proof fn misread_is_alone(truth: Case, seen: Case, misread: Int) {
   claim if seen.spot(misread - 1) is none or seen.spot(misread - 2) is none {
     seen.spot(misread + 1) is not none
   }
-
-  prove every at in misread - 2..=misread + lookahead {
-    at == misread or seen.spot(at) == truth.spot(at)
-  }
 }
 
 proof fn verdict_near_misread(truth: Case, seen: Case, misread: Int, at: Int) {
@@ -62,14 +52,7 @@ proof fn verdict_near_misread(truth: Case, seen: Case, misread: Int, at: Int) {
   if at >= 2 { verdict_near_misread(truth, seen, misread, at - 2) }
   misread_is_alone(truth, seen, misread)
   steady_near_misread(truth, seen, misread, at - 2)
-  steady_near_misread(truth, seen, misread, at - 1)
   steady_near_misread(truth, seen, misread, at)
-  next = if at + 1 == misread { at + 2 } else { at + 1 }
-  if at != misread and seen.spot(at) is some(spot) and seen.spot(next) is not none {
-    confirms(seen, spot, 0, at, next)
-  }
-
-  unfold seen.past_before(at) 2
 }
 
 // Whether so many lines after one of `a` and one of `b` agree, and they're all that a verdict asks.
@@ -83,22 +66,6 @@ pub spec fn have_same_outlook(a: Case, in_a: Int, b: Case, in_b: Int, count: Int
 proof fn still_confirmed(a: Case, in_a: Int, b: Case, in_b: Int, from: Spot, age: Int, count: Int) {
   require have_same_outlook(a, in_a, b, in_b, count)
   claim if a.is_confirmed(from, age, in_a) { b.is_confirmed(from, age, in_b) }
-
-  prove every later in in_a + 1..=in_a + lookahead {
-    if a.spot(later) is some(to)
-        and a.is_unbroken(in_a, later)
-        and a.can_reach(from, to, age + later - in_a) {
-      b.is_confirmed(from, age, in_b)
-    }
-  } by {
-    ahead = later - in_a
-    prove ahead <= count and a.spot(in_a + ahead) == b.spot(in_b + ahead)
-    prove every between in in_b + 1..in_b + ahead { b.spot(between) is not none } by {
-      prove a.spot(in_a + (between - in_b)) == b.spot(in_b + (between - in_b))
-    }
-
-    confirms(b, from, age, in_b, in_b + ahead)
-  }
 }
 
 pub proof fn same_outlook_same_ruling(
@@ -113,10 +80,6 @@ pub proof fn same_outlook_same_ruling(
   require have_same_outlook(a, in_a, b, in_b, count)
   claim a.ruling(past, spot, in_a) == b.ruling(past, spot, in_b)
 
-  prove a.spot(in_a + 1) == b.spot(in_b + 1) and have_same_outlook(b, in_b, a, in_a, count)
-
-  still_confirmed(a, in_a, b, in_b, spot, 0, count)
-  still_confirmed(b, in_b, a, in_a, spot, 0, count)
   if past is :kept(from, age) {
     still_confirmed(a, in_a, b, in_b, from, age, count)
     still_confirmed(b, in_b, a, in_a, from, age, count)
@@ -139,7 +102,6 @@ proof fn settled_answers_stay(case: Case, settled: Int, later: [Line], count: In
   if count > 0 {
     last = count - 1
     settled_answers_stay(case, settled, later, last)
-    prove longer.spot(last) == case.spot(last)
     if case.spot(last) is some(spot) {
       outlook = if case.spot(settled - 1) is none { settled - count } else { lookahead }
       same_outlook_same_ruling(case, last, longer, last, case.past_before(last), spot, outlook)
@@ -166,7 +128,6 @@ proof fn later_answers_stay(case: Case, line: Int, rest: Case, count: Int) {
   if count > 0 {
     last = count - 1
     later_answers_stay(case, line, rest, last)
-    prove rest.spot(last) == case.spot(line + last)
     if rest.spot(last) is some(spot) {
       same_outlook_same_ruling(
         rest,
@@ -189,8 +150,5 @@ pub proof fn answers_split(case: Case, count: Int, rest: Case, later: [Line]) {
 
   (longer, longer_rest) = (case.followed_by(later), rest.followed_by(later))
   settled_answers_stay(case, count, later, count)
-  prove longer_rest.lines == longer.lines[count..]
   later_answers_stay(longer, count, longer_rest, longer_rest.lines.size)
-  prove longer.answers()[..count] == case.answers()[..count]
-  prove longer.answers()[count..] == longer_rest.answers()
 }

@@ -52,18 +52,6 @@ spec fn Vectors.has_usual_bytes(self, batch: Batch, first: Size, until: Int) -> 
   }
 }
 
-proof fn usual_bytes_make_usual_lines(vectors: Vectors, batch: Batch, count: Size) {
-  require count <= batch_size, vectors.has_usual_bytes(batch, 0, count)
-  claim every line in 0..count / line_size { vectors.is_usual(batch, line) }
-
-  prove every line in 0..count / line_size {
-    every k in 0..line_size { batch[line_start(line) + k] <= leeway_at(k, vectors.kinds) }
-  } by {
-    lane = line % 4 * line_size + k
-    prove batch[64 * (line / 4) + lane] <= vectors.leeway[lane]
-  }
-}
-
 proof fn tables_locate(vectors: Vectors, window: [u8]) {
   spec design = vectors.paper.design
 
@@ -97,12 +85,6 @@ proof fn usual_text_is_a_glimpse(vectors: Vectors, line: [u8]) {
 
   (text, window) = (line[..line_size - 1], window_in(line))
   prove text[0] >= '0' and text[13] >= '0' and text.trim() == text
-  prove vectors.paper.design.allows(window)
-  prove every row in 0..5 {
-    glimpses.spells_row(text, vectors.paper.design, window, row, 2)
-  } by {
-    cases row
-  }
 
   meaning.glimpse_means_its_spot(vectors.paper, text, window, vectors.paper.locate(window))
 }
@@ -125,36 +107,17 @@ proof fn usual_line_means_its_spot(vectors: Vectors, text: [u8], batch: Batch, l
     lanes_repeat_the_model(lane)
   }
 
-  prove is_usual_text(bytes, vectors.kinds)
   usual_text_is_a_glimpse(vectors, bytes)
   tables_locate(vectors, window_in(bytes))
   prove every column in 0..2 {
     vectors.code_at(batch, line_start(line) + column)
       == vectors.paper.design.column_code(window_in(bytes), column, 5)
-  } by {
-    same_code(vectors, batch, line_start(line), bytes, column)
   }
-
-  prove bytes[line_size - 1] == '\n' and every k in 0..line_size - 1 { bytes[k] != '\n' }
-  prove bytes.find_or_end('\n') == line_size - 1
 }
 
 proof fn lanes_repeat_the_model(lane: Int) {
   require 0 <= lane < four_lines
   claim lowest_bytes[lane] == model_line[lane % line_size]
-}
-
-proof fn same_code(vectors: Vectors, batch: Batch, start: Int, line: [u8], column: Int) {
-  require 0 <= start <= 256 - line_size, line.size == line_size, 0 <= column < 2
-  require every k in 0..line_size { batch[start + k] == line[k] -% model_line[k] }
-  claim vectors.code_at(batch, start + column)
-    == vectors.paper.design.column_code(window_in(line), column, 5)
-
-  prove every row in 0..5 {
-    window_in(line)[2 * row + column] == batch[start + (3 * row + column)]
-  }
-
-  unfold vectors.paper.design.column_code(window_in(line), column, 5) 6
 }
 
 spec fn Vectors.spots_in(self, batch: Batch, count: Size) -> List<Spot> {
@@ -206,12 +169,7 @@ proof fn more_spots(spots: [Spot], start: Int, lifts: [Size], more: [Spot]) {
   decreases lifts.size
   claim lines_from(spots + more, start, lifts) == lines_from(spots, start, lifts) + as_lines(more)
 
-  if lifts.is_empty() {
-    prove (spots + more)[start..] == spots[start..] + more
-  } else {
-    prove (spots + more)[start..lifts[0]] == spots[start..lifts[0]]
-    more_spots(spots, lifts[0], lifts[1..], more)
-  }
+  if not lifts.is_empty() { more_spots(spots, lifts[0], lifts[1..], more) }
 }
 
 proof fn one_more_lift(spots: [Spot], start: Int, lifts: [Size], lift: Size) {
@@ -219,12 +177,7 @@ proof fn one_more_lift(spots: [Spot], start: Int, lifts: [Size], lift: Size) {
   decreases lifts.size
   claim lines_from(spots, start, lifts + [lift]) == lines_from(spots, start, lifts) + [Line.blank]
 
-  if lifts.is_empty() {
-    unfold lines_from(spots, start, lifts + [lift]) 2
-  } else {
-    prove (lifts + [lift])[1..] == lifts[1..] + [lift]
-    one_more_lift(spots, lifts[0], lifts[1..], lift)
-  }
+  if not lifts.is_empty() { one_more_lift(spots, lifts[0], lifts[1..], lift) }
 }
 
 proof fn spots_extend(first: Track, added: [Line], second: Track, more: [Spot], third: Track) {
@@ -250,8 +203,6 @@ proof fn rest_carries_on(paper: Paper, text: [u8], at: Size, rest: [u8], size: I
   claim is_line_start(text, at + size)
   claim lines_in(paper, text[..at + size])
     == lines_in(paper, text[..at]) + lines_in(paper, rest[..size])
-
-  prove at + size <= text.size and rest[..size] == text[at..at + size]
 
   meaning.lines_carry_on(paper, text, at, at + size)
 }

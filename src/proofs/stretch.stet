@@ -5,22 +5,12 @@ pub proof fn more_spots(spots: [Spot], marks: [Mark], from: Int, to: Int) {
   require 0 <= from <= to <= spots.size, marks_fit(marks, from)
   claim answers_in(spots[..to], marks)
     == answers_in(spots[..from], marks) + believed(spots[from..to])
-
-  if marks.last() is some(mark) {
-    prove spots[..to][..mark.at] == spots[..from][..mark.at]
-    prove spots[..to][mark.end()..] == spots[..from][mark.end()..] + spots[from..to]
-  } else {
-    prove spots[..to] == spots[..from] + spots[from..to]
-  }
 }
 
 pub proof fn one_more_mark(spots: [Spot], marks: [Mark], mark: Mark) {
   require mark.end() <= spots.size
   claim answers_in(spots[..mark.end()], marks + [mark])
     == answers_in(spots[..mark.at], marks) + [mark.answer(spots)]
-
-  prove (marks + [mark])[..marks.size] == marks
-    and spots[..mark.end()][..mark.at] == spots[..mark.at]
 }
 
 proof fn flags_are_marks(spots: [Spot], marks: [Mark]) {
@@ -50,21 +40,5 @@ pub proof fn unmarked_spots_are_kept(spots: [Spot], marks: [Mark], spot: Spot) {
   if marks.last() is some(mark) {
     (front, earlier) = (spots[..mark.at], marks[..marks.size - 1])
     unmarked_spots_are_kept(front, earlier, spot)
-    prove marks == earlier + [mark]
-    prove every at in 0..mark.at {
-      spots[at] == front[at] and is_stray(marks, at) == is_stray(earlier, at)
-    }
-
-    prove every at in mark.end()..spots.size { not is_stray(marks, at) }
-    prove is_stray(marks, mark.at) == (mark.event == :stray)
-    believed_spots_are_kept(spots, mark.end(), spot)
-  } else {
-    believed_spots_are_kept(spots, 0, spot)
   }
-}
-
-proof fn believed_spots_are_kept(spots: [Spot], from: Int, spot: Spot) {
-  require 0 <= from <= spots.size
-  claim is_kept_in(believed(spots[from..]), spot)
-    == any at in from..spots.size { spots[at] == spot }
 }

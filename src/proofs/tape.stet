@@ -29,13 +29,6 @@ proof fn no_leaps_between(steps: [u8], spots: [Spot], from: Int, to: Int) {
   if from < to { no_leaps_between(steps, spots, from, to - 1) }
 }
 
-proof fn leaps_only_grow(steps: [u8], spots: [Spot], from: Int, to: Int) {
-  require 0 <= from <= to
-  claim leaps_in(steps, spots, from).is_prefix_of(leaps_in(steps, spots, to))
-
-  if from < to { leaps_only_grow(steps, spots, from, to - 1) }
-}
-
 // Two stretches make one, once the second's marks count from the first's start.
 proof fn stretches_join(
   spots: [Spot],
@@ -55,7 +48,6 @@ proof fn stretches_join(
   claim answers_in(spots + more_spots, joined)
     == answers_in(spots, marks) + answers_in(more_spots, more_marks)
 
-  all = spots + more_spots
   if more_marks.last() is some(mark) {
     stretches_join(
       spots,
@@ -64,12 +56,5 @@ proof fn stretches_join(
       more_marks[..more_marks.size - 1],
       joined[..joined.size - 1],
     )
-    moved = joined[joined.size - 1]
-    prove all[..moved.at] == spots + more_spots[..mark.at]
-      and all[moved.end()..] == more_spots[mark.end()..]
-    prove moved.answer(all) == mark.answer(more_spots)
-  } else {
-    prove joined == marks and all[..spots.size] == spots and all[spots.size..] == more_spots
-    tracker.more_spots(all, marks, spots.size, all.size)
   }
 }

@@ -25,21 +25,6 @@ spec fn lists_long_steps(
     }
 }
 
-proof fn quarter_is_added(long: u64, found: u16, quarter: Int) {
-  require 0 <= quarter < 4
-
-  spec both = long | u64(u64(found) << (16 * quarter))
-  claim every k in 0..64 {
-    if has_bit(long, k) { has_bit(both, k) }
-  }
-
-  claim every k in 16 * quarter..16 * quarter + 16 {
-    if (found >> (k - 16 * quarter)) & 1 == 1 { has_bit(both, k) }
-  }
-
-  cases quarter
-}
-
 proof fn mask_lists_long_steps(
   places: [Int],
   spots: [Spot],
@@ -111,9 +96,6 @@ proof fn run_is_answered(case: Case, line: Int, spots: [Spot], at: Int, marks: [
   }
 
   claim has_answered(case, line + size, spots, at + size, marks)
-
-  more_spots(spots, marks, at, at + size)
-  prove case.answers()[line..line + size] == believed(spots[at..at + size])
 }
 
 proof fn spot_is_answered(case: Case, line: Int, spots: [Spot], at: Size, marks: [Mark]) {
@@ -124,23 +106,6 @@ proof fn spot_is_answered(case: Case, line: Int, spots: [Spot], at: Size, marks:
     :stray => has_answered(case, line + 1, spots, at + 1, marks + [Mark { at, event: :stray }])
     :jump => has_answered(case, line + 1, spots, at + 1, marks + [Mark { at, event: :jump }])
   }
-
-  prove case.answers()[..line + 1] == case.answers()[..line] + [case.answer(line)]
-
-  more_spots(spots, marks, at, at + 1)
-  one_more_mark(spots, marks, Mark { at, event: :stray })
-  one_more_mark(spots, marks, Mark { at, event: :jump })
-}
-
-proof fn lift_is_answered(case: Case, line: Int, spots: [Spot], at: Size, marks: [Mark]) {
-  require has_answered(case, line, spots, at, marks),
-    line < case.lines.size,
-    case.spot(line) is none
-  claim has_answered(case, line + 1, spots, at, marks + [Mark { at, event: :lift }])
-
-  prove case.answers()[..line + 1] == case.answers()[..line] + [case.answer(line)]
-
-  one_more_mark(spots, marks, Mark { at, event: :lift })
 }
 
 // Whether a whole stroke starts at this line, which may be before the first.
@@ -182,14 +147,6 @@ proof fn stroke_in_track(
   claim case.lines.size == track.spots.size - from + track.lifts.size
 
   stroke_in_lines(track.spots, from, track.lifts, number)
-  offset = start - from + number
-  first = max(offset, 0)
-  prove every line in first..offset + stroke.size {
-    case.lines[line] == :glimpse(stroke[line - offset])
-  } by {
-    prove case.lines[first..offset + stroke.size][line - first]
-      == :glimpse(track.spots[start + line - offset])
-  }
 }
 
 // A glimpse's own stroke decides its verdict.
@@ -224,7 +181,6 @@ proof fn short_steps_are_plausible(case: Case, stroke: [Spot], offset: Int, from
     short_steps_are_plausible(case, stroke, offset, from, to - 1)
     prove is_short_step(stroke, to - 1, case.motion.max_step)
       and case.can_reach(stroke[to - 2], stroke[to - 1], 1)
-    prove case.spot(offset + to - 1) == stroke[to - 1]
   }
 }
 
@@ -240,19 +196,6 @@ proof fn scan_adds_to_case(
     after.extends(before, lines)
   claim are_in_order(after.lifts, progress.judged, after.spots.size)
   claim case_of(motion, after, progress) == case_of(motion, before, progress).followed_by(lines)
-
-  from = progress.judged
-  prove are_in_order(after.lifts, from, after.spots.size)
-  lines_from_later(before.spots, from, before.lifts)
-  lines_from_later(after.spots, from, after.lifts)
-}
-
-proof fn lines_from_later(spots: [Spot], from: Int, lifts: [Size]) {
-  require are_in_order(lifts, from, spots.size)
-  claim lines_from(spots, 0, lifts)[from..] == lines_from(spots, from, lifts)
-
-  end = lifts.first() else spots.size
-  prove as_lines(spots[..end])[from..] == as_lines(spots[from..end])
 }
 
 // Once a track is judged this far, only the end of its last stroke matters to what comes later.
@@ -288,9 +231,5 @@ proof fn rest_is_enough(
 
   (lifts, count) = (track.lifts, end - from + track.lifts.size)
   stroke_in_lines(track.spots, from, lifts, lifts.size)
-  stroke_in_lines(track.spots, from, lifts, max(lifts.size - 1, 0))
-  first = max(start, from)
-  prove case.lines[count..] == case.lines[first - from + lifts.size..][end - first..] == rest.lines
-  prove track.spots[from..][..end - from] == track.spots[from..end]
   rulings.answers_split(case, count, rest, later)
 }
