@@ -67,25 +67,48 @@ These are for 40 million glimpses (600 MB) on the standard paper, on 4 cores wit
 
 ## What's proved and what's tested
 
-There are two decoders. The plain one reads a line at a time, and `demo` uses it. `locate` and `draw`
-use a fast one, which is only tested to give the same answers.
+`demo` uses a plain decoder, which reads a line at a time. `locate` and `draw` use a fast one. The
+proofs use one model: src/meaning.stet says what a line means, and src/rulings.stet says which flag it
+gets. Claims sit beside the code, and most lemmas are in src/proofs/.
 
-Proved of the plain decoder, for every paper and for calls that return:
+**Proved,** for every paper, and for calls that return:
 
-- A cleanly seen window is located exactly where it came from, even across the edges, so no window is
-  on the paper twice. Any window is located somewhere on the paper. These rest on two facts that are
-  checked each time the paper is made: each sequence's table finds every word, and the edges join.
-- If two glimpses in a row of one stroke are too far apart, at least one is flagged. If the move
-  across some strays is too far, that's flagged as a jump.
-- Nothing is flagged in a stroke that keeps to the pen's speed, and flagging never loses or moves a
-  point.
+- **The paper.** Every possible window is on it exactly once, and is located there, even across the
+  edges. So a misread window gets a place on the paper, and never the right one. The plain decoder's
+  tables take 4 bytes for each row of the paper and 6 for each column.
+- **Glimpses.** The pen sees the window that's under it, unless it counts a misread. A glimpse reads
+  back as it was written. The fast decoder gives each line the plain one's position. It refuses a
+  block of text just if a line is neither blank nor a glimpse, and names the block's first such line.
+- **Flags.** Both decoders give the model's flags, and lose or move no point. The fast one does so
+  wherever its input is cut between lines, and counts them rightly. In the model:
+  - A pen that keeps to its speed is never flagged.
+  - If two glimpses in a row of one stroke are too far apart, at least one is flagged.
+  - After a kept glimpse and any strays, the next is flagged just if the pen can't have got there.
+  - Say that a pen keeps to its speed and misreads one glimpse, in a stroke of three or more, and that
+    this lands out of reach of the line before and the 8 after. Then it's a stray, and the only flag.
+- **Input.** A pipe that's read to its end gets the model's answers however its bytes arrive, and
+  holding them loses nothing. If a large file doesn't change, each of its lines is in one piece, whole.
+- **`locate`'s lines.** The text that's made from some answers is exactly their positions and flags.
+- **`draw`'s pixels.** The frame shows every point that it was made for, and is shrunk just enough
+  to fit. If the kept points are in the frame, drawing lights their pixels and no others.
 
-Only tested:
+**Checked each time a paper is made,** with a panic if it fails: each sequence's table finds every word
+in it, and the edges join. The proofs rest on those two checks. That every allowed design passes them
+is tested.
 
-- The fast decoder gives the plain one's positions, flags, picture and errors, wherever its input is
-  cut and in whatever order the cores finish. So the rules above are only tested for `locate` and `draw`.
-- Every possible window is on the paper, and is located without a panic. That's tried on all the
-  windows of the standard paper and of nine small ones. Every allowed design passes the two checks.
-- A misread dot gives a wrong position, and it's the misread glimpse that gets the flag.
-- Clean glimpses give back the doodle point for point, through the text format and into the picture.
-- The pattern doesn't change, the tables are small, and a million glimpses take under 5 s.
+**Only tested.** Each stage above is proved by itself, and no claim covers a whole command. Tests
+cover what's between the stages:
+
+- That each stage's results are handed to the next, and printed. Tests follow clean doodles point for
+  point, from the pen to `locate`'s lines and to `draw`'s picture, and locate every window of the
+  printed standard paper.
+- Sharing a large file among cores, and joining the pieces' answers (src/relay.stet). So it's only
+  tested that a file gives a pipe's answers, on any number of cores and in whatever order they finish.
+- That `draw` makes its frame for just the kept points, that no smaller frame would do, and turning
+  pixels into Braille characters.
+- Messages and exit codes, and a bad line's number in the whole recording.
+- That nothing panics or runs forever. Only `Paper.locate` and its helpers, and measuring a distance,
+  are proved not to panic.
+- How many misreads are caught when there are several.
+- The pattern doesn't change: all of two papers is pinned, and a patch of each of the 124.
+- A million glimpses take under 5 s. Memory is only measured by hand.
