@@ -111,4 +111,5 @@ cover what's between the stages:
   are proved not to panic.
 - How many misreads are caught when there are several.
 - The pattern doesn't change: all of two papers is pinned, and a patch of each of the 124.
-- A million glimpses take under 5 s. Memory is only measured by hand.
+- A million glimpses take under 5 s, and usual lines go through the vectors. Memory is only measured
+  by hand.

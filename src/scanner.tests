@@ -62,3 +62,15 @@ test "a recording may stop at any byte" {
     (Scanner(sheet), concat([usual_lines(sheet, 17), "\n\n", usual_lines(sheet, 17)]))
   for end in 0..=text.size { expect_plain_answer(reader, text[..end]) }
 }
+
+// The claims would still hold if the vectors left every line to the slow path.
+test "the vectors read usual lines and blank ones themselves" {
+  sheet = Paper(paper.standard)
+  vectors = Scanner(sheet).vectors else panic("the standard paper has vectors")
+  usual = concat([usual_lines(sheet, 37), "\n", usual_lines(sheet, 21)])
+  text = concat([usual, " ".repeat(batch_reach)])
+  var track = Track {}, line_count: Size = 0
+  expect looks_usual(text) and vectors.is_all_usual(load_batch(text[..batch_reach]))
+  expect vectors.scan(text, edit track) == usual.size
+  expect vectors.skip(text, edit line_count) == usual.size
+}

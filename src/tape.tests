@@ -31,3 +31,9 @@ test "every small move comes back, even across the edges of the largest paper" {
   Reel(spots, []).unpack(edit unpacked)
   expect unpacked == spots
 }
+
+// The claims would still hold if every spot were kept whole.
+test "a small move takes only a byte" {
+  spots = List.filled_by(100, i => Spot { x: u16(7 * i), y: u16(1000 - 7 * i) })
+  expect Reel(spots, []).leaps == [spots[0]]
+}
