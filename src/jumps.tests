@@ -37,6 +37,16 @@ test "a pen that rests on a smudge isn't believed, unless it stays for long" {
 
 test "a pen that carries on elsewhere has jumped" { expect marks([0, 1, 500, 501, 502]) == "..J.." }
 
+test "a jump is a jump, even if the pen could have walked there in a few glimpses" {
+  far = each(7..=30)
+  expect marks(List.filled_by(12, i => if i < 2 { 0 } else { far })) == "..J........."
+}
+
+test "a misread start is the stray, even if the pen could have walked from it" {
+  far = each(7..=30)
+  expect marks(List.filled_by(12, i => if i == 0 { far } else { 0 })) == "S..........."
+}
+
 test "strokes that are too short to settle it" {
   expect marks([]) == "" and marks([500]) == "." and marks([0, 500]) == "SS"
 }

@@ -116,6 +116,25 @@ test "a jump is flagged, unless the pen was lifted or is fast enough" with scena
   })
 }
 
+test "a short jump is flagged once, and loses no glimpse" with scenarios {
+  with_tool(() => {
+    (here, there) = ("--length 3 --at 100,100", "--length 12 --at 120,100")
+    seen = [here, there].map(part => run_command("pen --doodle scribble {part}").stdout).join("")
+    found = run_command("locate", input: seen)
+    expect found.stdout.lines()[3] == "120,100 jump"
+    expect found.stderr == "Located 15 glimpses, and flagged 0 strays and 1 jump.\n"
+  })
+}
+
+test "a stroke's first glimpse gets the flag when it's misread as a place nearby" with scenarios {
+  with_tool(() => {
+    clean = run_command("pen --doodle scribble --length 12 --at 294,30").stdout
+    truth = run_command("pen --doodle scribble --length 12 --at 294,30 --truth").stdout
+    seen = clean.replace("03/12/41/24/42", "03/12/21/24/42")
+    expect run_command("locate", input: seen).stdout == truth.replace("294,30", "281,28 stray")
+  })
+}
+
 test "a doodle is redrawn without its strays" with scenarios {
   with_tool(() => {
     // These are at 0,0 and 1,0, then far away, and then at 1,1 and 0,1.
