@@ -105,6 +105,27 @@ pub proof fn strays_change_nothing(case: Case, from: Int, to: Int) {
   past_after_strays(case, from, to)
 }
 
+// A glimpse that the pen carries on from is drawn, however far it came. The exception looks just
+// like a lone misread, since the pen could have passed it by, and then only that one is left out.
+pub proof fn steady_run_is_drawn(case: Case, at: Int) {
+  require case.past == :lifted, case.is_steady_from(at)
+  claim if case.verdict(at) == :stray {
+    case.spot(at - 1) is some(before)
+      and case.spot(at + 1) is some(after)
+      and case.can_reach(before, after, 2)
+      and case.verdict(at + 1) == :plausible
+  }
+}
+
+// Whether the stroke goes on from here, and keeps to its speed for the next 8 glimpses that it has.
+spec fn Case.is_steady_from(self, at: Int) -> Bool {
+  @spot(at + 1) is not none and every later in at + 1..=at + 8 {
+    if @is_unbroken(at, later) and @spot(later - 1) is some(from) and @spot(later) is some(to) {
+      @can_reach(from, to, 1)
+    }
+  }
+}
+
 // A steady pen misreads one glimpse of a stroke that has at least three, and it lands out of reach
 // of the glimpses around it. Then that one is a stray, and no other is flagged.
 pub proof fn lone_misread_gets_the_flag(truth: Case, seen: Case, misread: Int) {
@@ -130,7 +151,7 @@ spec fn is_lone_misread(truth: Case, seen: Case, misread: Int) -> Bool {
     and (any first in misread - 2..=misread {
       every at in first..first + 3 { truth.spot(at) is not none }
     })
-    and every near in misread - 1..=misread + lookahead {
+    and every near in misread - 1..=misread + 2 {
       if near != misread and truth.spot(near) is some(spot) {
         not truth.can_reach(wrong, spot, (near - misread).abs())
       }
