@@ -26,9 +26,12 @@
 - The simulated pen moves one dot for each glimpse, and a misread glimpse has exactly one wrong dot.
 - The pen's reach grows by `--max-step` for each stray since the last glimpse that was kept.
 - Up to 8 wrong glimpses in a row are strays even if they agree, provided that the pen then comes
-  back. A longer run that agrees is a jump there and a jump back.
-- The first glimpse of a stroke is a stray unless one of the next 8 is within reach of it. So in a
-  stroke of two glimpses that are too far apart, both are strays.
+  back, by a step that's too long for it. A longer run that agrees is a jump there and a jump back.
+- A jump that's so short that the pen could have gone from the glimpse before it to the one after
+  looks like a lone misread, and is a stray.
+- The first glimpse of a stroke is a stray unless it's the only one, or one of the next 2 is within
+  reach of it, or the pen comes back within reach in the next 8. So in a stroke of two glimpses that
+  are too far apart, both are strays.
 - Flags don't change the exit code. A line that isn't a glimpse stops the run before anything is
   printed, and spaces around a glimpse are ignored.
 - `pen` and `demo` hold their strokes in memory, at up to about 10 bytes for each glimpse.

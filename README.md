@@ -84,8 +84,10 @@ gets. Claims sit beside the code, and most lemmas are in src/proofs/.
   - A pen that keeps to its speed is never flagged.
   - If two glimpses in a row of one stroke are too far apart, at least one is flagged.
   - After a kept glimpse and any strays, the next is flagged just if the pen can't have got there.
+  - A glimpse is kept if its stroke goes on, and keeps to the pen's speed for the next 8 or to its end.
+    The exception is one that the pen could have passed by, and then the next is kept.
   - Say that a pen keeps to its speed and misreads one glimpse, in a stroke of three or more, and that
-    this lands out of reach of the line before and the 8 after. Then it's a stray, and the only flag.
+    this lands out of reach of the line before and the 2 after. Then it's a stray, and the only flag.
 - **Input.** A pipe that's read to its end gets the model's answers however its bytes arrive, and
   holding them loses nothing. If a large file doesn't change, each of its lines is in one piece, whole.
 - **`locate`'s lines.** The text that's made from some answers is exactly their positions and flags.

@@ -118,13 +118,17 @@ pub fn Motion.verdict(self, stroke: [Spot], last_kept: Size?, at: Size) -> Verdi
   if @carries_on(stroke, at, after: at) { :jump } else { :stray }
 }
 
-// Whether the pen could get from one glimpse to any of the next few that follow `after`.
+// Whether the pen carries on from one glimpse at any of the next few that follow `after`.
+//
+// Its reach grows with each glimpse, and would soon take in a pen that's really somewhere else
+// nearby. So to pass over more than one glimpse, the pen has to come back by a long step.
 fn Motion.carries_on(self, stroke: [Spot], from: Size, after: Size) -> Bool {
   proved require from <= after < stroke.size
   claim result == @case_of(stroke).is_confirmed(stroke[from], after - from, after)
 
   for to in after + 1..min(after + 1 + lookahead, stroke.size) {
-    if @can_move(stroke, from, to) { return true }
+    if not @can_move(stroke, from, to) { continue }
+    if to - from <= 2 or not @can_move(stroke, to - 1, to) { return true }
   }
 
   false

@@ -37,6 +37,12 @@ test "a pen that rests on a smudge isn't believed, unless it stays for long" {
 
 test "a pen that carries on elsewhere has jumped" { expect marks([0, 1, 500, 501, 502]) == "..J.." }
 
+test "a smudge nearby isn't believed either, since the pen comes back from it" {
+  far = each(13..=30)
+  expect marks([0, 0, far, far, far, far, 0, 0]) == "..SSSS.."
+  expect marks([0, far, far, far, far, 0, 0]) == ".SSSS.."
+}
+
 test "a jump is a jump, even if the pen could have walked there in a few glimpses" {
   far = each(7..=30)
   expect marks(List.filled_by(12, i => if i < 2 { 0 } else { far })) == "..J........."

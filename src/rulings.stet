@@ -49,10 +49,14 @@ pub spec fn Case.ruling(self, past: Past, spot: Spot, at: Int) -> Verdict {
   }
 }
 
-// Whether one of the stroke's next few glimpses is within reach of where the pen was `age` ago.
+// Whether one of the stroke's next few glimpses is within reach of where the pen was `age` ago. One
+// with two or more glimpses in between only counts if the pen came back to it, by a long step.
 pub spec fn Case.is_confirmed(self, from: Spot, age: Int, at: Int) -> Bool {
   any later in at + 1..=at + lookahead {
-    @spot(later) is some(to) and @is_unbroken(at, later) and @can_reach(from, to, age + later - at)
+    @spot(later) is some(to)
+      and @is_unbroken(at, later)
+      and @can_reach(from, to, age + later - at)
+      and (age + later - at <= 2 or @spot(later - 1) is some(last) and not @can_reach(last, to, 1))
   }
 }
 
@@ -115,6 +119,8 @@ pub proof fn steady_run_is_drawn(case: Case, at: Int) {
       and case.can_reach(before, after, 2)
       and case.verdict(at + 1) == :plausible
   }
+
+  kept_is_earlier(case, at)
 }
 
 // Whether the stroke goes on from here, and keeps to its speed for the next 8 glimpses that it has.

@@ -10,6 +10,14 @@ proof fn past_after_strays(case: Case, from: Int, to: Int) {
   if to > from + 1 { past_after_strays(case, from, to - 1) }
 }
 
+proof fn kept_is_earlier(case: Case, at: Int) {
+  require case.past == :lifted
+  decreases max(at, 0)
+  claim if case.past_before(at) is :kept(from, age) { age >= 1 and case.spot(at - age) == from }
+
+  if at > 0 { kept_is_earlier(case, at - 1) }
+}
+
 // All but the misread glimpse are where a steady pen was.
 proof fn steady_near_misread(truth: Case, seen: Case, misread: Int, at: Int) {
   require is_lone_misread(truth, seen, misread)
@@ -55,12 +63,12 @@ proof fn verdict_near_misread(truth: Case, seen: Case, misread: Int, at: Int) {
   steady_near_misread(truth, seen, misread, at)
 }
 
-// Whether so many lines after one of `a` and one of `b` agree, and they're all that a verdict asks.
+// Whether a line of `a` and one of `b` agree, as do so many after them: all that a verdict asks.
 pub spec fn have_same_outlook(a: Case, in_a: Int, b: Case, in_b: Int, count: Int) -> Bool {
   a.motion == b.motion
     and count >= 1
     and (count >= lookahead or a.spot(in_a + count) is none)
-    and every ahead in 1..=count { a.spot(in_a + ahead) == b.spot(in_b + ahead) }
+    and every ahead in 0..=count { a.spot(in_a + ahead) == b.spot(in_b + ahead) }
 }
 
 proof fn still_confirmed(a: Case, in_a: Int, b: Case, in_b: Int, from: Spot, age: Int, count: Int) {
