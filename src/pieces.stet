@@ -26,7 +26,16 @@ pub fn Piece.lines(self) -> [u8] {
 
 pub fn Piece.lead_in(self) -> [u8] { @bytes[..@start].cut('\n').1 else @bytes[..0] }
 
-pub fn Pieces.count(self) -> Size { @size.ceil_div(@piece_size) }
+pub fn Pieces.count(self) -> Size {
+  // The pieces go from the file's first byte to its last, so no line is left out.
+  claim every contents: List<u8> {
+    if contents.size == @size {
+      @cut(contents, 0) == 0 and @cut(contents, result) == contents.size
+    }
+  }
+
+  @size.ceil_div(@piece_size)
+}
 
 // Where a piece's lines start, which is where those of the one before end.
 spec fn Pieces.cut(self, contents: [u8], number: Int) -> Int {
