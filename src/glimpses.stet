@@ -3,6 +3,7 @@
 // that the pen was lifted.
 part proofs/glimpses
 
+import ./meaning { line_of }
 import ./paper { Design, Paper }
 import ./torus { Spot, Stroke }
 
@@ -109,6 +110,24 @@ pub fn Decoder.new(paper: Paper) -> Decoder {
 
 pub fn Decoder.add_line(edit self, paper: Paper, line: [u8]) {
   require @window.size == paper.window_size()
+
+  // It reads a line as the model does, and so as `Scanner` does.
+  spec before = old @strokes
+  claim match line_of(paper, line) {
+    :blank => succeeds and @strokes == before + [Stroke()]
+    :glimpse(spot) => succeeds
+      and before.last() is some(stroke)
+      and @strokes == before[..before.size - 1] + [stroke + [spot]]
+    :bad => fails and @strokes == before
+  }
+
+  prove every dots: List<u8> {
+    if spells(line.trim(), paper.design, dots) {
+      line_of(paper, line) == :glimpse(paper.locate(dots))
+    }
+  } by {
+    meaning.glimpse_means_its_spot(paper, line, dots, paper.locate(dots))
+  }
 
   glimpse = line.trim()
   if glimpse.is_empty() {
