@@ -63,6 +63,8 @@ pub fn Coverage.frame(self, max_columns: Side, max_rows: Side) -> Frame? {
     if @covers(spot) { result is some(frame) and frame.shows(spot) }
   }
 
+  claim if result is some(frame) { frame.just_fits(max_columns, max_rows) }
+
   // So `draw` loses nothing by stopping its first reading early.
   claim if @is_full() { result == Frame.whole(@torus, max_columns, max_rows) }
 
@@ -87,13 +89,16 @@ pub spec fn Frame.pixel_of(self, spot: Spot) -> Int {
   @place_of(spot).0 / @scale + 65_536 * (@place_of(spot).1 / @scale)
 }
 
+// Whether it fits in so many characters, and wouldn't if it were shrunk any less.
+pub spec fn Frame.just_fits(self, max_columns: Side, max_rows: Side) -> Bool {
+  @across.size <= 2 * max_columns * @scale
+    and @down.size <= 4 * max_rows * @scale
+    and (@across.size > 2 * max_columns * (@scale - 1) or @down.size > 4 * max_rows * (@scale - 1))
+}
+
 fn Frame.new(torus: Torus, across: Span, down: Span, max_columns: Side, max_rows: Side) -> Frame {
   proved require across.is_within(torus.width), down.is_within(torus.height)
-
-  // It fits in the room, and wouldn't if it were shrunk any less.
-  claim across.size <= 2 * max_columns * result.scale and down.size <= 4 * max_rows * result.scale
-  claim across.size > 2 * max_columns * (result.scale - 1)
-    or down.size > 4 * max_rows * (result.scale - 1)
+  claim result.across == across and result.down == down and result.just_fits(max_columns, max_rows)
 
   scale = max(across.size.ceil_div(2 * max_columns), down.size.ceil_div(4 * max_rows))
   Frame { torus, across, down, scale }
@@ -101,6 +106,8 @@ fn Frame.new(torus: Torus, across: Span, down: Span, max_columns: Side, max_rows
 
 // The frame of a `Coverage` that's full.
 pub fn Frame.whole(torus: Torus, max_columns: Side, max_rows: Side) -> Frame {
+  claim result.just_fits(max_columns, max_rows)
+
   (across, down) = (Span { start: 0, size: torus.width }, Span { start: 0, size: torus.height })
   Frame(torus, across, down, max_columns, max_rows)
 }
@@ -258,6 +265,15 @@ spec fn is_lit_in(cells: [u8], columns: Int, pixel: Pixel) -> Bool {
 
 pub fn Sketch.new(frame: Frame) -> Sketch {
   claim every pixel: Pixel { not result.is_lit(pixel) }
+
+  // It takes no more characters than the frame was made for.
+  claim every max_columns: Side {
+    every max_rows: Side {
+      if frame.just_fits(max_columns, max_rows) {
+        result.columns <= max_columns and result.cells.size <= result.columns * max_rows
+      }
+    }
+  }
 
   (columns, rows) =
     (frame.across.size.ceil_div(2 * frame.scale), frame.down.size.ceil_div(4 * frame.scale))
