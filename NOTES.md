@@ -6,6 +6,12 @@
   options for making others.
 - SPEC.md doesn't say which jumps are implausible. Here the pen has a top speed, in dots for each
   glimpse, and a move is implausible if it needs more than that.
+- Should the pen's reach stop growing during a long run of strays? It doesn't, so that a pen is found
+  again without a jump. The price is that 1.5% of a recording that's all misreads goes unflagged.
+- Should `--length`, a line or a pipe have a limit? SPEC.md gives none, so too much of any runs out
+  of memory, as `locate /dev/zero` would. A limit would give a plain message, but refuse some input.
+- Must every paper's tables be far smaller than it? The standard one's are. But a thin paper is
+  allowed, and `--kinds 2 --window 5x4` takes 393 KB for a million dots.
 
 ## Rules that must always hold
 1. Every possible window is on the paper exactly once.
@@ -34,6 +40,7 @@
   are too far apart, both are strays.
 - Flags don't change the exit code. A line that isn't a glimpse stops the run before anything is
   printed, and spaces around a glimpse are ignored.
-- `pen` and `demo` hold their strokes in memory, at up to about 10 bytes for each glimpse.
+- `pen` holds its strokes in memory, at about 4 bytes for each glimpse, and `demo` at about 20.
+- A line is held whole, however long it is.
 - A file of over 512 KB is read twice, up to the size that it had at the start, and mustn't be
   rewritten meanwhile. If it is, `locate` may print some lines and then stop with an error.

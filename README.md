@@ -20,7 +20,8 @@ Each command has `--help`. A glimpse is one line: the window's rows from the top
 each dot. The dots `· ● ○ + ×` are 0 to 4. A blank line lifts the pen. `locate` prints a line for each
 line that it reads, with the x and y of the window's top left dot, and `pen --truth` prints what
 those should be. Summaries go to standard error. The exit code is 1 for a line that isn't a glimpse,
-2 for a bad option or unreadable input, and 3 if output was lost.
+2 for a bad option or unreadable input, 3 if output was lost, 102 if memory ran out, and 141 if the
+output's reader went away, as `head` does.
 
 ## The paper
 
@@ -43,9 +44,10 @@ flags:
 - A **stray** is a glimpse that the pen can't have been at. It's left out of the picture.
 - A **jump** is a move that's too far, after which the pen carries on from the new place. It's drawn.
 
-A misread goes unnoticed if it lands within the pen's reach, or is the only glimpse of its stroke.
-With 1% of a million glimpses misread on the standard paper, 9,866 of the 9,867 were flagged, and no
-clean one was. Smaller papers and worse pens hide more.
+A misread goes unnoticed if it lands within the pen's reach, is the only glimpse of its stroke, or
+starts a stroke and agrees with another misread. With 1% of a million glimpses misread on the
+standard paper, 9,866 of the 9,867 were flagged, and no clean one was. Smaller papers and worse pens
+hide more.
 
 ## Speed
 
@@ -60,8 +62,8 @@ These are for 40 million glimpses (600 MB) on the standard paper, on 4 cores wit
 - A large file is read in pieces, on every core. `locate` reads it twice, first to check it.
 - `draw` also reads it twice, first to find what to show. That stops early if the doodles reach every
   row and column of the paper, as they do here. Otherwise `draw` takes about twice as long.
-- A pipe is read on one core, and its glimpses are held at about 1.5 bytes each. `draw` stops holding
-  them once they've reached every row and column.
+- A pipe is read on one core, and its glimpses are held at about 1.5 bytes each. A blank line takes
+  about 10, and a stray about 17. `draw` stops holding them once they've reached every row and column.
 - Lines of a 2x5 window, as the pen writes them, are decoded 16 at a time. Other windows, and lines
   with spaces or CR LF, take up to 20 times as long.
 
@@ -79,8 +81,9 @@ gets. Claims sit beside the code, and most lemmas are in src/proofs/.
 - **Glimpses.** The pen sees the window that's under it, unless it counts a misread. A glimpse reads
   back as it was written. The fast decoder gives each line the plain one's position. It refuses a
   block of text just if a line is neither blank nor a glimpse, and names the block's first such line.
-- **Flags.** Both decoders give the model's flags, and lose or move no point. The fast one does so
-  wherever its input is cut between lines, and counts them rightly. In the model:
+- **Flags.** Both decoders give the model's flags, and lose or move no point. The plain one does so
+  for each stroke by itself. The fast one does so wherever its input is cut between lines, and counts
+  them rightly. In the model:
   - A pen that keeps to its speed is never flagged.
   - If two glimpses in a row of one stroke are too far apart, at least one is flagged.
   - After a kept glimpse and any strays, the next is flagged just if the pen can't have got there.
