@@ -165,6 +165,7 @@ inline fn add_changes(pixels: [Pixel], edit out: List<Pixel>) {
   out.push(pixels.first() else return)
   var at = 1
   while at + 64 < pixels.size {
+    // Leaving out the repeats has lost no pixel so far.
     invariant has_both(out, old out, pixels[..at])
 
     block = pixels[at - 1..at + 65]

@@ -144,9 +144,6 @@ pub proof fn lone_misread_gets_the_flag(truth: Case, seen: Case, misread: Int) {
   }
 
   verdict_near_misread(truth, seen, misread, misread)
-  prove every at in 0..seen.lines.size {
-    if at != misread and seen.spot(at) is not none { seen.verdict(at) == :plausible }
-  }
 }
 
 spec fn is_lone_misread(truth: Case, seen: Case, misread: Int) -> Bool {

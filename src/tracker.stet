@@ -286,7 +286,6 @@ simd fn judge_track(
     spec offset = start - from + number
     proof stroke_in_track(case, track, from, number, start, stroke)
     while at < end {
-      invariant every i in 0..passed { long_steps.get(i) is some(place) and place < start + at }
       invariant has_answered(case, offset + at, track.spots[from..], start + at - from, marks)
       invariant case.past_before(offset + at) == past_at(stroke, last_kept, at)
 

@@ -39,7 +39,6 @@ proof fn mark_is_printed(spots: [Spot], marks: [Mark], number: Int) {
     run_is_printed(spots, marks[..number], mark.at, mark.end())
     front = printed(answers_in(spots[..mark.at], marks[..number])) + position(spots[mark.at])
     prove spots[mark.at..mark.end()] == [spots[mark.at]]
-    prove before == front + "\n"
     prove before[..before.size - 1] == front
   }
 }

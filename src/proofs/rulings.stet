@@ -90,6 +90,8 @@ pub proof fn same_outlook_same_ruling(
 
   if past is :kept(from, age) {
     still_confirmed(a, in_a, b, in_b, from, age, count)
+
+    // And the other way around, so each is confirmed just if the other is.
     still_confirmed(b, in_b, a, in_a, from, age, count)
   }
 }
