@@ -1,17 +1,7 @@
 # Notes
 
 ## Open questions
-- SPEC.md says that "the builder" picks the kinds of dot, the window and the paper's proportions.
-  That could be whoever writes the program, or the toy's designer. So there's a standard paper, and
-  options for making others.
-- SPEC.md doesn't say which jumps are implausible. Here the pen has a top speed, in dots for each
-  glimpse, and a move is implausible if it needs more than that.
-- Should the pen's reach stop growing during a long run of strays? It doesn't, so that a pen is found
-  again without a jump. The price is that 1.5% of a recording that's all misreads goes unflagged.
-- Should `--length`, a line or a pipe have a limit? SPEC.md gives none, so too much of any runs out
-  of memory, as `locate /dev/zero` would. A limit would give a plain message, but refuse some input.
-- Must every paper's tables be far smaller than it? The standard one's are. But a thin paper is
-  allowed, and `--kinds 2 --window 5x4` takes 393 KB for a million dots.
+None.
 
 ## Rules that must always hold
 1. Every possible window is on the paper exactly once.
@@ -22,15 +12,28 @@
 6. The decoder never holds the paper. Its tables grow with the paper's sides, and not with its area.
 7. The same options always print the same paper, so paper that's been printed stays readable.
 8. The answers don't depend on the number of cores, or on whether the input is a file or a pipe.
+9. A mend is never a guess: its place is the only fit. If the pen kept to its speed, the glimpse that
+   it's mended from is right, and its only flaw is unread dots or one wrong dot, that's exactly where
+   the pen was.
+10. Clean glimpses from a pen that keeps to its speed give the same places and picture with `--mend`
+    as without.
+
+Rules 6 and 8 hold with `--mend` too. Rules 2, 4 and 5 are about glimpses before they're mended: a
+real jump can happen to have one fit, and is then mended wrongly. The owner accepts that.
 
 ## Other rules
+- There's a standard paper, and the toy's designer has options for making others. A thin paper is
+  allowed, though `--kinds 2 --window 5x4` takes 393 KB of tables for a million dots.
+- A move is implausible if it needs more than the pen's top speed, in dots for each glimpse.
+- `--length`, a line and a pipe have no limit, so too much of any runs out of memory.
 - The picture shows the smallest part of the paper that has the whole doodle, even across the edges.
   It's shrunk by a whole factor if it doesn't fit in `--size`, and points aren't joined by lines.
 - A doodle that's larger than the paper wraps around onto itself.
 - `--at` is the middle of the cat or the flower, and the start of the scribble. By default it's 0,0,
   so the doodle crosses both edges.
 - The simulated pen moves one dot for each glimpse, and a misread glimpse has exactly one wrong dot.
-- The pen's reach grows by `--max-step` for each stray since the last glimpse that was kept.
+- The pen's reach grows by `--max-step` for each stray or lost glimpse since the last that was kept,
+  with no cap. So 1.5% of a recording that's all misreads goes unflagged.
 - Up to 8 wrong glimpses in a row are strays even if they agree, provided that the pen then comes
   back, by a step that's too long for it. A longer run that agrees is a jump there and a jump back.
 - A jump that's so short that the pen could have gone from the glimpse before it to the one after
@@ -44,3 +47,21 @@
 - A line is held whole, however long it is.
 - A file of over 512 KB is read twice, up to the size that it had at the start, and mustn't be
   rewritten meanwhile. If it is, `locate` may print some lines and then stop with an error.
+
+### With `--mend`
+- A glimpse may have `?` for any dot. Without `--mend`, such a line is bad, and its message suggests
+  the option, unless the line has another fault too.
+- A glimpse without `?` that's within reach of the last kept one stays where it is. Any other is
+  tried for a mend, before any flag, if the stroke's last kept glimpse is at most 8 lines back.
+- A fit is a place within reach of that kept glimpse whose window differs from the glimpse only at
+  its `?` dots or, if it has none, in exactly one dot. A glimpse with more than three `?` has no fit.
+- With exactly one fit, the glimpse is mended, and is the last kept one, at that place. Otherwise
+  it's lost if it has a `?`, and is kept or flagged as usual if it doesn't.
+- Flags look ahead at glimpses as they were read, and one with `?` is out of reach of everything. So
+  a clean glimpse that starts a stroke is a stray if only glimpses with `?` follow it.
+- The 8 lines before a stroke's first kept glimpse are then tried, going backward, each from the
+  nearest kept or mended one after it. No mend crosses a blank line.
+- The summary counts the mended and the lost, and both are among its glimpses. Neither changes the
+  exit code.
+- `--unread` hides one dot, in that share of the glimpses that aren't misread, and doesn't change
+  which are misread. `demo` refuses it without `--mend`, even if it's 0.
