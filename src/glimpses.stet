@@ -1,6 +1,6 @@
 // What the pen sends, as text. Each line is one glimpse, which is the window's rows from the top
 // with a slash between them, and a digit for each dot, as in 01/24/30/11/42. A blank line means
-// that the pen was lifted.
+// that the pen was lifted. A dot that it couldn't read is a ?, which only --mend accepts.
 part proofs/glimpses
 
 import ./meaning { line_of }
@@ -10,13 +10,30 @@ import ./torus { Spot, Stroke }
 pub table Problem | message: LogLine {
   wrong_shape     | "the glimpse isn't the shape of the window"
   unknown_dot     | "the glimpse has a dot that isn't one of the paper's kinds"
+  unread_dot      | "the glimpse has a dot that the pen couldn't read (try --mend)"
 }
+
+// Stands in a window for a dot that the pen couldn't read. Its digit is the ?.
+pub const unread: u8 = '?' - '0'
+
+// A window with no unread dots is at just one spot, which is all that's kept of it.
+pub type Glimpse = whole(Spot) | partial(List<u8>)
 
 // Whether this text, with nothing around it, is the glimpse of this window.
 pub spec fn spells(text: [u8], design: Design, window: [u8]) -> Bool {
-  design.allows(window)
+  design.allows(window) and spells_partly(text, design, window)
+}
+
+// The same, for a window that may have unread dots.
+pub spec fn spells_partly(text: [u8], design: Design, window: [u8]) -> Bool {
+  may_be_seen(design, window)
     and text.size == design.rows * (design.columns + 1) - 1
     and every row in 0..design.rows { spells_row(text, design, window, row, design.columns) }
+}
+
+pub spec fn may_be_seen(design: Design, window: [u8]) -> Bool {
+  window.size == design.columns * design.rows
+    and every dot in window { dot < design.kinds or dot == unread }
 }
 
 // Whether the text has the slash before a row, and so many of the row's digits.
@@ -33,7 +50,7 @@ pub fn write(window: [u8], design: Design, edit out: List<u8>) {
   // It adds one line, which spells the window.
   spec start = old out.size
   claim (old out).is_prefix_of(out) and out.size > start and out.last() == '\n'
-  claim if design.allows(window) { spells(out[start..out.size - 1], design, window) }
+  claim if may_be_seen(design, window) { spells_partly(out[start..out.size - 1], design, window) }
 
   for row in 0..design.rows {
     invariant (old out).is_prefix_of(out)
@@ -66,9 +83,19 @@ pub fn read_line(line: [u8], design: Design, edit window: [u8]) -> Bool {
   true
 }
 
+// Reads a line that may have unread dots. Returns none if it's blank.
+pub fn read_partly(line: [u8], paper: Paper, edit window: [u8]) -> Glimpse? {
+  require window.size == paper.window_size()
+
+  text = line.trim()
+  if text.is_empty() { return none }
+  is_whole = parse_partly(text, paper.design, edit window)
+  if is_whole { :whole(paper.locate(window)) } else { :partial(copy window) }
+}
+
 // A line that `write` wrote is one that `read_line` accepts.
 pub proof fn newline_is_ignored(line: [u8], design: Design, window: [u8]) {
-  require line.last() == '\n', spells(line[..line.size - 1], design, window)
+  require line.last() == '\n', spells_partly(line[..line.size - 1], design, window)
   claim line.trim() == line[..line.size - 1]
 }
 
@@ -79,23 +106,44 @@ fn parse(line: [u8], design: Design, edit window: [u8]) {
     if spells(line, design, written) { succeeds and window == written }
   }
 
+  if not parse_partly(line, design, edit window) { fail Problem.unread_dot }
+}
+
+// Returns whether every dot was read.
+fn parse_partly(line: [u8], design: Design, edit window: [u8]) -> Bool {
+  proved require window.size == design.columns * design.rows
+  claim if succeeds {
+    spells_partly(line, design, window) and result == design.allows(window)
+  }
+
+  claim every written: List<u8> {
+    if spells_partly(line, design, written) { succeeds and window == written }
+  }
+
   stride = design.columns + 1
+  var is_whole = true
   if line.size != design.rows * stride - 1 { fail Problem.wrong_shape }
   for row in 0..design.rows {
     if row > 0 and line[row * stride - 1] != '/' { fail Problem.wrong_shape }
     for column in 0..design.columns {
       byte = line[row * stride + column]
       if byte == '/' { fail Problem.wrong_shape }
-      if byte < '0' or byte - '0' >= design.kinds { fail Problem.unknown_dot }
+      if byte < '0' or byte - '0' >= design.kinds {
+        if byte != '?' { fail Problem.unknown_dot }
+        is_whole = false
+      }
+
       window[row * design.columns + column] = byte - '0'
     }
   }
 
   prove every written: List<u8> {
-    if spells(line, design, written) { window == written }
+    if spells_partly(line, design, written) { window == written }
   } by {
     spells_one_window(line, design, window, written)
   }
+
+  is_whole
 }
 
 // Turns lines into strokes as they arrive. Every blank line starts a stroke, even if that leaves an

@@ -48,3 +48,21 @@ test "each blank line starts a stroke, and spaces around a glimpse are ignored" 
   for line in ["00/22", " 01/22\t", "", " ", "22/22"] { decoder.add_line(paper, line) }
   expect decoder.finish() == [[Spot { x: 0, y: 0 }, Spot { x: 1, y: 0 }], [], [Spot { x: 0, y: 1 }]]
 }
+
+// Reads a line for a paper of 9 x 9 dots, as --mend does.
+fn partly(line: [u8]) -> Glimpse? {
+  var window = List.filled(4, u8(0))
+  read_partly(line, Paper(Design { kinds: 3, columns: 2, rows: 2 }), edit window)
+}
+
+test "a glimpse may have unread dots, where that's asked for" {
+  expect partly("01/22") == :whole(Spot { x: 1, y: 0 }) and partly(" \r") is none
+  expect partly(" 0?/?2\r") == :partial([0, unread, unread, 2])
+  expect written([0, unread, 2, 3, 0, unread]) == "0?2/30?\n".bytes
+  expect parsed(each("?12/301", "012/30?", "???/???")) fails :unread_dot
+}
+
+test "an unread dot excuses no other fault" {
+  expect partly(each("?", "0??22", "?0/222", "?/022")) fails :wrong_shape
+  expect partly(each("?3/22", "3?/22", "??/?>")) fails :unknown_dot
+}

@@ -2,7 +2,7 @@
 part of glimpses
 
 proof fn spells_one_window(text: [u8], design: Design, a: [u8], b: [u8]) {
-  require spells(text, design, a), spells(text, design, b)
+  require spells_partly(text, design, a), spells_partly(text, design, b)
   claim a == b
 
   prove every at in 0..a.size { a[at] == b[at] } by {
