@@ -108,34 +108,58 @@ pub fn Motion.verdict(self, stroke: [Spot], last_kept: Size?, at: Size) -> Verdi
   proved require at < stroke.size, if last_kept is some(kept) { kept < at }
   claim result == @case_of(stroke).ruling(past_at(stroke, last_kept, at), stroke[at], at)
 
-  // The start of a stroke may be misread too. A lone tap has nothing to be compared with.
-  from = last_kept else {
-    return if stroke.size == 1 or @carries_on(stroke, at, after: at) { :plausible } else { :stray }
-  }
-
-  if @can_move(stroke, from, at) { return :plausible }
-  if @carries_on(stroke, from, after: at) { return :stray }
-  if @carries_on(stroke, at, after: at) { :jump } else { :stray }
+  anchor = last_kept.map(kept => Anchor { spot: stroke[kept], age: at - kept })
+  @flag(stroke, spot => some(spot), anchor, at)
 }
 
-// Whether the pen carries on from one glimpse at any of the next few that follow `after`.
+// Where the stroke's last kept glimpse is, and how many lines back.
+pub data Anchor { spot: Spot, age: Size }
+
+pub fn Motion.can_reach(self, from: Anchor, to: Spot) -> Bool {
+  @torus.is_within(from.spot, to, from.age * @max_step)
+}
+
+// Judges a glimpse that has a place. A later one may have none, because of an unread dot, and is
+// then out of reach of everything.
+pub fn Motion.flag<T>(
+  self,
+  stroke: [T],
+  place: fn(T) -> Spot?,
+  anchor: Anchor?,
+  at: Size,
+) -> Verdict {
+  spot = place(stroke[at]) else panic("only a glimpse that has a place is flagged")
+  here = Anchor { spot, age: 0 }
+
+  // The start of a stroke may be misread too. A lone tap has nothing to be compared with.
+  from = anchor else {
+    return if stroke.size == 1 or @carries_on(stroke, place, here, at) {
+      :plausible
+    } else {
+      :stray
+    }
+  }
+
+  if @can_reach(from, spot) { return :plausible }
+  if @carries_on(stroke, place, from, at) { return :stray }
+  if @carries_on(stroke, place, here, at) { :jump } else { :stray }
+}
+
+// Whether the pen carries on from the anchor at any of the next few glimpses that follow `at`.
 //
 // Its reach grows with each glimpse, and would soon take in a pen that's really somewhere else
 // nearby. So to pass over more than one glimpse, the pen has to come back by a long step.
-fn Motion.carries_on(self, stroke: [Spot], from: Size, after: Size) -> Bool {
-  proved require from <= after < stroke.size
-  claim result == @case_of(stroke).is_confirmed(stroke[from], after - from, after)
-
-  for to in after + 1..min(after + 1 + lookahead, stroke.size) {
-    if not @can_move(stroke, from, to) { continue }
-    if to - from <= 2 or not @can_move(stroke, to - 1, to) { return true }
+fn Motion.carries_on<T>(self, stroke: [T], place: fn(T) -> Spot?, from: Anchor, at: Size) -> Bool {
+  for later in at + 1..min(at + 1 + lookahead, stroke.size) {
+    to = place(stroke[later]) else continue
+    age = from.age + later - at
+    if not @can_reach(Anchor { ..from, age }, to) { continue }
+    if age <= 2 { return true }
+    last = place(stroke[later - 1]) else return true
+    if not @can_reach(Anchor { spot: last, age: 1 }, to) { return true }
   }
 
   false
-}
-
-fn Motion.can_move(self, stroke: [Spot], from: Size, to: Size) -> Bool {
-  @torus.is_within(stroke[from], stroke[to], (to - from) * @max_step)
 }
 
 // Returns all the spots but the strays.

@@ -71,3 +71,15 @@ test "only the misread glimpses are flagged" (moves: List<(Step, Step, Bool)>) {
 
   expect wide.judge(stroke).map(sighting => sighting.verdict) == expected
 }
+
+test "a later glimpse that has no place is out of reach of everything" {
+  (here, far) = (some(Spot { x: 0, y: 0 }), some(Spot { x: 500, y: 0 }))
+  anchor = Anchor { spot: Spot { x: 0, y: 0 }, age: 1 }
+  expect motion.flag([here, none], it => it, none, 0) == :stray
+  expect motion.flag([far, none], it => it, anchor, 0) == :stray
+  expect motion.flag([far, none, far], it => it, anchor, 0) == :jump
+
+  // So the step back from it is a long one.
+  expect motion.flag([here, none, none, here], it => it, none, 0) == :plausible
+  expect motion.flag([far, far, none, here], it => it, anchor, 0) == :stray
+}
