@@ -13,8 +13,12 @@ pub const lookahead = 8
 
 pub type Verdict =
   | plausible
-  | stray  // The pen can't have been here, so this is probably a misread.
-  | jump   // The pen can't have got here, but the glimpses that follow carry on from here.
+  | stray   // The pen can't have been here, so this is probably a misread.
+  | jump    // The pen can't have got here, but the glimpses that follow carry on from here.
+  | mended  // The glimpse was flawed, and this is the only place nearby that fits it.
+  | lost    // It has unread dots, and wasn't mended. Its spot means nothing.
+
+pub fn Verdict.is_kept(self) -> Bool { self is :plausible | :jump | :mended }
 
 pub data Sighting { spot: Spot, verdict: Verdict }
 
@@ -162,23 +166,31 @@ fn Motion.carries_on<T>(self, stroke: [T], place: fn(T) -> Spot?, from: Anchor, 
   false
 }
 
-// Returns all the spots but the strays.
+// Returns all the spots but the strays and the lost.
 pub fn kept_spots(strokes: [List<Sighting>]) -> List<Spot> {
   claim every spot: Spot {
     result.has(spot) == any stroke in strokes {
-      any each in stroke { each.spot == spot and each.verdict != :stray }
+      any each in stroke { each.spot == spot and each.verdict is not :stray | :lost }
     }
   }
 
-  strokes.flat_map(stroke => stroke.filter(each => each.verdict != :stray).map(each => each.spot))
+  strokes.flat_map(stroke => stroke.filter(each => each.verdict.is_kept()).map(each => each.spot))
 }
 
-pub data Tally { glimpses: Int = 0, strays: Int = 0, jumps: Int = 0 }
+pub data Tally {
+  glimpses: Int = 0,
+  strays: Int = 0,
+  jumps: Int = 0,
+  mended: Int = 0,
+  lost: Int = 0,
+}
 
 pub spec fn Tally.counts(self, answers: [Sighting?]) -> Bool {
   @glimpses == answers.count(answer => answer is not none)
     and @strays == answers.count(answer => answer?.verdict == :stray)
     and @jumps == answers.count(answer => answer?.verdict == :jump)
+    and @mended == answers.count(answer => answer?.verdict == :mended)
+    and @lost == answers.count(answer => answer?.verdict == :lost)
 }
 
 pub fn Tally.of(strokes: [List<Sighting>]) -> Tally {
@@ -186,6 +198,8 @@ pub fn Tally.of(strokes: [List<Sighting>]) -> Tally {
     glimpses: strokes.sum(stroke => stroke.size),
     strays: count(strokes, :stray),
     jumps: count(strokes, :jump),
+    mended: count(strokes, :mended),
+    lost: count(strokes, :lost),
   }
 }
 
@@ -193,6 +207,8 @@ pub fn Tally.add(edit self, more: Tally) {
   @glimpses += more.glimpses
   @strays += more.strays
   @jumps += more.jumps
+  @mended += more.mended
+  @lost += more.lost
 }
 
 pub fn Tally.summary(self) -> Text {

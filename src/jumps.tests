@@ -9,6 +9,7 @@ fn marks(xs: [Int]) -> Text {
       :plausible => "."
       :stray => "S"
       :jump => "J"
+      :mended | :lost => panic("these need --mend")
     })
     .join("")
 }

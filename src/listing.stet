@@ -67,10 +67,13 @@ pub spec fn printed(answers: [Sighting?]) -> List<u8> {
 
 spec fn line_for(answer: Sighting?) -> [u8] {
   Sighting { spot, verdict } = answer else return "\n"
-  signed_decimal(spot.x) + "," + signed_decimal(spot.y) + match verdict {
-    :plausible => "\n"
-    :stray => " stray\n"
-    :jump => " jump\n"
+  place = signed_decimal(spot.x) + "," + signed_decimal(spot.y)
+  match verdict {
+    :plausible => place + "\n"
+    :stray => place + " stray\n"
+    :jump => place + " jump\n"
+    :mended => place + " mended\n"
+    :lost => "?,? lost\n"
   }
 }
 
@@ -85,14 +88,14 @@ pub simd fn write(stretch: Stretch, longest: Size, edit out: List<u8>) {
 
   Stretch { spots, marks } = stretch
   var end = out.size, next: Size = 0
-  out.grow_by(spots.size * longest + marks.size * " stray".size + batch_room, 0)
+  out.grow_by(spots.size * longest + marks.size * " mended".size + batch_room, 0)
   edit room = out[..]
   for number in 0..=marks.size {
     invariant next == if number == 0 { 0 } else { marks[number - 1].end() }
     invariant holds(room, end, old out + printed(answers_in(spots[..next], marks[..number])))
 
     until = if marks.get(number) is some(mark) {
-      mark.at + Int(mark.event != :lift)
+      mark.at + Int(mark.event is not :lift | :lost)
     } else {
       spots.size
     }
@@ -112,6 +115,8 @@ pub simd fn write(stretch: Stretch, longest: Size, edit out: List<u8>) {
       :lift => end = put("\n", edit room, end)
       :stray => end = put(" stray\n", edit room, end - 1)
       :jump => end = put(" jump\n", edit room, end - 1)
+      :mended => end = put(" mended\n", edit room, end - 1)
+      :lost => (next, end) = (next + 1, put("?,? lost\n", edit room, end))
     }
   }
 

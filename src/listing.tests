@@ -1,6 +1,7 @@
 import ./jumps { Sighting }
 import ./samples { add_sightings, any_spots_and_marks, plain_listing }
 import ./torus { Side }
+import ./tracker
 
 fn expect_plain_lines(stretch: Stretch, torus: Torus) {
   var strokes: List<List<Sighting>> = [[]], out = copy "before\n".bytes
@@ -20,4 +21,11 @@ test "every number is written right, beside one of any length" {
   spots = List.filled_by(65_536, x => Spot { x: u16(x), y: other })
     + List.filled_by(65_536, y => Spot { x: other, y: u16(y) })
   expect_plain_lines(Stretch(spots, []), Torus { width: 65_536, height: 65_536 })
+}
+
+test "there's room for the longest flag on every line, even on the smallest paper" {
+  event = each(tracker.Event.mended, tracker.Event.lost)
+  (spots, marks) =
+    (List.filled(500, Spot { x: 2, y: 2 }), List.filled_by(500, at => Mark { at, event }))
+  expect_plain_lines(Stretch(spots, marks), Torus { width: 3, height: 3 })
 }

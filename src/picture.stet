@@ -5,7 +5,7 @@ import masks
 import cpu/simd512
 import ./bits
 import ./torus { Side, Spot, Torus, coordinates, forward }
-import ./tracker { Mark, Stretch, is_stray }
+import ./tracker { Mark, Stretch, is_hidden }
 
 const first_braille = 0x2800
 
@@ -123,12 +123,12 @@ fn Frame.pixel(self, spot: Spot) -> Pixel {
   u32(x | (y << 16))
 }
 
-// Whether some spot that isn't a stray has this pixel.
+// Whether some spot that's kept has this pixel.
 pub spec fn Frame.lights(self, stretch: Stretch, pixel: Pixel) -> Bool {
   any spot in stretch.spots { stretch.keeps(spot) and @pixel_of(spot) == pixel }
 }
 
-// Adds the pixels of all but the strays. It leaves out those that only repeat the one before.
+// Adds the pixels of the kept spots. It leaves out those that only repeat the one before.
 pub simd fn Frame.add_pixels(self, stretch: Stretch, edit out: List<Pixel>) {
   spec is_on_paper = every spot in stretch.spots { @torus.has(spot) }
   claim every pixel: Pixel {
@@ -142,10 +142,10 @@ pub simd fn Frame.add_pixels(self, stretch: Stretch, edit out: List<Pixel>) {
   var pixels = @all_pixels(stretch.spots), first: Size = 0
   spec own = pixels
   for number, mark in stretch.marks {
-    // A stray takes the pixel before it, so it adds nothing.
-    invariant hides_strays(pixels, own, first, stretch.marks[..number])
+    // A hidden spot takes the pixel before it, so it adds nothing.
+    invariant repeats_for_hidden(pixels, own, first, stretch.marks[..number])
 
-    if mark.event != :stray { continue }
+    if not mark.hides() { continue }
     if mark.at == first { first += 1 } else { pixels[mark.at] = pixels[mark.at - 1] }
   }
 

@@ -73,6 +73,8 @@ pub fn add_sightings(stretch: Stretch, edit strokes: List<List<Sighting>>) {
         :lift => strokes.push([])
         :stray => verdict = :stray
         :jump => verdict = :jump
+        :mended => verdict = :mended
+        :lost => verdict = :lost
       }
     }
 
@@ -87,7 +89,11 @@ pub fn plain_listing(strokes: [List<Sighting>]) -> Text {
   for number, stroke in strokes {
     if number > 0 { text.add("\n") }
     for Sighting { spot, verdict } in stroke {
-      text.add(if verdict == :plausible { "{spot}\n" } else { "{spot} {verdict.name}\n" })
+      text.add(match verdict {
+        :plausible => "{spot}\n"
+        :lost => "?,? lost\n"
+        else => "{spot} {verdict.name}\n"
+      })
     }
   }
 
@@ -104,7 +110,10 @@ pub fn any_spots_and_marks(torus: Torus, count: Size) -> (List<Spot>, List<Mark>
     }
 
     if at == count { break }
-    if Sim.below(events) == 1 { marks.push(Mark { at, event: sim.one_of([:stray, :jump]) }) }
+    if Sim.below(events) == 1 {
+      marks.push(Mark { at, event: sim.one_of([:stray, :jump, :mended, :lost]) })
+    }
+
     if Sim.below(leaps) == 1 { pen = torus.wrap(any_coordinate(), any_coordinate()) }
     pen = torus.wrap(pen.x + Sim.below(19) - 9, pen.y + Sim.below(19) - 9)
     spots.push(pen)

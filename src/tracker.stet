@@ -14,7 +14,7 @@ import ./scanner { BadLine, Scanner, Track, are_in_order, lines_from }
 import ./torus { Spot, coordinates }
 
 // A lift comes before the spot that it's at, which may be one past the last.
-pub type Event = lift | stray | jump
+pub type Event = lift | stray | jump | mended | lost
 pub data Mark { at: Size, event: Event }
 
 // Part of a recording, once it's judged. The marks are in order, and unmarked spots are plausible.
@@ -35,6 +35,7 @@ pub spec fn Stretch.keeps(self, spot: Spot) -> Bool { is_kept_in(@answers(), spo
 spec fn is_kept_in(answers: [Sighting?], spot: Spot) -> Bool {
   answers.has(Sighting { spot, verdict: :plausible })
     or answers.has(Sighting { spot, verdict: :jump })
+    or answers.has(Sighting { spot, verdict: :mended })
 }
 
 pub spec fn answers_in(spots: [Spot], marks: [Mark]) -> List<Sighting?> {
@@ -56,8 +57,13 @@ pub spec fn Mark.answer(self, spots: [Spot]) -> Sighting? {
     :lift => none
     :stray => Sighting { spot: try spots.get(@at), verdict: :stray }
     :jump => Sighting { spot: try spots.get(@at), verdict: :jump }
+    :mended => Sighting { spot: try spots.get(@at), verdict: :mended }
+    :lost => Sighting { spot: try spots.get(@at), verdict: :lost }
   }
 }
+
+// Whether its spot is left out of the picture.
+pub fn Mark.hides(self) -> Bool { @event is :stray | :lost }
 
 // The first spot that comes after the mark.
 pub spec fn Mark.end(self) -> Int {
@@ -70,21 +76,23 @@ pub spec fn marks_fit(marks: [Mark], spot_count: Int) -> Bool {
   }
 }
 
-fn Stretch.tally(self) -> Tally {
+pub fn Stretch.tally(self) -> Tally {
   claim result.counts(@answers()) by { flags_are_marks(@spots, @marks) }
 
   Tally {
     glimpses: @spots.size,
     strays: @marks.count(mark => mark.event == :stray),
     jumps: @marks.count(mark => mark.event == :jump),
+    mended: @marks.count(mark => mark.event == :mended),
+    lost: @marks.count(mark => mark.event == :lost),
   }
 }
 
-// Passes on all the spots but the strays.
+// Passes on all the spots but the strays and the lost.
 pub fn Stretch.each_kept_run(self, use: fn([Spot])) {
   var start: Size = 0
   for mark in @marks {
-    if mark.event != :stray { continue }
+    if not mark.hides() { continue }
     use(@spots[start..mark.at])
     start = mark.at + 1
   }
@@ -327,6 +335,7 @@ simd fn judge_track(
           marks.push(Mark { at: start + at - from, event: :jump })
           last_kept = at
         }
+        :mended | :lost => panic("a flag mends nothing")
       }
 
       at += 1

@@ -20,7 +20,7 @@ proof fn run_is_printed(spots: [Spot], marks: [Mark], from: Int, to: Int) {
   believed_is_printed(spots[from..to])
 }
 
-// A lift adds a newline, and a flag goes in before the last one.
+// A lift adds a newline, a flag goes in before the last one, and a lost spot isn't printed.
 proof fn mark_is_printed(spots: [Spot], marks: [Mark], number: Int) {
   require tracker.marks_fit(marks, spots.size), 0 <= number < marks.size
 
@@ -31,6 +31,8 @@ proof fn mark_is_printed(spots: [Spot], marks: [Mark], number: Int) {
     :lift => before + "\n"
     :stray => before[..before.size - 1] + " stray\n"
     :jump => before[..before.size - 1] + " jump\n"
+    :mended => before[..before.size - 1] + " mended\n"
+    :lost => printed(answers_in(spots[..mark.at], marks[..number])) + "?,? lost\n"
   }
 
   prove marks[..number + 1] == marks[..number] + [mark]

@@ -25,12 +25,12 @@ proof fn reciprocal_divides(number: u16, scale: u16) {
   prove 65_536 * guess * scale <= number * reciprocal * scale <= 65_535 * Int(number)
 }
 
-// Whether each stray from `first` on repeats the last pixel, and all before `first` are strays.
-spec fn hides_strays(pixels: [Pixel], own: [Pixel], first: Int, marks: [Mark]) -> Bool {
+// Whether each hidden spot from `first` on repeats the last pixel, and all before it are hidden.
+spec fn repeats_for_hidden(pixels: [Pixel], own: [Pixel], first: Int, marks: [Mark]) -> Bool {
   0 <= first <= pixels.size == own.size
-    and (every at in 0..first { is_stray(marks, at) })
+    and (every at in 0..first { is_hidden(marks, at) })
     and every at in first..pixels.size {
-      if is_stray(marks, at) {
+      if is_hidden(marks, at) {
         at > first and pixels[at] == pixels[at - 1]
       } else {
         pixels[at] == own[at]
@@ -46,13 +46,13 @@ proof fn only_kept_are_left(
   first: Int,
   pixel: Pixel,
 ) {
-  require hides_strays(pixels, own, first, stretch.marks), own.size == stretch.spots.size
+  require repeats_for_hidden(pixels, own, first, stretch.marks), own.size == stretch.spots.size
   require every at, spot in stretch.spots { own[at] == frame.pixel_of(spot) }
   claim pixels[first..].has(pixel) == frame.lights(stretch, pixel)
 
   prove every spot in stretch.spots {
     stretch.keeps(spot) == any at in 0..own.size {
-      stretch.spots[at] == spot and not is_stray(stretch.marks, at)
+      stretch.spots[at] == spot and not is_hidden(stretch.marks, at)
     }
   } by {
     tracker.unmarked_spots_are_kept(stretch.spots, stretch.marks, spot)

@@ -23,19 +23,23 @@ proof fn flags_are_marks(spots: [Spot], marks: [Mark]) {
     == marks.count(mark => mark.event == :stray)
   claim answers.count(answer => answer?.verdict == :jump)
     == marks.count(mark => mark.event == :jump)
+  claim answers.count(answer => answer?.verdict == :mended)
+    == marks.count(mark => mark.event == :mended)
+  claim answers.count(answer => answer?.verdict == :lost)
+    == marks.count(mark => mark.event == :lost)
 
   if marks.last() is some(mark) { flags_are_marks(spots[..mark.at], marks[..marks.size - 1]) }
 }
 
-pub spec fn is_stray(marks: [Mark], at: Int) -> Bool {
-  any mark in marks { mark.at == at and mark.event == :stray }
+pub spec fn is_hidden(marks: [Mark], at: Int) -> Bool {
+  any mark in marks { mark.at == at and mark.event is :stray | :lost }
 }
 
 pub proof fn unmarked_spots_are_kept(spots: [Spot], marks: [Mark], spot: Spot) {
   require marks_fit(marks, spots.size)
   decreases marks.size
   claim is_kept_in(answers_in(spots, marks), spot)
-    == any at in 0..spots.size { spots[at] == spot and not is_stray(marks, at) }
+    == any at in 0..spots.size { spots[at] == spot and not is_hidden(marks, at) }
 
   if marks.last() is some(mark) {
     (front, earlier) = (spots[..mark.at], marks[..marks.size - 1])

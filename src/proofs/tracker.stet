@@ -105,6 +105,7 @@ proof fn spot_is_answered(case: Case, line: Int, spots: [Spot], at: Size, marks:
     :plausible => has_answered(case, line + 1, spots, at + 1, marks)
     :stray => has_answered(case, line + 1, spots, at + 1, marks + [Mark { at, event: :stray }])
     :jump => has_answered(case, line + 1, spots, at + 1, marks + [Mark { at, event: :jump }])
+    :mended | :lost => false
   }
 }
 
