@@ -19,6 +19,10 @@ pub const unread: u8 = '?' - '0'
 // A window with no unread dots is at just one spot, which is all that's kept of it.
 pub type Glimpse = whole(Spot) | partial(List<u8>)
 
+pub fn Glimpse.place(self) -> Spot? {
+  if self is :whole(spot) { spot } else { none }
+}
+
 // Whether this text, with nothing around it, is the glimpse of this window.
 pub spec fn spells(text: [u8], design: Design, window: [u8]) -> Bool {
   design.allows(window) and spells_partly(text, design, window)

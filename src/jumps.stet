@@ -22,6 +22,8 @@ pub fn Verdict.is_kept(self) -> Bool { self is :plausible | :jump | :mended }
 
 pub data Sighting { spot: Spot, verdict: Verdict }
 
+pub const lost = Sighting { spot: Spot { x: 0, y: 0 }, verdict: :lost }
+
 pub data Motion { torus: Torus, max_step: Side }
 
 // The pen may go anywhere while it's lifted, so each stroke is judged by itself. The demo uses
