@@ -28,7 +28,7 @@ pub fn tour(paper: Paper, doodling: Doodling, judging: Judging, canvas: Canvas) 
     explain(paper, example),
     "Now the pen draws a {doodling.doodle.name}, and the decoder redraws it from the glimpses alone.",
     redraw(paper, found, canvas),
-    "{Tally.of(found).summary()}\n{score(truth, found).text()}\n",
+    "{Tally.of(found).summary(false)}\n{score(truth, found).text()}\n",
   ].join("\n\n")
 }
 

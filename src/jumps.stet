@@ -213,9 +213,15 @@ pub fn Tally.add(edit self, more: Tally) {
   @lost += more.lost
 }
 
-pub fn Tally.summary(self) -> Text {
+pub fn Tally.summary(self, mends: Bool) -> Text {
   (strays, jumps) = (@strays.with_noun("stray", "strays"), @jumps.with_noun("jump", "jumps"))
-  "Located {@glimpses.with_noun("glimpse", "glimpses")}, and flagged {strays} and {jumps}."
+  mending = if mends {
+    ", with {@mended.with_commas()} mended and {@lost.with_commas()} lost"
+  } else {
+    ""
+  }
+
+  "Located {@glimpses.with_noun("glimpse", "glimpses")}, and flagged {strays} and {jumps}{mending}."
 }
 
 fn count(strokes: [List<Sighting>], verdict: Verdict) -> Int {

@@ -81,12 +81,12 @@ fn print_glimpses(sheet: Paper, strokes: [Stroke], doodling: Doodling) {
 
 fn locate(sheet: Paper, file: Path?, judging: Judging) {
   (reader, motion) = (Scanner(sheet), Motion { torus: sheet.torus, max_step: judging.max_step })
-  tally = reading(() => match recording.open(file) {
+  tally = reading(() => match recording.open(file, judging.mend) {
     :large_file(pieces) => locate_in_file(pieces, reader, motion)
-    :stream(input) => locate_in_stream(input, reader, motion)
+    :stream(input) => locate_in_stream(input, reader, motion, judging.mend)
   })
 
-  io.print_error(tally.summary())
+  io.print_error(tally.summary(judging.mend))
 }
 
 // Nothing is printed if any line is bad, so all of them are checked first.
@@ -106,9 +106,9 @@ fn locate_in_file(file: Pieces, reader: Scanner, motion: Motion) -> Tally {
 }
 
 // For the same reason, the answers are held until the stream ends.
-fn locate_in_stream(take input: io.Reader, reader: Scanner, motion: Motion) -> Tally {
+fn locate_in_stream(take input: io.Reader, reader: Scanner, motion: Motion, mends: Bool) -> Tally {
   var held = Tape(), lines = List<u8>()
-  tally = recording.follow(input, reader, motion, stretch => held.add(stretch))
+  tally = recording.judge(input, reader, motion, mends, stretch => held.add(stretch))
   longest = listing.longest_line(motion.torus)
   print(add => held.play(stretch => {
     lines.clear()
@@ -121,9 +121,9 @@ fn locate_in_stream(take input: io.Reader, reader: Scanner, motion: Motion) -> T
 
 fn redraw(sheet: Paper, file: Path?, judging: Judging, canvas: Canvas) {
   (reader, motion) = (Scanner(sheet), Motion { torus: sheet.torus, max_step: judging.max_step })
-  (found, tally) = reading(() => match recording.open(file) {
+  (found, tally) = reading(() => match recording.open(file, judging.mend) {
     :large_file(pieces) => redrawing.from_file(pieces, reader, motion, canvas.size)
-    :stream(input) => redrawing.from_stream(input, reader, motion, canvas.size)
+    :stream(input) => redrawing.from_stream(input, reader, motion, canvas.size, judging.mend)
   })
 
   if found is some(drawn) {
@@ -131,7 +131,7 @@ fn redraw(sheet: Paper, file: Path?, judging: Judging, canvas: Canvas) {
     io.print_error(drawn.caption())
   }
 
-  io.print_error(tally.summary())
+  io.print_error(tally.summary(judging.mend))
 }
 
 fn reading<T: Owned>(work: fn() -> T fails BadLine | io.Error | Failure) -> T {

@@ -240,3 +240,177 @@ test "a reader that goes away ends the tool with 141" with scenarios {
     expect process.wait_for_exit(1m) == 141
   })
 }
+
+// Each row has a glimpse, and then the line that `locate --mend` should print for it.
+fn expect_mends(options: Str, rows: Str) {
+  input = rows.lines().map(row => "{row.cut(' ').0}\n").join("")
+  expected = rows.lines().map(row => "{row.cut(' ').1 else ""}\n").join("")
+  with_tool(() => {
+    write_file("seen", input)
+    piped = run_command("locate --mend {options}", input: input)
+    expect piped.exit_code == 0 and piped.stdout == expected
+    expect run_command("locate --mend {options} seen") == piped
+  })
+}
+
+test "glimpses are mended across the corner, and one that has no fit is lost or flagged"
+    with scenarios {
+  expect_mends(
+    "",
+    """
+      00/43/11/41/33 3121,3121
+      34/11/12/30/31 3122,3122
+      24/23/03/11/34 3123,3123 mended
+      31/3?/10/40/40 3124,3124 mended
+      ?1/00/0?/03/3? 0,0 mended
+      ??/??/31/10/44 ?,? lost
+      40/12/00/02/03 1176,2025 stray
+      21/?2/20/32/00 ?,? lost
+      24/01/13/00/31 4,4
+      14/33/02/11/32 5,5 mended
+      """,
+  )
+}
+
+test "a stroke's start is mended backward, but not across a blank line" with scenarios {
+  expect_mends(
+    "",
+    """
+      01/22/?4/34/12 100,200 mended
+      44/22/01/41/03 103,200 mended
+      34/01/02/24/14 106,200
+      33/03/01/44/42 109,200
+
+      33/32/?3/43/24 ?,? lost
+
+      33/42/13/43/24 2099,2990
+      """,
+  )
+}
+
+test "a smudge under a slow hand is mended, and a jump is still flagged" with scenarios {
+  expect_mends(
+    "",
+    """
+      11/12/04/11/00 500,500
+      11/12/04/11/00 500,500
+      11/22/44/10/02 501,500 mended
+      11/22/44/10/02 501,500 mended
+      11/22/44/10/02 501,500 mended
+      11/22/44/10/02 501,500 mended
+      11/22/44/10/02 501,500 mended
+      11/22/44/10/02 501,500 mended
+      11/22/44/10/02 501,500 mended
+      11/22/44/10/02 501,500 mended
+      11/22/44/10/02 501,500 mended
+      11/22/44/10/02 501,500 mended
+      12/22/31/02/20 502,500
+      00/30/22/10/30 900,40 jump
+      12/00/24/03/02 901,40 mended
+      23/01/42/30/21 902,40
+      """,
+  )
+}
+
+test "a mend comes from at most 8 lines back" with scenarios {
+  expect_mends(
+    "--max-step 1",
+    """
+      02/22/03/10/00 50,60
+      22/22/34/02/02 51,60
+      ??/??/??/??/?? ?,? lost
+      ??/??/??/??/?? ?,? lost
+      ??/??/??/??/?? ?,? lost
+      ??/??/??/??/?? ?,? lost
+      ??/??/??/??/?? ?,? lost
+      ??/??/??/??/?? ?,? lost
+      ??/??/??/??/?? ?,? lost
+      ?1/11/21/32/03 59,60 mended
+      ??/??/??/??/?? ?,? lost
+      ??/??/??/??/?? ?,? lost
+      ??/??/??/??/?? ?,? lost
+      ??/??/??/??/?? ?,? lost
+      ??/??/??/??/?? ?,? lost
+      ??/??/??/??/?? ?,? lost
+      ??/??/??/??/?? ?,? lost
+      ??/??/??/??/?? ?,? lost
+      ?2/40/24/23/31 ?,? lost
+      24/01/44/30/13 69,60
+      """,
+  )
+}
+
+test "a fit must be within the pen's reach" with scenarios {
+  expect_mends(
+    "--max-step 2",
+    """
+      40/13/02/03/33 700,700
+      40/13/02/03/33 700,700
+      4?/20/00/13/30 702,698 mended
+      0?/20/21/10/34 ?,? lost
+      21/02/12/00/43 706,698 mended
+      """,
+  )
+}
+
+test "a glimpse with several fits isn't mended" with scenarios {
+  expect_mends(
+    "--kinds 3 --window 2x2 --max-step 1",
+    """
+      22/10 1,6
+      22/10 1,6
+      ?0/01 ?,? lost
+      20/01 2,6
+      21/01 8,4 stray
+      20/01 2,6
+      ?1/10 3,6 mended
+      01/10 3,6
+      """,
+  )
+}
+
+test "mended glimpses are framed and drawn, and lost ones aren't" with scenarios {
+  seen = "23/42/32/04/40\n12/21/44/01/21\n14/40/12/10/13\n00/22/02/33/?3\n"
+    + "??/??/34/33/03\n12/43/31/31/01\n30/13/20/10/03\n34/03/01/??/41\n"
+  with_tool(() => {
+    drawn = run_command("draw --mend", input: seen)
+    expect drawn.exit_code == 0 and drawn.stdout == "⠑⢄\n  ⠐⢄\n"
+    expect drawn.stderr.ends_with(
+      "Located 8 glimpses, and flagged 0 strays and 0 jumps, with 4 mended and 1 lost.\n"
+    )
+    expect run_command("draw --mend", input: "?2/02/32/23/02\n").stdout == ""
+  })
+}
+
+test "without --mend, an unread dot is a bad line" with scenarios {
+  with_tool(() => {
+    expect run_command(each("locate", "draw"), input: "02/40/03/22/10\n?2/02/32/23/02\n")
+      == CommandResult {
+        exit_code: 1,
+        stderr: "dotpen: line 2: the glimpse has a dot that the pen couldn't read (try --mend)\n",
+      }
+  })
+}
+
+test "--mend reads and refuses other lines as usual" with scenarios {
+  command = "{each("locate", "draw")} {tiny}"
+  mark = "\u{feff}"
+  input = each("", "\n\n", mark, "{mark}00/22\r\n 01/22", "\n{mark}00/22", "00/22\n\n00/23", "0?")
+  with_tool(() => {
+    usual = run_command(command, input: input)
+    stderr = usual.stderr.replace("jumps.", "jumps, with 0 mended and 0 lost.")
+    expect run_command("{command} --mend", input: input) == CommandResult { ..usual, stderr }
+  })
+}
+
+test "--mend changes nothing for clean glimpses" with scenarios {
+  design = each("", tiny, "--kinds 2 --window 4x3")
+  doodle = each("cat", "scribble --length 5000")
+  with_tool(() => {
+    seen = run_command("pen {design} --doodle {doodle}").stdout
+    for command in ["locate", "draw"] {
+      expect run_command("{command} {design} --mend", input: seen).stdout
+        == run_command("{command} {design}", input: seen).stdout
+    }
+  })
+}

@@ -42,6 +42,8 @@ pub data Answer {
 
 pub data Judging {
   max_step: Side = 3,  // the most dots that the pen can move between glimpses
+  // accept ? for an unread dot, and mend a flawed glimpse if just one place nearby fits
+  mend: Bool = false,
 }
 
 pub data Canvas {

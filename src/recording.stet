@@ -2,8 +2,10 @@
 part proofs/recording
 
 import io
-import ./jumps { Motion, Tally }
+import ./jumps { Motion, Sighting, Tally }
 import ./meaning { Line, is_line_start }
+import ./mender { Mender }
+import ./paper { Paper }
 import ./pieces { Pieces, unmarked, without_mark }
 import ./rulings { Case }
 import ./scanner { BadLine, Scanner }
@@ -15,13 +17,16 @@ const piece_size = 256 * 1024
 // A file that's no larger than this takes less time to read than the other cores take to start.
 const small_file_size = 2 * piece_size
 
+// Mended answers are passed on so many at a time.
+const batch_lines = 4096
+
 // A large file can be read more than once, and on every core. Anything else is read once, in order.
 pub type Recording = large_file(Pieces) | stream(io.Reader)
 
-// Reads standard input if there's no path.
-pub fn open(path: Path?) -> Recording {
+// Reads standard input if there's no path. Mending reads even a large file as a stream.
+pub fn open(path: Path?, mends: Bool) -> Recording {
   input = io.reader_or_stdin(path)
-  if input.size() is some(size) and size > small_file_size {
+  if not mends and input.size() is some(size) and size > small_file_size {
     opened = if path is some(named) { io.open(named) } else { io.open_stdin() }
 
     // The path may lead to another file by now, so the size is asked for again.
@@ -34,7 +39,41 @@ pub fn open(path: Path?) -> Recording {
 }
 
 // Passes on the stream's stretches as they arrive.
-pub fn follow<E>(
+pub fn judge<E>(
+  take input: io.Reader,
+  scanner: Scanner,
+  motion: Motion,
+  mends: Bool,
+  use: fn(Stretch) fails E,
+) -> Tally {
+  if mends { mend(input, scanner.paper, motion, use) } else { follow(input, scanner, motion, use) }
+}
+
+fn mend<E>(take input: io.Reader, paper: Paper, motion: Motion, use: fn(Stretch) fails E) -> Tally {
+  var mender = Mender(paper, motion), answers = List<Sighting?>(), tally = Tally {}
+  var number: Size = 0
+  while input.read_until('\n') is some(bytes) {
+    number += 1
+    line = if number == 1 { without_mark(bytes) } else { bytes[..] }
+    mender.add_line(line, edit answers) catch problem { fail BadLine { number, problem } }
+    if answers.size < batch_lines { continue }
+    tally.add(pass_on(answers, use))
+    answers.clear()
+  }
+
+  mender.end_stroke(edit answers)
+  tally.add(pass_on(answers, use))
+  tally
+}
+
+fn pass_on<E>(answers: [Sighting?], use: fn(Stretch) fails E) -> Tally {
+  (spots, marks) = tracker.spots_and_marks(answers)
+  stretch = Stretch(spots, marks)
+  use(stretch)
+  stretch.tally()
+}
+
+fn follow<E>(
   take input: io.Reader,
   scanner: Scanner,
   motion: Motion,

@@ -66,10 +66,11 @@ pub fn from_stream(
   scanner: Scanner,
   motion: Motion,
   room: Extent,
+  mends: Bool = false,
 ) -> (Picture?, Tally) {
   var coverage = Coverage(motion.torus), held = Tape()
   var started: Sketch? = none
-  tally = recording.follow(input, scanner, motion, stretch => {
+  tally = recording.judge(input, scanner, motion, mends, stretch => {
     if edit started is some(sketch) { return sketch.draw(stretch) }
     held.add(stretch)
     stretch.each_kept_run(run => coverage.add(run))

@@ -27,6 +27,29 @@ pub fn Stretch.new(spots: [Spot], marks: [Mark]) -> Stretch {
   Stretch { spots, marks }
 }
 
+// Makes the parts of a stretch that has these answers.
+pub fn spots_and_marks(answers: [Sighting?]) -> (List<Spot>, List<Mark>) {
+  claim marks_fit(result.1, result.0.size) and answers_in(result.0, result.1) == answers
+
+  var spots = List<Spot>(), marks = List<Mark>()
+  for answer in answers {
+    if event_of(answer?.verdict) is some(event) { marks.push(Mark { at: spots.size, event }) }
+    if answer is some(sighting) { spots.push(sighting.spot) }
+  }
+
+  (spots, marks)
+}
+
+fn event_of(verdict: Verdict?) -> Event? {
+  match verdict else return :lift {
+    :plausible => none
+    :stray => :stray
+    :jump => :jump
+    :mended => :mended
+    :lost => :lost
+  }
+}
+
 // What it says of each of its lines.
 pub spec fn Stretch.answers(self) -> List<Sighting?> { answers_in(@spots, @marks) }
 
