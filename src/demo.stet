@@ -1,6 +1,7 @@
 // A guided tour, which goes from the paper to the redrawn doodle and checks the result.
 import ./glimpses
 import ./jumps { Motion, Sighting, Tally }
+import ./mender { Mender }
 import ./options { Canvas, Doodling, Judging }
 import ./paper { Paper }
 import ./pen { Pen }
@@ -14,12 +15,14 @@ pub fn tour(paper: Paper, doodling: Doodling, judging: Judging, canvas: Canvas) 
   var toy = Pen(paper, doodling.misread, doodling.seed)
 
   // The decoder gets the same lines as it would through a pipe, and nothing else.
-  var decoder = glimpses.Decoder(paper)
-  toy.trace(paper, truth, line => decoder.add_line(paper, line)) catch e {
+  motion = Motion { torus: paper.torus, max_step: judging.max_step }
+  found = (if judging.mend {
+    mend(paper, motion, edit toy, truth)
+  } else {
+    decode(paper, motion, edit toy, truth)
+  }) catch e {
     panic("the pen sent a bad line: {e.message}")
   }
-
-  found = Motion { torus: paper.torus, max_step: judging.max_step }.judge_all(decoder.finish())
 
   [
     printing.describe(paper),
@@ -28,8 +31,21 @@ pub fn tour(paper: Paper, doodling: Doodling, judging: Judging, canvas: Canvas) 
     explain(paper, example),
     "Now the pen draws a {doodling.doodle.name}, and the decoder redraws it from the glimpses alone.",
     redraw(paper, found, canvas),
-    "{Tally.of(found).summary(false)}\n{score(truth, found).text()}\n",
+    "{Tally.of(found).summary(judging.mend)}\n{score(truth, found).text(judging.mend)}\n",
   ].join("\n\n")
+}
+
+fn decode(paper: Paper, motion: Motion, edit toy: Pen, truth: [Stroke]) -> List<List<Sighting>> {
+  var decoder = glimpses.Decoder(paper)
+  toy.trace(paper, truth, line => decoder.add_line(paper, line))
+  motion.judge_all(decoder.finish())
+}
+
+fn mend(paper: Paper, motion: Motion, edit toy: Pen, truth: [Stroke]) -> List<List<Sighting>> {
+  var mender = Mender(paper, motion), answers = List<Sighting?>()
+  toy.trace(paper, truth, line => mender.add_line(line, edit answers))
+  mender.end_stroke(edit answers)
+  answers.split_where(answer => answer is none).map(stroke => stroke.filter_map(answer => answer))
 }
 
 // Works through the decoding of one window, and then of the same one with a wrong dot.
@@ -77,6 +93,9 @@ data Score {
   right_but_flagged: Int = 0,
   wrong: Int = 0,
   wrong_and_flagged: Int = 0,
+  mended: Int = 0,
+  mended_right: Int = 0,
+  lost: Int = 0,
 }
 
 fn score(truth: [Stroke], found: [List<Sighting>]) -> Score {
@@ -85,7 +104,12 @@ fn score(truth: [Stroke], found: [List<Sighting>]) -> Score {
     for at, spot in stroke {
       sighting = found[number][at]
       flagged = Int(sighting.verdict != :plausible)
-      if sighting.spot == spot {
+      if sighting.verdict == :mended {
+        counts.mended += 1
+        counts.mended_right += Int(sighting.spot == spot)
+      } else if sighting.verdict == :lost {
+        counts.lost += 1
+      } else if sighting.spot == spot {
         counts.right += 1
         counts.right_but_flagged += flagged
       } else {
@@ -98,15 +122,22 @@ fn score(truth: [Stroke], found: [List<Sighting>]) -> Score {
   counts
 }
 
-fn Score.text(self) -> Text {
-  if @wrong == 0 and @right_but_flagged == 0 {
+fn Score.text(self, mends: Bool) -> Text {
+  if self == (Score { right: @right }) {
     return "That's the doodle, point for point. To see misread dots flagged, try `demo --misread 5`."
   }
 
-  """
+  compared = """
     Compared with the real doodle:
       right: {@right.with_commas()}, with {@right_but_flagged.with_commas()} flagged by mistake
       wrong: {@wrong.with_commas()}, with {@wrong_and_flagged.with_commas()} flagged
+    """
+  if not mends { return compared }
+
+  """
+    {compared}
+      mended: {@mended.with_commas()}, with {@mended_right.with_commas()} right
+      lost: {@lost.with_commas()}
     """
 }
 
@@ -118,7 +149,17 @@ test "the score counts what was missed and what was flagged by mistake" {
     Sighting { spot: there, verdict: :plausible },
     Sighting { spot: there, verdict: :stray },
     Sighting { spot: there, verdict: :stray },
+    Sighting { spot: here, verdict: :mended },
+    Sighting { spot: there, verdict: :mended },
+    Sighting { spot: here, verdict: :lost },
   ]
-  expect score([List.filled(5, here)], [found])
-    == Score { right: 2, right_but_flagged: 1, wrong: 3, wrong_and_flagged: 2 }
+  expect score([List.filled(8, here)], [found]) == Score {
+    right: 2,
+    right_but_flagged: 1,
+    wrong: 3,
+    wrong_and_flagged: 2,
+    mended: 2,
+    mended_right: 1,
+    lost: 1,
+  }
 }

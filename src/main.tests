@@ -197,10 +197,29 @@ test "the demo scores a pen that misreads" with scenarios {
   })
 }
 
+test "the demo says how many mends were right" with scenarios {
+  with_tool(() => {
+    tour = run_command("demo --misread 10 --mend").stdout
+    expect tour.contains(run_command("draw", input: run_command("pen").stdout).stdout)
+    expect tour.ends_with("""
+      Located 847 glimpses, and flagged 0 strays and 0 jumps, with 88 mended and 0 lost.
+      Compared with the real doodle:
+        right: 759, with 0 flagged by mistake
+        wrong: 0, with 0 flagged
+        mended: 88, with 88 right
+        lost: 0
+
+      """)
+  })
+}
+
 test "the demo copes with the smallest papers, an empty doodle and a useless pen" with scenarios {
   design = each("--kinds 3 --window 2x1", "--kinds 2 --window 3x1")
   doodle = each("--doodle scribble --length 0", "--misread 100")
-  with_tool(() => { expect run_command("demo {design} {doodle}").exit_code == 0 })
+  mend = each("", "--mend")
+  with_tool(() => {
+    expect run_command("demo {design} {doodle} {mend}").exit_code == 0
+  })
 }
 
 test "input that can't be read is reported" with scenarios {
