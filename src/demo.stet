@@ -12,7 +12,7 @@ import ./torus { Spot, Stroke, forward }
 pub fn tour(paper: Paper, doodling: Doodling, judging: Judging, canvas: Canvas) -> Text {
   truth = doodling.strokes(paper.torus)
   example = paper.torus.wrap(doodling.at.x + 1234, doodling.at.y + 567)
-  var toy = Pen(paper, doodling.misread, doodling.seed)
+  var toy = doodling.pen(paper)
 
   // The decoder gets the same lines as it would through a pipe, and nothing else.
   motion = Motion { torus: paper.torus, max_step: judging.max_step }

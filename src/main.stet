@@ -6,7 +6,6 @@ import ./jumps { Motion, Tally }
 import ./listing
 import ./options { Canvas, Doodling, Extent, Judging, Options, Patch }
 import ./paper { DesignError, Paper }
-import ./pen { Pen }
 import ./pieces { Pieces }
 import ./printing
 import ./recording
@@ -46,6 +45,10 @@ fn run(given: Options) {
   match given.command else :demo(Doodling {}, Judging {}, Canvas {}) {
     :demo(doodling, judging, canvas) => {
       check_on_paper(sheet, doodling.at)
+      if doodling.unread is not none and not judging.mend {
+        fail Failure.bad_option("the demo needs --mend to use --unread")
+      }
+
       print(add => add(demo.tour(sheet, doodling, judging, canvas)))
     }
     :paper(patch) => print_paper(sheet, patch)
@@ -75,7 +78,7 @@ fn print_paper(sheet: Paper, patch: Patch) {
 }
 
 fn print_glimpses(sheet: Paper, strokes: [Stroke], doodling: Doodling) {
-  var toy = Pen(sheet, doodling.misread, doodling.seed)
+  var toy = doodling.pen(sheet)
   print(add => toy.trace(sheet, strokes, line => add(line)))
 }
 

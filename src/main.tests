@@ -216,7 +216,7 @@ test "the demo says how many mends were right" with scenarios {
 test "the demo copes with the smallest papers, an empty doodle and a useless pen" with scenarios {
   design = each("--kinds 3 --window 2x1", "--kinds 2 --window 3x1")
   doodle = each("--doodle scribble --length 0", "--misread 100")
-  mend = each("", "--mend")
+  mend = each("", "--mend", "--mend --unread 100")
   with_tool(() => {
     expect run_command("demo {design} {doodle} {mend}").exit_code == 0
   })
@@ -246,6 +246,9 @@ test "options that make no sense are refused" with scenarios {
     expect run_command("pen --at 0,3125")
       == usage_error("--at is off the paper, which is 3125x3125")
     expect run_command("pen --misread 101") == usage_error("--misread: must be from 0 to 100")
+    expect run_command("pen --unread 101") == usage_error("--unread: must be from 0 to 100")
+    expect run_command("demo --unread 5") == usage_error("the demo needs --mend to use --unread")
+    expect run_command("demo --unread 0") == usage_error("the demo needs --mend to use --unread")
     expect run_command("pen --length 5") == usage_error("--length is only for --doodle scribble")
     expect run_command("paper --whole --size 1x1")
       == usage_error("--whole and --size can't be used together")
@@ -431,5 +434,15 @@ test "--mend changes nothing for clean glimpses" with scenarios {
       expect run_command("{command} {design} --mend", input: seen).stdout
         == run_command("{command} {design}", input: seen).stdout
     }
+  })
+}
+
+test "a cat with misread and unread dots is mended point for point" with scenarios {
+  flaws = "--misread 5 --unread 5"
+  with_tool(() => {
+    (seen, truth) = (run_command("pen {flaws}").stdout, run_command("pen --truth").stdout)
+    found = run_command("locate --mend", input: seen)
+    expect seen.contains("?") and found.stdout.replace(" mended", "") == truth
+    expect run_command("demo --mend {flaws}").stdout.contains(found.stderr)
   })
 }

@@ -1,8 +1,8 @@
 // The command line. The comments on its fields and cases are its help.
 import cli
 import ./doodles
-import ./paper { Design, Kinds }
-import ./pen { Percent }
+import ./paper { Design, Kinds, Paper }
+import ./pen { Pen, Percent }
 import ./torus { Side, Spot, Stroke, Torus }
 
 // Prints dot paper, and finds a toy pen on it from the few dots that the pen sees.
@@ -33,7 +33,8 @@ pub data Doodling {
   length: Size? = none,            // how many glimpses the scribble has, if not 1500
   at: Spot = Spot { x: 0, y: 0 },  // where to draw it
   misread: Percent = 0.0,          // the percentage of glimpses that have a wrong dot
-  seed: Int = 1,                   // chooses the flower, the scribble and the wrong dots
+  unread: Percent? = none,         // the percentage of the others that have an unread dot
+  seed: Int = 1,                   // chooses the flower, the scribble and the flawed dots
 } where length is none or doodle == :scribble, "--length is only for --doodle scribble"
 
 pub data Answer {
@@ -54,7 +55,10 @@ pub Options is cli.Cli { window as "--window WxH", command as "COMMAND" }
 Patch is cli.Cli { at as "--at X,Y", size as "--size WxH" }
 
 Doodling is cli.Cli {
-  doodle as "--doodle", at as "--at X,Y", misread as "--misread PERCENT"
+  doodle as "--doodle",
+  at as "--at X,Y",
+  misread as "--misread PERCENT",
+  unread as "--unread PERCENT"
 }
 
 Canvas is cli.Cli { size as "--size WxH" }
@@ -62,6 +66,8 @@ Canvas is cli.Cli { size as "--size WxH" }
 pub fn Options.design(self) -> Design {
   Design { kinds: @kinds, columns: @window.width, rows: @window.height }
 }
+
+pub fn Doodling.pen(self, sheet: Paper) -> Pen { Pen(sheet, @misread, @seed, @unread else 0.0) }
 
 pub fn Doodling.strokes(self, torus: Torus) -> List<Stroke> {
   match @doodle {

@@ -1,4 +1,5 @@
-// The simulated pen. It's held upright, and now and then it takes a dot for another kind.
+// The simulated pen. It's held upright, and now and then it takes a dot for another kind, or
+// can't read one.
 import random
 import ./glimpses
 import ./paper { Paper }
@@ -11,12 +12,22 @@ pub type Pen {
   pub readonly misread_count: Int = 0,
   misread: Percent,
   rng: random.Rng,
+  unread: Percent,
+  unread_rng: random.Rng,
 }
 
-// `misread` is the share of glimpses that get one wrong dot.
-pub fn Pen.new(paper: Paper, misread: Percent, seed: Int) -> Pen {
-  // A stream of its own keeps the errors independent of a doodle that has the same seed.
-  Pen { window: List.filled(paper.window_size(), u8(0)), misread, rng: random.stream(seed, 1) }
+// `misread` is the share of glimpses that get one wrong dot, and `unread` is the share of the rest
+// that get one ?.
+pub fn Pen.new(paper: Paper, misread: Percent, seed: Int, unread: Percent = 0.0) -> Pen {
+  // Streams of their own keep each kind of error independent of the other, and of a doodle that has
+  // the same seed.
+  Pen {
+    window: List.filled(paper.window_size(), u8(0)),
+    misread,
+    rng: random.stream(seed, 1),
+    unread,
+    unread_rng: random.stream(seed, 2),
+  }
 }
 
 // Follows the strokes, and sends a line for each glimpse and each lift.
@@ -25,7 +36,12 @@ pub fn Pen.trace<E>(edit self, paper: Paper, strokes: [Stroke], send: fn([u8]) f
   for number, stroke in strokes {
     if number > 0 { send("\n") }
     for spot in stroke {
+      misreads_before = @misread_count
       @glimpse(paper, spot)
+      if @misread_count == misreads_before and @unread_rng.chance(@unread / 100.0) {
+        @window[@unread_rng.below(@window.size)] = glimpses.unread
+      }
+
       line.clear()
       glimpses.write(@window, paper.design, edit line)
       send(line)
