@@ -38,7 +38,8 @@ pub fn Pen.trace<E>(edit self, paper: Paper, strokes: [Stroke], send: fn([u8]) f
     for spot in stroke {
       misreads_before = @misread_count
       @glimpse(paper, spot)
-      if @misread_count == misreads_before and @unread_rng.chance(@unread / 100.0) {
+      is_clean = @misread_count == misreads_before
+      if @unread > 0.0 and is_clean and @unread_rng.chance(@unread / 100.0) {
         @window[@unread_rng.below(@window.size)] = glimpses.unread
       }
 
