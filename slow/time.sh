@@ -43,4 +43,5 @@ for command in locate draw; do
   for input in tiny one-place crlf noise 'other --kinds 4 --window 3x4'; do
     measure "dotpen $command $input > /dev/null"
   done
+  measure "dotpen $command --mend million > /dev/null"
 done

@@ -23,3 +23,19 @@ echo "wrong, missed and flagged by mistake: $score"
 
 # The one that was missed landed within a step of the pen, where nothing can give it away.
 test "$score" = "9867 1 0"
+
+# With 5% misread and 5% unread, mending is quick however far the pen can reach.
+"$PROGRAM" pen $scribble --misread 5 --unread 5 > flawed
+for step in 1 300 1000 65536; do
+  timeout 5 "$PROGRAM" locate --mend --max-step $step flawed > found
+done
+timeout 5 "$PROGRAM" draw --mend flawed | cmp picture -
+
+# Counts the mended, the lost, the strays, and the wrong spots that were kept.
+timeout 5 "$PROGRAM" locate --mend flawed > found
+score=$(paste truth found | awk '
+  { count[$3]++ }
+  $1 != $2 && $3 != "lost" && $3 != "stray" { wrong++ }
+  END { print count["mended"] + 0, count["lost"] + 0, count["stray"] + 0, wrong + 0 }')
+echo "mended, lost, strays and wrong: $score"
+test "$score" = "97077 1 10 0"

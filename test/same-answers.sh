@@ -15,10 +15,10 @@ outcome() {
 
 same() { cmp -s expected - || { echo "$command $input differs: $1"; exit 1; }; }
 
-# Takes a recording, and the exit code and the last message that it should get.
+# Takes a recording, and the exit code and the last message that it should get, and any option.
 compare() {
   input=$1
-  for command in locate draw; do
+  for command in "locate ${4-}" "draw ${4-}"; do
     cat "$input" | outcome $command > expected
     ending=$(tail -n 2 expected)
     test "$ending" = "$(printf '%s\nexit %s' "$3" "$2")" || { echo "$input: $ending"; exit 1; }
@@ -51,6 +51,15 @@ compare misleading 0 "Located 96,000 glimpses, and flagged 90,000 strays and 300
   printf '%s' "$(scribble 20000 999,99)"
 } > untidy
 compare untidy 0 "Located 40,000 glimpses, and flagged 0 strays and 0 jumps."
+compare untidy 0 \
+  "Located 40,000 glimpses, and flagged 0 strays and 0 jumps, with 0 mended and 0 lost." --mend
+
+"$PROGRAM" pen --doodle scribble --length 60000 --misread 5 --unread 5 > flawed
+compare flawed 0 \
+  "Located 60,000 glimpses, and flagged 1 stray and 0 jumps, with 5,796 mended and 0 lost." --mend
+
+echo '0?/00/00/00/05' >> flawed
+compare flawed 1 "dotpen: line 60001: the glimpse has a dot that isn't one of the paper's kinds" --mend
 
 { cat misleading; echo 00/00; cat misleading; echo 00/00/00/00/05; } > bad
 compare bad 1 "dotpen: line 96301: the glimpse isn't the shape of the window"
