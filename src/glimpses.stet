@@ -19,6 +19,13 @@ pub const unread: u8 = '?' - '0'
 // A window with no unread dots is at just one spot, which is all that's kept of it.
 pub type Glimpse = whole(Spot) | partial(List<u8>)
 
+pub spec fn Glimpse.suits(self, paper: Paper) -> Bool {
+  match self {
+    :whole(spot) => paper.torus.has(spot)
+    :partial(dots) => may_be_seen(paper.design, dots)
+  }
+}
+
 pub fn Glimpse.place(self) -> Spot? {
   if self is :whole(spot) { spot } else { none }
 }
@@ -90,6 +97,7 @@ pub fn read_line(line: [u8], design: Design, edit window: [u8]) -> Bool {
 // Reads a line that may have unread dots. Returns none if it's blank.
 pub fn read_partly(line: [u8], paper: Paper, edit window: [u8]) -> Glimpse? {
   require window.size == paper.window_size()
+  claim if succeeds and result is some(glimpse) { glimpse.suits(paper) }
 
   text = line.trim()
   if text.is_empty() { return none }
@@ -170,7 +178,7 @@ pub fn Decoder.add_line(edit self, paper: Paper, line: [u8]) {
     :glimpse(spot) => succeeds
       and before.last() is some(stroke)
       and @strokes == before[..before.size - 1] + [stroke + [spot]]
-    :bad => fails and @strokes == before
+    :partial(_) | :bad => fails and @strokes == before
   }
 
   prove every dots: List<u8> {

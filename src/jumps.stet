@@ -3,7 +3,7 @@
 // A misread window is as valid as any other, so only its neighbors in time can give it away. The
 // pen moves at most `max_step` dots for each glimpse, and a misread one nearly always lands much
 // further off than that.
-import ./meaning { as_lines }
+import ./meaning { Line, as_lines }
 import ./rulings { Case, Past }
 import ./torus { Side, Spot, Stroke, Torus }
 
@@ -114,12 +114,31 @@ pub fn Motion.verdict(self, stroke: [Spot], last_kept: Size?, at: Size) -> Verdi
   proved require at < stroke.size, if last_kept is some(kept) { kept < at }
   claim result == @case_of(stroke).ruling(past_at(stroke, last_kept, at), stroke[at], at)
 
+  prove @case_with(stroke.map(spot => some(spot))) == @case_of(stroke)
   anchor = last_kept.map(kept => Anchor { spot: stroke[kept], age: at - kept })
   @flag(stroke, spot => some(spot), anchor, at)
 }
 
 // Where the stroke's last kept glimpse is, and how many lines back.
 pub data Anchor { spot: Spot, age: Size }
+
+pub spec fn past_of(anchor: Anchor?, at: Int) -> Past {
+  if anchor is some(kept) { return :kept(kept.spot, kept.age) }
+  if at == 0 { :lifted } else { :doubted }
+}
+
+// A recording of just one stroke, whose glimpses have these places. No flag asks which dots are
+// unread.
+pub spec fn Motion.case_with(self, places: [Spot?]) -> Case {
+  Case {
+    motion: self,
+    lines: places.map(place => if place is some(spot) {
+      Line.glimpse(spot)
+    } else {
+      Line.partial([])
+    }),
+  }
+}
 
 pub fn Motion.can_reach(self, from: Anchor, to: Spot) -> Bool {
   @torus.is_within(from.spot, to, from.age * @max_step)
@@ -134,6 +153,10 @@ pub fn Motion.flag<T>(
   anchor: Anchor?,
   at: Size,
 ) -> Verdict {
+  claim if place(stroke[at]) is some(spot) {
+    result == @case_with(stroke.map(each => place(each))).ruling(past_of(anchor, at), spot, at)
+  }
+
   spot = place(stroke[at]) else panic("only a glimpse that has a place is flagged")
   here = Anchor { spot, age: 0 }
 
@@ -156,6 +179,8 @@ pub fn Motion.flag<T>(
 // Its reach grows with each glimpse, and would soon take in a pen that's really somewhere else
 // nearby. So to pass over more than one glimpse, the pen has to come back by a long step.
 fn Motion.carries_on<T>(self, stroke: [T], place: fn(T) -> Spot?, from: Anchor, at: Size) -> Bool {
+  claim result == @case_with(stroke.map(each => place(each))).is_confirmed(from.spot, from.age, at)
+
   for later in at + 1..min(at + 1 + lookahead, stroke.size) {
     to = place(stroke[later]) else continue
     age = from.age + later - at

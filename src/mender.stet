@@ -18,6 +18,7 @@ pub type Mender {
   held: List<Glimpse> = [],  // The stroke's glimpses that have no answer yet.
   doubted: Size = 0,         // How many of those are judged, and wait for its first kept one.
 }
+  claim every glimpse in @held { glimpse.suits(@paper) }
 
 pub fn Mender.new(paper: Paper, motion: Motion) -> Mender {
   Mender { paper, motion, window: List.filled(paper.window_size(), u8(0)) }
@@ -90,6 +91,8 @@ fn Mender.answer_doubted(self, first_kept: Spot, edit out: List<Sighting?>) {
 }
 
 fn Mender.mend(self, glimpse: Glimpse, anchor: Anchor) -> Spot? {
+  proved require glimpse.suits(@paper)
+
   if anchor.age > mend_range { return none }
   fits.only_fit(@paper, glimpse, Reach { from: anchor.spot, steps: anchor.age * @motion.max_step })
 }

@@ -1,5 +1,5 @@
 // The right answer for each line of a recording, and what follows from that. This is only for
-// claims, and none of it is built.
+// claims, and none of it is built. Nothing is mended here, so a glimpse with an unread dot is lost.
 part proofs/rulings
 
 import ./jumps { Motion, Sighting, Verdict, lookahead }
@@ -9,8 +9,8 @@ import ./torus { Spot }
 // What's known of a stroke when one of its glimpses comes.
 pub spec type Past =
   | lifted                      // This is its first.
-  | doubted                     // It has had only strays.
-  | kept(spot: Spot, age: Int)  // The last that wasn't a stray was so many glimpses ago.
+  | doubted                     // None of its glimpses has been kept.
+  | kept(spot: Spot, age: Int)  // The last that was kept was so many glimpses ago.
 
 // Some lines of a recording, to its end. A whole recording starts with the pen lifted.
 pub spec data Case { motion: Motion, past: Past = :lifted, lines: List<Line> }
@@ -23,8 +23,17 @@ pub spec fn Case.answers(self) -> List<Sighting?> {
 }
 
 pub spec fn Case.answer(self, at: Int) -> Sighting? {
-  spot = try @spot(at)
-  Sighting { spot, verdict: @ruling(@past_before(at), spot, at) }
+  if @is_down(at) { @sighting(@past_before(at), at) } else { none }
+}
+
+pub spec fn Case.sighting(self, past: Past, at: Int) -> Sighting {
+  spot = @spot(at) else return jumps.lost
+  Sighting { spot, verdict: @ruling(past, spot, at) }
+}
+
+// Whether the pen is on the paper at this line.
+pub spec fn Case.is_down(self, at: Int) -> Bool {
+  @lines.get(at) is some(:glimpse(_) | :partial(_))
 }
 
 pub spec fn Case.spot(self, at: Int) -> Spot? {
@@ -33,10 +42,14 @@ pub spec fn Case.spot(self, at: Int) -> Spot? {
 
 pub spec fn Case.past_before(self, at: Int) -> Past {
   if at <= 0 { return @past }
-  spot = @spot(at - 1) else return :lifted
+  if not @is_down(at - 1) { return :lifted }
   past = @past_before(at - 1)
-  if @ruling(past, spot, at - 1) != :stray { return :kept(spot, 1) }
-  if past is :kept(from, age) { :kept(from, age + 1) } else { :doubted }
+  past.after(@sighting(past, at - 1))
+}
+
+pub spec fn Past.after(self, sighting: Sighting) -> Past {
+  if sighting.verdict is not :stray | :lost { return :kept(sighting.spot, 1) }
+  if self is :kept(from, age) { :kept(from, age + 1) } else { :doubted }
 }
 
 pub spec fn Case.ruling(self, past: Past, spot: Spot, at: Int) -> Verdict {
@@ -44,7 +57,7 @@ pub spec fn Case.ruling(self, past: Past, spot: Spot, at: Int) -> Verdict {
     :kept(from, age) if @can_reach(from, spot, age) => :plausible
     :kept(from, age) if @is_confirmed(from, age, at) => :stray
     :kept(_, _) => if @is_confirmed(spot, 0, at) { :jump } else { :stray }
-    :lifted if @spot(at + 1) is none => :plausible
+    :lifted if not @is_down(at + 1) => :plausible
     else => if @is_confirmed(spot, 0, at) { :plausible } else { :stray }
   }
 }
@@ -56,13 +69,14 @@ pub spec fn Case.is_confirmed(self, from: Spot, age: Int, at: Int) -> Bool {
     @spot(later) is some(to)
       and @is_unbroken(at, later)
       and @can_reach(from, to, age + later - at)
-      and (age + later - at <= 2 or @spot(later - 1) is some(last) and not @can_reach(last, to, 1))
+      and (age + later - at <= 2
+        or not (@spot(later - 1) is some(last) and @can_reach(last, to, 1)))
   }
 }
 
 // Whether the pen stays down between two lines.
 pub spec fn Case.is_unbroken(self, from: Int, to: Int) -> Bool {
-  every between in from + 1..to { @spot(between) is not none }
+  every between in from + 1..to { @is_down(between) }
 }
 
 pub spec fn Case.can_reach(self, from: Spot, to: Spot, glimpses: Int) -> Bool {
@@ -71,8 +85,12 @@ pub spec fn Case.can_reach(self, from: Spot, to: Spot, glimpses: Int) -> Bool {
 
 spec fn Case.verdict(self, at: Int) -> Verdict? { @answer(at)?.verdict }
 
-spec fn Case.keeps_to_speed(self) -> Bool {
-  @past == :lifted and every at in 0..@lines.size {
+spec fn Case.is_all_read(self) -> Bool {
+  every line in @lines { line is not :partial(_) }
+}
+
+pub spec fn Case.keeps_to_speed(self) -> Bool {
+  @past == :lifted and @is_all_read() and every at in 0..@lines.size {
     if @spot(at) is some(to) {
       @motion.torus.has(to) and if @spot(at - 1) is some(from) { @can_reach(from, to, 1) }
     }
@@ -112,7 +130,7 @@ pub proof fn strays_change_nothing(case: Case, from: Int, to: Int) {
 // A glimpse that the pen carries on from is drawn, however far it came. The exception looks just
 // like a lone misread, since the pen could have passed it by, and then only that one is left out.
 pub proof fn steady_run_is_drawn(case: Case, at: Int) {
-  require case.past == :lifted, case.is_steady_from(at)
+  require case.past == :lifted, case.is_all_read(), case.is_steady_from(at)
   claim if case.verdict(at) == :stray {
     case.spot(at - 1) is some(before)
       and case.spot(at + 1) is some(after)

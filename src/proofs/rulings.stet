@@ -67,8 +67,11 @@ proof fn verdict_near_misread(truth: Case, seen: Case, misread: Int, at: Int) {
 pub spec fn have_same_outlook(a: Case, in_a: Int, b: Case, in_b: Int, count: Int) -> Bool {
   a.motion == b.motion
     and count >= 1
-    and (count >= lookahead or a.spot(in_a + count) is none)
-    and every ahead in 0..=count { a.spot(in_a + ahead) == b.spot(in_b + ahead) }
+    and (count >= lookahead or not a.is_down(in_a + count))
+    and every ahead in 0..=count {
+      a.spot(in_a + ahead) == b.spot(in_b + ahead)
+        and a.is_down(in_a + ahead) == b.is_down(in_b + ahead)
+    }
 }
 
 proof fn still_confirmed(a: Case, in_a: Int, b: Case, in_b: Int, from: Spot, age: Int, count: Int) {
@@ -98,7 +101,7 @@ pub proof fn same_outlook_same_ruling(
 
 // Whether so many lines have all the later ones that their verdicts ask about.
 pub spec fn Case.is_settled(self, count: Int) -> Bool {
-  0 <= count <= @lines.size and (@spot(count - 1) is none or count + lookahead <= @lines.size)
+  0 <= count <= @lines.size and (not @is_down(count - 1) or count + lookahead <= @lines.size)
 }
 
 proof fn settled_answers_stay(case: Case, settled: Int, later: [Line], count: Int) {
@@ -113,7 +116,7 @@ proof fn settled_answers_stay(case: Case, settled: Int, later: [Line], count: In
     last = count - 1
     settled_answers_stay(case, settled, later, last)
     if case.spot(last) is some(spot) {
-      outlook = if case.spot(settled - 1) is none { settled - count } else { lookahead }
+      outlook = if not case.is_down(settled - 1) { settled - count } else { lookahead }
       same_outlook_same_ruling(case, last, longer, last, case.past_before(last), spot, outlook)
     }
   }

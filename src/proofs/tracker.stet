@@ -111,7 +111,7 @@ proof fn spot_is_answered(case: Case, line: Int, spots: [Spot], at: Size, marks:
 
 // Whether a whole stroke starts at this line, which may be before the first.
 spec fn has_stroke(case: Case, stroke: [Spot], offset: Int) -> Bool {
-  case.spot(offset + stroke.size) is none and every line in max(offset, 0)..offset + stroke.size {
+  not case.is_down(offset + stroke.size) and every line in max(offset, 0)..offset + stroke.size {
     case.spot(line) == stroke[line - offset]
   }
 }
