@@ -3,7 +3,7 @@
 // It locates each window that the glimpse could stand for, and doesn't search the paper. So the
 // work is the same however far the pen can reach.
 import ./glimpses { Glimpse, may_be_seen, unread }
-import ./paper { Paper }
+import ./paper { Paper, shown_once }
 import ./torus { Spot }
 
 const most_unread = 3
@@ -11,15 +11,54 @@ const most_unread = 3
 // All the spots that are at most so many steps from one.
 pub data Reach { from: Spot, steps: Int }
 
+pub spec fn Reach.has(self, paper: Paper, spot: Spot) -> Bool {
+  paper.torus.has(spot) and paper.torus.steps_between(@from, spot) <= @steps
+}
+
+// Whether the glimpse differs from the window at a spot only at its unread dots or, if it has none,
+// in exactly one dot.
+pub spec fn resembles(paper: Paper, glimpse: Glimpse, spot: Spot) -> Bool {
+  match glimpse {
+    :partial(dots) => agrees(paper, dots, spot)
+    :whole(seen) => any wrong in 0..paper.window_size() {
+      differs_just_at(paper, seen, spot, wrong)
+    }
+  }
+}
+
+spec fn agrees(paper: Paper, dots: [u8], spot: Spot) -> Bool {
+  every at, dot in dots { dot == unread or dot == paper.dot_in(spot, at) }
+}
+
+spec fn differs_just_at(paper: Paper, a: Spot, b: Spot, wrong: Int) -> Bool {
+  every at in 0..paper.window_size() {
+    (paper.dot_in(a, at) != paper.dot_in(b, at)) == (at == wrong)
+  }
+}
+
+pub spec fn is_fit(paper: Paper, glimpse: Glimpse, reach: Reach, spot: Spot) -> Bool {
+  reach.has(paper, spot)
+    and resembles(paper, glimpse, spot)
+    and not (glimpse is :partial(dots) and dots.count(dot => dot == unread) > 3)
+}
+
+pub spec fn is_only_fit(paper: Paper, glimpse: Glimpse, reach: Reach, spot: Spot) -> Bool {
+  is_fit(paper, glimpse, reach, spot) and every other: Spot {
+    if is_fit(paper, glimpse, reach, other) { other == spot }
+  }
+}
+
 // Returns none if there's no fit, or if there are several.
 pub fn only_fit(paper: Paper, glimpse: Glimpse, reach: Reach) -> Spot? {
   proved require glimpse.suits(paper)
+  claim every spot: Spot { (result == spot) == is_only_fit(paper, glimpse, reach, spot) }
 
   fits = match glimpse {
     :whole(spot) => misread_fits(paper, spot, reach)
     :partial(dots) => unread_fits(paper, dots, reach)
   }
 
+  prove every spot: Spot { fits.has(spot) == is_fit(paper, glimpse, reach, spot) }
   first = try fits.first()
   if fits.all(fit => fit == first) { first } else { none }
 }
@@ -27,11 +66,30 @@ pub fn only_fit(paper: Paper, glimpse: Glimpse, reach: Reach) -> Spot? {
 // The spots whose windows differ from this one's in exactly one dot.
 fn misread_fits(paper: Paper, spot: Spot, reach: Reach) -> List<Spot> {
   proved require paper.torus.has(spot)
+  claim every fit: Spot { result.has(fit) == is_fit(paper, :whole(spot), reach, fit) }
 
   var window = List.filled(paper.window_size(), u8(0)), found = List<Spot>()
   paper.look(spot, edit window)
+  spec seen = window
   for at in 0..window.size {
+    invariant window == seen
+    invariant every fit: Spot {
+      if fit != spot {
+        found.has(fit)
+          == (reach.has(paper, fit)
+            and any wrong in 0..at { differs_just_at(paper, spot, fit, wrong) })
+      }
+    }
+
     dot = replace(edit window[at], unread)
+    prove every fit: Spot {
+      if paper.torus.has(fit) and fit != spot {
+        agrees(paper, window, fit) == differs_just_at(paper, spot, fit, at)
+      }
+    } by {
+      one_dot_hidden(paper, spot, seen, at, fit)
+    }
+
     add_matches(paper, edit window, reach, edit found)
     window[at] = dot
   }
@@ -41,6 +99,7 @@ fn misread_fits(paper: Paper, spot: Spot, reach: Reach) -> List<Spot> {
 
 fn unread_fits(paper: Paper, dots: [u8], reach: Reach) -> List<Spot> {
   proved require may_be_seen(paper.design, dots)
+  claim every fit: Spot { result.has(fit) == is_fit(paper, :partial(dots), reach, fit) }
 
   if dots.count(dot => dot == unread) > most_unread { return [] }
 
@@ -53,17 +112,51 @@ fn unread_fits(paper: Paper, dots: [u8], reach: Reach) -> List<Spot> {
 fn add_matches(paper: Paper, edit window: [u8], reach: Reach, edit found: List<Spot>) {
   proved require may_be_seen(paper.design, window)
   claim window == old window
+  claim every spot: Spot {
+    found.has(spot)
+      == ((old found).has(spot) or reach.has(paper, spot) and agrees(paper, old window, spot))
+  }
 
   at = window.find(unread) else {
     spot = paper.locate(window)
+    prove every other: Spot {
+      if paper.torus.has(other) { agrees(paper, window, other) == paper.shows(other, window) }
+    }
+
     if paper.torus.is_within(reach.from, spot, reach.steps) { found.push(spot) }
     return
   }
 
   for kind in 0..paper.design.kinds {
+    invariant window.size == (old window).size
+      and every i in 0..window.size { i == at or window[i] == (old window)[i] }
+    invariant every spot: Spot {
+      found.has(spot)
+        == ((old found).has(spot)
+          or reach.has(paper, spot)
+            and agrees(paper, old window, spot)
+            and paper.dot_in(spot, at) < kind)
+    }
+
     window[at] = u8(kind)
+    prove every spot: Spot {
+      agrees(paper, window, spot)
+        == (agrees(paper, old window, spot) and paper.dot_in(spot, at) == kind)
+    }
+
     add_matches(paper, edit window, reach, edit found)
   }
 
   window[at] = unread
+}
+
+// No two spots have the same window, so another that agrees in every other dot differs in this one.
+proof fn one_dot_hidden(paper: Paper, spot: Spot, seen: [u8], at: Int, other: Spot) {
+  require paper.shows(spot, seen), 0 <= at < seen.size, paper.torus.has(other), other != spot
+  claim agrees(paper, seen.with_item_at(at, unread), other)
+    == differs_just_at(paper, spot, other, at)
+
+  prove every i, dot in seen { dot == paper.dot_in(spot, i) and dot != unread }
+
+  if paper.shows(other, seen) { shown_once(paper, spot, other, seen) }
 }

@@ -140,6 +140,13 @@ pub spec fn Paper.shows(self, spot: Spot, window: [u8]) -> Bool {
     }
 }
 
+// One dot of the window at a spot.
+pub spec fn Paper.dot_in(self, spot: Spot, at: Int) -> Int {
+  claim 0 <= result < @design.kinds
+
+  @column.digits[@place_under(spot.x + at % @design.columns, spot.y + at / @design.columns)]
+}
+
 // The place in the column sequence that a dot is copied from.
 spec fn Paper.place_under(self, x: Int, y: Int) -> Int {
   claim 0 <= result < @torus.height
