@@ -61,20 +61,15 @@ fn Mender.judge_next(edit self, edit out: List<Sighting?>) {
 
 fn Mender.next_sighting(self) -> Sighting {
   glimpse = @held[@doubted]
-  if @anchor is some(anchor) {
-    if glimpse is :whole(spot) and @motion.can_reach(anchor, spot) {
-      return Sighting { spot, verdict: :plausible }
-    }
-
-    if @mend(glimpse, anchor) is some(spot) { return Sighting { spot, verdict: :mended } }
+  if @anchor is some(anchor) and @mend(glimpse, anchor) is some(spot) {
+    return Sighting { spot, verdict: :mended }
   }
 
   :whole(spot) = glimpse else return left_out(glimpse)
   Sighting { spot, verdict: @motion.flag(@held, each => each.place(), @anchor, @doubted) }
 }
 
-// Goes backward from the stroke's first kept glimpse. None of the doubted is within its reach as it
-// was read, or that one would have been kept.
+// Goes backward from the stroke's first kept glimpse.
 fn Mender.answer_doubted(self, first_kept: Spot, edit out: List<Sighting?>) {
   start = out.size
   for glimpse in @held[..@doubted] { out.push(left_out(glimpse)) }
@@ -94,6 +89,7 @@ fn Mender.mend(self, glimpse: Glimpse, anchor: Anchor) -> Spot? {
   proved require glimpse.suits(@paper)
 
   if anchor.age > mend_range { return none }
+  if glimpse is :whole(spot) and @motion.can_reach(anchor, spot) { return none }
   fits.only_fit(@paper, glimpse, Reach { from: anchor.spot, steps: anchor.age * @motion.max_step })
 }
 
