@@ -94,14 +94,33 @@ pub fn read_line(line: [u8], design: Design, edit window: [u8]) -> Bool {
   true
 }
 
+// Whether a line stands for this glimpse or, given none, is blank.
+pub spec fn means(line: [u8], paper: Paper, glimpse: Glimpse?) -> Bool {
+  seen = glimpse else return line.trim().is_empty()
+  match seen {
+    :whole(spot) => line_of(paper, line) == :glimpse(spot)
+    :partial(dots) => spells_partly(line.trim(), paper.design, dots) and dots.has(unread)
+  }
+}
+
 // Reads a line that may have unread dots. Returns none if it's blank.
 pub fn read_partly(line: [u8], paper: Paper, edit window: [u8]) -> Glimpse? {
   require window.size == paper.window_size()
   claim if succeeds and result is some(glimpse) { glimpse.suits(paper) }
 
+  // It accepts just the lines that mean something, and returns that.
+  claim if succeeds { means(line, paper, result) }
+  claim every meant: Glimpse? {
+    if means(line, paper, meant) { succeeds and result == meant }
+  }
+
   text = line.trim()
   if text.is_empty() { return none }
   is_whole = parse_partly(text, paper.design, edit window)
+  proof if is_whole {
+    meaning.glimpse_means_its_spot(paper, line, window, paper.locate(window))
+  }
+
   if is_whole { :whole(paper.locate(window)) } else { :partial(copy window) }
 }
 
@@ -178,7 +197,7 @@ pub fn Decoder.add_line(edit self, paper: Paper, line: [u8]) {
     :glimpse(spot) => succeeds
       and before.last() is some(stroke)
       and @strokes == before[..before.size - 1] + [stroke + [spot]]
-    :partial(_) | :bad => fails and @strokes == before
+    :partial | :bad => fails and @strokes == before
   }
 
   prove every dots: List<u8> {

@@ -127,16 +127,11 @@ pub spec fn past_of(anchor: Anchor?, at: Int) -> Past {
   if at == 0 { :lifted } else { :doubted }
 }
 
-// A recording of just one stroke, whose glimpses have these places. No flag asks which dots are
-// unread.
+// A recording of just one stroke, whose glimpses have these places.
 pub spec fn Motion.case_with(self, places: [Spot?]) -> Case {
   Case {
     motion: self,
-    lines: places.map(place => if place is some(spot) {
-      Line.glimpse(spot)
-    } else {
-      Line.partial([])
-    }),
+    lines: places.map(place => if place is some(spot) { Line.glimpse(spot) } else { Line.partial }),
   }
 }
 

@@ -4,7 +4,7 @@ import ./paper { Design, Paper }
 import ./torus { Spot }
 
 // A line is only `partial`, with some dots unread, under --mend. Otherwise it's `bad`.
-pub spec type Line = blank | glimpse(Spot) | partial(List<u8>) | bad
+pub spec type Line = blank | glimpse(Spot) | partial | bad
 
 pub spec fn as_lines(spots: [Spot]) -> List<Line> { spots.map(spot => Line.glimpse(spot)) }
 
@@ -23,7 +23,7 @@ pub spec fn lines_in(paper: Paper, text: [u8]) -> List<Line> {
 pub spec fn line_of(paper: Paper, line: [u8]) -> Line {
   opaque
 
-  claim result is not :partial(_)
+  claim result is not :partial
   claim (result is :blank) == line.trim().is_empty()
   claim if result is :glimpse(spot) {
     window = dots_in(line.trim(), paper.design)

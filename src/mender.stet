@@ -1,10 +1,14 @@
 // Judges a recording a line at a time, and mends the flawed glimpses that have just one fit.
 //
 // It holds only the few glimpses whose answers still depend on later ones.
+part proofs/mender
+
 import ./fits { Reach }
 import ./glimpses { Glimpse }
-import ./jumps { Anchor, Motion, Sighting, lookahead }
+import ./jumps { Anchor, Motion, Sighting, lookahead, past_of }
+import ./mends { Mending }
 import ./paper { Paper }
+import ./rulings
 import ./torus { Spot }
 
 // A glimpse is only mended from a kept one that's at most so many lines away.
@@ -20,12 +24,61 @@ pub type Mender {
 }
   claim every glimpse in @held { glimpse.suits(@paper) }
 
+// A recording, and the line that the first of some answers is for.
+pub spec data Run { model: Mending, start: Int }
+
+pub spec fn Run.has_answers(self, out: [Sighting?]) -> Bool {
+  every at, answer in out { answer == @model.answer(@start + at) }
+}
+
+// Whether it stands as it should once it has given so many answers.
+pub spec fn Mender.is_at(self, run: Run, count: Int) -> Bool {
+  (model, done) = (run.model, run.start + count)
+  identical(model.paper, @paper)
+    and model.motion == @motion
+    and done >= 0
+    and (every at, glimpse in @held { model.glimpse(done + at) == glimpse })
+    and @doubted <= min(@held.size, if @anchor is none { mend_range } else { 0 })
+    and (every line in done..done + @doubted { model.is_doubted(line) })
+    and model.past_before(done + @doubted) == past_of(@anchor, @doubted)
+}
+
+// Whether it has given these answers rightly, and is ready for the rest.
+pub spec fn Mender.follows(self, run: Run, out: [Sighting?]) -> Bool {
+  run.has_answers(out) and @is_at(run, out.size)
+}
+
+// How many lines it has taken, if it has given so many answers.
+pub spec fn Mender.taken(self, count: Int) -> Int { count + @held.size }
+
+spec fn Mender.can_judge(self, run: Run, count: Int) -> Bool {
+  @doubted < @held.size
+    and (@held.size > @doubted + lookahead or run.model.glimpse(run.start + @taken(count)) is none)
+}
+
 pub fn Mender.new(paper: Paper, motion: Motion) -> Mender {
+  claim result.taken(0) == 0
+  claim every model: Mending {
+    if identical(model.paper, paper) and model.motion == motion {
+      result.is_at(Run { model, start: 0 }, 0)
+    }
+  }
+
   Mender { paper, motion, window: List.filled(paper.window_size(), u8(0)) }
 }
 
 // Adds any answers that the line settles, in order. A blank line's answer is none.
 pub fn Mender.add_line(edit self, line: [u8], edit out: List<Sighting?>) {
+  claim if succeeds { @taken(out.size) == (old self).taken(old out.size) + 1 }
+
+  // If this is the recording's next line, it's accepted, and the answers are the model's.
+  claim every run: Run {
+    next = run.model.glimpse(run.start + (old self).taken(old out.size))
+    if (old self).follows(run, old out) and glimpses.means(line, run.model.paper, next) {
+      succeeds and @follows(run, out)
+    }
+  }
+
   if take glimpses.read_partly(line, @paper, edit @window) is some(glimpse) {
     @held.push(glimpse)
     if @held.size > @doubted + lookahead { @judge_next(edit out) }
@@ -37,14 +90,58 @@ pub fn Mender.add_line(edit self, line: [u8], edit out: List<Sighting?>) {
 
 // Adds the answers that are still to come. Call it after the last line.
 pub fn Mender.end_stroke(edit self, edit out: List<Sighting?>) {
-  while @doubted < @held.size { @judge_next(edit out) }
+  spec taken = (old self).taken(old out.size)
+  claim out.size == taken
+    and identical(self, Mender { ..old self, anchor: none, held: [], doubted: 0 })
+  claim every run: Run {
+    if (old self).follows(run, old out) and run.model.glimpse(run.start + taken) is none {
+      run.has_answers(out)
+    }
+  }
+
+  while @doubted < @held.size {
+    invariant @taken(out.size) == taken
+    invariant every run: Run {
+      if (old self).follows(run, old out) and run.model.glimpse(run.start + taken) is none {
+        @follows(run, out)
+      }
+    }
+
+    @judge_next(edit out)
+  }
+
+  spec before = out
   for glimpse in @held { out.push(left_out(glimpse)) }
+  prove every run: Run {
+    if @follows(run, before)
+        and @doubted >= @held.size
+        and run.model.glimpse(run.start + taken) is none {
+      every at, glimpse in @held {
+        run.model.answer(run.start + before.size + at) == left_out(glimpse)
+      }
+    }
+  } by {
+    prove every at, glimpse in @held {
+      run.model.answer(run.start + before.size + at) == left_out(glimpse)
+    } by {
+      doubted_is_left_out(run.model, run.start + before.size + at, glimpse)
+      prove run.model.end_of_doubt(run.start + before.size + at) == run.start + taken
+    }
+  }
+
   @held.clear()
   (@anchor, @doubted) = (none, 0)
 }
 
 fn Mender.judge_next(edit self, edit out: List<Sighting?>) {
-  sighting = @next_sighting()
+  claim @taken(out.size) == (old self).taken(old out.size)
+  claim every run: Run {
+    if (old self).follows(run, old out) and (old self).can_judge(run, old out.size) {
+      @follows(run, out)
+    }
+  }
+
+  sighting = @next_sighting(proof_only(out.size))
   if sighting.verdict.is_kept() {
     @answer_doubted(sighting.spot, edit out)
     out.push(sighting)
@@ -59,7 +156,15 @@ fn Mender.judge_next(edit self, edit out: List<Sighting?>) {
   }
 }
 
-fn Mender.next_sighting(self) -> Sighting {
+fn Mender.next_sighting(self, count: ProofOnly<Size>) -> Sighting {
+  claim every run: Run {
+    if @is_at(run, count) and @can_judge(run, count) {
+      result == run.model.first_answer(run.start + count + @doubted)
+    }
+  } by {
+    same_flag(self, run, count)
+  }
+
   glimpse = @held[@doubted]
   if @anchor is some(anchor) and @mend(glimpse, anchor) is some(spot) {
     return Sighting { spot, verdict: :mended }
@@ -71,11 +176,37 @@ fn Mender.next_sighting(self) -> Sighting {
 
 // Goes backward from the stroke's first kept glimpse.
 fn Mender.answer_doubted(self, first_kept: Spot, edit out: List<Sighting?>) {
+  claim out.size == old out.size + @doubted
+  claim every run: Run {
+    if @follows(run, old out) and is_first_kept(run.model, run.start + out.size, first_kept) {
+      run.has_answers(out)
+    }
+  }
+
   start = out.size
   for glimpse in @held[..@doubted] { out.push(left_out(glimpse)) }
 
   var anchor = Anchor { spot: first_kept, age: 1 }
   for at in reverse 0..@doubted {
+    invariant out.size == start + @doubted and (old out).is_prefix_of(out)
+    invariant every i in 0..at { out[start + i] == left_out(@held[i]) }
+    invariant every run: Run {
+      first = run.start + out.size
+      if @follows(run, old out) and is_first_kept(run.model, first, first_kept) {
+        run.model.kept_after(run.start + start + at - 1, first) == past_of(anchor, 0)
+          and every i in start + at..out.size { out[i] == run.model.answer(run.start + i) }
+      }
+    }
+
+    prove every run: Run {
+      if @follows(run, old out) and is_first_kept(run.model, run.start + out.size, first_kept) {
+        run.model.end_of_doubt(run.start + start + at) == run.start + out.size
+          and run.model.first_answer(run.start + start + at) == left_out(@held[at])
+      }
+    } by {
+      doubted_is_left_out(run.model, run.start + start + at, @held[at])
+    }
+
     if @mend(@held[at], anchor) is some(spot) {
       out[start + at] = Sighting { spot, verdict: :mended }
       anchor = Anchor { spot, age: 1 }
@@ -87,6 +218,13 @@ fn Mender.answer_doubted(self, first_kept: Spot, edit out: List<Sighting?>) {
 
 fn Mender.mend(self, glimpse: Glimpse, anchor: Anchor) -> Spot? {
   proved require glimpse.suits(@paper)
+  claim every line: Run {
+    if identical(line.model.paper, @paper)
+        and line.model.motion == @motion
+        and line.model.glimpse(line.start) == glimpse {
+      result == line.model.mend(past_of(anchor, 0), line.start)
+    }
+  }
 
   if anchor.age > mend_range { return none }
   if glimpse is :whole(spot) and @motion.can_reach(anchor, spot) { return none }

@@ -32,9 +32,7 @@ pub spec fn Case.sighting(self, past: Past, at: Int) -> Sighting {
 }
 
 // Whether the pen is on the paper at this line.
-pub spec fn Case.is_down(self, at: Int) -> Bool {
-  @lines.get(at) is some(:glimpse(_) | :partial(_))
-}
+pub spec fn Case.is_down(self, at: Int) -> Bool { @lines.get(at) is some(:glimpse(_) | :partial) }
 
 pub spec fn Case.spot(self, at: Int) -> Spot? {
   if @lines.get(at) is some(:glimpse(spot)) { spot } else { none }
@@ -86,7 +84,7 @@ pub spec fn Case.can_reach(self, from: Spot, to: Spot, glimpses: Int) -> Bool {
 spec fn Case.verdict(self, at: Int) -> Verdict? { @answer(at)?.verdict }
 
 spec fn Case.is_all_read(self) -> Bool {
-  every line in @lines { line is not :partial(_) }
+  every line in @lines { line is not :partial }
 }
 
 pub spec fn Case.keeps_to_speed(self) -> Bool {
