@@ -1,12 +1,14 @@
-// The right answer for each line of a recording under --mend. This is only for claims, and none of
-// it is built.
-import ./fits { Reach, is_only_fit }
+// The right answer for each line of a recording under --mend, and what follows from that. This is
+// only for claims, and none of it is built.
+part proofs/mends
+
+import ./fits { Reach, is_only_fit, resembles }
 import ./glimpses { Glimpse }
 import ./jumps { Motion, Sighting }
 import ./meaning { Line }
 import ./paper { Paper }
 import ./rulings { Case, Past }
-import ./torus { Spot }
+import ./torus { Spot, no_detour_is_shorter }
 
 // A whole recording. A blank line is none.
 pub spec data Mending { paper: Paper, motion: Motion, lines: List<Glimpse?> }
@@ -101,4 +103,96 @@ spec fn the_only_fit(paper: Paper, glimpse: Glimpse, reach: Reach) -> Spot? {
 
 spec fn numbered(number: Int) -> Spot {
   Spot { x: u16(number.floor_mod(65_536)), y: u16((number / 65_536).floor_mod(65_536)) }
+}
+
+// The line of the glimpse that this one is tried from.
+spec fn Mending.source(self, at: Int) -> Int {
+  if @past_before(at) is :kept(_, age) { return at - age }
+  if @kept_after(at, @end_of_doubt(at)) is :kept(_, age) { at + age } else { at }
+}
+
+spec fn Mending.kept_spot(self, at: Int) -> Spot? {
+  sighting = try @answer(at)
+  if sighting.verdict is :stray | :lost { none } else { sighting.spot }
+}
+
+// Whether the pen stays down for these two lines and all between them.
+spec fn Mending.is_one_stroke(self, a: Int, b: Int) -> Bool {
+  every at in min(a, b)..=max(a, b) { @glimpse(at) is not none }
+}
+
+// A mend is never a guess. It's the only fit within reach of a glimpse that's kept, in the same
+// stroke and at most 8 lines away.
+pub proof fn mend_is_the_only_fit(model: Mending, at: Int, spot: Spot) {
+  require model.answer(at) == Sighting { spot, verdict: :mended }
+
+  spec source = model.source(at)
+  spec lines = (at - source).abs()
+  claim 1 <= lines <= 8 and model.is_one_stroke(at, source)
+  claim model.kept_spot(source) is some(from)
+    and model.glimpse(at) is some(glimpse)
+    and is_only_fit(
+      model.paper,
+      glimpse,
+      Reach { from, steps: lines * model.motion.max_step },
+      spot,
+    )
+
+  kept_before_is_kept(model, at)
+  if model.is_doubted(at) { kept_after_is_kept(model, at, model.end_of_doubt(at)) }
+}
+
+// Whether this is where the pen was at each line, and it kept to its speed from one line to
+// another.
+spec fn Mending.is_steady(self, path: [Spot], a: Int, b: Int) -> Bool {
+  (first, last) = (min(a, b), max(a, b))
+  0 <= first
+    and last < path.size
+    and (every at in first..=last { @paper.torus.has(path[at]) })
+    and every at in first..last {
+      @paper.torus.steps_between(path[at], path[at + 1]) <= @motion.max_step
+    }
+}
+
+// If the pen kept to its speed, the glimpse that a mend comes from is right, and the only flaw is
+// unread dots or one wrong dot, then the mend is exactly where the pen was.
+pub proof fn mend_is_where_the_pen_was(model: Mending, path: [Spot], at: Int, spot: Spot) {
+  spec source = model.source(at)
+
+  require model.answer(at) == Sighting { spot, verdict: :mended }
+  require model.is_steady(path, at, source), model.kept_spot(source) == path[source]
+  require model.glimpse(at) is some(glimpse) and resembles(model.paper, glimpse, path[at])
+
+  claim spot == path[at]
+
+  mend_is_the_only_fit(model, at, spot)
+  steady_pen_is_in_reach(model, path, min(at, source), max(at, source))
+}
+
+// Clean glimpses from a pen that keeps to its speed get the same answers as without --mend.
+pub proof fn clean_glimpses_are_left_alone(model: Mending, at: Int) {
+  require model.case().keeps_to_speed()
+  claim model.answer(at) == model.case().answer(at)
+
+  rulings.steady_pen_is_believed(model.case(), at)
+  clean_glimpses_are_kept(model, at)
+}
+
+// Mending hides no long step. If two lines in a row are both drawn, and too far apart, the second
+// is flagged.
+pub proof fn long_step_is_still_flagged(model: Mending, at: Int) {
+  require model.motion.torus == model.paper.torus
+  claim if model.kept_spot(at - 1) is some(from)
+      and model.kept_spot(at) is some(to)
+      and model.paper.torus.steps_between(from, to) > model.motion.max_step {
+    model.answer(at)?.verdict == :jump
+  }
+
+  if model.kept_spot(at - 1) is some(from) and model.kept_spot(at) is some(to) {
+    if model.is_doubted(at - 1) {
+      backward_step_is_short(model, at, from, to)
+    } else {
+      forward_step_is_short(model, at, from, to)
+    }
+  }
 }
