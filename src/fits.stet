@@ -58,7 +58,6 @@ pub fn only_fit(paper: Paper, glimpse: Glimpse, reach: Reach) -> Spot? {
     :partial(dots) => unread_fits(paper, dots, reach)
   }
 
-  prove every spot: Spot { fits.has(spot) == is_fit(paper, glimpse, reach, spot) }
   first = try fits.first()
   if fits.all(fit => fit == first) { first } else { none }
 }
@@ -119,17 +118,12 @@ fn add_matches(paper: Paper, edit window: [u8], reach: Reach, edit found: List<S
 
   at = window.find(unread) else {
     spot = paper.locate(window)
-    prove every other: Spot {
-      if paper.torus.has(other) { agrees(paper, window, other) == paper.shows(other, window) }
-    }
 
     if paper.torus.is_within(reach.from, spot, reach.steps) { found.push(spot) }
     return
   }
 
   for kind in 0..paper.design.kinds {
-    invariant window.size == (old window).size
-      and every i in 0..window.size { i == at or window[i] == (old window)[i] }
     invariant every spot: Spot {
       found.has(spot)
         == ((old found).has(spot)
@@ -139,10 +133,6 @@ fn add_matches(paper: Paper, edit window: [u8], reach: Reach, edit found: List<S
     }
 
     window[at] = u8(kind)
-    prove every spot: Spot {
-      agrees(paper, window, spot)
-        == (agrees(paper, old window, spot) and paper.dot_in(spot, at) == kind)
-    }
 
     add_matches(paper, edit window, reach, edit found)
   }
@@ -155,8 +145,6 @@ proof fn one_dot_hidden(paper: Paper, spot: Spot, seen: [u8], at: Int, other: Sp
   require paper.shows(spot, seen), 0 <= at < seen.size, paper.torus.has(other), other != spot
   claim agrees(paper, seen.with_item_at(at, unread), other)
     == differs_just_at(paper, spot, other, at)
-
-  prove every i, dot in seen { dot == paper.dot_in(spot, i) and dot != unread }
 
   if paper.shows(other, seen) { shown_once(paper, spot, other, seen) }
 }

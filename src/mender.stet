@@ -125,7 +125,6 @@ pub fn Mender.end_stroke(edit self, edit out: List<Sighting?>) {
       run.model.answer(run.start + before.size + at) == left_out(glimpse)
     } by {
       doubted_is_left_out(run.model, run.start + before.size + at, glimpse)
-      prove run.model.end_of_doubt(run.start + before.size + at) == run.start + taken
     }
   }
 

@@ -29,6 +29,8 @@ proof fn steady_pen_is_in_reach(model: Mending, path: [Spot], from: Int, to: Int
 
   if from < to {
     steady_pen_is_in_reach(model, path, from, to - 1)
+
+    // One more step takes the pen at most `max_step` further.
     no_detour_is_shorter(model.paper.torus, path[from], path[to - 1], path[to])
   }
 }
@@ -49,7 +51,6 @@ proof fn forward_step_is_short(model: Mending, at: Int, from: Spot, to: Spot) {
   require model.kept_spot(at - 1) == from, model.kept_spot(at) == to
   claim model.answer(at)?.verdict == :jump or model.case().can_reach(from, to, 1)
 
-  prove model.past_before(at) == :kept(from, 1)
   prove not model.is_doubted(at)
   prove model.answer(at) == model.sighting(:kept(from, 1), at)
 }
