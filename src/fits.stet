@@ -118,7 +118,6 @@ fn add_matches(paper: Paper, edit window: [u8], reach: Reach, edit found: List<S
 
   at = window.find(unread) else {
     spot = paper.locate(window)
-
     if paper.torus.is_within(reach.from, spot, reach.steps) { found.push(spot) }
     return
   }
@@ -133,7 +132,6 @@ fn add_matches(paper: Paper, edit window: [u8], reach: Reach, edit found: List<S
     }
 
     window[at] = u8(kind)
-
     add_matches(paper, edit window, reach, edit found)
   }
 
