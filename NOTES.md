@@ -43,10 +43,11 @@ real jump can happen to have one fit, and is then mended wrongly. The owner acce
   are too far apart, both are strays.
 - Flags don't change the exit code. A line that isn't a glimpse stops the run before anything is
   printed, and spaces around a glimpse are ignored.
-- `pen` holds its strokes in memory, at about 4 bytes for each glimpse, and `demo` at about 20.
+- `pen` holds its strokes in memory, at about 4 bytes for each glimpse, and `demo` at about 20, or
+  25 with `--mend`.
 - A line is held whole, however long it is.
-- A file of over 512 KB is read twice, up to the size that it had at the start, and mustn't be
-  rewritten meanwhile. If it is, `locate` may print some lines and then stop with an error.
+- Without `--mend`, a file of over 512 KB is read twice, up to the size that it had at the start, and
+  mustn't be rewritten meanwhile. If it is, `locate` may print some lines and then stop with an error.
 
 ### With `--mend`
 - A glimpse may have `?` for any dot. Without `--mend`, such a line is bad, and its message suggests

@@ -13,6 +13,7 @@ along a doodle, and redraws the doodle in your terminal from the pen's glimpses 
     out/dotpen paper --kinds 3 --window 2x2 --digits    # all of a paper that you can check by eye
     out/dotpen pen | out/dotpen draw                    # a cat, from its glimpses
     out/dotpen pen --doodle flower --misread 5 | out/dotpen locate | grep stray
+    out/dotpen pen --unread 5 | out/dotpen locate --mend | grep mended
     echo 02/40/03/22/10 | out/dotpen locate             # prints 1234,567
     out/dotpen demo --doodle scribble --length 1000000 --misread 1
 
@@ -49,6 +50,75 @@ starts a stroke and agrees with another misread. With 1% of a million glimpses m
 standard paper, 9,866 of the 9,867 were flagged, and no clean one was. Smaller papers and worse pens
 hide more.
 
+## Mending
+
+The pen was nearby a moment ago, so usually only one place fits a flawed glimpse. `locate`, `draw`
+and `demo` look for it if you give them `--mend`, and a glimpse may then have `?` for any dot that the
+pen couldn't read. Here's a cat with a quarter of its glimpses misread:
+
+    $ out/dotpen pen --misread 25 | out/dotpen draw
+                 ⢘⠒⢄                               ⠔⢂
+                 ⢸  ⠉⠠⢀                        ⢀⡀⠈⠁ ⠘
+                 ⠸ ⢰⢀  ⠑⠢⡀                   ⡠⠒⠁ ⢀⠔ ⢸
+                 ⢸ ⢨  ⠂  ⠈⠑⠄    ⣀⣀⢀⢀ ⣀ ⡀  ⣀⠐⠁  ⠠⠒⠁⢠ ⠨⡀
+                 ⠆ ⢸         ⠉⠁⠁       ⠁⠉⠈    ⠂   ⠸  ⡂
+                 ⠂ ⠸                              ⠘  ⠅
+                 ⡀                                   ⡃
+                ⢠⠅                                   ⢧
+               ⣰⠃      ⡀⠒⠋⣡⡈⠑⠢⡀         ⡀⠖⠉⢨⡉⠓⠦       ⠠
+              ⢰⠃      ⠘⠁  ⠇⡆  ⢩        ⢰⠁  ⡅⡅  ⢸       ⢳
+     ⡀        ⡎       ⠈⠣⣀⡀⠳⠂ ⡤⠋        ⠈⠡⡄⡀⠱⠃⢀⡤⠋        ⡅        ⣀⡀
+     ⠈⠁⠁⠒⠒⠂⠠⠤⢀⣃⣀          ⠉⠉              ⠉⠉⠉⠁        ⢀⣀⡅ ⠤⠔⠒⠒⠊⠉⠉
+              ⢣ ⠉ ⠑⠒⠂ ⠤⠠⣀        ⢆⠂⠒⢒⠒       ⡀⡠⠄⠤⠐⠐⠒⠉⠉⠁⢠⠅
+    ⠤⠤⠤⠄⠤⠄⠤⠤⠠ ⠬⣦⠤ ⠤⠠⠤⠤⠠⠠⠤⠄        ⠁⡄         ⠤⠠⠤⠠⠄⠤⠄⠄ ⢤⡜⠠⠄⠠⠤ ⠤⠤⠤⠤⠤⠄
+               ⠈⣆ ⢀⢀⣀⡠⠤⠠⠒    ⠄     ⡇     ⡄   ⠒⠢⠤⠤⣀⣀⢀  ⠜
+        ⡀⣀ ⠤⠤ ⠒⠂⠉⠹⢅          ⠹⣄⡀ ⢀⡄⠩⡄  ⣀⡴⠁         ⢀⡽⠋⠑⠐⠒⠄⠠⠄⣀⢀⡀
+    ⠒⠊⠁⠉           ⠡⢤          ⠉⠉⠁   ⠁⠉⠁         ⣠⠰⠋          ⠈⠉⠁⠒⠂
+                     ⠉⠓⠦⣄⡀                   ⣀⡠⠖⠋⠁
+                         ⠁⠑⠂⠲⠠ ⣄⢀ ⣀⣀⣀⢀⣀⡠⠄⠠⠒⠊⠉⠁
+    The picture's top left is at 3063,3086, and its scale is 1:1.
+    Located 847 glimpses, and flagged 223 strays and 0 jumps.
+
+Here it is mended, though `--unread` also hides a dot in a quarter of the other glimpses:
+
+    $ out/dotpen pen --misread 25 --unread 25 | out/dotpen draw --mend
+                 ⢸⠒⢄                              ⢀⠔⢺
+                 ⢸  ⠉⠢⣀                        ⢀⡠⠊⠁ ⢸
+                 ⢸ ⢰⢄  ⠑⠢⡀                   ⡠⠒⠁ ⢀⢴ ⢸
+                 ⢸ ⢸ ⠑⠢⡀ ⠈⠑⢄⡀  ⣀⣀⣀⣀⣀⣀⣀⣀⡀  ⣀⠔⠉  ⡠⠒⠁⢸ ⠸⡀
+                 ⡇ ⢸   ⠈⠂   ⠈⠉⠉⠁       ⠉⠉⠉    ⠊   ⢸  ⡇
+                 ⡇ ⠸                              ⠸  ⡇
+                 ⡇                                   ⡇
+                ⢠⠇                                   ⢧
+               ⣰⠃      ⡠⠖⠋⣩⡉⠓⠦⡀         ⡠⠖⠋⣩⡉⠓⠦⡀      ⢳⡀
+              ⢰⠃      ⢸⠁  ⡇⡇  ⢹        ⢸⠁  ⡇⡇  ⢹       ⢳
+    ⣀⡀        ⡏       ⠈⠣⣄⡀⠳⠃⣀⡤⠋        ⠈⠣⣄⡀⠳⠃⣀⡤⠋       ⠈⡇        ⣀⡀
+     ⠈⠉⠉⠒⠒⠒⠤⠤⢄⣇⣀         ⠉⠉⠉⠁             ⠉⠉⠉⠁        ⢀⣀⣇⠤⠤⠔⠒⠒⠊⠉⠉
+              ⢧ ⠉⠉⠑⠒⠒⠢⠤⠤⣀⡀      ⠐⢖⠒⠒⢒⠖       ⣀⡠⠤⠤⠒⠒⠒⠉⠉⠁⢠⠇
+    ⠤⠤⠤⠤⠤⠤⠤⠤⠤⠤⠼⣦⠤⠤⠤⠤⠤⠤⠤⠤⠤⠄        ⠑⡔⠁        ⠤⠤⠤⠤⠤⠤⠤⠤⠤⢤⡾⠤⠤⠤⠤⠤⠤⠤⠤⠤⠤⠄
+               ⠘⣆ ⢀⣀⣀⡠⠤⠤⠒⠂   ⡄     ⡇     ⡄   ⠒⠢⠤⠤⣀⣀⣀ ⢀⡞
+        ⣀⣀⣀⠤⠤⠔⠒⠒⠉⠻⣅          ⠹⣄⡀ ⣀⡼⠹⣄⡀ ⣀⡼⠁         ⢀⡽⠋⠑⠒⠒⠤⠤⢄⣀⣀⡀
+    ⠒⠊⠉⠉          ⠈⠳⢤⡀         ⠉⠉⠁   ⠉⠉⠁         ⣠⠴⠋          ⠈⠉⠉⠒⠂
+                     ⠉⠓⠦⣄⡀                   ⣀⡤⠖⠋⠁
+                         ⠉⠙⠒⠲⠤⠤⣄⣀⣀⣀⣀⣀⣀⣀⡤⠤⠴⠒⠚⠉⠁
+    The picture's top left is at 3063,3086, and its scale is 1:1.
+    Located 847 glimpses, and flagged 0 strays and 0 jumps, with 375 mended and 0 lost.
+
+A glimpse is tried if it has a `?` or is out of the pen's reach, and its stroke's last kept glimpse is
+at most 8 lines back. A **fit** is a place within reach of that one, whose window differs from the
+glimpse only at its `?` dots (three at most) or, if it has none, in exactly one dot.
+
+- With exactly one fit, the glimpse is **mended**. It's printed as `12,34 mended`, and drawn there.
+- Otherwise a glimpse with `?` is **lost**. It's printed as `?,? lost`, and isn't drawn. One without
+  `?` is kept or flagged as above.
+- The 8 lines before a stroke's first kept glimpse are tried too, going backward from it.
+
+**A mend can be wrong.** A real jump, or a glimpse with two wrong dots, can happen to have one fit, and
+is then mended to the wrong place. So can a glimpse that's tried from a wrong one. `demo --mend` knows
+the truth, and says how many mends were right. With 5% of a million glimpses misread and 5% unread on
+the standard paper, 97,077 were mended, all rightly, and 11 were left out. A smaller paper or a larger
+`--max-step` gives more glimpses several fits, so fewer are mended.
+
 ## Speed
 
 These are for 40 million glimpses (600 MB) on the standard paper, on 4 cores with AVX-512.
@@ -66,12 +136,17 @@ These are for 40 million glimpses (600 MB) on the standard paper, on 4 cores wit
   about 10, and a stray about 17. `draw` stops holding them once they've reached every row and column.
 - Lines of a 2x5 window, as the pen writes them, are decoded 16 at a time. Other windows, and lines
   with spaces or CR LF, take up to 20 times as long.
+- `--mend` reads a line at a time on one core, and holds a file's answers as it does a pipe's. The 40
+  million take 8 s. A million take about 0.3 s with 5% misread and 5% unread, at any `--max-step`, and
+  2 s if all are misread. It finds fits by locating the windows that a glimpse could stand for, so it
+  needs no more tables.
 
 ## What's proved and what's tested
 
 `demo` uses a plain decoder, which reads a line at a time. `locate` and `draw` use a fast one. The
 proofs use one model: src/meaning.stet says what a line means, and src/rulings.stet says which flag it
-gets. Claims sit beside the code, and most lemmas are in src/proofs/.
+gets. With `--mend`, all three use src/mender.stet, and src/mends.stet adds mends to the model.
+Claims sit beside the code, and most lemmas are in src/proofs/.
 
 **Proved,** for every paper, and for calls that return:
 
@@ -79,9 +154,9 @@ gets. Claims sit beside the code, and most lemmas are in src/proofs/.
   edges. So a misread window gets a place on the paper, and never the right one. The plain decoder's
   tables take 4 bytes for each row of the paper and 6 for each column.
 - **Glimpses.** The pen sees the window that's under it, unless it counts a misread. A glimpse reads
-  back as it was written. The fast decoder gives each line the plain one's position. It refuses a
+  back as it was written, even with `?`. The fast decoder gives each line the plain one's position. It refuses a
   block of text just if a line is neither blank nor a glimpse, and names the block's first such line.
-- **Flags.** Both decoders give the model's flags, and lose or move no point. The plain one does so
+- **Flags,** without `--mend`. Both decoders give the model's flags, and lose or move no point. The plain one does so
   for each stroke by itself. The fast one does so wherever its input is cut between lines, and counts
   them rightly. In the model:
   - A pen that keeps to its speed is never flagged.
@@ -91,7 +166,14 @@ gets. Claims sit beside the code, and most lemmas are in src/proofs/.
     The exception is one that the pen could have passed by, and then the next is kept.
   - Say that a pen keeps to its speed and misreads one glimpse, in a stroke of three or more, and that
     this lands out of reach of the line before and the 2 after. Then it's a stray, and the only flag.
-- **Input.** A pipe that's read to its end gets the model's answers however its bytes arrive, and
+- **Mends.** The search returns a place just if it's the only fit. Given a recording's lines in order,
+  the mender gives the model's answer for each. In the model:
+  - A mend is the only fit within reach of a kept glimpse of its stroke, at most 8 lines away.
+  - If the pen kept to its speed, that glimpse is right, and the only flaw is unread dots or one wrong
+    dot, then the mend is exactly where the pen was.
+  - Clean glimpses from a pen that keeps to its speed get the same answers as without `--mend`.
+  - If two lines in a row are both kept, and too far apart, the second is flagged as a jump.
+- **Input,** without `--mend`. A pipe that's read to its end gets the model's answers however its bytes arrive, and
   holding them loses nothing. If a large file doesn't change, each of its lines is in one piece, whole.
 - **`locate`'s lines.** The text that's made from some answers is exactly their positions and flags.
 - **`draw`'s pixels.** The frame shows every point that it was made for, and is shrunk just enough
@@ -109,6 +191,10 @@ cover what's between the stages:
   printed standard paper.
 - Sharing a large file among cores, and joining the pieces' answers (src/relay.stet). So it's only
   tested that a file gives a pipe's answers, on any number of cores and in whatever order they finish.
+- With `--mend`: cutting the input into lines for the mender, and passing its answers on. So it's only
+  tested that a file gives a pipe's answers, and that clean glimpses give the same picture. The mender
+  is also compared with a slow model that searches the paper.
+- The dots that `--unread` hides, after the pen has seen them, and the demo's score.
 - That `draw` makes its frame for just the kept points, that no smaller frame would do, and turning
   pixels into Braille characters.
 - Messages and exit codes, and a bad line's number in the whole recording.
@@ -116,5 +202,5 @@ cover what's between the stages:
   are proved not to panic.
 - How many misreads are caught when there are several.
 - The pattern doesn't change: all of two papers is pinned, and a patch of each of the 124.
-- A million glimpses take under 5 s, and usual lines go through the vectors. Memory is only measured
-  by hand.
+- A million glimpses take under 5 s, with `--mend` too, and usual lines go through the vectors. Memory
+  is only measured by hand.
