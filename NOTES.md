@@ -1,7 +1,9 @@
 # Notes
 
 ## Open questions
-None.
+- Which way does `--join` go when a move is exactly half of the paper's width or height, so that both
+  ways around are as short? For now it takes the way that doesn't cross the edge. That can't happen on
+  the standard paper, whose sides are odd.
 
 ## Rules that must always hold
 1. Every possible window is on the paper exactly once.
@@ -17,9 +19,12 @@ None.
    the pen was.
 10. Clean glimpses from a pen that keeps to its speed give the same places and picture with `--mend`
     as without.
+11. Joining only adds: every point that's drawn without `--join` is still drawn, and no flag or count
+    changes.
+12. No line is drawn over a lifted pen, to a jump, or to a glimpse that was left out.
 
-Rules 6 and 8 hold with `--mend` too. Rules 2, 4 and 5 are about glimpses before they're mended: a
-real jump can happen to have one fit, and is then mended wrongly. The owner accepts that.
+Rules 6 and 8 hold with `--mend` and `--join` too. Rules 2, 4 and 5 are about glimpses before they're
+mended: a real jump can happen to have one fit, and is then mended wrongly. The owner accepts that.
 
 ## Other rules
 - There's a standard paper, and the toy's designer has options for making others. A thin paper is
@@ -27,7 +32,7 @@ real jump can happen to have one fit, and is then mended wrongly. The owner acce
 - A move is implausible if it needs more than the pen's top speed, in dots for each glimpse.
 - `--length`, a line and a pipe have no limit, so too much of any runs out of memory.
 - The picture shows the smallest part of the paper that has the whole doodle, even across the edges.
-  It's shrunk by a whole factor if it doesn't fit in `--size`, and points aren't joined by lines.
+  It's shrunk by a whole factor if it doesn't fit in `--size`.
 - A doodle that's larger than the paper wraps around onto itself.
 - `--at` is the middle of the cat or the flower, and the start of the scribble. By default it's 0,0,
   so the doodle crosses both edges.
@@ -46,8 +51,9 @@ real jump can happen to have one fit, and is then mended wrongly. The owner acce
 - `pen` holds its strokes in memory, at about 4 bytes for each glimpse, and `demo` at about 20, or
   25 with `--mend`.
 - A line is held whole, however long it is.
-- Without `--mend`, a file of over 512 KB is read twice, up to the size that it had at the start, and
-  mustn't be rewritten meanwhile. If it is, `locate` may print some lines and then stop with an error.
+- Without `--mend` or `--join`, a file of over 512 KB is read twice, up to the size that it had at the
+  start, and mustn't be rewritten meanwhile. If it is, `locate` may print some lines and then stop with
+  an error.
 
 ### With `--mend`
 - A glimpse may have `?` for any dot. Without `--mend`, such a line is bad, and its message suggests
@@ -66,3 +72,14 @@ real jump can happen to have one fit, and is then mended wrongly. The owner acce
   exit code.
 - `--unread` hides one dot, in that share of the glimpses that aren't misread, and doesn't change
   which are misread. `demo` refuses it without `--mend`, even if it's 0.
+
+### With `--join`
+- Only `draw` and `demo` have it. Each drawn point, mended or not, is joined from the drawn point
+  before it in its stroke, if that's at most 8 lines back. Strays and lost glimpses are passed over,
+  but count among the 8.
+- No line leads to a jump, though one may lead on from it.
+- A line takes n steps, where n is the larger of the move's width and height. Step i is i/n of the way
+  along, with x and y each rounded to the nearest dot, and a half toward the later point.
+- A line goes the short way around the paper, as the pen's moves are measured, so it may cross an edge.
+- A line's dots are framed and shrunk like any other points. So they can move the picture's corner, or
+  make its scale smaller.
