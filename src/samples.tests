@@ -100,6 +100,26 @@ pub fn plain_listing(strokes: [List<Sighting>]) -> Text {
   text
 }
 
+// The dots between two points, in floats, whose `round` takes a half away from zero.
+pub fn plain_line(torus: Torus, from: Spot, to: Spot) -> List<Spot> {
+  across = shortest(Int(to.x) - from.x, torus.width)
+  down = shortest(Int(to.y) - from.y, torus.height)
+  steps = torus.distance(from, to)
+  List.filled_by(
+    max(steps - 1, 0),
+    i => torus.wrap(
+      from.x + nearest(F64(across * (i + 1)) / F64(steps)),
+      from.y + nearest(F64(down * (i + 1)) / F64(steps)),
+    ),
+  )
+}
+
+fn shortest(move: Int, size: Int) -> Int {
+  [move, move - size, move + size].min_by(way => way.abs()) else panic("there are three")
+}
+
+fn nearest(number: F64) -> Int { number.round().to_int() else panic("a line is finite") }
+
 // Returns spots that wander, often near where a number gains a digit, with marks among them.
 pub fn any_spots_and_marks(torus: Torus, count: Size) -> (List<Spot>, List<Mark>) {
   (leaps, events) = (sim.one_of([2, 30, 1000]), sim.one_of([2, 30, 1000]))
