@@ -1,4 +1,7 @@
-import ./samples { plain_line }
+import ./jumps { Verdict }
+import ./samples { plain_joins, plain_line }
+
+type BlockSize = Int where 1 <= it <= 20
 
 const standard = Torus { width: 3125, height: 3125 }
 
@@ -42,4 +45,50 @@ test "so are the longest lines of the widest paper" {
   torus = Torus { width: 65_536, height: 65_536 }
   (from, to) = (torus.wrap(-1, 0), torus.wrap(each(32_766, 32_767, 32_768), each(1, -16_384)))
   expect Join { from, to }.dots(torus) == plain_line(torus, from, to)
+}
+
+// Each character is a line: a Point, a Mend, a Jump, a stray, a lost glimpse or a blank. The result
+// has the numbers of the lines that are joined.
+fn joined(lines: Str) -> Text {
+  answers = List.filled_by(lines.size, at => verdict_for(lines[at])
+    .map(verdict => Sighting { spot: standard.wrap(at, 0), verdict }))
+
+  var joiner = Joiner()
+  joiner.add(answers).map(join => "{join.from.x}-{join.to.x}").join(" ")
+}
+
+table verdict_for(letter: u8) -> Verdict? {
+  'P'  => :plausible
+  'M'  => :mended
+  'J'  => :jump
+  's'  => :stray
+  'l'  => :lost
+  else => none
+}
+
+test "each drawn point is joined from the one before, past those that were left out" {
+  expect joined("PMMP") == "0-1 1-2 2-3"
+  expect joined("sPslPs") == "1-4"
+}
+
+test "a line comes from at most 8 lines back" {
+  expect joined("PslslslsP") == "0-8"
+  expect joined("PslslslslPP") == "9-10"
+}
+
+test "a line leads on from a jump, but not to it or past it" {
+  expect joined("PPJPJJsM") == "0-1 2-3 5-7"
+}
+
+test "no line crosses a blank line" { expect joined("PP PP Ps sP") == "0-1 3-4" }
+
+test "the joins are the plain ones, wherever the answers are cut" (
+  answers: List<Sighting?>,
+  block_size: BlockSize,
+) {
+  var joiner = Joiner(), found = List<Join>()
+  for block in answers.chunks(block_size) { found.append(joiner.add(block)) }
+
+  strokes = answers.split_where(answer => answer is none)
+  expect found == strokes.flat_map(stroke => plain_joins(stroke.filter_map(answer => answer)))
 }

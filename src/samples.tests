@@ -2,6 +2,7 @@
 import io
 import sim
 import ./glimpses
+import ./joining { Join }
 import ./jumps { Motion, Sighting }
 import ./paper { Design, Paper }
 import ./pieces { PieceSize, Pieces }
@@ -98,6 +99,19 @@ pub fn plain_listing(strokes: [List<Sighting>]) -> Text {
   }
 
   text
+}
+
+// Looks back from each point of a whole stroke.
+pub fn plain_joins(stroke: [Sighting]) -> List<Join> {
+  var joins = List<Join>()
+  for at, later in stroke {
+    if later.verdict is :stray | :lost | :jump { continue }
+    before = stroke[..at].last_items(8)
+    earlier = before.last_where(it => it.verdict is not :stray | :lost) else continue
+    joins.push(Join { from: earlier.spot, to: later.spot })
+  }
+
+  joins
 }
 
 // The dots between two points, in floats, whose `round` takes a half away from zero.
