@@ -4,6 +4,7 @@
 // used. So the spots are gone through twice. The first time can stop as soon as every column and
 // row has been used, since then the frame is the whole paper.
 import io
+import ./joining { Joiner }
 import ./jumps { Motion, Tally }
 import ./options { Extent }
 import ./picture { Coverage, Frame, Picture, Pixel, Sketch }
@@ -12,7 +13,7 @@ import ./recording
 import ./relay
 import ./scanner { Scanner }
 import ./tape { Tape }
-import ./torus { Spot }
+import ./torus { Spot, Torus }
 import ./tracker { Stretch }
 
 // Stops the first reading of a file.
@@ -60,31 +61,44 @@ fn survey(file: Pieces, scanner: Scanner, motion: Motion) -> (Coverage, Tally) {
   )
 }
 
-// A stream can't be read again, so its stretches are held until the frame is known.
+// A stream can't be read again, so its stretches are held until the frame is known. The lines that
+// join its points may have far more dots than it has glimpses, so they're worked out again instead.
 pub fn from_stream(
   take input: io.Reader,
   scanner: Scanner,
   motion: Motion,
   room: Extent,
   mends: Bool = false,
+  joins: Bool = false,
 ) -> (Picture?, Tally) {
-  var coverage = Coverage(motion.torus), held = Tape()
+  fresh = Tracer { torus: motion.torus, joiner: if joins { Joiner() } else { none } }
+  var coverage = Coverage(motion.torus), held = Tape(), tracer = copy fresh
   var started: Sketch? = none
   tally = recording.judge(input, scanner, motion, mends, stretch => {
-    if edit started is some(sketch) { return sketch.draw(stretch) }
+    if edit started is some(sketch) { return tracer.trace(stretch, dots => sketch.draw(dots)) }
     held.add(stretch)
-    stretch.each_kept_run(run => coverage.add(run))
+    tracer.trace(stretch, dots => dots.each_kept_run(run => coverage.add(run)))
     if coverage.is_full() {
-      started = sketch_of(replace(edit held, Tape()), coverage, room)
+      started = sketch_of(replace(edit held, Tape()), fresh, coverage, room)
     }
   })
 
-  sketch = take started else sketch_of(held, coverage, room)
+  sketch = take started else sketch_of(held, fresh, coverage, room)
   (sketch?.finish(), tally)
 }
 
-fn sketch_of(held: Tape, coverage: Coverage, room: Extent) -> Sketch? {
-  var sketch = Sketch(try coverage.frame(room.width, room.height))
-  held.play(stretch => sketch.draw(stretch))
+fn sketch_of(held: Tape, fresh: Tracer, coverage: Coverage, room: Extent) -> Sketch? {
+  var sketch = Sketch(try coverage.frame(room.width, room.height)), tracer = copy fresh
+  held.play(stretch => tracer.trace(stretch, dots => sketch.draw(dots)))
   sketch
+}
+
+// Follows a recording from its start. It has a joiner if the points are to be joined.
+type Tracer { torus: Torus, joiner: Joiner? }
+
+// Passes on all that's drawn for the next stretch: itself, and then each line to one of its points.
+fn Tracer.trace(edit self, stretch: Stretch, use: fn(Stretch)) {
+  use(stretch)
+  edit joiner = @joiner else return
+  for join in joiner.add(stretch.unpack()) { use(Stretch(join.dots(@torus), [])) }
 }

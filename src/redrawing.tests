@@ -2,7 +2,9 @@ import sim
 import system { FakeDisk, FakeStdin }
 import ./glimpses
 import ./paper { Design, Paper }
-import ./samples { any_motion, any_paper, any_recording, as_pieces, plain_strokes }
+import ./samples {
+  any_motion, any_paper, any_recording, as_pieces, plain_joins, plain_line, plain_strokes,
+}
 
 type LineCount = Int where 1 <= it <= 600
 type SmallSize = Int where 10 <= it <= 3000
@@ -16,6 +18,12 @@ fn expect_plain_picture(sheet: Paper, text: [u8], piece_size: SmallSize, room: E
   drawn = picture.draw(jumps.kept_spots(strokes), sheet.torus, room.width, room.height)
   expect from_file(file, reader, motion, room) == (drawn, Tally.of(strokes))
   expect from_stream(file.file.reader(), reader, motion, room) == (drawn, Tally.of(strokes))
+
+  joins = strokes.flat_map(stroke => plain_joins(stroke))
+  lines = joins.flat_map(join => plain_line(sheet.torus, join.from, join.to))
+  joined = picture.draw(jumps.kept_spots(strokes) + lines, sheet.torus, room.width, room.height)
+  expect from_stream(file.file.reader(), reader, motion, room, joins: true)
+    == (joined, Tally.of(strokes))
 }
 
 test "a file and a stream both give the plain picture" (
@@ -54,4 +62,25 @@ test "a recording with nothing to draw has no picture" {
 
 test "an empty file has no pieces and no picture" {
   expect_plain_picture(Paper(paper.standard), "", 10, Extent { width: 80, height: 24 })
+}
+
+test "no line is lost where a slow pipe cuts a stroke, before or after it covers the paper" {
+  sheet = Paper(Design { kinds: 3, columns: 2, rows: 5 })
+  (reader, motion) = (Scanner(sheet), Motion { torus: sheet.torus, max_step: 6 })
+
+  // The pen laps the paper diagonally, and moves over after each lap, so no line hides another.
+  spots = List.filled_by(300, i => sheet.torus.wrap(3 * i + i / 81 * 3, 3 * i))
+  var window = List.filled(sheet.window_size(), u8(0)), dots = copy spots
+  for number, spot in spots {
+    var line = List<u8>()
+    sheet.look(spot, edit window)
+    glimpses.write(window, sheet.design, edit line)
+    Stdin.after(1ms * (number + 1), line)
+    if number > 0 {
+      dots.append(plain_line(sheet.torus, spots[number - 1], spot))
+    }
+  }
+
+  expect from_stream(io.stdin(), reader, motion, Extent { width: 122, height: 61 }, joins: true)
+    == (picture.draw(dots, sheet.torus, 122, 61), Tally { glimpses: 300 })
 }

@@ -53,6 +53,36 @@ fn event_of(verdict: Verdict?) -> Event? {
 // What it says of each of its lines.
 pub spec fn Stretch.answers(self) -> List<Sighting?> { answers_in(@spots, @marks) }
 
+// The same, for code that needs to see each line.
+pub fn Stretch.unpack(self) -> List<Sighting?> {
+  var answers = List<Sighting?>(), start: Size = 0
+  for mark in @marks {
+    add_believed(@spots[start..mark.at], edit answers)
+    start = mark.at
+    if verdict_of(mark.event) is some(verdict) {
+      answers.push(Sighting { spot: @spots[start], verdict })
+      start += 1
+    } else {
+      answers.push(none)
+    }
+  }
+
+  add_believed(@spots[start..], edit answers)
+  answers
+}
+
+fn add_believed(spots: [Spot], edit answers: List<Sighting?>) {
+  for spot in spots { answers.push(Sighting { spot, verdict: :plausible }) }
+}
+
+table verdict_of(event: Event) -> Verdict? {
+  :lift   => none
+  :stray  => :stray
+  :jump   => :jump
+  :mended => :mended
+  :lost   => :lost
+}
+
 pub spec fn Stretch.keeps(self, spot: Spot) -> Bool { is_kept_in(@answers(), spot) }
 
 spec fn is_kept_in(answers: [Sighting?], spot: Spot) -> Bool {
