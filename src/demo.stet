@@ -1,5 +1,6 @@
 // A guided tour, which goes from the paper to the redrawn doodle and checks the result.
 import ./glimpses
+import ./joining { Join, Joiner }
 import ./jumps { Motion, Sighting, Tally }
 import ./mender { Mender }
 import ./options { Canvas, Doodling, Judging }
@@ -81,10 +82,16 @@ fn as_line(paper: Paper, window: [u8]) -> Text {
 
 fn redraw(paper: Paper, found: [List<Sighting>], canvas: Canvas) -> Text {
   spots = jumps.kept_spots(found)
-  drawn = picture.draw(spots, paper.torus, canvas.size.width, canvas.size.height)
+  joins = if canvas.join { found.flat_map(stroke => joins_in(stroke)) } else { List<Join>() }
+  drawn = picture.draw(spots, paper.torus, canvas.size.width, canvas.size.height, joins)
     else return "There's nothing to draw."
 
   "{drawn.text}\n{drawn.caption()}"
+}
+
+fn joins_in(stroke: [Sighting]) -> List<Join> {
+  var joiner = Joiner()
+  joiner.add(stroke.map(sighting => some(sighting)))
 }
 
 // How the decoder did, which only someone who knows the real doodle can say.

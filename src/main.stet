@@ -124,9 +124,10 @@ fn locate_in_stream(take input: io.Reader, reader: Scanner, motion: Motion, mend
 
 fn redraw(sheet: Paper, file: Path?, judging: Judging, canvas: Canvas) {
   (reader, motion) = (Scanner(sheet), Motion { torus: sheet.torus, max_step: judging.max_step })
-  (found, tally) = reading(() => match recording.open(file, judging.mend) {
+  (found, tally) = reading(() => match recording.open(file, judging.mend or canvas.join) {
     :large_file(pieces) => redrawing.from_file(pieces, reader, motion, canvas.size)
-    :stream(input) => redrawing.from_stream(input, reader, motion, canvas.size, judging.mend)
+    :stream(input) =>
+      redrawing.from_stream(input, reader, motion, canvas.size, judging.mend, canvas.join)
   })
 
   if found is some(drawn) {

@@ -446,3 +446,130 @@ test "a cat with misread and unread dots is mended point for point" with scenari
     expect run_command("demo --mend {flaws}").stdout.contains(found.stderr)
   })
 }
+
+// Joining gives this picture from a pipe or a file, and leaves the summary as it was.
+fn expect_joined(options: Str, glimpses: Str, picture: Str, message: Str = "") {
+  input = glimpses.replace(" ", "\n") + "\n"
+  with_tool(() => {
+    write_file("seen", input)
+    joined = run_command("draw --join {options}", input: input)
+    expect joined.exit_code == 0 and joined.stdout == picture and joined.stderr.contains(message)
+    expect run_command("draw --join {options} seen") == joined
+    expect run_command("draw {options} seen").stderr.lines().last() == joined.stderr.lines().last()
+  })
+}
+
+test "a quick hand's points are joined" with scenarios {
+  seen = """
+    33/34/24/32/41 41/11/40/23/13 30/23/23/31/40 31/40/20/11/14 31/40/20/11/14 11/14/31/22/41
+    23/13/11/43/11 33/34/24/32/41
+    """
+  expect_joined("", seen, "⠙⢍⠉⡇\n  ⠑⠇\n", "8 glimpses")
+}
+
+test "each stroke is joined by itself" with scenarios {
+  seen = """
+    33/34/24/32/41 11/44/02/41/11 32/43/34/32/01 04/13/42/10/24
+
+    44/03/33/30/02 00/33/12/02/42 31/12/12/23/22 10/20/32/12/21
+    """
+  expect_joined("", seen, "⠑⠒⠤⡀ ⠉⠒⠤⡀\n   ⠑    ⠑\n")
+}
+
+test "no line is drawn over a lifted pen" with scenarios {
+  seen = """
+    43/10/30/20/20 11/11/02/33/44
+
+    30/44/20/01/13 01/01/02/12/21
+
+    03/20/21/43/33
+    """
+  expect_joined("", seen, "⠉⠉ ⠉⠉ ⠁\n")
+}
+
+test "a line passes over a stray" with scenarios {
+  seen = """
+    11/12/04/11/00 23/20/14/23/01 43/02/40/20/42 04/20/42/10/00 24/41/43/22/40
+    """
+  expect_joined("", seen, "⠉⠉⠉⠉⠉⠉⠁\n", "1 stray")
+}
+
+test "a line leads on from a jump, but not to it" with scenarios {
+  seen = """
+    40/13/02/03/33 04/32/03/11/31 12/00/43/43/43 21/30/13/12/34 33/04/44/20/31 14/03/02/23/01
+    """
+  expect_joined("", seen, "⠉⠉⠉⠁\n          ⠤⠤⠤⠄\n", "1 jump")
+}
+
+test "a line leads to a mended point, and comes from at most 8 lines back" with scenarios {
+  seen = """
+    30/04/23/43/22 44/11/34/01/02 ?3/33/44/10/43 ??/??/??/??/?? ??/??/??/??/?? ??/??/??/??/??
+    ??/??/??/??/?? ??/??/??/??/?? ??/??/??/??/?? ??/??/??/??/?? 11/02/32/41/30 24/14/32/32/32
+    ??/??/??/??/?? ??/??/??/??/?? ??/??/??/??/?? ??/??/??/??/?? ??/??/??/??/?? ??/??/??/??/??
+    ??/??/??/??/?? ??/??/??/??/?? 42/01/33/12/20 12/41/11/44/12
+    """
+  expect_joined("--mend", seen, "⠉⠉⠢⣀⣀⣀⣀⣀⣀⣀    ⢀⣀⡀\n", "15 lost")
+}
+
+test "lines are shrunk with the doodle" with scenarios {
+  seen = """
+    34/22/34/22/11 44/21/13/43/23 13/31/13/04/14 34/22/34/22/11
+    """
+  expect_joined("--max-step 30 --size 8x3", seen, "⠻⡉⠉⠉⠉⠉⣩⠋\n ⠙⣄  ⡰⠁\n  ⠈⢦⡜⠁\n", "1:2")
+}
+
+test "locate has no --join" with scenarios {
+  with_tool(() => {
+    refused = run_command("locate --join", input: "33/34/24/32/41\n")
+    expect refused.exit_code == 2 and refused.stdout == ""
+  })
+}
+
+test "--join reads and refuses other lines as usual" with scenarios {
+  command = "draw {tiny} {each("", "--mend")}"
+  input = each("", "\n\n", "\u{feff}00/22\r\n 01/22", "00/22\n\n00/23", "00/22\n0?/22", "0?")
+  with_tool(() => {
+    expect run_command("{command} --join", input: input) == run_command(command, input: input)
+  })
+}
+
+test "--join adds nothing for a pen that moves a dot at a time" with scenarios {
+  design = each("", tiny, "--kinds 2 --window 4x3")
+  with_tool(() => {
+    seen = run_command("pen {design}").stdout
+    expect run_command("draw {design} --join", input: seen)
+      == run_command("draw {design}", input: seen)
+  })
+}
+
+test "joining keeps every point, across the corner too, from a pipe or a large file"
+    with scenarios {
+  with_tool(() => {
+    seen = run_command("pen --misread 5").stdout
+    var quick = ""
+    for at, line in seen.lines() {
+      if line.is_empty() or at % 3 == 0 { quick.add("{line}\n") }
+    }
+
+    (apart, joined) = (run_command("draw", input: quick), run_command("draw --join", input: quick))
+    expect joined.stderr == apart.stderr
+    expect pixels(joined.stdout).has_all(pixels(apart.stdout))
+    expect pixels(joined.stdout).size > 2 * pixels(apart.stdout).size
+
+    write_file("large", "{quick}\n".repeat(600_000.ceil_div(quick.size)))
+    expect run_command("draw --join large").stdout == joined.stdout
+  })
+}
+
+test "the demo joins as draw does, and its score doesn't change" with scenarios {
+  (flaws, mend) = each(("--misread 25", ""), ("--misread 40 --unread 80", "--mend --max-step 300"))
+  with_tool(() => {
+    seen = run_command("pen {flaws}").stdout
+    apart = run_command("draw {mend}", input: seen).stdout
+    joined = run_command("draw {mend} --join", input: seen).stdout
+    expect joined != apart
+    (usual, tour) = (run_command("demo {flaws} {mend}"), run_command("demo {flaws} {mend} --join"))
+    expect tour.exit_code == 0 and tour.stdout.contains(joined)
+    expect tour.stdout.cut_text("Located").1 == usual.stdout.cut_text("Located").1
+  })
+}

@@ -49,6 +49,7 @@ pub data Judging {
 
 pub data Canvas {
   size: Extent = Extent { width: 80, height: 24 },  // the most characters that the picture may take
+  join: Bool = false,  // join each point to the one before by a straight line
 }
 
 pub Options is cli.Cli { window as "--window WxH", command as "COMMAND" }

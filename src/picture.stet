@@ -4,6 +4,7 @@ part proofs/picture
 import masks
 import cpu/simd512
 import ./bits
+import ./joining { Join }
 import ./torus { Side, Spot, Torus, coordinates, forward }
 import ./tracker { Mark, Stretch, is_hidden }
 
@@ -18,14 +19,22 @@ pub data Picture {
   scale: Int,    // How many dots of the paper there are along each side of a pixel.
 }
 
-// Draws the part of the paper that has the spots, shrunk to fit if it needs more characters than
-// there's room for. Returns none if there are no spots.
-pub fn draw(spots: [Spot], torus: Torus, max_columns: Side, max_rows: Side) -> Picture? {
+// Draws the part of the paper that has the spots and the joins' dots, shrunk to fit if it needs
+// more characters than there's room for. Returns none if there's nothing to draw.
+pub fn draw(
+  spots: [Spot],
+  torus: Torus,
+  max_columns: Side,
+  max_rows: Side,
+  joins: [Join] = [],
+) -> Picture? {
   var coverage = Coverage(torus)
   coverage.add(spots)
+  for join in joins { coverage.add(join.dots(torus)) }
   frame = try coverage.frame(max_columns, max_rows)
   var sketch = Sketch(frame)
   sketch.add(spots.map(spot => frame.pixel(spot)))
+  for join in joins { sketch.add(join.dots(torus).map(dot => frame.pixel(dot))) }
   sketch.finish()
 }
 

@@ -93,3 +93,9 @@ test "a sketch has no room for a pixel beyond its last character" {
   expect sketch.has_room_for([frame.pixel(sheet.wrap(0, 0)), frame.pixel(sheet.wrap(-1, -1))])
   expect not sketch.has_room_for([each(u32(50), u32(72 << 16))])
 }
+
+test "a join's dots are framed and shrunk like spots" (from: (u8, u8), to: (u8, u8), room: Room) {
+  join = Join { from: sheet.wrap(from.0, from.1), to: sheet.wrap(to.0, to.1) }
+  spots = [join.from, join.to, sheet.wrap(0, 0)]
+  expect draw(spots, sheet, room, room, [join]) == draw(join.dots(sheet) + spots, sheet, room, room)
+}

@@ -23,10 +23,10 @@ const batch_lines = 4096
 // A large file can be read more than once, and on every core. Anything else is read once, in order.
 pub type Recording = large_file(Pieces) | stream(io.Reader)
 
-// Reads standard input if there's no path. Mending reads even a large file as a stream.
-pub fn open(path: Path?, mends: Bool) -> Recording {
+// Reads standard input if there's no path. Mending and joining read even a large file in order.
+pub fn open(path: Path?, in_order: Bool) -> Recording {
   input = io.reader_or_stdin(path)
-  if not mends and input.size() is some(size) and size > small_file_size {
+  if not in_order and input.size() is some(size) and size > small_file_size {
     opened = if path is some(named) { io.open(named) } else { io.open_stdin() }
 
     // The path may lead to another file by now, so the size is asked for again.
