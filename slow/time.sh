@@ -45,3 +45,4 @@ for command in locate draw; do
   done
   measure "dotpen $command --mend million > /dev/null"
 done
+measure 'dotpen draw --join million > /dev/null'

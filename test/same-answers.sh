@@ -18,7 +18,7 @@ same() { cmp -s expected - || { echo "$command $input differs: $1"; exit 1; }; }
 # Takes a recording, and the exit code and the last message that it should get, and any option.
 compare() {
   input=$1
-  for command in "locate ${4-}" "draw ${4-}"; do
+  for command in "locate ${4-}" "draw ${4-}" "draw --join ${4-}"; do
     cat "$input" | outcome $command > expected
     ending=$(tail -n 2 expected)
     test "$ending" = "$(printf '%s\nexit %s' "$3" "$2")" || { echo "$input: $ending"; exit 1; }
