@@ -9,14 +9,58 @@ const join_range = 8
 pub data Join { from: Spot, to: Spot }
 
 // Finds a recording's joins as its answers go by. The anchor is the stroke's last drawn point.
-pub type Joiner { anchor: Anchor? = none }
+pub type Joiner {
+  anchor: Anchor? = none,
+  pub readonly seen: ProofOnly<List<Sighting?>> = proof_only([]),
+}
+  claim if @anchor is some(anchor) {
+    is_last_drawn(@seen, @seen.size - anchor.age, @seen.size)
+      and @seen[@seen.size - anchor.age]?.spot == anchor.spot
+  } else {
+    every from in 0..@seen.size { not is_last_drawn(@seen, from, @seen.size) }
+  }
 
-pub fn Joiner.new() -> Joiner { Joiner {} }
+// Whether line `from` is drawn, and only strays and lost glimpses follow it before line `to`.
+spec fn is_last_drawn(answers: [Sighting?], from: Int, to: Int) -> Bool {
+  0 <= from < to <= answers.size
+    and answers[from]?.verdict is some(:plausible | :mended | :jump)
+    and every between in from + 1..to { answers[between]?.verdict is some(:stray | :lost) }
+}
+
+// The rule for whether a recording that has these answers gets this join, between these two lines.
+pub spec fn Join.is_due(self, answers: [Sighting?], from: Int, to: Int) -> Bool {
+  is_last_drawn(answers, from, to)
+    and to - from <= 8
+    and answers.get(to) is some(some(later))
+    and later.verdict is :plausible | :mended
+    and answers[from]?.spot == @from
+    and later.spot == @to
+}
+
+pub fn Joiner.new() -> Joiner {
+  claim result.seen.is_empty()
+
+  Joiner {}
+}
 
 // Takes the answers for the next lines, and returns the joins that lead to them.
 pub fn Joiner.add(edit self, answers: [Sighting?]) -> List<Join> {
+  claim @seen == old @seen + answers
+  claim every join: Join {
+    result.has(join) == any to in (old @seen).size..@seen.size {
+      any from in 0..to { join.is_due(@seen, from, to) }
+    }
+  }
+
   var joins = List<Join>()
-  for answer in answers {
+  for at, answer in answers {
+    invariant @seen == old @seen + answers[..at]
+    invariant every join: Join {
+      joins.has(join) == any to in (old @seen).size..@seen.size {
+        any from in 0..to { join.is_due(old @seen + answers, from, to) }
+      }
+    }
+
     if @next(answer) is some(join) { joins.push(join) }
   }
 
@@ -25,6 +69,13 @@ pub fn Joiner.add(edit self, answers: [Sighting?]) -> List<Join> {
 
 // A blank line's answer is none.
 fn Joiner.next(edit self, answer: Sighting?) -> Join? {
+  spec to = (old @seen).size
+  claim @seen == old @seen + [answer]
+  claim every join: Join {
+    (result == join) == any from in 0..to { join.is_due(@seen, from, to) }
+  }
+
+  @seen = proof_only(@seen + [answer])
   Sighting { spot, verdict } = answer else {
     @anchor = none
     return none
@@ -43,6 +94,13 @@ fn Joiner.next(edit self, answer: Sighting?) -> Join? {
 // Returns the dots between its ends, in order. It goes the short way around the paper.
 pub fn Join.dots(self, torus: Torus) -> List<Spot> {
   require torus.has(@from), torus.has(@to)
+  spec count = torus.steps_between(@from, @to)
+  claim result.size == max(count - 1, 0)
+  claim every at, dot in result {
+    torus.has(dot)
+      and is_along(@from.x, @to.x, torus.width, at + 1, count, dot.x)
+      and is_along(@from.y, @to.y, torus.height, at + 1, count, dot.y)
+  }
 
   across = short_move(@from.x, @to.x, torus.width)
   down = short_move(@from.y, @to.y, torus.height)
@@ -55,6 +113,23 @@ pub fn Join.dots(self, torus: Torus) -> List<Spot> {
   dots
 }
 
+// How far one place in a loop is from another, the short way. That's the direct way if there's a
+// tie.
+spec fn offset(from: Int, to: Int, size: Int) -> Int {
+  if 2 * (to - from) > size { return to - from - size }
+  if 2 * (from - to) > size { to - from + size } else { to - from }
+}
+
+// Whether a place is the nearest to step/steps of the way from one to another, or the later of two.
+spec fn is_along(from: Int, to: Int, size: Int, step: Int, steps: Int, place: Int) -> Bool {
+  is_nearest(offset(from, place, size), offset(from, to, size), step, steps)
+}
+
+spec fn is_nearest(part: Int, move: Int, step: Int, steps: Int) -> Bool {
+  error = 2 * (part * steps - move * step)
+  if move >= 0 { -steps < error <= steps } else { -steps <= error < steps }
+}
+
 // A move backward is negative. If both ways around are as short, it doesn't cross the edge.
 fn short_move(from: u16, to: u16, size: Side) -> Int {
   direct = Int(to) - from
@@ -63,5 +138,8 @@ fn short_move(from: u16, to: u16, size: Side) -> Int {
 
 // Returns step/steps of a move, to the nearest dot. A half rounds toward the move's end.
 fn share(move: Int, step: Int, steps: Int) -> Int {
+  proved require 0 < step < steps
+  claim is_nearest(result, move, step, steps) and min(move, 0) <= result <= max(move, 0)
+
   move.sign() * ((2 * move.abs() * step + steps) / (2 * steps))
 }

@@ -55,8 +55,18 @@ pub spec fn Stretch.answers(self) -> List<Sighting?> { answers_in(@spots, @marks
 
 // The same, for code that needs to see each line.
 pub fn Stretch.unpack(self) -> List<Sighting?> {
+  claim result == @answers()
+
   var answers = List<Sighting?>(), start: Size = 0
-  for mark in @marks {
+  for number, mark in @marks {
+    invariant start == if number == 0 { 0 } else { @marks[number - 1].end() }
+    invariant answers == answers_in(@spots[..start], @marks[..number])
+
+    proof {
+      more_spots(@spots, @marks[..number], start, mark.at)
+      one_more_mark(@spots, @marks[..number], mark)
+    }
+
     add_believed(@spots[start..mark.at], edit answers)
     start = mark.at
     if verdict_of(mark.event) is some(verdict) {
@@ -67,11 +77,14 @@ pub fn Stretch.unpack(self) -> List<Sighting?> {
     }
   }
 
+  proof more_spots(@spots, @marks, start, @spots.size)
   add_believed(@spots[start..], edit answers)
   answers
 }
 
 fn add_believed(spots: [Spot], edit answers: List<Sighting?>) {
+  claim answers == old answers + believed(spots)
+
   for spot in spots { answers.push(Sighting { spot, verdict: :plausible }) }
 }
 
