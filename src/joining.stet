@@ -52,6 +52,21 @@ pub fn Joiner.add(edit self, answers: [Sighting?]) -> List<Join> {
     }
   }
 
+  // No line is drawn over a lifted pen, to a jump, or to or from a glimpse that was left out.
+  claim every join in result {
+    any to, later in @seen {
+      any from, earlier in @seen[..to] {
+        earlier is some(start)
+          and start.spot == join.from
+          and start.verdict is not :stray | :lost
+          and later is some(end)
+          and end.spot == join.to
+          and end.verdict is not :stray | :lost | :jump
+          and every between in from..to { @seen[between] is not none }
+      }
+    }
+  }
+
   var joins = List<Join>()
   for at, answer in answers {
     invariant @seen == old @seen + answers[..at]
@@ -94,13 +109,8 @@ fn Joiner.next(edit self, answer: Sighting?) -> Join? {
 // Returns the dots between its ends, in order. It goes the short way around the paper.
 pub fn Join.dots(self, torus: Torus) -> List<Spot> {
   require torus.has(@from), torus.has(@to)
-  spec count = torus.steps_between(@from, @to)
-  claim result.size == max(count - 1, 0)
-  claim every at, dot in result {
-    torus.has(dot)
-      and is_along(@from.x, @to.x, torus.width, at + 1, count, dot.x)
-      and is_along(@from.y, @to.y, torus.height, at + 1, count, dot.y)
-  }
+  claim result.size == max(torus.steps_between(@from, @to) - 1, 0)
+  claim every at, dot in result { @has_step(torus, at + 1, dot) }
 
   across = short_move(@from.x, @to.x, torus.width)
   down = short_move(@from.y, @to.y, torus.height)
@@ -111,6 +121,34 @@ pub fn Join.dots(self, torus: Torus) -> List<Spot> {
   }
 
   dots
+}
+
+// The rule for where a line is after so many steps.
+spec fn Join.has_step(self, torus: Torus, step: Int, dot: Spot) -> Bool {
+  steps = torus.steps_between(@from, @to)
+  torus.has(dot)
+    and is_along(@from.x, @to.x, torus.width, step, steps, dot.x)
+    and is_along(@from.y, @to.y, torus.height, step, steps, dot.y)
+}
+
+// A line goes from one of its points to the other, and each of its dots touches the next.
+pub proof fn has_no_gaps(join: Join, torus: Torus, step: Int, dot: Spot, next: Spot) {
+  spec steps = torus.steps_between(join.from, join.to)
+
+  require torus.has(join.from), torus.has(join.to), 0 <= step < steps
+  require join.has_step(torus, step, dot), join.has_step(torus, step + 1, next)
+
+  claim join.has_step(torus, 0, join.from) and join.has_step(torus, steps, join.to)
+  claim torus.steps_between(dot, next) <= 1
+
+  moves_by_a_dot(join.from.x, join.to.x, torus.width, step, steps, dot.x, next.x)
+  moves_by_a_dot(join.from.y, join.to.y, torus.height, step, steps, dot.y, next.y)
+}
+
+proof fn moves_by_a_dot(from: Int, to: Int, size: Int, step: Int, steps: Int, a: Int, b: Int) {
+  require offset(from, to, size).abs() <= steps
+  require is_along(from, to, size, step, steps, a), is_along(from, to, size, step + 1, steps, b)
+  claim (offset(from, a, size) - offset(from, b, size)).abs() <= 1
 }
 
 // How far one place in a loop is from another, the short way. That's the direct way if there's a
