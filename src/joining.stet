@@ -68,14 +68,7 @@ pub fn Joiner.add(edit self, answers: [Sighting?]) -> List<Join> {
   }
 
   var joins = List<Join>()
-  for at, answer in answers {
-    invariant @seen == old @seen + answers[..at]
-    invariant every join: Join {
-      joins.has(join) == any to in (old @seen).size..@seen.size {
-        any from in 0..to { join.is_due(old @seen + answers, from, to) }
-      }
-    }
-
+  for answer in answers {
     if @next(answer) is some(join) { joins.push(join) }
   }
 

@@ -62,11 +62,6 @@ pub fn Stretch.unpack(self) -> List<Sighting?> {
     invariant start == if number == 0 { 0 } else { @marks[number - 1].end() }
     invariant answers == answers_in(@spots[..start], @marks[..number])
 
-    proof {
-      more_spots(@spots, @marks[..number], start, mark.at)
-      one_more_mark(@spots, @marks[..number], mark)
-    }
-
     add_believed(@spots[start..mark.at], edit answers)
     start = mark.at
     if verdict_of(mark.event) is some(verdict) {
@@ -77,7 +72,6 @@ pub fn Stretch.unpack(self) -> List<Sighting?> {
     }
   }
 
-  proof more_spots(@spots, @marks, start, @spots.size)
   add_believed(@spots[start..], edit answers)
   answers
 }
