@@ -49,7 +49,7 @@ mended: a real jump can happen to have one fit, and is then mended wrongly. The 
 - Flags don't change the exit code. A line that isn't a glimpse stops the run before anything is
   printed, and spaces around a glimpse are ignored.
 - `pen` holds its strokes in memory, at about 4 bytes for each glimpse, and `demo` at about 20, or
-  25 with `--mend`.
+  25 with `--mend`. `--join` adds about 10 to the demo's.
 - A line is held whole, however long it is.
 - Without `--mend` or `--join`, a file of over 512 KB is read twice, up to the size that it had at the
   start, and mustn't be rewritten meanwhile. If it is, `locate` may print some lines and then stop with
@@ -82,4 +82,4 @@ mended: a real jump can happen to have one fit, and is then mended wrongly. The 
   along, with x and y each rounded to the nearest dot, and a half toward the later point.
 - A line goes the short way around the paper, as the pen's moves are measured, so it may cross an edge.
 - A line's dots are framed and shrunk like any other points. So they can move the picture's corner, or
-  make its scale smaller.
+  make it shrink further.

@@ -119,6 +119,68 @@ the truth, and says how many mends were right. With 5% of a million glimpses mis
 the standard paper, 97,077 were mended, all rightly, and 11 were left out. A smaller paper or a larger
 `--max-step` gives more glimpses several fits, so fewer are mended.
 
+## Joining the dots
+
+A real hand moves several dots between glimpses, so its drawing comes back as a scatter of points.
+Here's the cat from a quick hand, which gives only every third glimpse:
+
+    $ out/dotpen pen | awk '!NF || NR % 3 == 0' | out/dotpen draw
+                 ⢈⠈ ⡀                             ⡀⠈⢈
+                 ⠠   ⠐ ⡀                       ⡀⠐   ⠠
+                 ⠐ ⠠⠂   ⠐ ⡀                 ⡀⠐    ⠢ ⠐
+                 ⡈ ⠐ ⠈ ⠄   ⠠ ⢀ ⡀⠄⠠ ⠄⠠ ⠄⡀⢀ ⠠    ⠄⠈ ⠐ ⠈⡀
+                 ⠄ ⢈                              ⢈  ⠄
+                 ⠂                                   ⠂
+                 ⡁                                   ⡁
+                ⠠         ⡀⢀               ⡀⢀        ⠠
+               ⠌       ⡀⠂⠁⠠⠄⠈⠐⢀         ⡀⠂⠁⠠⠄⠈⠐⢀      ⠈⠄
+              ⢈       ⠐⡀  ⡁⡂  ⢀        ⠐⡀  ⡁⡂  ⢀       ⢈
+    ⠠ ⡀⢀      ⠂         ⠂⠄⡐⢀⠠⠐           ⠂⠄⡐⢀⠠⠐         ⠂     ⢀ ⡀⠠
+         ⠁⠈ ⠂⠠⡁⠄⢀ ⡀                                 ⡀⢀ ⠄⡡ ⠂⠈ ⠁
+              ⠐    ⠈ ⠁⠐ ⠄        ⠊ ⠁⠈⠂        ⠄⠐ ⠁⠈    ⠐
+    ⠂⠐ ⠂⠐ ⠂⠐ ⠂⠘⠄⠂⠐ ⠂⠐ ⠂⠐ ⠂        ⠈⡈         ⠂⠐ ⠂⠐ ⠂⠐ ⠂⠜ ⠂⠐ ⠂⠐ ⠂⠐ ⠂
+               ⠈⠄⡀⠠ ⠄⠐ ⠂⠈    ⡀     ⡄     ⠄   ⠈ ⠂⠐ ⠄⠠ ⡀⠌
+      ⢀ ⠄⠠ ⠂⠐ ⠁⠈ ⠐⠠          ⠐⠠⢀ ⡀⠌⠐⠠⢀ ⡀⠌          ⠠⠐ ⠈ ⠁⠐ ⠂⠠ ⠄⢀
+     ⠁             ⠁⠂⠄⡀                         ⡀⠄⠂⠁             ⠁
+                       ⠁⠂⠄⡀                 ⡀⠄⠂⠁
+                           ⠁⠈⠐ ⠂⠄⠠ ⠄⠠ ⠄⠂⠐⠈ ⠁
+    The picture's top left is at 3063,3087, and its scale is 1:1.
+    Located 276 glimpses, and flagged 0 strays and 0 jumps.
+
+`draw` and `demo` join the points by straight lines if you give them `--join`:
+
+    $ out/dotpen pen | awk '!NF || NR % 3 == 0' | out/dotpen draw --join
+                 ⢸⠉⠢⡀                             ⡠⠊⢹
+                 ⢸  ⠈⠑⠤⡀                       ⡠⠔⠉  ⢸
+                 ⢸ ⢠⠢⡀ ⠈⠑⠤⡀                 ⡠⠔⠉  ⡠⢢ ⢸
+                 ⡜ ⢸ ⠈⠒⠄  ⠈⠢ ⢀⣀⡠⠤⠤⠤⠤⠤⠤⢄⣀⣀ ⠠⠊   ⠔⠊ ⢸ ⠘⡄
+                 ⡇ ⢸                              ⢸  ⡇
+                 ⡇                                   ⡇
+                 ⡇                                   ⡇
+                ⡠        ⢀⣀⣀              ⢀⣀⣀        ⠠⡀
+               ⡜       ⡠⠊⠁⢠⡄⠉⠒⢄         ⡠⠊⠁⢠⡄⠉⠒⢄      ⠈⢆
+              ⢸       ⠰⡁  ⡇⡃  ⢀        ⠰⡁  ⡇⡃  ⢀       ⢸
+    ⠠⢄⣀⣀⡀     ⡎        ⠈⠒⠤⣙⣀⡠⠔⠁         ⠈⠒⠤⣙⣀⡠⠔⠁        ⡇     ⣀⣀⣀⠤
+        ⠈⠉⠉⠑⠒⠤⡧⠤⣀⣀⣀                                ⢀⣀⣀⡠⠤⡧⠔⠒⠉⠉⠉
+              ⢱    ⠉⠉⠉⠒⠢⠄        ⠪⡉⠉⡩⠂        ⠤⠒⠊⠉⠉⠁   ⢸
+    ⠒⠒⠒⠒⠒⠒⠒⠒⠒⠒⠚⡖⠒⠒⠒⠒⠒⠒⠒⠒⠒⠂        ⠘⡌         ⠒⠒⠒⠒⠒⠒⠒⠒⠒⢒⠞⠒⠒⠒⠒⠒⠒⠒⠒⠒⠒⠂
+               ⠘⢤⣀⠤⠤⠤⠒⠒⠒⠉    ⡀    ⢀⡄    ⢀⠄   ⠈⠑⠒⠒⠢⠤⠤⢄⣀⠎
+      ⣀⡠⠤⠤⠔⠒⠒⠊⠉⠉⠁⠑⢢          ⠑⠢⢄⣀⣀⠎⠑⠢⢄⣀⣀⠎          ⡠⠜ ⠉⠉⠉⠒⠒⠒⠤⠤⠤⣀⡀
+     ⠉             ⠉⠒⠤⣀                         ⣀⠤⠒⠁            ⠈⠁
+                       ⠉⠒⠤⣀                 ⣀⠤⠒⠉
+                           ⠉⠉⠑⠒⠒⠤⠤⠤⠤⠤⠤⠤⠒⠒⠊⠉⠉
+    The picture's top left is at 3063,3087, and its scale is 1:1.
+    Located 276 glimpses, and flagged 0 strays and 0 jumps.
+
+- Each drawn point, mended or not, is joined from the drawn point before it in its stroke, if that's at
+  most 8 lines back. So a line passes over strays and lost glimpses.
+- No line crosses a blank line or leads to a jump, though one may lead on from a jump.
+- A line is made of the paper's dots, and goes the short way around, even across an edge. It takes n
+  steps, where n is the larger of the move's width and height. Each is rounded to the nearest dot, and a
+  half toward the later point. Those dots are framed and shrunk like any others.
+
+It works with or without `--mend`, and changes no flag, count or exit code.
+
 ## Speed
 
 These are for 40 million glimpses (600 MB) on the standard paper, on 4 cores with AVX-512.
@@ -140,6 +202,9 @@ These are for 40 million glimpses (600 MB) on the standard paper, on 4 cores wit
   million take 8 s. A million take about 0.3 s with 5% misread and 5% unread, at any `--max-step`, and
   2 s if all are misread. It finds fits by locating the windows that a glimpse could stand for, so it
   needs no more tables.
+- `--join` also reads on one core, and holds a file's answers as it does a pipe's. It holds the dots of
+  just one line at a time. A quick hand's million glimpses take 0.1 s, or 0.3 s with `--mend`. Longer
+  lines take longer: a million misreads at `--max-step 65536` are a billion dots, and take 11 s.
 
 ## What's proved and what's tested
 
@@ -173,6 +238,9 @@ Claims sit beside the code, and most lemmas are in src/proofs/.
     dot, then the mend is exactly where the pen was.
   - Clean glimpses from a pen that keeps to its speed get the same answers as without `--mend`.
   - If two lines in a row are both kept, and too far apart, the second is flagged as a jump.
+- **Joins.** Given a recording's answers in order, however they're cut, the joiner picks just the pairs
+  of points that the rules above give. So none is over a lifted pen, to a jump, or to or from a glimpse
+  that was left out. A line has just the dots that the rules give, with no gap from one end to the other.
 - **Input,** without `--mend`. A pipe that's read to its end gets the model's answers however its bytes arrive, and
   holding them loses nothing. If a large file doesn't change, each of its lines is in one piece, whole.
 - **`locate`'s lines.** The text that's made from some answers is exactly their positions and flags.
@@ -194,13 +262,16 @@ cover what's between the stages:
 - With `--mend`: cutting the input into lines for the mender, and passing its answers on. So it's only
   tested that a file gives a pipe's answers, and that clean glimpses give the same picture. The mender
   is also compared with a slow model that searches the paper.
+- With `--join`: handing the answers to the joiner, and its lines to the frame and the picture. So it's
+  only tested that joining loses no point and changes no count, and that a file gives a pipe's picture.
+  The picture is also compared with a plain model's.
 - The dots that `--unread` hides, after the pen has seen them, and the demo's score.
-- That `draw` makes its frame for just the kept points, that no smaller frame would do, and turning
+- That `draw` makes its frame for just the kept points and any lines, that no smaller frame would do, and turning
   pixels into Braille characters.
 - Messages and exit codes, and a bad line's number in the whole recording.
 - That nothing panics or runs forever. Only `Paper.locate` and its helpers, and measuring a distance,
   are proved not to panic.
 - How many misreads are caught when there are several.
 - The pattern doesn't change: all of two papers is pinned, and a patch of each of the 124.
-- A million glimpses take under 5 s, with `--mend` too, and usual lines go through the vectors. Memory
-  is only measured by hand.
+- A million glimpses take under 5 s, with `--mend` or `--join` too, and usual lines go through the
+  vectors. Memory is only measured by hand.
