@@ -208,42 +208,45 @@ These are for 40 million glimpses (600 MB) on the standard paper, on 4 cores wit
 
 ## What's proved and what's tested
 
-`demo` uses a plain decoder, which reads a line at a time. `locate` and `draw` use a fast one. The
-proofs use one model: src/meaning.stet says what a line means, and src/rulings.stet says which flag it
-gets. With `--mend`, all three use src/mender.stet, and src/mends.stet adds mends to the model.
-Claims sit beside the code, and most lemmas are in src/proofs/.
+Each stage is proved by itself, and no proof covers a whole command. `demo` uses a plain decoder, which
+reads a line at a time, and `locate` and `draw` use a fast one. With `--mend`, all three use the mender.
+Each is proved to agree with a **model**, which is the rules written out for the prover, in
+src/meaning.stet, src/rulings.stet and src/mends.stet. Claims sit beside the code, and most lemmas are in
+src/proofs/. Below, a glimpse is **kept** if it's neither a stray nor lost, and the **frame** is the part
+of the paper that the picture shows.
 
-**Proved,** for every paper, and for calls that return:
+**Proved,** for every paper, unless the program panics or never finishes:
 
 - **The paper.** Every possible window is on it exactly once, and is located there, even across the
   edges. So a misread window gets a place on the paper, and never the right one. The plain decoder's
   tables take 4 bytes for each row of the paper and 6 for each column.
-- **Glimpses.** The pen sees the window that's under it, unless it counts a misread. A glimpse reads
-  back as it was written, even with `?`. The fast decoder gives each line the plain one's position. It refuses a
-  block of text just if a line is neither blank nor a glimpse, and names the block's first such line.
-- **Flags,** without `--mend`. Both decoders give the model's flags, and lose or move no point. The plain one does so
-  for each stroke by itself. The fast one does so wherever its input is cut between lines, and counts
-  them rightly. In the model:
-  - A pen that keeps to its speed is never flagged.
+- **Glimpses.** The simulated pen sees the window that's under it, except when it misreads on purpose.
+  A glimpse reads back as it was written, even with `?`. Both decoders give a line the same position.
+  They refuse a line just if it's neither blank nor a glimpse.
+- **Flags,** without `--mend`. Both decoders give the model's flags, and lose or move no point. The fast
+  one also counts the flags rightly. In the model:
+  - Clean glimpses from a pen that keeps to its speed are never flagged.
   - If two glimpses in a row of one stroke are too far apart, at least one is flagged.
   - After a kept glimpse and any strays, the next is flagged just if the pen can't have got there.
-  - A glimpse is kept if its stroke goes on, and keeps to the pen's speed for the next 8 or to its end.
-    The exception is one that the pen could have passed by, and then the next is kept.
-  - Say that a pen keeps to its speed and misreads one glimpse, in a stroke of three or more, and that
-    this lands out of reach of the line before and the 2 after. Then it's a stray, and the only flag.
-- **Mends.** The search returns a place just if it's the only fit. Given a recording's lines in order,
-  the mender gives the model's answer for each. In the model:
+  - A glimpse is kept if the pen carries on from it within its speed, for 8 more glimpses or to the
+    stroke's end. The exception looks like a lone misread: the glimpses before and after it are within
+    reach of each other. It may then be a stray, and the next is kept.
+  - If a pen keeps to its speed and misreads just one glimpse, that one is a stray, and the only flag.
+    Its stroke must have three or more, and it must land out of reach of the one before and the 2 after.
+- **Mends.** Given a recording's lines in order, the mender gives the model's answer for each. A glimpse
+  that's tried is mended just if it has exactly one fit. In the model:
   - A mend is the only fit within reach of a kept glimpse of its stroke, at most 8 lines away.
-  - If the pen kept to its speed, that glimpse is right, and the only flaw is unread dots or one wrong
-    dot, then the mend is exactly where the pen was.
+  - A mend is exactly where the pen was, if the pen kept to its speed, the glimpse that it's mended from
+    is right, and the only flaw is unread dots or one wrong dot.
   - Clean glimpses from a pen that keeps to its speed get the same answers as without `--mend`.
   - If two lines in a row are both kept, and too far apart, the second is flagged as a jump.
-- **Joins.** Given a recording's answers in order, however they're cut, the joiner picks just the pairs
-  of points that the rules above give. So none is over a lifted pen, to a jump, or to or from a glimpse
-  that was left out. A line has just the dots that the rules give, with no gap from one end to the other.
-- **Input,** without `--mend`. A pipe that's read to its end gets the model's answers however its bytes arrive, and
-  holding them loses nothing. If a large file doesn't change, each of its lines is in one piece, whole.
-- **`locate`'s lines.** The text that's made from some answers is exactly their positions and flags.
+- **Joins.** Given a recording's answers in order, the joiner picks just the pairs of points that
+  "Joining the dots" says. So no line goes over a lifted pen, to a jump, or to or from a glimpse that was
+  left out. A line has just the dots that those rules give, with no gap from one end to the other.
+- **Input,** without `--mend`. If a pipe's recording is accepted, it gets the model's answers however its
+  bytes arrive, and holding them loses nothing. Cutting a large file into pieces loses, repeats and
+  splits no line, provided that the file doesn't change.
+- **`locate`'s lines.** The text that's made from the answers is exactly their positions and flags.
 - **`draw`'s pixels.** The frame shows every point that it was made for, and is shrunk just enough
   to fit. If the kept points are in the frame, drawing lights their pixels and no others.
 
@@ -251,27 +254,27 @@ Claims sit beside the code, and most lemmas are in src/proofs/.
 in it, and the edges join. The proofs rest on those two checks. That every allowed design passes them
 is tested.
 
-**Only tested.** Each stage above is proved by itself, and no claim covers a whole command. Tests
-cover what's between the stages:
+**Only tested:**
 
 - That each stage's results are handed to the next, and printed. Tests follow clean doodles point for
   point, from the pen to `locate`'s lines and to `draw`'s picture, and locate every window of the
   printed standard paper.
-- Sharing a large file among cores, and joining the pieces' answers (src/relay.stet). So it's only
-  tested that a file gives a pipe's answers, on any number of cores and in whatever order they finish.
-- With `--mend`: cutting the input into lines for the mender, and passing its answers on. So it's only
-  tested that a file gives a pipe's answers, and that clean glimpses give the same picture. The mender
-  is also compared with a slow model that searches the paper.
-- With `--join`: handing the answers to the joiner, and its lines to the frame and the picture. So it's
-  only tested that joining loses no point and changes no count, and that a file gives a pipe's picture.
-  The picture is also compared with a plain model's.
-- The dots that `--unread` hides, after the pen has seen them, and the demo's score.
-- That `draw` makes its frame for just the kept points and any lines, that no smaller frame would do, and turning
-  pixels into Braille characters.
-- Messages and exit codes, and a bad line's number in the whole recording.
+- That a good recording is accepted as a whole, and that nothing is printed for one with a bad line.
+- That a file gives the same answers and picture as a pipe, on any number of cores, and with `--mend`
+  or `--join` too.
+- With `--mend`: cutting the input into lines for the mender, and that clean glimpses give the same
+  picture. The mender is also compared with a slow model that searches the paper.
+- With `--join`: that the lines reach the picture, and that joining loses no point and changes no
+  count. The picture is also compared with a plain model's.
+- How often the simulated pen misreads, the dots that `--unread` hides, and the demo's counts and score.
+- That `draw` makes its frame for just the kept points and any lines, that no smaller frame would do,
+  and turning pixels into Braille characters.
+- Messages, the picture's caption, exit codes, and a bad line's number in the whole recording.
 - That nothing panics or runs forever. Only `Paper.locate` and its helpers, and measuring a distance,
   are proved not to panic.
 - How many misreads are caught when there are several.
 - The pattern doesn't change: all of two papers is pinned, and a patch of each of the 124.
-- A million glimpses take under 5 s, with `--mend` or `--join` too, and usual lines go through the
-  vectors. Memory is only measured by hand.
+- On the standard paper, a million of the simulated pen's glimpses take under 5 s, with `--mend` or
+  `--join` too, and usual lines are decoded 16 at a time. Other input can be slower: with 9 or 10 kinds
+  of dot and three `?` in most glimpses, mending a million takes over 20 s. Memory is only measured by
+  hand.
