@@ -43,3 +43,42 @@ README.md or NOTES.md allows each of these, but they could hurt a user. The wors
 
 A real jump that has one fit is mended wrongly, as the owner has accepted. It stays wrong while the pen
 rests: 9,10 and 10,10, and then three glimpses of 186,2487, give `10,10 mended` three times.
+
+## 2027-01-06, at 7e7d046 (where the review above didn't look)
+
+**No bug found.**
+
+### What was tried
+- The program from `stet release`, against the one from `stet build`, and under valgrind, which hides
+  AVX-512. The answers were the same. `slow/time.sh` met README.md's table, and the memory of pipes,
+  `pen` and `demo` is no more than about what's stated.
+- 4,438 recordings, of which 3,735 were large enough to be cut into pieces. They had jumps, long runs of
+  strays, lifts, long lines and bad lines right at the cuts, and some ended mid-line. A file on 1 to 9
+  cores gave the same as a pipe, and every bad line got its right number, with nothing printed.
+- A reader and a writer that stall for 130 s, a named pipe, a socket, non-blocking pipes, a terminal
+  with Ctrl-D, stopping and resuming, Ctrl-C, and a limit on the output file's size.
+- Ten million blank lines, and a million taps, lost glimpses, random places or glimpses of a resting
+  pen. Each took under half a second. Also the largest paper, whole, and the largest `--size`.
+- `demo` with 0 to 2 glimpses and with odd numbers. With 5% of a million misread on 13 papers, at most
+  4 mends were wrong on any.
+- The wrong `--kinds`, which flags nearly every glimpse. UTF-16, lone CRs and a second byte-order mark
+  are refused.
+- Misreads that aren't independent, which the simulated pen never makes. Both gaps below came from those.
+
+### More gaps for the owner to decide
+README.md or NOTES.md allows both, but they could hurt a user.
+
+6. **One smudged dot on the paper can shrink the whole picture.** Glimpses that see the same wrong dot
+   often agree with each other, and at either end of a stroke they're drawn. `43/10/20/20/01`,
+   `10/20/20/01/01`, `20/20/01/01/11` and `20/01/01/11/44` are 254,1265 to 254,1268, with the dot at
+   255,1271 read as 1. `locate` puts the last two at 1970,2011 (a jump) and 1970,2012, and a cat with
+   that stroke shrinks to 1:10. With one random smudge under each of 1,500 cats, 42 had points drawn in
+   a wrong place, and 17 did with `--mend`. A jump was flagged each time. Independent misreads do it
+   too: `pen --misread 25 --seed 4 | draw --mend` is at 1:12, as 9 of 400 seeds are shrunk, though none
+   were at 5%. Should it take more than two glimpses that agree to be drawn far from the rest of a stroke?
+7. **`--mend` moves a resting pen's clean glimpses, and drops the flag, if its stroke starts with the
+   same misread twice.** Give `22/21/00/20/22` twice, and then `12/21/00/20/22`, which is 10,10, three
+   times. `locate` gives 186,2487 twice, `10,10 jump`, and 10,10 twice. `locate --mend` gives
+   `186,2487 mended` for all three, with 0 strays and 0 jumps, and does the same for 20. This is like
+   the wrong mend that the owner has accepted, but it takes no bad luck, since the true window is always
+   one dot from its misread. Should many glimpses that agree outweigh the two that they're mended from?
