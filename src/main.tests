@@ -1,4 +1,7 @@
 // These tests run the real main on a simulated machine.
+import file_details
+import sim
+import system { FileTime }
 import server/scenarios { CommandResult, run_command, start_command, write_file }
 import ./samples { pixels }
 
@@ -231,6 +234,56 @@ test "input that can't be read is reported" with scenarios {
 
     expect run_command("locate missing")
       == CommandResult { exit_code: 2, stderr: "dotpen: \"missing\": no such file or folder\n" }
+  })
+}
+
+// What another program may do to a recording. A new version is the same size as the old.
+type Meddling = new_version | bad_version | cut | emptied | grown | touched | renamed_over
+
+// Each changes the file's size or its time, but not both.
+fn meddle(how: Meddling) {
+  file = io.open_to_write("seen")
+  (before, text) = (file.stat(), io.read("seen"))
+  match how {
+    :new_version => file.write_at(0, text.replace("00/22", "20/10"))
+    :bad_version => file.write_at(0, text.replace("00/22", "00/2x"))
+    :cut => file.resize(text.size - 3)
+    :emptied => file.resize(0)
+    :grown => file.add("00/22\n")
+    :touched => {}
+    :renamed_over => io.rename("corner", "seen")
+  }
+
+  time = if file.size() == before.size { FileTime.from_seconds(0) } else { before.modified }
+  file_details.set_times("seen", time, time)
+}
+
+test "whenever a file changes, the answer is the old file's or a refusal" with scenarios {
+  set_time_limit(120s)
+  command = "{each("locate", "locate --mend", "draw", "draw --mend", "draw --join")} {tiny} seen"
+  (how, line_count) = (each(Meddling.all), each(20, 600))
+  text = "{" ".repeat(1000)}00/22\n".repeat(line_count)
+  with_tool(() => {
+    write_file("seen", text)
+    usual = run_command(command)
+    var refusals = 0, operation = 0
+    loop {
+      operation += 1
+      write_file("seen", text)
+      (found, meddled) =
+        sim.pause_at_file_operation(operation, 1m, () => run_command(command), _ => meddle(how))
+      if meddled is none { break }
+
+      // A change may also come before the reading has begun.
+      if found == usual or refusals == 0 and found == run_command(command) { continue }
+      refusals += 1
+      expect found.exit_code == 2
+      expect found.stderr == "dotpen: \"seen\": it has changed since it was read\n"
+      expect found.stdout == ""
+        or command.starts_with("locate") and usual.stdout.starts_with(found.stdout)
+    }
+
+    expect (refusals == 0) == (how == :renamed_over)
   })
 }
 

@@ -20,3 +20,33 @@ expect_changed() {
 cp first seen
 run locate seen | { read -r _; cat second > seen; cat > /dev/null; }
 expect_changed seen
+
+# Calls a function while `seen` keeps growing. Its lines end in CR LF, which is slow to read.
+awk '{ printf "%s\r\n", $0 }' first second > slow
+while_growing() {
+  cp slow seen
+  rm -f stop
+  timeout 60 sh -c 'until [ -e stop ]; do echo >> seen; done' &
+  while cmp -s slow seen; do :; done
+  "$@"
+  touch stop
+  wait $!
+}
+
+# A simulated machine can't put a file on standard input, so each way to do that is tried here.
+redirected() { run "$@" < seen; }
+partly_read() { { read -r _; run "$@"; } < seen; }
+open_to_write_too() { run "$@" <> seen; }
+for command in locate "locate --mend" draw "draw --join"; do
+  for way in redirected partly_read open_to_write_too; do
+    echo "$command, $way"
+    while_growing $way $command > printed
+    expect_changed "standard input"
+    test "$command" = locate || test ! -s printed
+  done
+done
+
+# A recording that's still being written can be piped in.
+piped() { head -n 2000001 seen | run "$@"; }
+while_growing piped locate > /dev/null
+test "$(tail -n 1 ending)" = "exit 0"
