@@ -22,6 +22,7 @@
 11. Joining only adds: every point that's drawn without `--join` is still drawn, and no flag or count
     changes.
 12. No line is drawn over a lifted pen, to a jump, or to a glimpse that was left out.
+13. A file that's seen to change while it's read never gives exit code 0.
 
 Rules 6 and 8 hold with `--mend` and `--join` too. Rules 2, 4 and 5 are about glimpses before they're
 mended: a real jump can happen to have one fit, and is then mended wrongly. The owner accepts that.
@@ -51,9 +52,8 @@ mended: a real jump can happen to have one fit, and is then mended wrongly. The 
 - `pen` holds its strokes in memory, at about 4 bytes for each glimpse, and `demo` at about 20, or
   25 with `--mend`. `--join` adds about 10 to the demo's.
 - A line is held whole, however long it is.
-- Without `--mend` or `--join`, a file of over 512 KB is read twice, up to the size that it had at the
-  start, and mustn't be rewritten meanwhile. If it is, `locate` may print some lines and then stop with
-  an error.
+- A change to a file doesn't count once the reading is over. That's before anything is printed, except
+  when `locate` reads a file of over 512 KB without `--mend`. Then it's when the last line is printed.
 
 ### With `--mend`
 - A glimpse may have `?` for any dot. Without `--mend`, such a line is bad, and its message suggests

@@ -24,6 +24,11 @@ those should be. Summaries go to standard error. The exit code is 1 for a line t
 2 for a bad option or unreadable input, 3 if output was lost, 102 if memory ran out, and 141 if the
 output's reader went away, as `head` does.
 
+If a file changes in size or modification time while `locate` or `draw` reads it, they say so and exit
+with 2, whether it's named or on standard input. `locate` may have printed some lines by then, but
+there's no picture or summary. Renaming another file over it doesn't count. Growing does, so **pipe in
+a recording that's still being written,** as in `cat recording | out/dotpen draw`.
+
 ## The paper
 
 Every column is the same de Bruijn sequence, shifted, and the shifts between neighbors follow a

@@ -8,7 +8,7 @@ import ./options { Canvas, Doodling, Extent, Judging, Options, Patch }
 import ./paper { DesignError, Paper }
 import ./pieces { Pieces }
 import ./printing
-import ./recording
+import ./recording { Stream }
 import ./redrawing
 import ./relay
 import ./scanner { BadLine, Scanner }
@@ -105,11 +105,13 @@ fn locate_in_file(file: Pieces, reader: Scanner, motion: Motion) -> Tally {
     (lines, edit _) => print(add => add(lines)),
   )
 
+  // More cores read further ahead of the printing, and that mustn't decide whether a change counts.
+  file.check_unchanged()
   tally
 }
 
 // For the same reason, the answers are held until the stream ends.
-fn locate_in_stream(take input: io.Reader, reader: Scanner, motion: Motion, mends: Bool) -> Tally {
+fn locate_in_stream(take input: Stream, reader: Scanner, motion: Motion, mends: Bool) -> Tally {
   var held = Tape(), lines = List<u8>()
   tally = recording.judge(input, reader, motion, mends, stretch => held.add(stretch))
   longest = listing.longest_line(motion.torus)

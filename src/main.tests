@@ -251,7 +251,7 @@ fn meddle(how: Meddling) {
     :emptied => file.resize(0)
     :grown => file.add("00/22\n")
     :touched => {}
-    :renamed_over => io.rename("corner", "seen")
+    :renamed_over => io.save("seen", "20/10\n")
   }
 
   time = if file.size() == before.size { FileTime.from_seconds(0) } else { before.modified }

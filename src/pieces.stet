@@ -3,6 +3,7 @@ import cores
 import io
 import ./meaning { is_line_start }
 import ./scanner { Scanner }
+import ./stamps { Stamp }
 
 // Enough to hold a few dozen lines of any window.
 const lead_in_size = 1024
@@ -12,8 +13,9 @@ const overhang = 64
 
 pub type PieceSize = Size where it >= 1
 
-// Only the first `size` bytes are ever read, even if the file grows.
-pub data Pieces { file: io.File, size: Size, piece_size: PieceSize }
+// A read fails unless the file still has this stamp afterward, so the pieces are all of one
+// version.
+pub data Pieces { file: io.File, stamp: Stamp, piece_size: PieceSize }
 
 // A piece has the lines that start in its share of the file. Its lead-in has some that come before.
 pub type Piece { bytes: List<u8> = [], start: Size = 0, end: Size = 0 }
@@ -29,12 +31,12 @@ pub fn Piece.lead_in(self) -> [u8] { @bytes[..@start].cut('\n').1 else @bytes[..
 pub fn Pieces.count(self) -> Size {
   // The pieces go from the file's first byte to its last, so no line is left out.
   claim every contents: List<u8> {
-    if contents.size == @size {
+    if contents.size == @stamp.size {
       @cut(contents, 0) == 0 and @cut(contents, result) == contents.size
     }
   }
 
-  @size.ceil_div(@piece_size)
+  @stamp.size.ceil_div(@piece_size)
 }
 
 // Where a piece's lines start, which is where those of the one before end.
@@ -60,7 +62,7 @@ proof fn cut_is_at(file: Pieces, contents: [u8], number: Int, newline: Int) {
 
 // Whether the file has held just these bytes, each time that it was read.
 spec fn Pieces.holds(self, contents: [u8]) -> Bool {
-  contents.size == @size and io.holds(@file.name, contents)
+  contents.size == @stamp.size and io.holds(@file.name, contents)
 }
 
 // Whether so many bytes are those of the file, from `base` on.
@@ -85,7 +87,7 @@ pub fn Pieces.read(self, number: Size, edit piece: Piece) {
 
   // The other offsets count from `base`.
   base = max(number * @piece_size - lead_in_size, 0)
-  (from, file_end) = (number * @piece_size - base, @size - base)
+  (from, file_end) = (number * @piece_size - base, @stamp.size - base)
   to = min(from + @piece_size, file_end)
   edit bytes = piece.bytes
   var filled = min(to + overhang, file_end)
@@ -150,16 +152,19 @@ fn Pieces.fill(self, edit bytes: List<u8>, base: Size, from: Size, to: Size) {
   claim every contents: List<u8> {
     if succeeds
         and @holds(contents)
-        and base + to <= @size
+        and base + to <= @stamp.size
         and is_copy(old bytes, from, contents, base) {
       is_copy(bytes, to, contents, base)
     }
   }
 
   bytes.grow_to(to, 0)
+  if @file.read_at(base + from, edit bytes[from..to]) < to - from { fail @file.error(:changed) }
+  @check_unchanged()
+}
 
-  // A file that has shrunk is `busy`, as it is to an `io.Reader`.
-  if @file.read_at(base + from, edit bytes[from..to]) < to - from { fail @file.error(:busy) }
+pub fn Pieces.check_unchanged(self) {
+  if Stamp.of(@file.stat()) != @stamp { fail @file.error(:changed) }
 }
 
 type Counter { count: Size = 0 }
@@ -180,7 +185,9 @@ pub fn Pieces.check(self, scanner: Scanner) {
         _ = scanner.check(piece.lines())
       }
     })
-  } catch _ {
+  } catch e {
+    if e is io.Error { reason: :changed, .. } { fail e }
+
     // Only reading in order shows which line is the first, and what its number is.
     var piece = Piece(), line_count = 0
     for number in 0..@count() {

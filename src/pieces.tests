@@ -23,15 +23,19 @@ test "each line is in one piece, whole" (sizes: List<u8>, has_mark: Bool, piece_
   expect so_far == "\n{text}".bytes
 }
 
-test "a file is read to the size that it had, and it's an error if it shrinks" {
+test "it's an error if a file grows or shrinks" {
   file = as_pieces("a\nb\n", 100)
-  writer = io.open_to_write("recording")
   var piece = Piece()
-  writer.add("c\n")
   file.read(0, edit piece)
   expect piece.lines() == "a\nb\n".bytes
-  writer.resize(3)
-  expect file.read(0, edit piece) fails io.Error { reason: :busy, .. }
+  io.open_to_write("recording").resize(each(3, 5))
+  expect file.read(0, edit piece) fails io.Error { reason: :changed, .. }
+}
+
+test "the check reports a change that it saw, even if that's then undone" {
+  file = as_pieces("\n", 100)
+  Disk.stat_file.answer_next(:ok(io.Stat { ..file.file.stat(), size: 2 }))
+  expect file.check(Scanner(any_paper())) fails io.Error { reason: :changed, .. }
 }
 
 test "the check reports the first bad line" (line_count: u8, piece_size: SmallSize) {

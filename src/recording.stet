@@ -9,6 +9,7 @@ import ./paper { Paper }
 import ./pieces { Pieces, unmarked, without_mark }
 import ./rulings { Case }
 import ./scanner { BadLine, Scanner }
+import ./stamps { Stamp }
 import ./tracker { Future, Stretch, Tracker }
 
 // A piece and what's made from it fit in a core's own cache.
@@ -21,32 +22,57 @@ const small_file_size = 2 * piece_size
 const batch_lines = 4096
 
 // A large file can be read more than once, and on every core. Anything else is read once, in order.
-pub type Recording = large_file(Pieces) | stream(io.Reader)
+pub type Recording = large_file(Pieces) | stream(Stream)
+
+// Only `judge` can read one, so no reading goes without the check of its stamp.
+pub type Stream { input: io.Reader, file: io.File?, stamp: Stamp? }
+
+// Reads standard input if there's no file.
+pub fn Stream.new(take file: io.File?) -> Stream {
+  stamp = stamp_of(file)
+  input = if file is some(opened) { opened.reader() } else { io.stdin() }
+  Stream { input, file, stamp }
+}
+
+// Standard input may be a file that `io.open_stdin` doesn't give, such as one that's partly read.
+fn stamp_of(file: io.File?) -> Stamp? {
+  Stamp.of(if file is some(opened) { opened.stat() } else { try io.stat("/dev/stdin") })
+}
 
 // Reads standard input if there's no path. Mending and joining read even a large file in order.
 pub fn open(path: Path?, in_order: Bool) -> Recording {
-  input = io.reader_or_stdin(path)
-  if not in_order and input.size() is some(size) and size > small_file_size {
-    opened = if path is some(named) { io.open(named) } else { io.open_stdin() }
-
-    // The path may lead to another file by now, so the size is asked for again.
-    if take opened is some(file) {
-      return :large_file(Pieces { size: file.size(), file, piece_size })
-    }
+  opened = if path is some(named) { io.open(named) } else { io.open_stdin() }
+  file = take opened else return :stream(Stream(none))
+  if not in_order and Stamp.of(file.stat()) is some(stamp) and stamp.size > small_file_size {
+    return :large_file(Pieces { file, stamp, piece_size })
   }
 
-  :stream(input)
+  :stream(Stream(file))
 }
 
-// Passes on the stream's stretches as they arrive.
+// Passes on the stream's stretches as they arrive. Fails if it's a file that changes meanwhile.
 pub fn judge<E>(
-  take input: io.Reader,
+  take stream: Stream,
   scanner: Scanner,
   motion: Motion,
   mends: Bool,
   use: fn(Stretch) fails E,
 ) -> Tally {
-  if mends { mend(input, scanner.paper, motion, use) } else { follow(input, scanner, motion, use) }
+  Stream { input, file, stamp } = take stream
+  changed = io.Error { path: input.name, reason: :changed }
+  tally = (if mends {
+    mend(input, scanner.paper, motion, use)
+  } else {
+    follow(input, scanner, motion, use)
+  }) catch e {
+    // A change may be what left a bad line. To an `io.Reader`, a file that has shrunk is `busy`.
+    has_shrunk = stamp is not none and e is io.Error { reason: :busy, .. }
+    if has_shrunk or stamp_of(file) != stamp { fail changed }
+    fail e
+  }
+
+  if stamp_of(file) != stamp { fail changed }
+  tally
 }
 
 fn mend<E>(take input: io.Reader, paper: Paper, motion: Motion, use: fn(Stretch) fails E) -> Tally {

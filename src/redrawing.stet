@@ -3,13 +3,12 @@
 // A spot has no pixel until the frame is known, and the frame depends on which columns and rows are
 // used. So the spots are gone through twice. The first time can stop as soon as every column and
 // row has been used, since then the frame is the whole paper.
-import io
 import ./joining { Joiner }
 import ./jumps { Motion, Tally }
 import ./options { Extent }
 import ./picture { Coverage, Frame, Picture, Pixel, Sketch }
 import ./pieces { Pieces }
-import ./recording
+import ./recording { Stream }
 import ./relay
 import ./scanner { Scanner }
 import ./tape { Tape }
@@ -64,7 +63,7 @@ fn survey(file: Pieces, scanner: Scanner, motion: Motion) -> (Coverage, Tally) {
 // A stream can't be read again, so its stretches are held until the frame is known. The lines that
 // join its points may have far more dots than it has glimpses, so they're worked out again instead.
 pub fn from_stream(
-  take input: io.Reader,
+  take input: Stream,
   scanner: Scanner,
   motion: Motion,
   room: Extent,

@@ -1,3 +1,4 @@
+import io
 import sim
 import system { FakeDisk, FakeStdin }
 import ./glimpses
@@ -17,12 +18,13 @@ fn expect_plain_picture(sheet: Paper, text: [u8], piece_size: SmallSize, room: E
   strokes = motion.judge_all(plain_strokes(sheet, text))
   drawn = picture.draw(jumps.kept_spots(strokes), sheet.torus, room.width, room.height)
   expect from_file(file, reader, motion, room) == (drawn, Tally.of(strokes))
-  expect from_stream(file.file.reader(), reader, motion, room) == (drawn, Tally.of(strokes))
+  expect from_stream(Stream(io.open("recording")), reader, motion, room)
+    == (drawn, Tally.of(strokes))
 
   joins = strokes.flat_map(stroke => plain_joins(stroke))
   lines = joins.flat_map(join => plain_line(sheet.torus, join.from, join.to))
   joined = picture.draw(jumps.kept_spots(strokes) + lines, sheet.torus, room.width, room.height)
-  expect from_stream(file.file.reader(), reader, motion, room, joins: true)
+  expect from_stream(Stream(io.open("recording")), reader, motion, room, joins: true)
     == (joined, Tally.of(strokes))
 }
 
@@ -81,6 +83,6 @@ test "no line is lost where a slow pipe cuts a stroke, before or after it covers
     }
   }
 
-  expect from_stream(io.stdin(), reader, motion, Extent { width: 122, height: 61 }, joins: true)
+  expect from_stream(Stream(none), reader, motion, Extent { width: 122, height: 61 }, joins: true)
     == (picture.draw(dots, sheet.torus, 122, 61), Tally { glimpses: 300 })
 }

@@ -7,6 +7,7 @@
 //
 // This is much like `cores.fold`, but it uses the same few buffers throughout.
 import cores
+import io
 import tasks
 import ./jumps { Motion, Tally }
 import ./pieces { Piece, Pieces }
@@ -104,8 +105,13 @@ pub fn replay<T: Plain, S: Copy + Owned, E: Copy>(
       while take start_leg<T, S>() is some(started) {
         var leg = started
 
-        // A failure counts as a wrong guess, so that it's reported in its turn.
-        runner.run(edit leg, none, prepare) catch _ { leg.guess = none }
+        runner.run(edit leg, none, prepare) catch e {
+          if e is io.Error { reason: :changed, .. } { fail e }
+
+          // Any other failure counts as a wrong guess, so that it's reported in its turn.
+          leg.guess = none
+        }
+
         var next = Relay<T, S>.hand_in(leg)
         while take next is some((given, ready)) {
           var baton = given, due = ready

@@ -74,3 +74,10 @@ test "the first bad line is reported, though a later one may be seen sooner" {
     max_step: 1,
   }) fails BadLine { number: 100, problem: :unknown_dot }
 }
+
+test "a change that's seen is reported, even if it's then undone" {
+  (sheet, file) = (Paper(paper.standard), as_pieces("\n", 100))
+  motion = Motion { torus: sheet.torus, max_step: 1 }
+  Disk.stat_file.answer_next(:ok(io.Stat { ..file.file.stat(), size: 2 }))
+  expect listed(file, sheet, motion) fails io.Error { reason: :changed, .. }
+}

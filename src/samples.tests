@@ -7,6 +7,7 @@ import ./jumps { Motion, Sighting }
 import ./paper { Design, Paper }
 import ./pieces { PieceSize, Pieces }
 import ./scanner { BadLine }
+import ./stamps { Stamp }
 import ./torus { Spot, Stroke, Torus }
 import ./tracker { Mark, Stretch }
 
@@ -161,7 +162,8 @@ fn any_coordinate() -> Int { sim.one_of([0, 10, 100, 1000, 10_000, Sim.below(65_
 // Saves a file on the test's disk.
 pub fn as_pieces(text: [u8], piece_size: PieceSize) -> Pieces {
   io.save("recording", text, durable: false)
-  Pieces { file: io.open("recording"), size: text.size, piece_size }
+  file = io.open("recording")
+  Pieces { stamp: Stamp { size: text.size, modified: file.stat().modified }, file, piece_size }
 }
 
 // Reads a picture back. Braille numbers its dots 1, 2, 3 and 7 down the left, and 4, 5, 6 and 8
