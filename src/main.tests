@@ -363,6 +363,57 @@ test "a stroke's start is mended backward, but not across a blank line" with sce
   )
 }
 
+test "a stroke with one clean glimpse is kept if two others confirm it" with scenarios {
+  expect_mends(
+    "",
+    """
+      33/34/24/32/41 100,100
+      ?4/41/44/20/14 101,100 mended
+      ?4/11/44/02/41 102,100 mended
+      ?1/11/40/23/13 103,100 mended
+
+      11/1?/30/31/33 3122,3123 mended
+      01/00/01/03/31 0,0
+      ?2/00/42/03/4? 2,3 mended
+
+      2?/14/43/22/14 800,900 mended
+      41/?4/33/11/24 803,900 mended
+      01/41/2?/22/10 806,901 mended
+      30/30/13/32/11 809,902
+
+      11/21/02/31/44 60,70
+      ?3/40/13/12/43 62,70 mended
+      13/40/13/12/4? 62,70 mended
+      """,
+  )
+}
+
+test "it isn't if they're too few, don't fit, are too many lines away or are at its own place"
+    with scenarios {
+  expect_mends(
+    "",
+    """
+      43/10/30/20/20 200,300 stray
+      41/41/?0/23/04 ?,? lost
+
+      11/10/?1/34/40 ?,? lost
+
+      11/?1/12/10/22 ?,? lost
+      02/20/41/00/30 882,2106 stray
+      43/42/20/4?/21 ?,? lost
+
+      23/01/22/22/32 40,50 stray
+      ??/??/21/44/03 ?,? lost
+      20/14/23/02/?2 ?,? lost
+      20/04/1?/10/40 ?,? lost
+
+      22/21/00/20/22 186,2487 stray
+      ?2/21/00/20/22 ?,? lost
+      ?2/21/00/20/22 ?,? lost
+      """,
+  )
+}
+
 test "a smudge under a slow hand is mended, and a jump is still flagged" with scenarios {
   expect_mends(
     "",
@@ -562,6 +613,11 @@ test "a line leads to a mended point, and comes from at most 8 lines back" with 
     ??/??/??/??/?? ??/??/??/??/?? 42/01/33/12/20 12/41/11/44/12
     """
   expect_joined("--mend", seen, "⠉⠉⠢⣀⣀⣀⣀⣀⣀⣀    ⢀⣀⡀\n", "15 lost")
+}
+
+test "a stroke that's mended from its one clean glimpse is joined" with scenarios {
+  seen = "?4/22/34/22/11 00/2?/40/44/23 04/32/01/43/04 01/13/22/02/3? 40/10/?3/43/00"
+  expect_joined("--mend", seen, "⠉⠉⠢⡀\n   ⠈⠢⠤⠄\n", "4 mended")
 }
 
 test "lines are shrunk with the doodle" with scenarios {
