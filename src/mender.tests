@@ -60,6 +60,17 @@ fn Model.is_confirmed(self, spot: Spot, from: Int, at: Int) -> Bool {
     )
 }
 
+fn Model.has_two_witnesses(self, spot: Spot, at: Int) -> Bool {
+  var count = 0
+  for other, window in @seen {
+    lines = (other - at).abs()
+    if lines > 2 or not window.has(unread) { continue }
+    count += Int(@tried(other, spot, lines) is some(fit) and fit.spot != spot)
+  }
+
+  count >= 2
+}
+
 fn Model.judged(self, at: Int, before: [Sighting]) -> Sighting {
   kept = before.find_last_where(each => each.verdict is not :stray | :lost)
   if kept is some(from) and @tried(at, before[from].spot, at - from) is some(found) { return found }
@@ -68,7 +79,11 @@ fn Model.judged(self, at: Int, before: [Sighting]) -> Sighting {
   verdict: jumps.Verdict = if kept is some(from) {
     if is_borne_out and not @is_confirmed(before[from].spot, from, at) { :jump } else { :stray }
   } else {
-    if is_borne_out or @seen.size == 1 { :plausible } else { :stray }
+    if is_borne_out or @seen.size == 1 or @has_two_witnesses(spot, at) {
+      :plausible
+    } else {
+      :stray
+    }
   }
 
   Sighting { spot, verdict }
@@ -137,6 +152,27 @@ test "where nothing is mended, the flags are the usual ones" (line_count: LineCo
   found = answers_for(sheet, motion, text)
   if found.any(answer => answer?.verdict == :mended) { return }
   expect found == as_answers(motion.judge_all(plain_strokes(sheet, text)))
+}
+
+test "one clean glimpse, anywhere in a moving pen's stroke, gives back all of it" {
+  sheet = Paper(paper.standard)
+  (length, hidden) = (each(3..=9), each(1..=3))
+  (across, down) = each((1, 0), (0, -1), (-3, 3))
+  path = List.filled_by(length, at => sheet.torus.wrap(across * (at - 1), down * (at - 1)))
+  for clean in 0..length {
+    var text = List<u8>(), window = List.filled(sheet.window_size(), u8(0))
+    for at, spot in path {
+      sheet.look(spot, edit window)
+      if at != clean {
+        for k in 0..hidden { window[(at + 3 * k) % window.size] = unread }
+      }
+
+      glimpses.write(window, sheet.design, edit text)
+    }
+
+    found = answers_for(sheet, Motion { torus: sheet.torus, max_step: 3 }, text)
+    expect jumps.kept_spots([found.filter_map(answer => answer)]) == path
+  }
 }
 
 test "just 8 lines are mended before the first kept glimpse" {

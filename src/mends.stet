@@ -169,6 +169,30 @@ pub proof fn mend_is_where_the_pen_was(model: Mending, path: [Spot], at: Int, sp
   steady_pen_is_in_reach(model, path, min(at, source), max(at, source))
 }
 
+// Whether a line has unread dots, and its only fit from another's place is where the pen moved to.
+spec fn Mending.shows_move(self, path: [Spot], from: Int, to: Int) -> Bool {
+  @is_one_stroke(from, to)
+    and @is_steady(path, from, to)
+    and path[to] != path[from]
+    and @glimpse(to) is some(glimpse)
+    and glimpse is :partial(_)
+    and is_only_fit(
+      @paper,
+      glimpse,
+      Reach { from: path[from], steps: (to - from).abs() * @motion.max_step },
+      path[to],
+    )
+}
+
+// A stroke whose glimpses agree isn't dropped. If none has been kept yet, a clean one is kept where
+// it is when two others, at most 2 lines away, show the pen's moves.
+pub proof fn agreeing_stroke_is_kept(model: Mending, path: [Spot], at: Int, a: Int, b: Int) {
+  require at - 2 <= a < b <= at + 2, model.shows_move(path, at, a), model.shows_move(path, at, b)
+  require model.glimpse(at) == Glimpse.whole(path[at]), model.past_before(at) is not :kept(_, _)
+
+  claim model.answer(at) == Sighting { spot: path[at], verdict: :plausible }
+}
+
 // Clean glimpses from a pen that keeps to its speed get the same answers as without --mend.
 pub proof fn clean_glimpses_are_left_alone(model: Mending, at: Int) {
   require model.case().keeps_to_speed()
