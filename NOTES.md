@@ -64,8 +64,10 @@ mended: a real jump can happen to have one fit, and is then mended wrongly. The 
   its `?` dots or, if it has none, in exactly one dot. A glimpse with more than three `?` has no fit.
 - With exactly one fit, the glimpse is mended, and is the last kept one, at that place. Otherwise
   it's lost if it has a `?`, and is kept or flagged as usual if it doesn't.
-- Flags look ahead at glimpses as they were read, and one with `?` is out of reach of everything. So
-  a clean glimpse that starts a stroke is a stray if only glimpses with `?` follow it.
+- Flags look ahead at glimpses as they were read, and one with `?` is out of reach of everything.
+- While a stroke has no kept glimpse, one without `?` is also kept if at least two others confirm it.
+  Each has a `?`, is in its stroke, at most 2 lines before or after it, and has exactly one fit within
+  reach of it, which isn't that glimpse's own place. The two may have the same fit.
 - The 8 lines before a stroke's first kept glimpse are then tried, going backward, each from the
   nearest kept or mended one after it. No mend crosses a blank line.
 - The summary counts the mended and the lost, and both are among its glimpses. Neither changes the

@@ -116,6 +116,10 @@ glimpse only at its `?` dots (three at most) or, if it has none, in exactly one 
 - With exactly one fit, the glimpse is **mended**. It's printed as `12,34 mended`, and drawn there.
 - Otherwise a glimpse with `?` is **lost**. It's printed as `?,? lost`, and isn't drawn. One without
   `?` is kept or flagged as above.
+- While a stroke has no kept glimpse, one without `?` is also kept if at least two others confirm it.
+  Each must have a `?`, be in its stroke, at most 2 lines before or after it, and have exactly one fit
+  within reach of it. That fit mustn't be the confirmed glimpse's own place, since a resting pen's `?`
+  may hide the very dot that was misread.
 - The 8 lines before a stroke's first kept glimpse are tried too, going backward from it.
 
 **A mend can be wrong.** A real jump, or a glimpse with two wrong dots, can happen to have one fit, and

@@ -170,7 +170,23 @@ fn Mender.next_sighting(self, count: ProofOnly<Size>) -> Sighting {
   }
 
   :whole(spot) = glimpse else return left_out(glimpse)
-  Sighting { spot, verdict: @motion.flag(@held, each => each.place(), @anchor, @doubted) }
+  verdict = @motion.flag(@held, each => each.place(), @anchor, @doubted)
+  is_confirmed = verdict == :stray and @anchor is none and @is_witnessed(spot)
+  Sighting { spot, verdict: if is_confirmed { :plausible } else { verdict } }
+}
+
+// Whether enough glimpses with unread dots confirm the one that's being judged, which is at `spot`.
+fn Mender.is_witnessed(self, spot: Spot) -> Bool {
+  [-2, -1, 1, 2].count(offset => @is_witness(spot, offset)) >= 2
+}
+
+fn Mender.is_witness(self, spot: Spot, offset: Int) -> Bool {
+  other = @held.get(@doubted + offset) else return false
+
+  // A fit at the spot itself shows nothing, since a resting pen's ? may hide a misread dot.
+  other is :partial(_)
+    and @mend(other, Anchor { spot, age: offset.abs() }) is some(fit)
+    and fit != spot
 }
 
 // Goes backward from the stroke's first kept glimpse.

@@ -47,7 +47,25 @@ pub spec fn Mending.first_answer(self, at: Int) -> Sighting { @sighting(@past_be
 
 pub spec fn Mending.sighting(self, past: Past, at: Int) -> Sighting {
   if @mend(past, at) is some(spot) { return Sighting { spot, verdict: :mended } }
+  if past is not :kept(_, _) and @glimpse(at) is some(:whole(spot)) and @is_witnessed(spot, at) {
+    return Sighting { spot, verdict: :plausible }
+  }
+
   @case().sighting(past, at)
+}
+
+// Whether at least two of the lines around a glimpse confirm its spot.
+pub spec fn Mending.is_witnessed(self, spot: Spot, at: Int) -> Bool {
+  any a in at - 2..=at + 2 {
+    any b in a + 1..=at + 2 { @is_witness(spot, at, a) and @is_witness(spot, at, b) }
+  }
+}
+
+pub spec fn Mending.is_witness(self, spot: Spot, at: Int, other: Int) -> Bool {
+  @is_one_stroke(at, other)
+    and @glimpse(other) is some(:partial(_))
+    and @mend(:kept(spot, (other - at).abs()), other) is some(fit)
+    and fit != spot
 }
 
 pub spec fn Mending.past_before(self, at: Int) -> Past {
