@@ -119,6 +119,34 @@ test "a jump is flagged, unless the pen was lifted or is fast enough" with scena
   })
 }
 
+fn speed_hint(speed: Str) -> Text {
+  "The top speed is {speed} for each glimpse. If the pen moves faster, try a larger --max-step."
+}
+
+test "a hand that's too quick is told about --max-step" with scenarios {
+  quick = """
+    33/34/24/32/41 14/14/03/34/33 34/33/03/42/22 04/31/12/12/23 10/01/01/30/21 44/40/40/01/41
+    10/32/23/30/41 20/40/10/04/42 20/32/33/13/44 14/34/20/24/24
+    """
+  partly_quick = """
+    11/12/04/11/00 11/22/43/10/02 12/22/31/02/20 23/20/14/23/01 31/02/43/33/10 10/22/31/33/02
+    00/23/14/32/24 00/34/40/22/40
+
+    00/21/20/41/01 10/44/42/14/43 00/12/10/23/31 40/44/04/24/13 31/31/10/44/41 12/13/30/04/41
+    10/21/02/11/13 02/40/24/02/02 22/44/04/43/02 44/01/43/02/21
+    """
+  with_tool(() => {
+    expect run_command("locate", input: quick.replace(" ", "\n")) == CommandResult {
+      stdout: List.filled_by(10, i => "{100 + 4 * i},100 stray\n").join(""),
+      stderr: "Located 10 glimpses, and flagged 10 strays and 0 jumps.\n{speed_hint("3 dots")}\n",
+    }
+
+    drawn = run_command("draw", input: partly_quick.replace(" ", "\n"))
+    expect drawn.exit_code == 0 and drawn.stdout == "⠉⠉⠉⠉\n"
+    expect drawn.stderr.ends_with("10 strays and 0 jumps.\n{speed_hint("3 dots")}\n")
+  })
+}
+
 test "a short jump is flagged once, and loses no glimpse" with scenarios {
   with_tool(() => {
     (here, there) = ("--length 3 --at 100,100", "--length 12 --at 120,100")
