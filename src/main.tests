@@ -147,6 +147,38 @@ test "a hand that's too quick is told about --max-step" with scenarios {
   })
 }
 
+test "the hint comes just when 10 or more are flagged, and a tenth of the glimpses" with scenarios {
+  (strays, leaps) = each((9, 0), (10, 0), (0, 9), (0, 10), (4, 5), (5, 5), (3, 9))
+  (flagged, (step, speed)) = (strays + leaps, each((1, "1 dot"), (7, "7 dots")))
+  count = 10 * flagged + each(-1, 0, 1)
+  (here, there) = ("33/34/24/32/41\n", "02/40/03/22/10\n")
+  seen = "{here}{there}{here}\n".repeat(strays) + "{here}{here}{there}{there}\n".repeat(leaps)
+  others = count - 3 * strays - 4 * leaps
+  with_tool(() => {
+    for command in ["locate", "locate --mend", "draw", "draw --mend --join"] {
+      // The mended and the lost count as glimpses, but not as flagged.
+      ending = if command.contains("--mend") {
+        "?3/34/24/32/41\n??/??/??/??/??\n"
+      } else {
+        here + here
+      }
+
+      input = seen + here.repeat(others - 2) + ending
+      found = run_command("{command} --max-step {step}", input: input)
+      rest = found.stderr.cut_text("Located {count} glimpses").1 else panic("there's a summary")
+      hint = if flagged >= 10 and count <= 10 * flagged { "{speed_hint(speed)}\n" } else { "" }
+      expect found.exit_code == 0 and rest.cut('\n').1 == hint
+    }
+  })
+}
+
+test "the demo gives no hint" with scenarios {
+  with_tool(() => {
+    tour = run_command("demo --misread 50")
+    expect tour.stderr == "" and not tour.stdout.contains("--max-step")
+  })
+}
+
 test "a short jump is flagged once, and loses no glimpse" with scenarios {
   with_tool(() => {
     (here, there) = ("--length 3 --at 100,100", "--length 12 --at 120,100")
