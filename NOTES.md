@@ -49,6 +49,8 @@ mended: a real jump can happen to have one fit, and is then mended wrongly. The 
   are too far apart, both are strays.
 - Flags don't change the exit code. A line that isn't a glimpse stops the run before anything is
   printed, and spaces around a glimpse are ignored.
+- The hint about `--max-step` goes by the summary's counts. So mended and lost glimpses are among the
+  glimpses, but not among the flagged.
 - `pen` holds its strokes in memory, at about 4 bytes for each glimpse, and `demo` at about 20, or
   25 with `--mend`. `--join` adds about 10 to the demo's.
 - A line is held whole, however long it is.

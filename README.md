@@ -50,6 +50,10 @@ flags:
 - A **stray** is a glimpse that the pen can't have been at. It's left out of the picture.
 - A **jump** is a move that's too far, after which the pen carries on from the new place. It's drawn.
 
+A hand that's quicker than `--max-step` gets flagged too. So when strays and jumps together number at
+least 10, and at least a tenth of the glimpses, `locate` and `draw` add a line after the summary. It
+gives the top speed in use, and suggests a larger `--max-step`.
+
 A misread goes unnoticed if it lands within the pen's reach, is the only glimpse of its stroke, or
 starts a stroke and agrees with another misread. With 1% of a million glimpses misread on the
 standard paper, 9,866 of the 9,867 were flagged, and no clean one was. Smaller papers and worse pens
@@ -83,6 +87,7 @@ pen couldn't read. Here's a cat with a quarter of its glimpses misread:
                          ⠁⠑⠂⠲⠠ ⣄⢀ ⣀⣀⣀⢀⣀⡠⠄⠠⠒⠊⠉⠁
     The picture's top left is at 3063,3086, and its scale is 1:1.
     Located 847 glimpses, and flagged 223 strays and 0 jumps.
+    The top speed is 3 dots for each glimpse. If the pen moves faster, try a larger --max-step.
 
 Here it is mended, though `--unread` also hides a dot in a quarter of the other glimpses:
 

@@ -244,6 +244,12 @@ pub fn Tally.summary(self, mends: Bool) -> Text {
   "Located {@glimpses.with_noun("glimpse", "glimpses")}, and flagged {strays} and {jumps}{mending}."
 }
 
+// So many flags may mean that the pen is quicker than it's allowed to be.
+pub fn Tally.has_many_flags(self) -> Bool {
+  flagged = @strays + @jumps
+  flagged >= 10 and 10 * flagged >= @glimpses
+}
+
 fn count(strokes: [List<Sighting>], verdict: Verdict) -> Int {
   strokes.sum(stroke => stroke.count(sighting => sighting.verdict == verdict))
 }

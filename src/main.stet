@@ -89,7 +89,7 @@ fn locate(sheet: Paper, file: Path?, judging: Judging) {
     :stream(input) => locate_in_stream(input, reader, motion, judging.mend)
   })
 
-  io.print_error(tally.summary(judging.mend))
+  print_summary(tally, judging)
 }
 
 // Nothing is printed if any line is bad, so all of them are checked first.
@@ -137,7 +137,16 @@ fn redraw(sheet: Paper, file: Path?, judging: Judging, canvas: Canvas) {
     io.print_error(drawn.caption())
   }
 
+  print_summary(tally, judging)
+}
+
+fn print_summary(tally: Tally, judging: Judging) {
   io.print_error(tally.summary(judging.mend))
+  if not tally.has_many_flags() { return }
+  speed = judging.max_step.with_noun("dot", "dots")
+  io.print_error(
+    "The top speed is {speed} for each glimpse. If the pen moves faster, try a larger --max-step."
+  )
 }
 
 fn reading<T: Owned>(work: fn() -> T fails BadLine | io.Error | Failure) -> T {
