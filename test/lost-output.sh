@@ -1,0 +1,15 @@
+#!/bin/sh
+# Output that's lost gives exit code 3, and the usual message.
+set -eu
+
+test -w /dev/full || { echo "there's no /dev/full" > "$SKIP_FILE"; exit 0; }
+
+expect_lost() {
+  status=0
+  "$PROGRAM" "$@" > /dev/full 2> messages || status=$?
+  test $status -eq 3 || { echo "exit $status from: $*"; exit 1; }
+  test "$(grep -v '^note: ' messages | cut -d: -f1,2)" = "dotpen: the output is incomplete"
+}
+
+expect_lost --help
+expect_lost locate --help
