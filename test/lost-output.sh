@@ -11,5 +11,9 @@ expect_lost() {
   test "$(grep -v '^note: ' messages | cut -d: -f1,2)" = "dotpen: the output is incomplete"
 }
 
-expect_lost --help
-expect_lost locate --help
+"$PROGRAM" pen > seen
+for command in "" demo paper pen "pen --truth" locate "locate --mend" draw "draw --join"; do
+  for help in "" --help -h; do expect_lost $command $help < seen; done
+done
+expect_lost help
+expect_lost help locate
