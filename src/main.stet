@@ -27,17 +27,24 @@ type Failure =
   | write_failed(LogLine)
 
 fn main() -> u8 {
-  given = cli.read<Options>("dotpen") catch e { return cli.report(e) }
-  run(given) catch failure {
-    return match failure {
-      :bad_option(message) => cli.report(cli.invalid("dotpen", message))
-      :bad_glimpse(message) => io.report(1, "dotpen: {message}")
-      :read_failed(message) => io.report(2, "dotpen: {message}")
-      :write_failed(message) => io.report(3, "dotpen: the output is incomplete: {message}")
-    }
+  given = cli.read<Options>("dotpen", prints_help: false) catch e {
+    if e.reason != :help { return cli.report(e) }
+    print(add => for line in e.help { add("{line}\n") }) catch failure { return report(failure) }
+    return 0
   }
 
+  run(given) catch failure { return report(failure) }
   0
+}
+
+// Returns the exit code.
+fn report(failure: Failure) -> u8 {
+  match failure {
+    :bad_option(message) => cli.report(cli.invalid("dotpen", message))
+    :bad_glimpse(message) => io.report(1, "dotpen: {message}")
+    :read_failed(message) => io.report(2, "dotpen: {message}")
+    :write_failed(message) => io.report(3, "dotpen: the output is incomplete: {message}")
+  }
 }
 
 fn run(given: Options) {

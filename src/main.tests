@@ -368,6 +368,14 @@ test "options that make no sense are refused" with scenarios {
   })
 }
 
+test "help goes to standard output" with scenarios {
+  with_tool(() => {
+    help = run_command("locate --help")
+    expect help.exit_code == 0 and help.stderr == ""
+    expect help.stdout.contains("\n  --max-step") and help.stdout.ends_with("\n")
+  })
+}
+
 test "a reader that goes away ends the tool with 141" with scenarios {
   with_tool(() => {
     process = start_command("paper")
