@@ -20,10 +20,10 @@ expect "1460643337 293787" draw four --size 700x300
 repeat 40 million | expect "2271572229 373553669" locate
 repeat 40 million | expect "3919734635 3602" draw
 
-# One stroke, in which nearly every verdict is in doubt.
+# One stroke, in which nearly every verdict is in doubt. The hint about --max-step follows the summary.
 "$PROGRAM" pen --doodle scribble --length 1000000 --misread 100 > noise
-expect "3499754118 15196238" locate noise
-expect "2930566772 3610" draw noise
+expect "4104793636 15196330" locate noise
+expect "1757222398 3702" draw noise
 
 # A doodle that leaves most of the paper empty.
 "$PROGRAM" pen --misread 1 > cat

@@ -15,12 +15,12 @@ outcome() {
 
 same() { cmp -s expected - || { echo "$command $input differs: $1"; exit 1; }; }
 
-# Takes a recording, and the exit code and the last message that it should get, and any option.
+# Takes a recording, and the exit code and the last messages that it should get, and any option.
 compare() {
   input=$1
   for command in "locate ${4-}" "draw ${4-}" "draw --join ${4-}"; do
     cat "$input" | outcome $command > expected
-    ending=$(tail -n 2 expected)
+    ending=$(tail -n $(($(echo "$3" | wc -l) + 1)) expected)
     test "$ending" = "$(printf '%s\nexit %s' "$3" "$2")" || { echo "$input: $ending"; exit 1; }
     for cores in 1 2 3 16; do
       (export STET_CORES=$cores; outcome $command "$input") | same "on $cores cores"
@@ -41,7 +41,8 @@ compare() {
   echo
 } > stroke
 repeat 300 stroke > misleading
-compare misleading 0 "Located 96,000 glimpses, and flagged 90,000 strays and 300 jumps."
+compare misleading 0 "Located 96,000 glimpses, and flagged 90,000 strays and 300 jumps.
+The top speed is 3 dots for each glimpse. If the pen moves faster, try a larger --max-step."
 
 # A byte-order mark, CR LF, a line that's longer than two pieces, and no last newline.
 {
