@@ -20,3 +20,12 @@ for design in "--kinds 9 --window 2x5" "--kinds 10 --window 3x2"; do
   timeout 5 "$PROGRAM" locate $design --mend seen > found
   test "$(grep -c mended found)" -gt 650000
 done
+
+# So it is for each number of kinds, on its largest paper, where nearly every glimpse has one fit.
+for paper in 2:3x8 3:2x10 4:3x4 5:2x6 6:3x3 7:2x5 8:3x2 9:2x5 10:3x2; do
+  design="--kinds ${paper%:*} --window ${paper#*:}"
+  echo "$design"
+  "$PROGRAM" pen $design --doodle scribble --length 400000 | hide 3 > seen
+  timeout 3 "$PROGRAM" locate $design --mend seen > found
+  test "$(grep -c mended found)" -gt 200000
+done
