@@ -1,12 +1,15 @@
 // Finds the one place near the pen that fits a flawed glimpse.
 //
-// It locates each window that the glimpse could stand for, and doesn't search the paper. So the
-// work is the same however far the pen can reach.
+// It locates each window that the glimpse could stand for, so the work is bounded however far the
+// pen can reach. If unread dots make many such windows, it may look at each spot in reach instead.
 import ./glimpses { Glimpse, may_be_seen, unread }
 import ./paper { Paper, shown_once }
-import ./torus { Spot }
+import ./torus { Side, Spot, forward }
 
 const most_unread = 3
+
+// About so many spots can be ruled out in the time that it takes to locate one window.
+const spots_per_window = 4
 
 // All the spots that are at most so many steps from one.
 pub data Reach { from: Spot, steps: Int }
@@ -100,11 +103,83 @@ fn unread_fits(paper: Paper, dots: [u8], reach: Reach) -> List<Spot> {
   proved require may_be_seen(paper.design, dots)
   claim every fit: Spot { result.has(fit) == is_fit(paper, :partial(dots), reach, fit) }
 
-  if dots.count(dot => dot == unread) > most_unread { return [] }
+  unread_count = dots.count(dot => dot == unread)
+  if unread_count > most_unread { return [] }
+
+  side = 2 * reach.steps + 1
+  spot_count = min(side, paper.torus.width) * min(side, paper.torus.height)
+  if spot_count <= spots_per_window * Int(paper.design.kinds).pow(unread_count) {
+    return matches_in_reach(paper, dots, reach)
+  }
 
   var window = copy dots, found = List<Spot>()
   add_matches(paper, edit window, reach, edit found)
   found
+}
+
+fn matches_in_reach(paper: Paper, dots: [u8], reach: Reach) -> List<Spot> {
+  require paper.torus.has(reach.from)
+  claim every spot: Spot {
+    result.has(spot) == (reach.has(paper, spot) and agrees(paper, dots, spot))
+  }
+
+  xs = places_near(reach.from.x, reach.steps, paper.torus.width)
+  ys = places_near(reach.from.y, reach.steps, paper.torus.height)
+  var found = List<Spot>()
+  for i, x in xs {
+    invariant every spot: Spot {
+      found.has(spot) == (xs[..i].has(spot.x) and ys.has(spot.y) and agrees(paper, dots, spot))
+    }
+
+    spec before = found
+    for j, y in ys {
+      invariant every spot: Spot {
+        found.has(spot)
+          == (before.has(spot) or spot.x == x and ys[..j].has(spot.y) and agrees(paper, dots, spot))
+      }
+
+      if is_seen_at(paper, dots, Spot { x, y }) { found.push(Spot { x, y }) }
+    }
+  }
+
+  found
+}
+
+// The places in a loop of this size that are at most so many steps from one.
+fn places_near(middle: Size, steps: Size, size: Side) -> List<u16> {
+  require middle < size
+  claim every place: u16 {
+    apart = (middle - place).abs()
+    result.has(place) == (place < size and min(apart, size - apart) <= steps)
+  }
+
+  (first, count) = (forward(min(steps, size - 1), middle, size), min(2 * steps + 1, size))
+  var places = List<u16>()
+  places.reserve(count)
+  for at in first..first + count {
+    invariant every place: u16 {
+      places.has(place) == (place < size and (first <= place < at or place + size < at))
+    }
+
+    places.push(u16(if at < size { at } else { at - size }))
+  }
+
+  places
+}
+
+fn is_seen_at(paper: Paper, dots: [u8], spot: Spot) -> Bool {
+  claim result == agrees(paper, dots, spot)
+
+  columns = paper.design.columns
+  for at, dot in dots {
+    invariant every i in 0..at { dots[i] == unread or dots[i] == paper.dot_in(spot, i) }
+
+    if dot != unread and dot != paper.dot(spot.x + at % columns, spot.y + at / columns) {
+      return false
+    }
+  }
+
+  true
 }
 
 // Tries every kind for each unread dot, and adds the spots that are within reach.
