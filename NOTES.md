@@ -1,9 +1,7 @@
 # Notes
 
 ## Open questions
-- Which way does `--join` go when a move is exactly half of the paper's width or height, so that both
-  ways around are as short? For now it takes the way that doesn't cross the edge. That can't happen on
-  the standard paper, whose sides are odd.
+None.
 
 ## Rules that must always hold
 1. Every possible window is on the paper exactly once.
@@ -85,5 +83,6 @@ mended: a real jump can happen to have one fit, and is then mended wrongly. The 
 - A line takes n steps, where n is the larger of the move's width and height. Step i is i/n of the way
   along, with x and y each rounded to the nearest dot, and a half toward the later point.
 - A line goes the short way around the paper, as the pen's moves are measured, so it may cross an edge.
+  A move of exactly half the paper's width or height doesn't.
 - A line's dots are framed and shrunk like any other points. So they can move the picture's corner, or
   make it shrink further.

@@ -192,8 +192,17 @@ Here's the cat from a quick hand, which gives only every third glimpse:
 - A line is made of the paper's dots, and goes the short way around, even across an edge. It takes n
   steps, where n is the larger of the move's width and height. Each is rounded to the nearest dot, and a
   half toward the later point. Those dots are framed and shrunk like any others.
+- A move of exactly half the paper doesn't cross the edge.
 
 It works with or without `--mend`, and changes no flag, count or exit code.
+
+## Limits
+
+The glimpses can't settle these:
+
+- A misread tap is drawn unflagged, and can shrink the picture.
+- Two misreads that agree at either end of a stroke are drawn, and can shrink it too.
+- If a resting pen's stroke starts with the same misread twice, `--mend` moves its clean glimpses there.
 
 ## Speed
 
@@ -214,8 +223,11 @@ These are for 40 million glimpses (600 MB) on the standard paper, on 4 cores wit
   with spaces or CR LF, take up to 20 times as long.
 - `--mend` reads a line at a time on one core, and holds a file's answers as it does a pipe's. The 40
   million take 8 s. A million take about 0.3 s with 5% misread and 5% unread, at any `--max-step`, and
-  2 s if all are misread. It finds fits by locating the windows that a glimpse could stand for, so it
-  needs no more tables.
+  2 s if all are misread. It finds fits by locating the windows that a glimpse could stand for or, for
+  `?` dots, by looking at each spot in reach if that's less work. So it needs no more tables.
+- With three `?` in three quarters of a million glimpses, mending takes about 1 s, even with 9 or 10
+  kinds of dot. **It stays slow on such paper when the reach is long.** That's 20 s or more with a large
+  `--max-step`, and about 10 s if most of the glimpses have no fit, since each lost one adds to the reach.
 - `--join` also reads on one core, and holds a file's answers as it does a pipe's. It holds the dots of
   just one line at a time. A quick hand's million glimpses take 0.1 s, or 0.3 s with `--mend`. Longer
   lines take longer: a million misreads at `--max-step 65536` are a billion dots, and take 11 s.
@@ -252,6 +264,8 @@ of the paper that the picture shows.
   - A mend is the only fit within reach of a kept glimpse of its stroke, at most 8 lines away.
   - A mend is exactly where the pen was, if the pen kept to its speed, the glimpse that it's mended from
     is right, and the only flaw is unread dots or one wrong dot.
+  - While a stroke has no kept glimpse, a clean one is kept if two others confirm it with the pen's true
+    places.
   - Clean glimpses from a pen that keeps to its speed get the same answers as without `--mend`.
   - If two lines in a row are both kept, and too far apart, the second is flagged as a jump.
 - **Joins.** Given a recording's answers in order, the joiner picks just the pairs of points that
@@ -283,12 +297,12 @@ is tested.
 - How often the simulated pen misreads, the dots that `--unread` hides, and the demo's counts and score.
 - That `draw` makes its frame for just the kept points and any lines, that no smaller frame would do,
   and turning pixels into Braille characters.
+- That a file that changes while it's read is refused, and when `--max-step` is suggested.
 - Messages, the picture's caption, exit codes, and a bad line's number in the whole recording.
 - That nothing panics or runs forever. Only `Paper.locate` and its helpers, and measuring a distance,
   are proved not to panic.
 - How many misreads are caught when there are several.
 - The pattern doesn't change: all of two papers is pinned, and a patch of each of the 124.
 - On the standard paper, a million of the simulated pen's glimpses take under 5 s, with `--mend` or
-  `--join` too, and usual lines are decoded 16 at a time. Other input can be slower: with 9 or 10 kinds
-  of dot and three `?` in most glimpses, mending a million takes over 20 s. Memory is only measured by
-  hand.
+  `--join` too, and usual lines are decoded 16 at a time. So do a million with three `?` in most of them,
+  with 9 or 10 kinds of dot. Memory is only measured by hand.
