@@ -39,6 +39,7 @@ pub spec fn Mender.is_at(self, run: Run, count: Int) -> Bool {
     and done >= 0
     and (every at, glimpse in @held { model.glimpse(done + at) == glimpse })
     and @doubted <= min(@held.size, if @anchor is none { mend_range } else { 0 })
+    and (@anchor is not none or @doubted == mend_range or model.glimpse(done - 1) is none)
     and (every line in done..done + @doubted { model.is_doubted(line) })
     and model.past_before(done + @doubted) == past_of(@anchor, @doubted)
 }
@@ -162,6 +163,7 @@ fn Mender.next_sighting(self, count: ProofOnly<Size>) -> Sighting {
     }
   } by {
     same_flag(self, run, count)
+    prove run.model.glimpse(run.start + count + @doubted) == @held[@doubted]
   }
 
   glimpse = @held[@doubted]
@@ -171,16 +173,36 @@ fn Mender.next_sighting(self, count: ProofOnly<Size>) -> Sighting {
 
   :whole(spot) = glimpse else return left_out(glimpse)
   verdict = @motion.flag(@held, each => each.place(), @anchor, @doubted)
-  is_confirmed = verdict == :stray and @anchor is none and @is_witnessed(spot)
+  is_confirmed = verdict == :stray and @anchor is none and @is_witnessed(spot, count)
   Sighting { spot, verdict: if is_confirmed { :plausible } else { verdict } }
 }
 
 // Whether enough glimpses with unread dots confirm the one that's being judged, which is at `spot`.
-fn Mender.is_witnessed(self, spot: Spot) -> Bool {
-  [-2, -1, 1, 2].count(offset => @is_witness(spot, offset)) >= 2
+fn Mender.is_witnessed(self, spot: Spot, count: ProofOnly<Size>) -> Bool {
+  require @anchor is none
+  claim every run: Run {
+    at = run.start + count + @doubted
+    if @is_at(run, count) and @can_judge(run, count) and @held[@doubted] is :whole(_) {
+      result == run.model.is_witnessed(spot, at)
+    }
+  }
+
+  earlier = Int(@is_witness(spot, -2, count)) + Int(@is_witness(spot, -1, count))
+  later = Int(@is_witness(spot, 1, count)) + Int(@is_witness(spot, 2, count))
+  earlier + later >= 2
 }
 
-fn Mender.is_witness(self, spot: Spot, offset: Int) -> Bool {
+fn Mender.is_witness(self, spot: Spot, offset: Int, count: ProofOnly<Size>) -> Bool {
+  require @anchor is none, -2 <= offset <= 2
+  claim every run: Run {
+    at = run.start + count + @doubted
+    if @is_at(run, count) and @can_judge(run, count) {
+      result == run.model.is_witness(spot, at, at + offset)
+    }
+  } by {
+    neighbor_is_held(self, run, count, offset)
+  }
+
   other = @held.get(@doubted + offset) else return false
 
   // A fit at the spot itself shows nothing, since a resting pen's ? may hide a misread dot.

@@ -56,9 +56,9 @@ pub spec fn Mending.sighting(self, past: Past, at: Int) -> Sighting {
 
 // Whether at least two of the lines around a glimpse confirm its spot.
 pub spec fn Mending.is_witnessed(self, spot: Spot, at: Int) -> Bool {
-  any a in at - 2..=at + 2 {
-    any b in a + 1..=at + 2 { @is_witness(spot, at, a) and @is_witness(spot, at, b) }
-  }
+  earlier = Int(@is_witness(spot, at, at - 2)) + Int(@is_witness(spot, at, at - 1))
+  later = Int(@is_witness(spot, at, at + 1)) + Int(@is_witness(spot, at, at + 2))
+  earlier + later >= 2
 }
 
 pub spec fn Mending.is_witness(self, spot: Spot, at: Int, other: Int) -> Bool {
@@ -135,7 +135,7 @@ spec fn Mending.kept_spot(self, at: Int) -> Spot? {
 }
 
 // Whether the pen stays down for these two lines and all between them.
-spec fn Mending.is_one_stroke(self, a: Int, b: Int) -> Bool {
+pub spec fn Mending.is_one_stroke(self, a: Int, b: Int) -> Bool {
   every at in min(a, b)..=max(a, b) { @glimpse(at) is not none }
 }
 
@@ -209,6 +209,10 @@ pub proof fn agreeing_stroke_is_kept(model: Mending, path: [Spot], at: Int, a: I
   require model.glimpse(at) == Glimpse.whole(path[at]), model.past_before(at) is not :kept(_, _)
 
   claim model.answer(at) == Sighting { spot: path[at], verdict: :plausible }
+
+  move_is_witness(model, path, at, a)
+  move_is_witness(model, path, at, b)
+  prove model.is_witnessed(path[at], at)
 }
 
 // Clean glimpses from a pen that keeps to its speed get the same answers as without --mend.

@@ -27,6 +27,23 @@ proof fn same_flag(mender: Mender, run: Run, count: Int) {
   }
 }
 
+// Until a stroke has a kept glimpse, its lines on both sides of the one that's judged are held.
+proof fn neighbor_is_held(mender: Mender, run: Run, count: Int, offset: Int) {
+  require mender.is_at(run, count), mender.can_judge(run, count), mender.anchor is none
+  require -2 <= offset <= 2
+
+  spec at = run.start + count + mender.doubted
+  claim run.model.is_one_stroke(at, at + offset)
+    == (0 <= mender.doubted + offset < mender.held.size)
+  claim if mender.held.get(mender.doubted + offset) is some(other) {
+    run.model.glimpse(at + offset) == other
+  }
+
+  prove every line in run.start + count..run.start + mender.taken(count) {
+    run.model.glimpse(line) == mender.held[line - run.start - count]
+  }
+}
+
 // A doubted line is left out unless it's mended.
 proof fn doubted_is_left_out(model: Mending, at: Int, glimpse: Glimpse) {
   require model.is_doubted(at), model.glimpse(at) == glimpse
