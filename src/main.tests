@@ -482,6 +482,21 @@ test "it isn't if they're too few, don't fit, are too many lines away or are at 
   )
 }
 
+// The pen is at 10,10. README.md gives this as a limit.
+test "a resting pen that starts with the same misread twice is mended to the misread's place"
+    with scenarios {
+  expect_mends(
+    "",
+    """
+      22/21/00/20/22 186,2487
+      22/21/00/20/22 186,2487
+      12/21/00/20/22 186,2487 mended
+      12/21/00/20/22 186,2487 mended
+      12/21/00/20/22 186,2487 mended
+      """,
+  )
+}
+
 test "a smudge under a slow hand is mended, and a jump is still flagged" with scenarios {
   expect_mends(
     "",
@@ -686,6 +701,15 @@ test "a line leads to a mended point, and comes from at most 8 lines back" with 
 test "a stroke that's mended from its one clean glimpse is joined" with scenarios {
   seen = "?4/22/34/22/11 00/2?/40/44/23 04/32/01/43/04 01/13/22/02/3? 40/10/?3/43/00"
   expect_joined("--mend", seen, "⠉⠉⠢⡀\n   ⠈⠢⠤⠄\n", "4 mended")
+}
+
+test "a move of exactly half the paper is joined without crossing the edge" with scenarios {
+  seen = """
+    001/011 010/100
+
+    111/100
+    """
+  expect_joined("--kinds 2 --window 3x2 --max-step 8", seen, "⠉⠉⠉⠉⠑\n")
 }
 
 test "lines are shrunk with the doodle" with scenarios {
