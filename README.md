@@ -226,7 +226,7 @@ These are for 40 million glimpses (600 MB) on the standard paper, on 4 cores wit
   2 s if all are misread. It finds fits by locating the windows that a glimpse could stand for or, for
   `?` dots, by looking at each spot in reach if that's less work. So it needs no more tables.
 - With three `?` in three quarters of a million glimpses, mending takes about 1 s, even with 9 or 10
-  kinds of dot. **It stays slow on such paper when the reach is long.** That's 20 s or more with a large
+  kinds of dot. **It stays slow on such paper when the reach is long.** That's about 20 s with a large
   `--max-step`, and about 10 s if most of the glimpses have no fit, since each lost one adds to the reach.
 - `--join` also reads on one core, and holds a file's answers as it does a pipe's. It holds the dots of
   just one line at a time. A quick hand's million glimpses take 0.1 s, or 0.3 s with `--mend`. Longer

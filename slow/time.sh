@@ -14,6 +14,7 @@ if [ ! -e tiny ]; then
   repeat 4 million | sed 's/$/\r/' > crlf
   "$PROGRAM" pen --doodle scribble --length 4000000 --misread 100 > noise
   "$PROGRAM" pen --doodle scribble --length 4000000 --misread 1 --kinds 4 --window 3x4 > other
+  awk 'NR % 4 { sub(/[0-9]/, "?"); sub(/[0-9]$/, "?") } 1' million > two-unread
   "$PROGRAM" pen --misread 1 > tiny
   repeat 50 tiny > cats
   repeat 100 cats > one-place
@@ -46,3 +47,8 @@ for command in locate draw; do
   measure "dotpen $command --mend million > /dev/null"
 done
 measure 'dotpen draw --join million > /dev/null'
+
+# At these speeds, there are about as many spots in reach as windows that a glimpse could stand for.
+for step in 1 2 3 4; do
+  measure "dotpen locate --mend --max-step $step two-unread > /dev/null"
+done

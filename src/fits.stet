@@ -8,9 +8,6 @@ import ./torus { Side, Spot, forward }
 
 const most_unread = 3
 
-// About so many spots can be ruled out in the time that it takes to locate one window.
-const spots_per_window = 4
-
 // All the spots that are at most so many steps from one.
 pub data Reach { from: Spot, steps: Int }
 
@@ -106,9 +103,10 @@ fn unread_fits(paper: Paper, dots: [u8], reach: Reach) -> List<Spot> {
   unread_count = dots.count(dot => dot == unread)
   if unread_count > most_unread { return [] }
 
+  // Ruling out a spot can take longer than locating a window, so there must be far fewer spots.
   side = 2 * reach.steps + 1
   spot_count = min(side, paper.torus.width) * min(side, paper.torus.height)
-  if spot_count <= spots_per_window * Int(paper.design.kinds).pow(unread_count) {
+  if 2 * spot_count <= Int(paper.design.kinds).pow(unread_count) {
     return matches_in_reach(paper, dots, reach)
   }
 
