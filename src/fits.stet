@@ -170,8 +170,6 @@ fn is_seen_at(paper: Paper, dots: [u8], spot: Spot) -> Bool {
 
   columns = paper.design.columns
   for at, dot in dots {
-    invariant every i in 0..at { dots[i] == unread or dots[i] == paper.dot_in(spot, i) }
-
     if dot != unread and dot != paper.dot(spot.x + at % columns, spot.y + at / columns) {
       return false
     }

@@ -163,7 +163,6 @@ fn Mender.next_sighting(self, count: ProofOnly<Size>) -> Sighting {
     }
   } by {
     same_flag(self, run, count)
-    prove run.model.glimpse(run.start + count + @doubted) == @held[@doubted]
   }
 
   glimpse = @held[@doubted]

@@ -210,8 +210,6 @@ pub proof fn agreeing_stroke_is_kept(model: Mending, path: [Spot], at: Int, a: I
 
   claim model.answer(at) == Sighting { spot: path[at], verdict: :plausible }
 
-  move_is_witness(model, path, at, a)
-  move_is_witness(model, path, at, b)
   prove model.is_witnessed(path[at], at)
 }
 

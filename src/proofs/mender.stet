@@ -38,10 +38,6 @@ proof fn neighbor_is_held(mender: Mender, run: Run, count: Int, offset: Int) {
   claim if mender.held.get(mender.doubted + offset) is some(other) {
     run.model.glimpse(at + offset) == other
   }
-
-  prove every line in run.start + count..run.start + mender.taken(count) {
-    run.model.glimpse(line) == mender.held[line - run.start - count]
-  }
 }
 
 // A doubted line is left out unless it's mended.

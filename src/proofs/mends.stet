@@ -65,10 +65,3 @@ proof fn backward_step_is_short(model: Mending, at: Int, from: Spot, to: Spot) {
   prove model.kept_after(at - 1, first) == :kept(to, 1)
   prove model.paper.torus.steps_between(to, from) <= model.motion.max_step
 }
-
-proof fn move_is_witness(model: Mending, path: [Spot], at: Int, other: Int) {
-  require at - 2 <= other <= at + 2, model.shows_move(path, at, other)
-  claim other != at and model.is_witness(path[at], at, other)
-
-  prove model.mend(:kept(path[at], (other - at).abs()), other) == path[other]
-}
