@@ -264,8 +264,8 @@ of the paper that the picture shows.
   - A mend is the only fit within reach of a kept glimpse of its stroke, at most 8 lines away.
   - A mend is exactly where the pen was, if the pen kept to its speed, the glimpse that it's mended from
     is right, and the only flaw is unread dots or one wrong dot.
-  - While a stroke has no kept glimpse, a clean one is kept if two others confirm it with the pen's true
-    places.
+  - While a stroke has no kept glimpse, a clean one is kept if the pen keeps to its speed, and two others
+    confirm it with the pen's true places.
   - Clean glimpses from a pen that keeps to its speed get the same answers as without `--mend`.
   - If two lines in a row are both kept, and too far apart, the second is flagged as a jump.
 - **Joins.** Given a recording's answers in order, the joiner picks just the pairs of points that
