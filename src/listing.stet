@@ -7,8 +7,8 @@ part proofs/listing
 import masks
 import cpu/simd512
 import ./jumps { Sighting }
+import ./stretches { Mark, Stretch, answers_in, believed }
 import ./torus { Spot, Torus, coordinates }
-import ./tracker { Mark, Stretch, answers_in, believed }
 
 const batch_spots = 16
 const most_digits = 4

@@ -1,7 +1,7 @@
 import ./jumps { Sighting }
 import ./samples { add_sightings, any_spots_and_marks, plain_listing }
+import ./stretches
 import ./torus { Side }
-import ./tracker
 
 fn expect_plain_lines(stretch: Stretch, torus: Torus) {
   var strokes: List<List<Sighting>> = [[]], out = copy "before\n".bytes
@@ -24,7 +24,7 @@ test "every number is written right, beside one of any length" {
 }
 
 test "there's room for the longest flag on every line, even on the smallest paper" {
-  event = each(tracker.Event.mended, tracker.Event.lost)
+  event = each(stretches.Event.mended, stretches.Event.lost)
   (spots, marks) =
     (List.filled(500, Spot { x: 2, y: 2 }), List.filled_by(500, at => Mark { at, event }))
   expect_plain_lines(Stretch(spots, marks), Torus { width: 3, height: 3 })

@@ -12,9 +12,9 @@ import ./recording { Stream }
 import ./redrawing
 import ./relay
 import ./scanner { BadLine, Scanner }
+import ./stretches { Stretch }
 import ./tape { Tape }
 import ./torus { Spot, Stroke }
-import ./tracker { Stretch }
 
 // How much of the paper is printed unless the user says.
 const screenful = Extent { width: 40, height: 16 }

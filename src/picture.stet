@@ -5,8 +5,8 @@ import masks
 import cpu/simd512
 import ./bits
 import ./joining { Join }
+import ./stretches { Mark, Stretch, is_hidden }
 import ./torus { Side, Spot, Torus, coordinates, forward }
-import ./tracker { Mark, Stretch, is_hidden }
 
 const first_braille = 0x2800
 

@@ -10,7 +10,8 @@ import ./pieces { Pieces, unmarked, without_mark }
 import ./rulings { Case }
 import ./scanner { BadLine, Scanner }
 import ./stamps { Stamp }
-import ./tracker { Future, Stretch, Tracker }
+import ./stretches { Stretch }
+import ./tracker { Future, Tracker }
 
 // A piece and what's made from it fit in a core's own cache.
 const piece_size = 256 * 1024
@@ -93,7 +94,7 @@ fn mend<E>(take input: io.Reader, paper: Paper, motion: Motion, use: fn(Stretch)
 }
 
 fn pass_on<E>(answers: [Sighting?], use: fn(Stretch) fails E) -> Tally {
-  (spots, marks) = tracker.spots_and_marks(answers)
+  (spots, marks) = stretches.spots_and_marks(answers)
   stretch = Stretch(spots, marks)
   use(stretch)
   stretch.tally()

@@ -11,9 +11,9 @@ import ./pieces { Pieces }
 import ./recording { Stream }
 import ./relay
 import ./scanner { Scanner }
+import ./stretches { Stretch }
 import ./tape { Tape }
 import ./torus { Spot, Torus }
-import ./tracker { Stretch }
 
 // Stops the first reading of a file.
 data WholePaper {}

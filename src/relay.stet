@@ -12,7 +12,8 @@ import tasks
 import ./jumps { Motion, Tally }
 import ./pieces { Piece, Pieces }
 import ./scanner { BadLine, Scanner }
-import ./tracker { OpenStroke, Stretch, Tracker }
+import ./stretches { Stretch }
+import ./tracker { OpenStroke, Tracker }
 
 // With a leg for each core and these, a core can usually carry on while its last leg waits.
 const spare_legs = 4

@@ -8,8 +8,8 @@ import ./paper { Design, Paper }
 import ./pieces { PieceSize, Pieces }
 import ./scanner { BadLine }
 import ./stamps { Stamp }
+import ./stretches { Mark, Stretch }
 import ./torus { Spot, Stroke, Torus }
-import ./tracker { Mark, Stretch }
 
 pub fn any_paper() -> Paper {
   Paper(sim.one_of([

@@ -2,8 +2,8 @@
 part proofs/tape
 
 import ./jumps { Sighting }
+import ./stretches { Mark, Stretch, answers_in, marks_fit }
 import ./torus { Spot }
-import ./tracker { Mark, Stretch, answers_in, marks_fit }
 
 // Stretches are gathered until they have this many spots, since a slow pipe gives tiny ones.
 const reel_spots = 4096

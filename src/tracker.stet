@@ -2,7 +2,7 @@
 //
 // The verdicts are those of `Motion.judge_all`. Nearly every spot is a short step from one that was
 // kept, which makes it plausible, so vectors skip those and the rule is only asked about the rest.
-part proofs/stretch, proofs/tracker
+part proofs/tracker
 
 import masks
 import cpu/simd512
@@ -11,154 +11,8 @@ import ./jumps { Motion, Sighting, Tally, Verdict, lookahead, past_at }
 import ./meaning { Line, as_lines }
 import ./rulings { Case }
 import ./scanner { BadLine, Scanner, Track, are_in_order, lines_from }
+import ./stretches { Mark, Stretch, answers_in, marks_fit }
 import ./torus { Spot, coordinates }
-
-// A lift comes before the spot that it's at, which may be one past the last.
-pub type Event = lift | stray | jump | mended | lost
-pub data Mark { at: Size, event: Event }
-
-// Part of a recording, once it's judged. The marks are in order, and unmarked spots are plausible.
-pub type Stretch { pub readonly spots: [Spot], pub readonly marks: [Mark] }
-  claim marks_fit(@marks, @spots.size)
-
-pub fn Stretch.new(spots: [Spot], marks: [Mark]) -> Stretch {
-  proved require marks_fit(marks, spots.size)
-
-  Stretch { spots, marks }
-}
-
-// Makes the parts of a stretch that has these answers.
-pub fn spots_and_marks(answers: [Sighting?]) -> (List<Spot>, List<Mark>) {
-  claim marks_fit(result.1, result.0.size) and answers_in(result.0, result.1) == answers
-
-  var spots = List<Spot>(), marks = List<Mark>()
-  for answer in answers {
-    if event_of(answer?.verdict) is some(event) { marks.push(Mark { at: spots.size, event }) }
-    if answer is some(sighting) { spots.push(sighting.spot) }
-  }
-
-  (spots, marks)
-}
-
-fn event_of(verdict: Verdict?) -> Event? {
-  match verdict else return :lift {
-    :plausible => none
-    :stray => :stray
-    :jump => :jump
-    :mended => :mended
-    :lost => :lost
-  }
-}
-
-// What it says of each of its lines.
-pub spec fn Stretch.answers(self) -> List<Sighting?> { answers_in(@spots, @marks) }
-
-// The same, for code that needs to see each line.
-pub fn Stretch.unpack(self) -> List<Sighting?> {
-  claim result == @answers()
-
-  var answers = List<Sighting?>(), start: Size = 0
-  for number, mark in @marks {
-    invariant start == if number == 0 { 0 } else { @marks[number - 1].end() }
-    invariant answers == answers_in(@spots[..start], @marks[..number])
-
-    add_believed(@spots[start..mark.at], edit answers)
-    start = mark.at
-    if verdict_of(mark.event) is some(verdict) {
-      answers.push(Sighting { spot: @spots[start], verdict })
-      start += 1
-    } else {
-      answers.push(none)
-    }
-  }
-
-  add_believed(@spots[start..], edit answers)
-  answers
-}
-
-fn add_believed(spots: [Spot], edit answers: List<Sighting?>) {
-  claim answers == old answers + believed(spots)
-
-  for spot in spots { answers.push(Sighting { spot, verdict: :plausible }) }
-}
-
-table verdict_of(event: Event) -> Verdict? {
-  :lift   => none
-  :stray  => :stray
-  :jump   => :jump
-  :mended => :mended
-  :lost   => :lost
-}
-
-pub spec fn Stretch.keeps(self, spot: Spot) -> Bool { is_kept_in(@answers(), spot) }
-
-spec fn is_kept_in(answers: [Sighting?], spot: Spot) -> Bool {
-  answers.has(Sighting { spot, verdict: :plausible })
-    or answers.has(Sighting { spot, verdict: :jump })
-    or answers.has(Sighting { spot, verdict: :mended })
-}
-
-pub spec fn answers_in(spots: [Spot], marks: [Mark]) -> List<Sighting?> {
-  decreases marks.size
-
-  mark = marks.last() else return believed(spots)
-  if mark.end() > spots.size { return [] }
-  answers_in(spots[..mark.at], marks[..marks.size - 1])
-    + [mark.answer(spots)]
-    + believed(spots[mark.end()..])
-}
-
-pub spec fn believed(spots: [Spot]) -> List<Sighting?> {
-  spots.map(spot => some(Sighting { spot, verdict: :plausible }))
-}
-
-pub spec fn Mark.answer(self, spots: [Spot]) -> Sighting? {
-  match @event {
-    :lift => none
-    :stray => Sighting { spot: try spots.get(@at), verdict: :stray }
-    :jump => Sighting { spot: try spots.get(@at), verdict: :jump }
-    :mended => Sighting { spot: try spots.get(@at), verdict: :mended }
-    :lost => Sighting { spot: try spots.get(@at), verdict: :lost }
-  }
-}
-
-// Whether its spot is left out of the picture.
-pub fn Mark.hides(self) -> Bool { @event is :stray | :lost }
-
-// The first spot that comes after the mark.
-pub spec fn Mark.end(self) -> Int {
-  if @event == :lift { @at } else { @at + 1 }
-}
-
-pub spec fn marks_fit(marks: [Mark], spot_count: Int) -> Bool {
-  every j, mark in marks {
-    mark.end() <= spot_count and every i in 0..j { marks[i].end() <= mark.at }
-  }
-}
-
-pub fn Stretch.tally(self) -> Tally {
-  claim result.counts(@answers()) by { flags_are_marks(@spots, @marks) }
-
-  Tally {
-    glimpses: @spots.size,
-    strays: @marks.count(mark => mark.event == :stray),
-    jumps: @marks.count(mark => mark.event == :jump),
-    mended: @marks.count(mark => mark.event == :mended),
-    lost: @marks.count(mark => mark.event == :lost),
-  }
-}
-
-// Passes on all the spots but the strays and the lost.
-pub fn Stretch.each_kept_run(self, use: fn([Spot])) {
-  var start: Size = 0
-  for mark in @marks {
-    if not mark.hides() { continue }
-    use(@spots[start..mark.at])
-    start = mark.at + 1
-  }
-
-  use(@spots[start..])
-}
 
 // How far the verdicts on a stroke have got, counted from the first spot that's still held.
 type Progress { judged: Size = 0, last_kept: Size? = none }
@@ -288,7 +142,7 @@ fn Tracker.pass_on<E>(edit self, held_back: Size, use: fn(Stretch) fails E) {
 
   from = @progress.judged
   last_start = judge_track(@motion, @track, held_back, edit @progress, edit @marks)
-  stretch = Stretch { spots: @track.spots[from..last_start + @progress.judged], marks: @marks }
+  stretch = Stretch(@track.spots[from..last_start + @progress.judged], @marks)
   @tally.add(stretch.tally())
   use(stretch)
   @answered = proof_only(@answered + stretch.answers())

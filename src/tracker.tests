@@ -49,8 +49,3 @@ test "a long stroke isn't held" {
   _ = tracker.add("02/40/03/22/10\n".repeat(1000), _ => {})
   expect tracker.track.spots.size == lookahead + 1
 }
-
-test "a stretch unpacks to the answers that it was made from" (answers: List<Sighting?>) {
-  (spots, marks) = spots_and_marks(answers)
-  expect Stretch(spots, marks).unpack() == answers
-}

@@ -13,7 +13,7 @@ spec fn lines_for(spots: [Spot]) -> List<u8> { spots.flat_map(spot => position(s
 proof fn believed_is_printed(spots: [Spot]) { claim printed(believed(spots)) == lines_for(spots) }
 
 proof fn run_is_printed(spots: [Spot], marks: [Mark], from: Int, to: Int) {
-  require 0 <= from <= to <= spots.size, tracker.marks_fit(marks, from)
+  require 0 <= from <= to <= spots.size, stretches.marks_fit(marks, from)
   claim printed(answers_in(spots[..to], marks))
     == printed(answers_in(spots[..from], marks)) + lines_for(spots[from..to])
 
@@ -22,7 +22,7 @@ proof fn run_is_printed(spots: [Spot], marks: [Mark], from: Int, to: Int) {
 
 // A lift adds a newline, a flag goes in before the last one, and a lost spot isn't printed.
 proof fn mark_is_printed(spots: [Spot], marks: [Mark], number: Int) {
-  require tracker.marks_fit(marks, spots.size), 0 <= number < marks.size
+  require stretches.marks_fit(marks, spots.size), 0 <= number < marks.size
 
   spec mark = marks[number]
   spec before = printed(answers_in(spots[..mark.end()], marks[..number]))
@@ -36,7 +36,7 @@ proof fn mark_is_printed(spots: [Spot], marks: [Mark], number: Int) {
   }
 
   prove marks[..number + 1] == marks[..number] + [mark]
-  tracker.one_more_mark(spots, marks[..number], mark)
+  stretches.one_more_mark(spots, marks[..number], mark)
   if mark.event != :lift {
     run_is_printed(spots, marks[..number], mark.at, mark.end())
     front = printed(answers_in(spots[..mark.at], marks[..number])) + position(spots[mark.at])

@@ -55,7 +55,7 @@ proof fn only_kept_are_left(
       stretch.spots[at] == spot and not is_hidden(stretch.marks, at)
     }
   } by {
-    tracker.unmarked_spots_are_kept(stretch.spots, stretch.marks, spot)
+    stretches.unmarked_spots_are_kept(stretch.spots, stretch.marks, spot)
   }
 }
 

@@ -1,5 +1,5 @@
 // How a stretch's answers grow with its spots and marks.
-part of tracker
+part of stretches
 
 pub proof fn more_spots(spots: [Spot], marks: [Mark], from: Int, to: Int) {
   require 0 <= from <= to <= spots.size, marks_fit(marks, from)
