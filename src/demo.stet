@@ -1,13 +1,14 @@
 // A guided tour, which goes from the paper to the redrawn doodle and checks the result.
 import ./glimpses
 import ./joining { Join, Joiner }
-import ./jumps { Motion, Sighting, Tally }
+import ./jumps { Motion, Sighting }
 import ./mender { Mender }
 import ./options { Canvas, Doodling, Judging }
 import ./paper { Paper }
 import ./pen { Pen }
 import ./picture
 import ./printing
+import ./tallies { Tally }
 import ./torus { Spot, Stroke, forward }
 
 pub fn tour(paper: Paper, doodling: Doodling, judging: Judging, canvas: Canvas) -> Text {

@@ -2,7 +2,7 @@
 import cli
 import io
 import ./demo
-import ./jumps { Motion, Tally }
+import ./jumps { Motion }
 import ./listing
 import ./options { Canvas, Doodling, Extent, Judging, Options, Patch }
 import ./paper { DesignError, Paper }
@@ -13,6 +13,7 @@ import ./redrawing
 import ./relay
 import ./scanner { BadLine, Scanner }
 import ./stretches { Stretch }
+import ./tallies { Tally }
 import ./tape { Tape }
 import ./torus { Spot, Stroke }
 

@@ -2,7 +2,7 @@
 part proofs/recording
 
 import io
-import ./jumps { Motion, Sighting, Tally }
+import ./jumps { Motion, Sighting }
 import ./meaning { Line, is_line_start }
 import ./mender { Mender }
 import ./paper { Paper }
@@ -11,6 +11,7 @@ import ./rulings { Case }
 import ./scanner { BadLine, Scanner }
 import ./stamps { Stamp }
 import ./stretches { Stretch }
+import ./tallies { Tally }
 import ./tracker { Future, Tracker }
 
 // A piece and what's made from it fit in a core's own cache.

@@ -4,7 +4,7 @@
 // used. So the spots are gone through twice. The first time can stop as soon as every column and
 // row has been used, since then the frame is the whole paper.
 import ./joining { Joiner }
-import ./jumps { Motion, Tally }
+import ./jumps { Motion }
 import ./options { Extent }
 import ./picture { Coverage, Frame, Picture, Pixel, Sketch }
 import ./pieces { Pieces }
@@ -12,6 +12,7 @@ import ./recording { Stream }
 import ./relay
 import ./scanner { Scanner }
 import ./stretches { Stretch }
+import ./tallies { Tally }
 import ./tape { Tape }
 import ./torus { Spot, Torus }
 

@@ -9,10 +9,11 @@
 import cores
 import io
 import tasks
-import ./jumps { Motion, Tally }
+import ./jumps { Motion }
 import ./pieces { Piece, Pieces }
 import ./scanner { BadLine, Scanner }
 import ./stretches { Stretch }
+import ./tallies { Tally }
 import ./tracker { OpenStroke, Tracker }
 
 // With a leg for each core and these, a core can usually carry on while its last leg waits.

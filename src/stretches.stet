@@ -5,7 +5,8 @@
 // stretch marks just the rest, and vectors can print or draw its spots 16 at a time.
 part proofs/stretches
 
-import ./jumps { Sighting, Tally, Verdict }
+import ./jumps { Sighting, Verdict }
+import ./tallies { Tally }
 import ./torus { Spot }
 
 // A lift comes before the spot that it's at, which may be one past the last.

@@ -7,11 +7,12 @@ part proofs/tracker
 import masks
 import cpu/simd512
 import ./bits
-import ./jumps { Motion, Sighting, Tally, Verdict, lookahead, past_at }
+import ./jumps { Motion, Sighting, Verdict, lookahead, past_at }
 import ./meaning { Line, as_lines }
 import ./rulings { Case }
 import ./scanner { BadLine, Scanner, Track, are_in_order, lines_from }
 import ./stretches { Mark, Stretch, answers_in, marks_fit }
+import ./tallies { Tally }
 import ./torus { Spot, coordinates }
 
 // How far the verdicts on a stroke have got, counted from the first spot that's still held.
