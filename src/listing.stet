@@ -95,7 +95,7 @@ pub simd fn write(stretch: Stretch, longest: Size, edit out: List<u8>) {
     invariant holds(room, end, old out + printed(answers_in(spots[..next], marks[..number])))
 
     until = if marks.get(number) is some(mark) {
-      mark.at + Int(mark.event is not :lift | :lost)
+      mark.at + Int(mark.verdict is some(verdict) and verdict != :lost)
     } else {
       spots.size
     }
@@ -110,9 +110,15 @@ pub simd fn write(stretch: Stretch, longest: Size, edit out: List<u8>) {
 
     proof if number < marks.size { mark_is_printed(spots, marks, number) }
 
+    mark = marks.get(number) else break
+    verdict = mark.verdict else {
+      end = put("\n", edit room, end)
+      continue
+    }
+
     // A flag goes over the newline of its spot.
-    match marks.get(number)?.event else break {
-      :lift => end = put("\n", edit room, end)
+    match verdict {
+      :plausible => {}
       :stray => end = put(" stray\n", edit room, end - 1)
       :jump => end = put(" jump\n", edit room, end - 1)
       :mended => end = put(" mended\n", edit room, end - 1)

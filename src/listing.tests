@@ -1,6 +1,5 @@
-import ./jumps { Sighting }
+import ./jumps { Sighting, Verdict }
 import ./samples { add_sightings, any_spots_and_marks, plain_listing }
-import ./stretches
 import ./torus { Side }
 
 fn expect_plain_lines(stretch: Stretch, torus: Torus) {
@@ -24,8 +23,8 @@ test "every number is written right, beside one of any length" {
 }
 
 test "there's room for the longest flag on every line, even on the smallest paper" {
-  event = each(stretches.Event.mended, stretches.Event.lost)
+  verdict = each(Verdict.mended, Verdict.lost)
   (spots, marks) =
-    (List.filled(500, Spot { x: 2, y: 2 }), List.filled_by(500, at => Mark { at, event }))
+    (List.filled(500, Spot { x: 2, y: 2 }), List.filled_by(500, at => Mark { at, verdict }))
   expect_plain_lines(Stretch(spots, marks), Torus { width: 3, height: 3 })
 }

@@ -71,13 +71,7 @@ pub fn add_sightings(stretch: Stretch, edit strokes: List<List<Sighting>>) {
     var verdict: jumps.Verdict = :plausible
     for mark in stretch.marks.filter(mark => mark.at == at) {
       expect verdict == :plausible
-      match mark.event {
-        :lift => strokes.push([])
-        :stray => verdict = :stray
-        :jump => verdict = :jump
-        :mended => verdict = :mended
-        :lost => verdict = :lost
-      }
+      if mark.verdict is some(marked) { verdict = marked } else { strokes.push([]) }
     }
 
     if stretch.spots.get(at) is some(spot) {
@@ -137,16 +131,16 @@ fn nearest(number: F64) -> Int { number.round().to_int() else panic("a line is f
 
 // Returns spots that wander, often near where a number gains a digit, with marks among them.
 pub fn any_spots_and_marks(torus: Torus, count: Size) -> (List<Spot>, List<Mark>) {
-  (leaps, events) = (sim.one_of([2, 30, 1000]), sim.one_of([2, 30, 1000]))
+  (leaps, marked) = (sim.one_of([2, 30, 1000]), sim.one_of([2, 30, 1000]))
   var spots = List<Spot>(), marks = List<Mark>(), pen = torus.wrap(1234, 567)
   for at in 0..=count {
     for _ in 0..2 {
-      if Sim.below(events) == 1 { marks.push(Mark { at, event: :lift }) }
+      if Sim.below(marked) == 1 { marks.push(Mark { at, verdict: none }) }
     }
 
     if at == count { break }
-    if Sim.below(events) == 1 {
-      marks.push(Mark { at, event: sim.one_of([:stray, :jump, :mended, :lost]) })
+    if Sim.below(marked) == 1 {
+      marks.push(Mark { at, verdict: sim.one_of(jumps.Verdict.all) })
     }
 
     if Sim.below(leaps) == 1 { pen = torus.wrap(any_coordinate(), any_coordinate()) }

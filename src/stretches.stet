@@ -9,9 +9,9 @@ import ./jumps { Sighting, Verdict }
 import ./tallies { Tally }
 import ./torus { Spot }
 
-// A lift comes before the spot that it's at, which may be one past the last.
-pub type Event = lift | stray | jump | mended | lost
-pub data Mark { at: Size, event: Event }
+// The verdict on the spot that it's at. A mark with none is a lift, which comes before that spot,
+// and so may be one past the last.
+pub data Mark { at: Size, verdict: Verdict? }
 
 // Part of a recording, once it's judged. The marks are in order, and unmarked spots are plausible.
 pub type Stretch { pub readonly spots: [Spot], pub readonly marks: [Mark] }
@@ -29,21 +29,12 @@ pub fn spots_and_marks(answers: [Sighting?]) -> (List<Spot>, List<Mark>) {
 
   var spots = List<Spot>(), marks = List<Mark>()
   for answer in answers {
-    if event_of(answer?.verdict) is some(event) { marks.push(Mark { at: spots.size, event }) }
+    verdict = answer?.verdict
+    if verdict != :plausible { marks.push(Mark { at: spots.size, verdict }) }
     if answer is some(sighting) { spots.push(sighting.spot) }
   }
 
   (spots, marks)
-}
-
-fn event_of(verdict: Verdict?) -> Event? {
-  match verdict else return :lift {
-    :plausible => none
-    :stray => :stray
-    :jump => :jump
-    :mended => :mended
-    :lost => :lost
-  }
 }
 
 // What it says of each of its lines.
@@ -60,7 +51,7 @@ pub fn Stretch.unpack(self) -> List<Sighting?> {
 
     add_believed(@spots[start..mark.at], edit answers)
     start = mark.at
-    if verdict_of(mark.event) is some(verdict) {
+    if mark.verdict is some(verdict) {
       answers.push(Sighting { spot: @spots[start], verdict })
       start += 1
     } else {
@@ -76,14 +67,6 @@ fn add_believed(spots: [Spot], edit answers: List<Sighting?>) {
   claim answers == old answers + believed(spots)
 
   for spot in spots { answers.push(Sighting { spot, verdict: :plausible }) }
-}
-
-table verdict_of(event: Event) -> Verdict? {
-  :lift   => none
-  :stray  => :stray
-  :jump   => :jump
-  :mended => :mended
-  :lost   => :lost
 }
 
 pub spec fn Stretch.keeps(self, spot: Spot) -> Bool { is_kept_in(@answers(), spot) }
@@ -109,21 +92,15 @@ pub spec fn believed(spots: [Spot]) -> List<Sighting?> {
 }
 
 pub spec fn Mark.answer(self, spots: [Spot]) -> Sighting? {
-  match @event {
-    :lift => none
-    :stray => Sighting { spot: try spots.get(@at), verdict: :stray }
-    :jump => Sighting { spot: try spots.get(@at), verdict: :jump }
-    :mended => Sighting { spot: try spots.get(@at), verdict: :mended }
-    :lost => Sighting { spot: try spots.get(@at), verdict: :lost }
-  }
+  Sighting { spot: try spots.get(@at), verdict: try @verdict }
 }
 
 // Whether its spot is left out of the picture.
-pub fn Mark.hides(self) -> Bool { @event is :stray | :lost }
+pub fn Mark.hides(self) -> Bool { @verdict is some(:stray | :lost) }
 
 // The first spot that comes after the mark.
 pub spec fn Mark.end(self) -> Int {
-  if @event == :lift { @at } else { @at + 1 }
+  if @verdict is none { @at } else { @at + 1 }
 }
 
 pub spec fn marks_fit(marks: [Mark], spot_count: Int) -> Bool {
@@ -137,10 +114,10 @@ pub fn Stretch.tally(self) -> Tally {
 
   Tally {
     glimpses: @spots.size,
-    strays: @marks.count(mark => mark.event == :stray),
-    jumps: @marks.count(mark => mark.event == :jump),
-    mended: @marks.count(mark => mark.event == :mended),
-    lost: @marks.count(mark => mark.event == :lost),
+    strays: @marks.count(mark => mark.verdict == :stray),
+    jumps: @marks.count(mark => mark.verdict == :jump),
+    mended: @marks.count(mark => mark.verdict == :mended),
+    lost: @marks.count(mark => mark.verdict == :lost),
   }
 }
 

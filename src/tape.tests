@@ -4,7 +4,7 @@ import ./torus { Side, Torus }
 type SpotCount = Int where 0 <= it <= 3000
 
 fn join(stretch: Stretch, edit all: (List<Spot>, List<Mark>)) {
-  all.1.append(stretch.marks.map(mark => Mark { at: all.0.size + mark.at, event: mark.event }))
+  all.1.append(stretch.marks.map(mark => Mark { at: all.0.size + mark.at, verdict: mark.verdict }))
   all.0.extend(stretch.spots)
 }
 

@@ -243,22 +243,15 @@ simd fn judge_track(
         spot_is_answered(case, offset + at, track.spots[from..], start + at - from, marks)
       }
 
-      match motion.verdict(stroke, last_kept, at) {
-        :plausible => last_kept = at
-        :stray => marks.push(Mark { at: start + at - from, event: :stray })
-        :jump => {
-          marks.push(Mark { at: start + at - from, event: :jump })
-          last_kept = at
-        }
-        :mended | :lost => panic("a flag mends nothing")
-      }
-
+      verdict = motion.verdict(stroke, last_kept, at)
+      if verdict != :plausible { marks.push(Mark { at: start + at - from, verdict }) }
+      if verdict.is_kept() { last_kept = at }
       at += 1
     }
 
     if is_last { break }
     (start, at, last_kept) = (start + stroke.size, 0, none)
-    marks.push(Mark { at: start - from, event: :lift })
+    marks.push(Mark { at: start - from, verdict: none })
   }
 
   progress = Progress { judged: at, last_kept }

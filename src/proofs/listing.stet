@@ -26,18 +26,19 @@ proof fn mark_is_printed(spots: [Spot], marks: [Mark], number: Int) {
 
   spec mark = marks[number]
   spec before = printed(answers_in(spots[..mark.end()], marks[..number]))
-  claim mark.event == :lift or before.size >= 1
-  claim printed(answers_in(spots[..mark.end()], marks[..number + 1])) == match mark.event {
-    :lift => before + "\n"
-    :stray => before[..before.size - 1] + " stray\n"
-    :jump => before[..before.size - 1] + " jump\n"
-    :mended => before[..before.size - 1] + " mended\n"
-    :lost => printed(answers_in(spots[..mark.at], marks[..number])) + "?,? lost\n"
+  claim mark.verdict is none or before.size >= 1
+  claim printed(answers_in(spots[..mark.end()], marks[..number + 1])) == match mark.verdict {
+    none => before + "\n"
+    some(:plausible) => before
+    some(:stray) => before[..before.size - 1] + " stray\n"
+    some(:jump) => before[..before.size - 1] + " jump\n"
+    some(:mended) => before[..before.size - 1] + " mended\n"
+    some(:lost) => printed(answers_in(spots[..mark.at], marks[..number])) + "?,? lost\n"
   }
 
   prove marks[..number + 1] == marks[..number] + [mark]
   stretches.one_more_mark(spots, marks[..number], mark)
-  if mark.event != :lift {
+  if mark.verdict is not none {
     run_is_printed(spots, marks[..number], mark.at, mark.end())
     front = printed(answers_in(spots[..mark.at], marks[..number])) + position(spots[mark.at])
     prove spots[mark.at..mark.end()] == [spots[mark.at]]

@@ -20,19 +20,19 @@ proof fn flags_are_marks(spots: [Spot], marks: [Mark]) {
   spec answers = answers_in(spots, marks)
   claim answers.count(answer => answer is not none) == spots.size
   claim answers.count(answer => answer?.verdict == :stray)
-    == marks.count(mark => mark.event == :stray)
+    == marks.count(mark => mark.verdict == :stray)
   claim answers.count(answer => answer?.verdict == :jump)
-    == marks.count(mark => mark.event == :jump)
+    == marks.count(mark => mark.verdict == :jump)
   claim answers.count(answer => answer?.verdict == :mended)
-    == marks.count(mark => mark.event == :mended)
+    == marks.count(mark => mark.verdict == :mended)
   claim answers.count(answer => answer?.verdict == :lost)
-    == marks.count(mark => mark.event == :lost)
+    == marks.count(mark => mark.verdict == :lost)
 
   if marks.last() is some(mark) { flags_are_marks(spots[..mark.at], marks[..marks.size - 1]) }
 }
 
 pub spec fn is_hidden(marks: [Mark], at: Int) -> Bool {
-  any mark in marks { mark.at == at and mark.event is :stray | :lost }
+  any mark in marks { mark.at == at and mark.verdict is some(:stray | :lost) }
 }
 
 pub proof fn unmarked_spots_are_kept(spots: [Spot], marks: [Mark], spot: Spot) {

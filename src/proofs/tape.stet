@@ -41,7 +41,7 @@ proof fn stretches_join(
   require joined.size == marks.size + more_marks.size, marks.is_prefix_of(joined)
   require every at in marks.size..joined.size {
     mark = more_marks[at - marks.size]
-    joined[at].at == spots.size + mark.at and joined[at].event == mark.event
+    joined[at].at == spots.size + mark.at and joined[at].verdict == mark.verdict
   }
 
   decreases more_marks.size

@@ -101,12 +101,12 @@ proof fn run_is_answered(case: Case, line: Int, spots: [Spot], at: Int, marks: [
 proof fn spot_is_answered(case: Case, line: Int, spots: [Spot], at: Size, marks: [Mark]) {
   require has_answered(case, line, spots, at, marks)
   require case.spot(line) is some(spot) and spots.get(at) == spot
-  claim case.answer(line) is some(answer) and match answer.verdict {
-    :plausible => has_answered(case, line + 1, spots, at + 1, marks)
-    :stray => has_answered(case, line + 1, spots, at + 1, marks + [Mark { at, event: :stray }])
-    :jump => has_answered(case, line + 1, spots, at + 1, marks + [Mark { at, event: :jump }])
-    :mended | :lost => false
-  }
+  claim case.answer(line) is some(answer)
+    and if answer.verdict == :plausible {
+      has_answered(case, line + 1, spots, at + 1, marks)
+    } else {
+      has_answered(case, line + 1, spots, at + 1, marks + [Mark { at, verdict: answer.verdict }])
+    }
 }
 
 // Whether a whole stroke starts at this line, which may be before the first.
