@@ -3,6 +3,7 @@
 // that the pen was lifted. A dot that it couldn't read is a ?, which only --mend accepts.
 part proofs/glimpses
 
+import ./jumps { Placed }
 import ./meaning { line_of }
 import ./paper { Design, Paper }
 import ./torus { Spot, Stroke }
@@ -26,8 +27,10 @@ pub spec fn Glimpse.suits(self, paper: Paper) -> Bool {
   }
 }
 
-pub fn Glimpse.place(self) -> Spot? {
-  if self is :whole(spot) { spot } else { none }
+pub Glimpse is Placed {
+  fn place(self) -> Spot? {
+    if self is :whole(spot) { spot } else { none }
+  }
 }
 
 // Whether this text, with nothing around it, is the glimpse of this window.

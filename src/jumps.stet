@@ -3,7 +3,7 @@
 // A misread window is as valid as any other, so only its neighbors in time can give it away. The
 // pen moves at most `max_step` dots for each glimpse, and a misread one nearly always lands much
 // further off than that.
-import ./meaning { Line, as_lines }
+import ./meaning { Line }
 import ./rulings { Case, Past }
 import ./torus { Side, Spot, Stroke, Torus }
 
@@ -26,6 +26,16 @@ pub const lost = Sighting { spot: Spot { x: 0, y: 0 }, verdict: :lost }
 
 pub data Motion { torus: Torus, max_step: Side }
 
+// Where a stroke's last kept glimpse is, and how many lines back.
+pub data Anchor { spot: Spot, age: Size }
+
+// A glimpse, as far as the flags care. One that has an unread dot has no place.
+pub trait Placed { place(self) -> Spot? }
+
+pub Spot is Placed {
+  fn place(self) -> Spot? { self }
+}
+
 // The pen may go anywhere while it's lifted, so each stroke is judged by itself. The demo uses
 // this, and `Tracker` is tested against it.
 pub fn Motion.judge_all(self, strokes: [Stroke]) -> List<List<Sighting>> {
@@ -33,11 +43,6 @@ pub fn Motion.judge_all(self, strokes: [Stroke]) -> List<List<Sighting>> {
   claim every number, stroke in strokes { @is_judged(stroke, result[number]) }
 
   strokes.map(stroke => @judge(stroke))
-}
-
-// A recording of just this stroke.
-pub spec fn Motion.case_of(self, stroke: [Spot]) -> Case {
-  Case { motion: self, lines: as_lines(stroke) }
 }
 
 spec fn Motion.is_judged(self, stroke: [Spot], sightings: [Sighting]) -> Bool {
@@ -75,18 +80,26 @@ fn Motion.judge(self, stroke: [Spot]) -> List<Sighting> {
     }
   }
 
-  var sightings = List<Sighting>(), last_kept: Size? = none
+  var sightings = List<Sighting>(), anchor: Anchor? = none
   for at, spot in stroke {
-    invariant if last_kept is some(kept) { kept < at and sightings[kept].verdict != :stray }
-    invariant every i in 0..at {
-      if sightings[i].verdict != :stray { last_kept is some(kept) and i <= kept }
+    invariant @case_of(stroke).past_before(at) == past_of(anchor, at)
+    invariant if anchor is some(kept) {
+      1 <= kept.age <= at
+        and sightings[at - kept.age].verdict != :stray
+        and stroke[at - kept.age] == kept.spot
     }
 
-    invariant @case_of(stroke).past_before(at) == past_at(stroke, last_kept, at)
+    invariant every i in 0..at {
+      if sightings[i].verdict != :stray { anchor is some(kept) and i <= at - kept.age }
+    }
 
-    verdict = @verdict(stroke, last_kept, at)
-    if verdict != :stray { last_kept = at }
+    verdict = @flag(stroke, anchor, at)
     sightings.push(Sighting { spot, verdict })
+    if verdict.is_kept() {
+      anchor = Anchor { spot, age: 1 }
+    } else if edit anchor is some(kept) {
+      kept.age += 1
+    }
   }
 
   sightings
@@ -105,33 +118,21 @@ spec fn is_next_kept(sightings: [Sighting], from: Int, to: Int) -> Bool {
     and every between in from + 1..to { sightings[between].verdict == :stray }
 }
 
-pub spec fn past_at(stroke: [Spot], last_kept: Size?, at: Int) -> Past {
-  if last_kept is some(kept) and stroke.get(kept) is some(spot) { return :kept(spot, at - kept) }
-  if at == 0 { :lifted } else { :doubted }
-}
-
-pub fn Motion.verdict(self, stroke: [Spot], last_kept: Size?, at: Size) -> Verdict {
-  proved require at < stroke.size, if last_kept is some(kept) { kept < at }
-  claim result == @case_of(stroke).ruling(past_at(stroke, last_kept, at), stroke[at], at)
-
-  prove @case_with(stroke.map(spot => some(spot))) == @case_of(stroke)
-  anchor = last_kept.map(kept => Anchor { spot: stroke[kept], age: at - kept })
-  @flag(stroke, spot => some(spot), anchor, at)
-}
-
-// Where the stroke's last kept glimpse is, and how many lines back.
-pub data Anchor { spot: Spot, age: Size }
-
+// The model's view of an anchor, when so many of the stroke's glimpses have gone by.
 pub spec fn past_of(anchor: Anchor?, at: Int) -> Past {
   if anchor is some(kept) { return :kept(kept.spot, kept.age) }
   if at == 0 { :lifted } else { :doubted }
 }
 
-// A recording of just one stroke, whose glimpses have these places.
-pub spec fn Motion.case_with(self, places: [Spot?]) -> Case {
+// The model's view of a recording of just this stroke.
+pub spec fn Motion.case_of<T: Placed>(self, stroke: [T]) -> Case {
   Case {
     motion: self,
-    lines: places.map(place => if place is some(spot) { Line.glimpse(spot) } else { Line.partial }),
+    lines: stroke.map(each => if each.place() is some(spot) {
+      Line.glimpse(spot)
+    } else {
+      Line.partial
+    }),
   }
 }
 
@@ -141,47 +142,37 @@ pub fn Motion.can_reach(self, from: Anchor, to: Spot) -> Bool {
 
 // Judges a glimpse that has a place. A later one may have none, because of an unread dot, and is
 // then out of reach of everything.
-pub fn Motion.flag<T>(
-  self,
-  stroke: [T],
-  place: fn(T) -> Spot?,
-  anchor: Anchor?,
-  at: Size,
-) -> Verdict {
-  claim if place(stroke[at]) is some(spot) {
-    result == @case_with(stroke.map(each => place(each))).ruling(past_of(anchor, at), spot, at)
+pub fn Motion.flag<T: Placed>(self, stroke: [T], anchor: Anchor?, at: Size) -> Verdict {
+  claim if stroke[at].place() is some(spot) {
+    result == @case_of(stroke).ruling(past_of(anchor, at), spot, at)
   }
 
-  spot = place(stroke[at]) else panic("only a glimpse that has a place is flagged")
+  spot = stroke[at].place() else panic("only a glimpse that has a place is flagged")
   here = Anchor { spot, age: 0 }
 
   // The start of a stroke may be misread too. A lone tap has nothing to be compared with.
   from = anchor else {
-    return if stroke.size == 1 or @carries_on(stroke, place, here, at) {
-      :plausible
-    } else {
-      :stray
-    }
+    return if stroke.size == 1 or @carries_on(stroke, here, at) { :plausible } else { :stray }
   }
 
   if @can_reach(from, spot) { return :plausible }
-  if @carries_on(stroke, place, from, at) { return :stray }
-  if @carries_on(stroke, place, here, at) { :jump } else { :stray }
+  if @carries_on(stroke, from, at) { return :stray }
+  if @carries_on(stroke, here, at) { :jump } else { :stray }
 }
 
 // Whether the pen carries on from the anchor at any of the next few glimpses that follow `at`.
 //
 // Its reach grows with each glimpse, and would soon take in a pen that's really somewhere else
 // nearby. So to pass over more than one glimpse, the pen has to come back by a long step.
-fn Motion.carries_on<T>(self, stroke: [T], place: fn(T) -> Spot?, from: Anchor, at: Size) -> Bool {
-  claim result == @case_with(stroke.map(each => place(each))).is_confirmed(from.spot, from.age, at)
+fn Motion.carries_on<T: Placed>(self, stroke: [T], from: Anchor, at: Size) -> Bool {
+  claim result == @case_of(stroke).is_confirmed(from.spot, from.age, at)
 
   for later in at + 1..min(at + 1 + lookahead, stroke.size) {
-    to = place(stroke[later]) else continue
+    to = stroke[later].place() else continue
     age = from.age + later - at
     if not @can_reach(Anchor { ..from, age }, to) { continue }
     if age <= 2 { return true }
-    last = place(stroke[later - 1]) else return true
+    last = stroke[later - 1].place() else return true
     if not @can_reach(Anchor { spot: last, age: 1 }, to) { return true }
   }
 

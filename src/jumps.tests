@@ -1,3 +1,5 @@
+import ./glimpses { Glimpse }
+
 type Step = Int where -3 <= it <= 3
 
 const motion = Motion { torus: Torus { width: 1000, height: 1000 }, max_step: 3 }
@@ -74,13 +76,14 @@ test "only the misread glimpses are flagged" (moves: List<(Step, Step, Bool)>) {
 }
 
 test "a later glimpse that has no place is out of reach of everything" {
-  (here, far) = (some(Spot { x: 0, y: 0 }), some(Spot { x: 500, y: 0 }))
+  (here, far) = (Glimpse.whole(Spot { x: 0, y: 0 }), Glimpse.whole(Spot { x: 500, y: 0 }))
+  unread = Glimpse.partial([glimpses.unread])
   anchor = Anchor { spot: Spot { x: 0, y: 0 }, age: 1 }
-  expect motion.flag([here, none], it => it, none, 0) == :stray
-  expect motion.flag([far, none], it => it, anchor, 0) == :stray
-  expect motion.flag([far, none, far], it => it, anchor, 0) == :jump
+  expect motion.flag([here, unread], none, 0) == :stray
+  expect motion.flag([far, unread], anchor, 0) == :stray
+  expect motion.flag([far, unread, far], anchor, 0) == :jump
 
   // So the step back from it is a long one.
-  expect motion.flag([here, none, none, here], it => it, none, 0) == :plausible
-  expect motion.flag([far, far, none, here], it => it, anchor, 0) == :stray
+  expect motion.flag([here, unread, unread, here], none, 0) == :plausible
+  expect motion.flag([far, far, unread, here], anchor, 0) == :stray
 }

@@ -171,7 +171,7 @@ fn Mender.next_sighting(self, count: ProofOnly<Size>) -> Sighting {
   }
 
   :whole(spot) = glimpse else return left_out(glimpse)
-  verdict = @motion.flag(@held, each => each.place(), @anchor, @doubted)
+  verdict = @motion.flag(@held, @anchor, @doubted)
   is_confirmed = verdict == :stray and @anchor is none and @is_witnessed(spot, count)
   Sighting { spot, verdict: if is_confirmed { :plausible } else { verdict } }
 }

@@ -7,7 +7,7 @@ part proofs/tracker
 import masks
 import cpu/simd512
 import ./bits
-import ./jumps { Motion, Sighting, Verdict, lookahead, past_at }
+import ./jumps { Anchor, Motion, Sighting, lookahead, past_of }
 import ./meaning { Line, as_lines }
 import ./rulings { Case }
 import ./scanner { BadLine, Scanner, Track, are_in_order, lines_from }
@@ -15,22 +15,11 @@ import ./stretches { Mark, Stretch, answers_in, marks_fit }
 import ./tallies { Tally }
 import ./torus { Spot, coordinates }
 
-// How far the verdicts on a stroke have got, counted from the first spot that's still held.
-type Progress { judged: Size = 0, last_kept: Size? = none }
-  claim if @last_kept is some(kept) { kept < @judged }
+// All that the verdicts on later lines depend on. Its spots are those that have no verdict yet.
+pub type OpenStroke { anchor: Anchor? = none, spots: List<Spot> = [] }
 
-// Between blocks, the strays that began a stroke have been dropped.
-spec fn Progress.is_trimmed(self, spots: [Spot]) -> Bool {
-  @judged <= spots.size and (@last_kept is not none or @judged == 0)
-}
-
-// All that the verdicts on later lines depend on.
-pub type OpenStroke { spots: List<Spot> = [], progress: Progress = Progress {} }
-  claim @progress.is_trimmed(@spots)
-
-// Its spots that have no verdict yet.
 pub spec fn OpenStroke.case(self, motion: Motion) -> Case {
-  case_of(motion, Track { spots: @spots }, @progress)
+  case_ahead(motion, @anchor, Track { spots: @spots })
 }
 
 pub fn OpenStroke.new() -> OpenStroke {
@@ -43,20 +32,18 @@ pub type Tracker {
   pub readonly tally: Tally = Tally {},
   scanner: read Scanner,
   motion: Motion,
-  track: Track = Track {},
-  progress: Progress = Progress {},
+  anchor: Anchor? = none,
+  track: Track = Track {},  // The lines that have no answer yet.
   marks: List<Mark> = [],
   // What its stretches have said.
   pub readonly answered: ProofOnly<List<Sighting?>> = proof_only([]),
 }
 
 // It's ready for more lines unless a call has failed since it began or resumed.
-pub spec fn Tracker.is_ready(self) -> Bool {
-  @track.lifts.is_empty() and @progress.is_trimmed(@track.spots) and @tally.counts(@answered)
-}
+pub spec fn Tracker.is_ready(self) -> Bool { @track.lifts.is_empty() and @tally.counts(@answered) }
 
 // The lines that it has taken and not yet answered.
-spec fn Tracker.case(self) -> Case { case_of(@motion, @track, @progress) }
+spec fn Tracker.case(self) -> Case { case_ahead(@motion, @anchor, @track) }
 
 pub spec fn Tracker.reads_with(self, scanner: Scanner) -> Bool { identical(@scanner, scanner) }
 
@@ -80,7 +67,7 @@ pub fn Tracker.open_stroke(self) -> OpenStroke {
   proved require @is_ready()
   claim result.case(@motion) == @case()
 
-  OpenStroke { spots: @track.spots, progress: @progress }
+  OpenStroke { anchor: @anchor, spots: @track.spots }
 }
 
 // Forgets the lines so far, and carries on from this stroke.
@@ -90,7 +77,7 @@ pub fn Tracker.resume(edit self, stroke: OpenStroke) {
   @track.spots.clear()
   @track.spots.extend(stroke.spots)
   @track.lifts.clear()
-  (@progress, @tally) = (stroke.progress, Tally {})
+  (@anchor, @tally) = (stroke.anchor, Tally {})
   @answered = proof_only([])
 }
 
@@ -117,8 +104,6 @@ pub fn Tracker.add<E>(edit self, text: [u8], use: fn(Stretch) fails E) -> Size {
   }
 
   line_count = @scanner.scan(text, edit @track)
-  proof scan_adds_to_case(@motion, old @track, @track, @progress, lines)
-
   @pass_on(lookahead, use)
   line_count
 }
@@ -131,8 +116,7 @@ pub fn Tracker.finish<E>(edit self, use: fn(Stretch) fails E) {
 }
 
 fn Tracker.pass_on<E>(edit self, held_back: Size, use: fn(Stretch) fails E) {
-  proved require are_in_order(@track.lifts, @progress.judged, @track.spots.size)
-  proved require @progress.is_trimmed(@track.spots), @tally.counts(@answered)
+  proved require @track.is_in_order(), @tally.counts(@answered)
   claim if succeeds { @is_ready() }
   claim if succeeds and held_back == 0 { @answered == old @answered + (old self).case().answers() }
   claim every later: Future {
@@ -141,131 +125,101 @@ fn Tracker.pass_on<E>(edit self, held_back: Size, use: fn(Stretch) fails E) {
     }
   }
 
-  from = @progress.judged
-  last_start = judge_track(@motion, @track, held_back, edit @progress, edit @marks)
-  stretch = Stretch(@track.spots[from..last_start + @progress.judged], @marks)
+  count = judge_track(@motion, @track, held_back, edit @anchor, edit @marks)
+  stretch = Stretch(@track.spots[..count], @marks)
   @tally.add(stretch.tally())
   use(stretch)
   @answered = proof_only(@answered + stretch.answers())
-  spec judged = @progress
 
-  spent = @progress.last_kept else @progress.judged
-  @track.spots.remove_range(0, last_start + spent)
+  @track.spots.remove_range(0, count)
   @track.lifts.clear()
-  @progress = Progress {
-    judged: @progress.judged - spent,
-    last_kept: @progress.last_kept.map(_ => 0),
-  }
 
-  proof stroke_in_lines((old @track).spots, from, (old @track).lifts, 0)
+  proof stroke_in_lines((old @track).spots, 0, (old @track).lifts, 0)
   prove every later: Future {
     if held_back >= lookahead { @outcome(later.lines) == (old self).outcome(later.lines) }
   } by {
-    rest_is_enough(
-      @motion,
-      old @track,
-      old @progress,
-      last_start,
-      judged,
-      @marks,
-      @case(),
-      later.lines,
-    )
+    rest_is_enough((old self).case(), old @track, count, @anchor, @marks, later.lines)
   }
 }
 
-// Judges all but the end of the last stroke, and returns where that stroke starts. The marks count
-// from the first spot that had no verdict.
+// Judges all but the last few spots of the last stroke, and returns how many spots that is.
 simd fn judge_track(
   motion: Motion,
   track: Track,
   held_back: Size,
-  edit progress: Progress,
+  edit anchor: Anchor?,
   edit marks: List<Mark>,
 ) -> Size {
-  spec case = case_of(motion, track, old progress)
-  proved require are_in_order(track.lifts, progress.judged, track.spots.size)
-  claim result == (track.lifts.last() else 0)
-  claim result + progress.judged
-    == max(track.spots.size - held_back, max(result, old progress.judged))
-  claim has_got_to(case, track, old progress.judged, result, progress, marks)
+  spec case = case_ahead(motion, old anchor, track)
+  proved require track.is_in_order()
+  claim result == max(track.spots.size - held_back, track.lifts.last() else 0)
+  claim has_got_to(case, track, result, anchor, marks)
 
   simd512.enable()
 
-  from = progress.judged
   marks.clear()
-  long_steps = find_long_steps(track.spots, from, motion.max_step)
-  var passed: Size = 0, start: Size = 0, at = progress.judged, last_kept = progress.last_kept
+  long_steps = find_long_steps(track.spots, motion.max_step)
+  var passed: Size = 0, start: Size = 0, at: Size = 0
   for number in 0..=track.lifts.size {
     invariant every i in 0..passed { long_steps.get(i) is some(place) and place < start + at }
-    invariant at == if number == 0 { from } else { 0 }
-    invariant if last_kept is some(kept) { kept < at }
+    invariant at == 0
 
     is_last = number == track.lifts.size
     stroke = track.spots[start..if is_last { track.spots.size } else { track.lifts[number] }]
     end = if is_last { stroke.size - held_back } else { stroke.size }
 
     // A spot's line is its place in the stroke plus this.
-    spec offset = start - from + number
-    proof stroke_in_track(case, track, from, number, start, stroke)
+    spec offset = start + number
+    proof stroke_in_track(case, track, number, start, stroke)
     while at < end {
-      invariant has_answered(case, offset + at, track.spots[from..], start + at - from, marks)
-      invariant case.past_before(offset + at) == past_at(stroke, last_kept, at)
-
-      if last_kept is some(kept) and kept + 1 == at {
-        while long_steps[passed] < start + at { passed += 1 }
-        proof {
-          next = min(long_steps[passed] - start, end)
-          prove every i in at..next { is_short_step(stroke, i, motion.max_step) } by {
-            prove not long_steps.has(start + i)
-              and is_short_step(track.spots, start + i, motion.max_step)
-          }
-
-          short_steps_are_plausible(case, stroke, offset, at, next)
-
-          run_is_answered(
-            case,
-            offset + at,
-            track.spots[from..],
-            start + at - from,
-            marks,
-            next - at,
-          )
-        }
-
-        at = min(long_steps[passed] - start, end)
-        last_kept = at - 1
-        if at == end { break }
-      }
+      invariant has_answered(case, offset + at, track.spots, start + at, marks)
+      invariant case.past_before(offset + at) == past_of(anchor, at)
 
       proof {
-        same_ruling(case, stroke, offset, past_at(stroke, last_kept, at), at)
-        spot_is_answered(case, offset + at, track.spots[from..], start + at - from, marks)
+        same_ruling(case, stroke, offset, past_of(anchor, at), at)
+        spot_is_answered(case, offset + at, track.spots, start + at, marks)
       }
 
-      verdict = motion.verdict(stroke, last_kept, at)
-      if verdict != :plausible { marks.push(Mark { at: start + at - from, verdict }) }
-      if verdict.is_kept() { last_kept = at }
+      verdict = motion.flag(stroke, anchor, at)
+      if verdict != :plausible { marks.push(Mark { at: start + at, verdict }) }
       at += 1
+      if not verdict.is_kept() {
+        if edit anchor is some(kept) { kept.age += 1 }
+        continue
+      }
+
+      // After a kept spot, all are plausible up to the next long step.
+      while long_steps[passed] < start + at { passed += 1 }
+      next = min(long_steps[passed] - start, end)
+      proof {
+        prove every i in at..next { is_short_step(stroke, i, motion.max_step) } by {
+          prove not long_steps.has(start + i)
+            and is_short_step(track.spots, start + i, motion.max_step)
+        }
+
+        short_steps_are_plausible(case, stroke, offset, at, next)
+        run_is_answered(case, offset + at, track.spots, start + at, marks, next - at)
+      }
+
+      (at, anchor) = (next, Anchor { spot: stroke[next - 1], age: 1 })
     }
 
     if is_last { break }
-    (start, at, last_kept) = (start + stroke.size, 0, none)
-    marks.push(Mark { at: start - from, verdict: none })
+    (start, at, anchor) = (start + stroke.size, 0, none)
+    marks.push(Mark { at: start, verdict: none })
   }
 
-  progress = Progress { judged: at, last_kept }
-  start
+  start + at
 }
 
-// Returns the places, from `from` on, whose spots are more than a step from the one before. A step
-// across an edge of the paper counts as long. The list ends with the number of spots.
-inline fn find_long_steps(spots: [Spot], from: Size, max_step: Int) -> List<Int> {
+// Returns the places whose spots are more than a step from the one before. A step across an edge of
+// the paper counts as long. The list ends with the number of spots.
+inline fn find_long_steps(spots: [Spot], max_step: Int) -> List<Int> {
   proved require max_step >= 0
-  claim lists_long_steps(result, spots, from, spots.size + 1, max_step)
+  claim lists_long_steps(result, spots, spots.size + 1, max_step)
 
   limit = u16(min(max_step, 0xffff))
-  var places = List<Int>(), at = max(from, 1)
+  var places = List<Int>(), at = 1
   while at + 64 <= spots.size {
     var long: u64 = 0
     for quarter in 0..4 {
@@ -273,13 +227,13 @@ inline fn find_long_steps(spots: [Spot], from: Size, max_step: Int) -> List<Int>
       long |= u64(found) << (16 * quarter)
     }
 
-    proof mask_lists_long_steps(places, spots, from, at, max_step, long)
+    proof mask_lists_long_steps(places, spots, at, max_step, long)
     bits.add_for_each(long, edit places, k => at + k)
     at += 64
   }
 
   for i in at..spots.size {
-    invariant lists_long_steps(places, spots, from, min(i, spots.size), max_step)
+    invariant lists_long_steps(places, spots, min(i, spots.size), max_step)
 
     if max(apart(spots[i - 1].x, spots[i].x), apart(spots[i - 1].y, spots[i].y)) > limit {
       places.push(i)

@@ -38,7 +38,7 @@ test "a step that's one dot too long is found, in any lane and direction" {
       Spot { x: u16(9 + (at - 1) % 2 * 3 + across), y: u16(9 + down) }
     })
 
-    expect find_long_steps(spots, 0, 3) == [at, 80] and find_long_steps(spots, 0, 4) == [80]
+    expect find_long_steps(spots, 3) == [at, 80] and find_long_steps(spots, 4) == [80]
   }
 }
 
@@ -47,5 +47,5 @@ test "a long stroke isn't held" {
   reader = Scanner(sheet)
   var tracker = Tracker(reader, Motion { torus: sheet.torus, max_step: 3 })
   _ = tracker.add("02/40/03/22/10\n".repeat(1000), _ => {})
-  expect tracker.track.spots.size == lookahead + 1
+  expect tracker.track.spots.size == lookahead
 }

@@ -7,7 +7,7 @@ proof fn same_flag(mender: Mender, run: Run, count: Int) {
 
   spec next = run.start + count + mender.doubted
   spec past = past_of(mender.anchor, mender.doubted)
-  spec held = mender.motion.case_with(mender.held.map(each => each.place()))
+  spec held = mender.motion.case_of(mender.held)
   claim if mender.held[mender.doubted] is :whole(spot) {
     run.model.case().spot(next) == spot
       and held.ruling(past, spot, mender.doubted) == run.model.case().ruling(past, spot, next)

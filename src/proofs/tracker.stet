@@ -9,35 +9,22 @@ spec fn is_short_step(spots: [Spot], at: Int, max_step: Int) -> Bool {
     and -max_step <= to.y - from.y <= max_step
 }
 
-// Whether the places are in order, and have every long step in this range.
-spec fn lists_long_steps(
-  places: [Int],
-  spots: [Spot],
-  from: Int,
-  until: Int,
-  max_step: Int,
-) -> Bool {
+// Whether the places are in order, and have every long step before `until`.
+spec fn lists_long_steps(places: [Int], spots: [Spot], until: Int, max_step: Int) -> Bool {
   (every j, place in places {
     place < until and every i in 0..j { places[i] < place }
   })
-    and every at in max(from, 1)..min(until, spots.size) {
+    and every at in 1..min(until, spots.size) {
       places.has(at) or is_short_step(spots, at, max_step)
     }
 }
 
-proof fn mask_lists_long_steps(
-  places: [Int],
-  spots: [Spot],
-  from: Int,
-  at: Int,
-  max_step: Int,
-  long: u64,
-) {
-  require lists_long_steps(places, spots, from, at, max_step)
+proof fn mask_lists_long_steps(places: [Int], spots: [Spot], at: Int, max_step: Int, long: u64) {
+  require lists_long_steps(places, spots, at, max_step)
   require every k in 0..64 { has_bit(long, k) or is_short_step(spots, at + k, max_step) }
 
   spec added = bits.set_bits(long).map(k => at + k)
-  claim lists_long_steps(places + added, spots, from, at + 64, max_step)
+  claim lists_long_steps(places + added, spots, at + 64, max_step)
 
   prove every place in at..at + 64 {
     added.has(place) or is_short_step(spots, place, max_step)
@@ -46,13 +33,9 @@ proof fn mask_lists_long_steps(
   }
 }
 
-// The lines of a track that have no verdict yet, as if the recording ended with them.
-spec fn case_of(motion: Motion, track: Track, progress: Progress) -> Case {
-  Case {
-    motion,
-    past: past_at(track.spots, progress.last_kept, progress.judged),
-    lines: lines_from(track.spots, progress.judged, track.lifts),
-  }
+// The lines that have no answer yet, as if the recording ended with them.
+spec fn case_ahead(motion: Motion, anchor: Anchor?, track: Track) -> Case {
+  Case { motion, past: past_of(anchor, 0), lines: track.lines() }
 }
 
 // Whether so many spots, with these marks, give the right answers for so many lines.
@@ -69,21 +52,11 @@ spec fn has_answered(
     and answers_in(spots[..count], marks) == case.answers()[..line_count]
 }
 
-// Whether the spots from `from` on are judged, up to some way into the stroke at `start`.
-spec fn has_got_to(
-  case: Case,
-  track: Track,
-  from: Size,
-  start: Size,
-  progress: Progress,
-  marks: [Mark],
-) -> Bool {
-  count = start + progress.judged - from
+// Whether so many spots are judged, which reach some way into the track's last stroke.
+spec fn has_got_to(case: Case, track: Track, count: Int, anchor: Anchor?, marks: [Mark]) -> Bool {
   line_count = count + track.lifts.size
-  max(from, start) <= track.spots.size
-    and has_answered(case, line_count, track.spots[from..], count, marks)
-    and case.past_before(line_count)
-      == past_at(track.spots[start..], progress.last_kept, progress.judged)
+  has_answered(case, line_count, track.spots, count, marks)
+    and case.past_before(line_count) == past_of(anchor, count - (track.lifts.last() else 0))
 }
 
 proof fn run_is_answered(case: Case, line: Int, spots: [Spot], at: Int, marks: [Mark], size: Int) {
@@ -109,11 +82,10 @@ proof fn spot_is_answered(case: Case, line: Int, spots: [Spot], at: Size, marks:
     }
 }
 
-// Whether a whole stroke starts at this line, which may be before the first.
+// Whether a whole stroke starts at this line.
 spec fn has_stroke(case: Case, stroke: [Spot], offset: Int) -> Bool {
-  not case.is_down(offset + stroke.size) and every line in max(offset, 0)..offset + stroke.size {
-    case.spot(line) == stroke[line - offset]
-  }
+  not case.is_down(offset + stroke.size)
+    and every line in offset..offset + stroke.size { case.spot(line) == stroke[line - offset] }
 }
 
 proof fn stroke_in_lines(spots: [Spot], from: Int, lifts: [Size], number: Int) {
@@ -132,27 +104,19 @@ proof fn stroke_in_lines(spots: [Spot], from: Int, lifts: [Size], number: Int) {
   }
 }
 
-proof fn stroke_in_track(
-  case: Case,
-  track: Track,
-  from: Int,
-  number: Int,
-  start: Int,
-  stroke: [Spot],
-) {
-  require are_in_order(track.lifts, from, track.spots.size), 0 <= number <= track.lifts.size
-  require case.lines == lines_from(track.spots, from, track.lifts)
+proof fn stroke_in_track(case: Case, track: Track, number: Int, start: Int, stroke: [Spot]) {
+  require track.is_in_order(), 0 <= number <= track.lifts.size, case.lines == track.lines()
   require start == if number == 0 { 0 } else { track.lifts[number - 1] }
   require stroke == track.spots[start..(track.lifts.get(number) else track.spots.size)]
-  claim has_stroke(case, stroke, start - from + number)
-  claim case.lines.size == track.spots.size - from + track.lifts.size
+  claim has_stroke(case, stroke, start + number)
+  claim case.lines.size == track.spots.size + track.lifts.size
 
-  stroke_in_lines(track.spots, from, track.lifts, number)
+  stroke_in_lines(track.spots, 0, track.lifts, number)
 }
 
 // A glimpse's own stroke decides its verdict.
 proof fn same_ruling(case: Case, stroke: [Spot], offset: Int, past: rulings.Past, at: Int) {
-  require has_stroke(case, stroke, offset), 0 <= at < stroke.size, offset + at >= 0
+  require has_stroke(case, stroke, offset), 0 <= at < stroke.size, offset >= 0
   claim case.spot(offset + at) == stroke[at]
   claim case.ruling(past, stroke[at], offset + at)
     == case.motion.case_of(stroke).ruling(past, stroke[at], at)
@@ -169,7 +133,7 @@ proof fn same_ruling(case: Case, stroke: [Spot], offset: Int, past: rulings.Past
 }
 
 proof fn short_steps_are_plausible(case: Case, stroke: [Spot], offset: Int, from: Int, to: Int) {
-  require has_stroke(case, stroke, offset), 1 <= from <= to <= stroke.size, offset + from >= 0
+  require has_stroke(case, stroke, offset), 1 <= from <= to <= stroke.size, offset >= 0
   require case.past_before(offset + from) == :kept(stroke[from - 1], 1)
   require every at in from..to { is_short_step(stroke, at, case.motion.max_step) }
   decreases to
@@ -185,52 +149,27 @@ proof fn short_steps_are_plausible(case: Case, stroke: [Spot], offset: Int, from
   }
 }
 
-proof fn scan_adds_to_case(
-  motion: Motion,
-  before: Track,
-  after: Track,
-  progress: Progress,
-  lines: [Line],
-) {
-  require before.lifts.is_empty(),
-    progress.judged <= before.spots.size,
-    after.extends(before, lines)
-  claim are_in_order(after.lifts, progress.judged, after.spots.size)
-  claim case_of(motion, after, progress) == case_of(motion, before, progress).followed_by(lines)
-}
-
 // Once a track is judged this far, only the end of its last stroke matters to what comes later.
 proof fn rest_is_enough(
-  motion: Motion,
+  case: Case,
   track: Track,
-  before: Progress,
-  start: Size,
-  after: Progress,
+  count: Int,
+  anchor: Anchor?,
   marks: [Mark],
-  rest: Case,
   later: [Line],
 ) {
-  spec case = case_of(motion, track, before)
-  spec from = before.judged
-  spec end = start + after.judged
+  require track.is_in_order(), case.lines == track.lines()
+  require has_got_to(case, track, count, anchor, marks)
 
-  require are_in_order(track.lifts, from, track.spots.size), start == (track.lifts.last() else 0)
-  require has_got_to(case, track, from, start, after, marks)
-  require end == max(start, from) or end + lookahead <= track.spots.size
-  require rest.motion == motion, rest.lines == as_lines(track.spots[end..])
-  require rest.past
-    == if after.last_kept is none {
-      rulings.Past.lifted
-    } else {
-      past_at(track.spots[start..], after.last_kept, after.judged)
-    }
+  spec start = track.lifts.last() else 0
 
-  require before.last_kept is not none or from == 0
+  require count == start or start <= count <= track.spots.size - lookahead
 
+  spec rest = Case { ..case, past: past_of(anchor, 0), lines: as_lines(track.spots[count..]) }
   claim case.followed_by(later).answers()
-    == answers_in(track.spots[from..end], marks) + rest.followed_by(later).answers()
+    == answers_in(track.spots[..count], marks) + rest.followed_by(later).answers()
 
-  (lifts, count) = (track.lifts, end - from + track.lifts.size)
-  stroke_in_lines(track.spots, from, lifts, lifts.size)
-  rulings.answers_split(case, count, rest, later)
+  stroke_in_lines(track.spots, 0, track.lifts, max(track.lifts.size - 1, 0))
+  stroke_in_lines(track.spots, 0, track.lifts, track.lifts.size)
+  rulings.answers_split(case, count + track.lifts.size, rest, later)
 }
