@@ -112,13 +112,18 @@ pub spec fn marks_fit(marks: [Mark], spot_count: Int) -> Bool {
 pub fn Stretch.tally(self) -> Tally {
   claim result.counts(@answers()) by { flags_are_marks(@spots, @marks) }
 
-  Tally {
-    glimpses: @spots.size,
-    strays: @marks.count(mark => mark.verdict == :stray),
-    jumps: @marks.count(mark => mark.verdict == :jump),
-    mended: @marks.count(mark => mark.verdict == :mended),
-    lost: @marks.count(mark => mark.verdict == :lost),
+  var tally = Tally { glimpses: @spots.size }
+  for mark in @marks {
+    match mark.verdict else continue {
+      :plausible => {}
+      :stray => tally.strays += 1
+      :jump => tally.jumps += 1
+      :mended => tally.mended += 1
+      :lost => tally.lost += 1
+    }
   }
+
+  tally
 }
 
 // Passes on all the spots but the strays and the lost.
