@@ -141,8 +141,8 @@ pub fn Motion.can_reach(self, from: Anchor, to: Spot) -> Bool {
 }
 
 // Judges a glimpse that has a place. A later one may have none, because of an unread dot, and is
-// then out of reach of everything.
-pub fn Motion.flag<T: Placed>(self, stroke: [T], anchor: Anchor?, at: Size) -> Verdict {
+// then out of reach of everything. It's inline because a noisy recording asks at every glimpse.
+pub inline fn Motion.flag<T: Placed>(self, stroke: [T], anchor: Anchor?, at: Size) -> Verdict {
   claim if stroke[at].place() is some(spot) {
     result == @case_of(stroke).ruling(past_of(anchor, at), spot, at)
   }
