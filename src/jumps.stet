@@ -54,44 +54,15 @@ spec fn Motion.is_judged(self, stroke: [Spot], sightings: [Sighting]) -> Bool {
 fn Motion.judge(self, stroke: [Spot]) -> List<Sighting> {
   require every spot in stroke { @torus.has(spot) }
 
+  // The verdicts are the model's, so all that rulings.stet proves of those holds of these.
   claim @is_judged(stroke, result)
 
   // No spot is lost or moved.
   claim result.size == stroke.size and every at, spot in stroke { result[at].spot == spot }
 
-  // A pen that keeps to its speed is never flagged.
-  claim if @keeps_to_speed(stroke) {
-    every each in result { each.verdict == :plausible }
-  }
-
-  // If two glimpses in a row are too far apart, at least one of them is flagged.
-  claim every at in 1..stroke.size {
-    if @torus.distance(stroke[at - 1], stroke[at]) > @max_step {
-      result[at - 1].verdict != :plausible or result[at].verdict != :plausible
-    }
-  }
-
-  // Leaving out the strays doesn't hide a jump either.
-  claim every from in 0..stroke.size {
-    every to in from + 1..stroke.size {
-      if is_next_kept(result, from, to) and result[to].verdict != :jump {
-        @torus.distance(stroke[from], stroke[to]) <= (to - from) * @max_step
-      }
-    }
-  }
-
   var sightings = List<Sighting>(), anchor: Anchor? = none
   for at, spot in stroke {
     invariant @case_of(stroke).past_before(at) == past_of(anchor, at)
-    invariant if anchor is some(kept) {
-      1 <= kept.age <= at
-        and sightings[at - kept.age].verdict != :stray
-        and stroke[at - kept.age] == kept.spot
-    }
-
-    invariant every i in 0..at {
-      if sightings[i].verdict != :stray { anchor is some(kept) and i <= at - kept.age }
-    }
 
     verdict = @flag(stroke, anchor, at)
     sightings.push(Sighting { spot, verdict })
@@ -103,19 +74,6 @@ fn Motion.judge(self, stroke: [Spot]) -> List<Sighting> {
   }
 
   sightings
-}
-
-spec fn Motion.keeps_to_speed(self, stroke: [Spot]) -> Bool {
-  (every spot in stroke { @torus.has(spot) })
-    and every at in 1..stroke.size { @torus.distance(stroke[at - 1], stroke[at]) <= @max_step }
-}
-
-// Whether these two are kept, with only strays between them.
-spec fn is_next_kept(sightings: [Sighting], from: Int, to: Int) -> Bool {
-  0 <= from < to < sightings.size
-    and sightings[from].verdict != :stray
-    and sightings[to].verdict != :stray
-    and every between in from + 1..to { sightings[between].verdict == :stray }
 }
 
 // The model's view of an anchor, when so many of the stroke's glimpses have gone by.
