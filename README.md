@@ -237,7 +237,7 @@ These are for 40 million glimpses (600 MB) on the standard paper, on 4 cores wit
 Each stage is proved by itself, and no proof covers a whole command. `demo` uses a plain decoder, which
 reads a line at a time, and `locate` and `draw` use a fast one. With `--mend`, all three use the mender.
 Each is proved to agree with a **model**, which is the rules written out for the prover, in
-src/meaning.stet, src/rulings.stet and src/mends.stet. Claims sit beside the code, and most lemmas are in
+src/meaning.stet, src/rulings.stet and src/mend_model.stet. Claims sit beside the code, and most lemmas are in
 src/proofs/. Below, a glimpse is **kept** if it's neither a stray nor lost, and the **frame** is the part
 of the paper that the picture shows.
 

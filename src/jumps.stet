@@ -123,7 +123,7 @@ pub inline fn Motion.flag<T: Placed>(self, stroke: [T], anchor: Anchor?, at: Siz
 // Its reach grows with each glimpse, and would soon take in a pen that's really somewhere else
 // nearby. So to pass over more than one glimpse, the pen has to come back by a long step.
 fn Motion.carries_on<T: Placed>(self, stroke: [T], from: Anchor, at: Size) -> Bool {
-  claim result == @case_of(stroke).is_confirmed(from.spot, from.age, at)
+  claim result == @case_of(stroke).carries_on(from.spot, from.age, at)
 
   for later in at + 1..min(at + 1 + lookahead, stroke.size) {
     to = stroke[later].place() else continue

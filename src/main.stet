@@ -91,22 +91,22 @@ fn print_glimpses(sheet: Paper, strokes: [Stroke], doodling: Doodling) {
 }
 
 fn locate(sheet: Paper, file: Path?, judging: Judging) {
-  (reader, motion) = (Scanner(sheet), Motion { torus: sheet.torus, max_step: judging.max_step })
+  (scanner, motion) = (Scanner(sheet), Motion { torus: sheet.torus, max_step: judging.max_step })
   tally = reading(() => match recording.open(file, judging.mend) {
-    :large_file(pieces) => locate_in_file(pieces, reader, motion)
-    :stream(input) => locate_in_stream(input, reader, motion, judging.mend)
+    :large_file(pieces) => locate_in_file(pieces, scanner, motion)
+    :stream(input) => locate_in_stream(input, scanner, motion, judging.mend)
   })
 
   print_summary(tally, judging)
 }
 
 // Nothing is printed if any line is bad, so all of them are checked first.
-fn locate_in_file(file: Pieces, reader: Scanner, motion: Motion) -> Tally {
-  file.check(reader)
+fn locate_in_file(file: Pieces, scanner: Scanner, motion: Motion) -> Tally {
+  file.check(scanner)
   longest = listing.longest_line(motion.torus)
   (_, tally) = relay.replay(
     file,
-    reader,
+    scanner,
     motion,
     (),
     (stretch: Stretch, edit lines: List<u8>) => listing.write(stretch, longest, edit lines),
@@ -119,9 +119,9 @@ fn locate_in_file(file: Pieces, reader: Scanner, motion: Motion) -> Tally {
 }
 
 // For the same reason, the answers are held until the stream ends.
-fn locate_in_stream(take input: Stream, reader: Scanner, motion: Motion, mends: Bool) -> Tally {
+fn locate_in_stream(take input: Stream, scanner: Scanner, motion: Motion, mends: Bool) -> Tally {
   var held = Tape(), lines = List<u8>()
-  tally = recording.judge(input, reader, motion, mends, stretch => held.add(stretch))
+  tally = recording.judge(input, scanner, motion, mends, stretch => held.add(stretch))
   longest = listing.longest_line(motion.torus)
   print(add => held.play(stretch => {
     lines.clear()
@@ -133,11 +133,11 @@ fn locate_in_stream(take input: Stream, reader: Scanner, motion: Motion, mends: 
 }
 
 fn redraw(sheet: Paper, file: Path?, judging: Judging, canvas: Canvas) {
-  (reader, motion) = (Scanner(sheet), Motion { torus: sheet.torus, max_step: judging.max_step })
+  (scanner, motion) = (Scanner(sheet), Motion { torus: sheet.torus, max_step: judging.max_step })
   (found, tally) = reading(() => match recording.open(file, judging.mend or canvas.join) {
-    :large_file(pieces) => redrawing.from_file(pieces, reader, motion, canvas.size)
+    :large_file(pieces) => redrawing.from_file(pieces, scanner, motion, canvas.size)
     :stream(input) =>
-      redrawing.from_stream(input, reader, motion, canvas.size, judging.mend, canvas.join)
+      redrawing.from_stream(input, scanner, motion, canvas.size, judging.mend, canvas.join)
   })
 
   if found is some(drawn) {

@@ -1,12 +1,13 @@
 // Judges a recording a line at a time, and mends the flawed glimpses that have just one fit.
 //
-// It holds only the few glimpses whose answers still depend on later ones.
+// It holds only the few glimpses whose answers still depend on later ones. Its claims say that its
+// answers are those of mend_model.stet.
 part proofs/mender
 
 import ./fits { Reach }
 import ./glimpses { Glimpse }
 import ./jumps { Anchor, Motion, Sighting, lookahead, past_of }
-import ./mends { Mending }
+import ./mend_model { Mending }
 import ./paper { Paper }
 import ./rulings
 import ./torus { Spot }
@@ -172,31 +173,31 @@ fn Mender.next_sighting(self, count: ProofOnly<Size>) -> Sighting {
 
   :whole(spot) = glimpse else return left_out(glimpse)
   verdict = @motion.flag(@held, @anchor, @doubted)
-  is_confirmed = verdict == :stray and @anchor is none and @is_witnessed(spot, count)
-  Sighting { spot, verdict: if is_confirmed { :plausible } else { verdict } }
+  is_saved = verdict == :stray and @anchor is none and @is_confirmed(spot, count)
+  Sighting { spot, verdict: if is_saved { :plausible } else { verdict } }
 }
 
 // Whether enough glimpses with unread dots confirm the one that's being judged, which is at `spot`.
-fn Mender.is_witnessed(self, spot: Spot, count: ProofOnly<Size>) -> Bool {
+fn Mender.is_confirmed(self, spot: Spot, count: ProofOnly<Size>) -> Bool {
   require @anchor is none
   claim every run: Run {
     at = run.start + count + @doubted
     if @is_at(run, count) and @can_judge(run, count) and @held[@doubted] is :whole(_) {
-      result == run.model.is_witnessed(spot, at)
+      result == run.model.is_confirmed(spot, at)
     }
   }
 
-  earlier = Int(@is_witness(spot, -2, count)) + Int(@is_witness(spot, -1, count))
-  later = Int(@is_witness(spot, 1, count)) + Int(@is_witness(spot, 2, count))
+  earlier = Int(@is_confirmed_by(spot, -2, count)) + Int(@is_confirmed_by(spot, -1, count))
+  later = Int(@is_confirmed_by(spot, 1, count)) + Int(@is_confirmed_by(spot, 2, count))
   earlier + later >= 2
 }
 
-fn Mender.is_witness(self, spot: Spot, offset: Int, count: ProofOnly<Size>) -> Bool {
+fn Mender.is_confirmed_by(self, spot: Spot, offset: Int, count: ProofOnly<Size>) -> Bool {
   require @anchor is none, -2 <= offset <= 2
   claim every run: Run {
     at = run.start + count + @doubted
     if @is_at(run, count) and @can_judge(run, count) {
-      result == run.model.is_witness(spot, at, at + offset)
+      result == run.model.is_confirmed_by(spot, at, at + offset)
     }
   } by {
     neighbor_is_held(self, run, count, offset)
@@ -254,11 +255,13 @@ fn Mender.answer_doubted(self, first_kept: Spot, edit out: List<Sighting?>) {
 
 fn Mender.mend(self, glimpse: Glimpse, anchor: Anchor) -> Spot? {
   proved require glimpse.suits(@paper)
-  claim every line: Run {
-    if identical(line.model.paper, @paper)
-        and line.model.motion == @motion
-        and line.model.glimpse(line.start) == glimpse {
-      result == line.model.mend(past_of(anchor, 0), line.start)
+
+  // It mends a glimpse as the model does, in any run that starts with it.
+  claim every run: Run {
+    if identical(run.model.paper, @paper)
+        and run.model.motion == @motion
+        and run.model.glimpse(run.start) == glimpse {
+      result == run.model.mend(past_of(anchor, 0), run.start)
     }
   }
 

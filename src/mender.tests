@@ -50,7 +50,7 @@ fn Model.tried(self, at: Int, from: Spot, lines: Int) -> Sighting? {
   if found is [spot] { Sighting { spot, verdict: :mended } } else { none }
 }
 
-fn Model.is_confirmed(self, spot: Spot, from: Int, at: Int) -> Bool {
+fn Model.carries_on(self, spot: Spot, from: Int, at: Int) -> Bool {
   List
     .filled_by(8, i => at + 1 + i)
     .any(
@@ -60,7 +60,7 @@ fn Model.is_confirmed(self, spot: Spot, from: Int, at: Int) -> Bool {
     )
 }
 
-fn Model.has_two_witnesses(self, spot: Spot, at: Int) -> Bool {
+fn Model.is_confirmed(self, spot: Spot, at: Int) -> Bool {
   var count = 0
   for other, window in @seen {
     lines = (other - at).abs()
@@ -75,11 +75,11 @@ fn Model.judged(self, at: Int, before: [Sighting]) -> Sighting {
   kept = before.find_last_where(each => each.verdict is not :stray | :lost)
   if kept is some(from) and @tried(at, before[from].spot, at - from) is some(found) { return found }
   spot = @place(at) else return jumps.lost
-  is_borne_out = @is_confirmed(spot, at, at)
+  goes_on_from_here = @carries_on(spot, at, at)
   verdict: jumps.Verdict = if kept is some(from) {
-    if is_borne_out and not @is_confirmed(before[from].spot, from, at) { :jump } else { :stray }
+    if goes_on_from_here and not @carries_on(before[from].spot, from, at) { :jump } else { :stray }
   } else {
-    if is_borne_out or @seen.size == 1 or @has_two_witnesses(spot, at) {
+    if goes_on_from_here or @seen.size == 1 or @is_confirmed(spot, at) {
       :plausible
     } else {
       :stray

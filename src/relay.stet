@@ -117,7 +117,7 @@ pub fn replay<T: Plain, S: Copy + Owned, E: Copy>(
         var next = Relay<T, S>.hand_in(leg)
         while take next is some((given, ready)) {
           var baton = given, due = ready
-          runner.mend(edit due, baton.so_far, prepare)
+          runner.rerun_if_wrong(edit due, baton.so_far, prepare)
           deliver(due.items, edit baton.total)
           baton.so_far.add(take due.outcome)
           next = Relay<T, S>.pass_on(baton, take due.items)
@@ -168,8 +168,7 @@ fn Runner.run<T: Plain>(
   leg.outcome = Outcome { stroke: @tracker.open_stroke(), line_count, tally: @tracker.tally }
 }
 
-// Runs the leg again, unless its guess was right.
-fn Runner.mend<T: Plain>(
+fn Runner.rerun_if_wrong<T: Plain>(
   edit self,
   edit leg: Leg<T>,
   so_far: Outcome,

@@ -51,7 +51,7 @@ test "pieces of any size give the plain answers" (line_count: LineCount, piece_s
   expect listed(as_pieces(text, piece_size), sheet, motion) == plainly_listed(text, sheet, motion)
 }
 
-test "wrong guesses are mended, in whatever order the cores finish" {
+test "a leg whose guess was wrong is run again, in whatever order the cores finish" {
   sheet = Paper(Design { kinds: 3, columns: 2, rows: 5 })
   (motion, text) = (Motion { torus: sheet.torus, max_step: 1 }, misleading(sheet))
   (file, expected) = (as_pieces(text, 300), plainly_listed(text, sheet, motion))

@@ -53,16 +53,17 @@ pub spec fn Past.after(self, sighting: Sighting) -> Past {
 pub spec fn Case.ruling(self, past: Past, spot: Spot, at: Int) -> Verdict {
   match past {
     :kept(from, age) if @can_reach(from, spot, age) => :plausible
-    :kept(from, age) if @is_confirmed(from, age, at) => :stray
-    :kept(_, _) => if @is_confirmed(spot, 0, at) { :jump } else { :stray }
+    :kept(from, age) if @carries_on(from, age, at) => :stray
+    :kept(_, _) => if @carries_on(spot, 0, at) { :jump } else { :stray }
     :lifted if not @is_down(at + 1) => :plausible
-    else => if @is_confirmed(spot, 0, at) { :plausible } else { :stray }
+    else => if @carries_on(spot, 0, at) { :plausible } else { :stray }
   }
 }
 
-// Whether one of the stroke's next few glimpses is within reach of where the pen was `age` ago. One
-// with two or more glimpses in between only counts if the pen came back to it, by a long step.
-pub spec fn Case.is_confirmed(self, from: Spot, age: Int, at: Int) -> Bool {
+// Whether the pen carries on from where it was `age` ago, to one of the stroke's next few glimpses
+// that's within reach. One with two or more glimpses in between only counts if the pen came back to
+// it, by a long step.
+pub spec fn Case.carries_on(self, from: Spot, age: Int, at: Int) -> Bool {
   any later in at + 1..=at + lookahead {
     @spot(later) is some(to)
       and @is_unbroken(at, later)

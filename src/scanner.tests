@@ -7,18 +7,18 @@ fn Track.strokes(self) -> List<Stroke> {
   List.filled_by(ends.size, i => copy @spots[(if i == 0 { 0 } else { ends[i - 1] })..ends[i]])
 }
 
-fn expect_plain_answer(reader: Scanner, text: [u8]) {
+fn expect_plain_answer(scanner: Scanner, text: [u8]) {
   var track = Track {}
-  expected = plain_strokes(reader.paper, text) catch bad {
-    _ = reader.scan(text, edit track) catch found {
-      expect found == bad and (reader.check(text) catch e { -e.number }) == -bad.number
+  expected = plain_strokes(scanner.paper, text) catch bad {
+    _ = scanner.scan(text, edit track) catch found {
+      expect found == bad and (scanner.check(text) catch e { -e.number }) == -bad.number
       return
     }
 
     panic("a bad line was accepted")
   }
 
-  expect reader.scan(text, edit track) == text.lines().size == reader.check(text)
+  expect scanner.scan(text, edit track) == text.lines().size == scanner.check(text)
   expect track.strokes() == expected
 }
 
@@ -47,20 +47,20 @@ test "so is one with any number of kinds, up to the largest codes" {
 
 test "a wrong byte is noticed anywhere in a batch" {
   sheet = Paper(paper.standard)
-  (reader, clean) = (Scanner(sheet), usual_lines(sheet, 34))
+  (scanner, clean) = (Scanner(sheet), usual_lines(sheet, 34))
   byte = each(u8(0), u8('\n'), u8('\n' + 1), u8('.'), u8('/'), u8('0'), u8('4'), u8('5'), u8(0xb0))
   for at in 0..batch_reach + line_size {
     var text = copy clean
     text[at] = byte
-    expect_plain_answer(reader, text)
+    expect_plain_answer(scanner, text)
   }
 }
 
 test "a recording may stop at any byte" {
   sheet = Paper(paper.standard)
-  (reader, text) =
+  (scanner, text) =
     (Scanner(sheet), concat([usual_lines(sheet, 17), "\n\n", usual_lines(sheet, 17)]))
-  for end in 0..=text.size { expect_plain_answer(reader, text[..end]) }
+  for end in 0..=text.size { expect_plain_answer(scanner, text[..end]) }
 }
 
 // The claims would still hold if the vectors left every line to the slow path.

@@ -7,8 +7,8 @@ type LineCount = Int where 0 <= it <= 600
 
 test "the verdicts are the plain ones, wherever the text is cut" (line_count: LineCount) {
   sheet = any_paper()
-  (reader, motion, text) = (Scanner(sheet), any_motion(sheet), any_recording(sheet, line_count))
-  var tracker = Tracker(reader, motion), stretches = List<(List<Spot>, List<Mark>)>()
+  (scanner, motion, text) = (Scanner(sheet), any_motion(sheet), any_recording(sheet, line_count))
+  var tracker = Tracker(scanner, motion), stretches = List<(List<Spot>, List<Mark>)>()
   lines = text.split_inclusive('\n')
   for block in lines.chunks(1 + Sim.below(1 << Sim.below(10))) {
     expect tracker.add(concat(block), it => stretches.push((copy it.spots, copy it.marks)))
@@ -44,8 +44,8 @@ test "a step that's one dot too long is found, in any lane and direction" {
 
 test "a long stroke isn't held" {
   sheet = paper.Paper(paper.standard)
-  reader = Scanner(sheet)
-  var tracker = Tracker(reader, Motion { torus: sheet.torus, max_step: 3 })
+  scanner = Scanner(sheet)
+  var tracker = Tracker(scanner, Motion { torus: sheet.torus, max_step: 3 })
   _ = tracker.add("02/40/03/22/10\n".repeat(1000), _ => {})
   expect tracker.track.spots.size == lookahead
 }

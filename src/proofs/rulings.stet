@@ -41,7 +41,7 @@ proof fn misread_is_alone(truth: Case, seen: Case, misread: Int) {
   require is_lone_misread(truth, seen, misread)
   claim seen.past == :lifted
   claim seen.spot(misread) is some(wrong)
-    and not seen.is_confirmed(wrong, 0, misread)
+    and not seen.carries_on(wrong, 0, misread)
     and if seen.spot(misread - 1) is some(from) { not seen.can_reach(from, wrong, 1) }
   claim if seen.spot(misread - 1) is none { seen.spot(misread + 2) is not none }
   claim if seen.spot(misread - 1) is none or seen.spot(misread - 2) is none {
@@ -74,9 +74,17 @@ pub spec fn have_same_outlook(a: Case, in_a: Int, b: Case, in_b: Int, count: Int
     }
 }
 
-proof fn still_confirmed(a: Case, in_a: Int, b: Case, in_b: Int, from: Spot, age: Int, count: Int) {
+proof fn still_carries_on(
+  a: Case,
+  in_a: Int,
+  b: Case,
+  in_b: Int,
+  from: Spot,
+  age: Int,
+  count: Int,
+) {
   require have_same_outlook(a, in_a, b, in_b, count)
-  claim if a.is_confirmed(from, age, in_a) { b.is_confirmed(from, age, in_b) }
+  claim if a.carries_on(from, age, in_a) { b.carries_on(from, age, in_b) }
 }
 
 pub proof fn same_outlook_same_ruling(
@@ -92,10 +100,10 @@ pub proof fn same_outlook_same_ruling(
   claim a.ruling(past, spot, in_a) == b.ruling(past, spot, in_b)
 
   if past is :kept(from, age) {
-    still_confirmed(a, in_a, b, in_b, from, age, count)
+    still_carries_on(a, in_a, b, in_b, from, age, count)
 
-    // And the other way around, so each is confirmed just if the other is.
-    still_confirmed(b, in_b, a, in_a, from, age, count)
+    // And the other way around, so the pen carries on in each just if it does in the other.
+    still_carries_on(b, in_b, a, in_a, from, age, count)
   }
 }
 

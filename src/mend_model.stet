@@ -1,6 +1,6 @@
-// The right answer for each line of a recording under --mend, and what follows from that. This is
-// only for claims, and none of it is built.
-part proofs/mends
+// The model of --mend: the right answer for each line of a recording, and what follows from that.
+// This is only for claims, and none of it is built.
+part proofs/mend_model
 
 import ./fits { Reach, is_only_fit, resembles }
 import ./glimpses { Glimpse }
@@ -47,7 +47,7 @@ pub spec fn Mending.first_answer(self, at: Int) -> Sighting { @sighting(@past_be
 
 pub spec fn Mending.sighting(self, past: Past, at: Int) -> Sighting {
   if @mend(past, at) is some(spot) { return Sighting { spot, verdict: :mended } }
-  if past is not :kept(_, _) and @glimpse(at) is some(:whole(spot)) and @is_witnessed(spot, at) {
+  if past is not :kept(_, _) and @glimpse(at) is some(:whole(spot)) and @is_confirmed(spot, at) {
     return Sighting { spot, verdict: :plausible }
   }
 
@@ -55,13 +55,13 @@ pub spec fn Mending.sighting(self, past: Past, at: Int) -> Sighting {
 }
 
 // Whether at least two of the lines around a glimpse confirm its spot.
-pub spec fn Mending.is_witnessed(self, spot: Spot, at: Int) -> Bool {
-  earlier = Int(@is_witness(spot, at, at - 2)) + Int(@is_witness(spot, at, at - 1))
-  later = Int(@is_witness(spot, at, at + 1)) + Int(@is_witness(spot, at, at + 2))
+pub spec fn Mending.is_confirmed(self, spot: Spot, at: Int) -> Bool {
+  earlier = Int(@is_confirmed_by(spot, at, at - 2)) + Int(@is_confirmed_by(spot, at, at - 1))
+  later = Int(@is_confirmed_by(spot, at, at + 1)) + Int(@is_confirmed_by(spot, at, at + 2))
   earlier + later >= 2
 }
 
-pub spec fn Mending.is_witness(self, spot: Spot, at: Int, other: Int) -> Bool {
+pub spec fn Mending.is_confirmed_by(self, spot: Spot, at: Int, other: Int) -> Bool {
   @is_one_stroke(at, other)
     and @glimpse(other) is some(:partial(_))
     and @mend(:kept(spot, (other - at).abs()), other) is some(fit)
@@ -210,7 +210,7 @@ pub proof fn agreeing_stroke_is_kept(model: Mending, path: [Spot], at: Int, a: I
 
   claim model.answer(at) == Sighting { spot: path[at], verdict: :plausible }
 
-  prove model.is_witnessed(path[at], at)
+  prove model.is_confirmed(path[at], at)
 }
 
 // Clean glimpses from a pen that keeps to its speed get the same answers as without --mend.

@@ -1,5 +1,5 @@
 // The inductions behind the claims about mends.
-part of mends
+part of mend_model
 
 proof fn kept_before_is_kept(model: Mending, at: Int) {
   decreases max(at, 0)
