@@ -32,37 +32,56 @@ pub spec fn Run.has_answers(self, out: [Sighting?]) -> Bool {
   every at, answer in out { answer == @model.answer(@start + at) }
 }
 
-// Whether it stands as it should once it has given so many answers.
-pub spec fn Mender.is_at(self, run: Run, count: Int) -> Bool {
-  (model, done) = (run.model, run.start + count)
-  identical(model.paper, @paper)
-    and model.motion == @motion
-    and done >= 0
-    and (every at, glimpse in @held { model.glimpse(done + at) == glimpse })
-    and @doubted <= min(@held.size, if @anchor is none { mend_range } else { 0 })
-    and (@anchor is not none or @doubted == mend_range or model.glimpse(done - 1) is none)
-    and (every line in done..done + @doubted { model.is_doubted(line) })
-    and model.past_before(done + @doubted) == past_of(@anchor, @doubted)
+// What's left of it after so many answers.
+pub spec fn Run.after(self, count: Int) -> Run { Run { ..self, start: @start + count } }
+
+// Whether it stands as it should when the run's first line is the next to be answered.
+pub spec fn Mender.is_at(self, run: Run) -> Bool {
+  @is_for(run.model) and @holds_start_of(run) and @doubts_rightly(run) and @knows_past(run)
+}
+
+spec fn Mender.is_for(self, model: Mending) -> Bool {
+  identical(model.paper, @paper) and model.motion == @motion
+}
+
+// The held glimpses are the run's first lines.
+spec fn Mender.holds_start_of(self, run: Run) -> Bool {
+  run.start >= 0 and every at, glimpse in @held { run.model.glimpse(run.start + at) == glimpse }
+}
+
+spec fn Mender.doubts_rightly(self, run: Run) -> Bool {
+  // Glimpses only wait while the stroke has no kept one, and no more than could be mended from it.
+  @doubted <= min(@held.size, if @anchor is none { mend_range } else { 0 })
+    // Until then, a glimpse is only let go to make room, so the stroke's nearby lines are all held.
+    and (@anchor is not none or @doubted == mend_range or run.model.glimpse(run.start - 1) is none)
+    // The model keeps none of those that wait.
+    and every line in run.start..run.start + @doubted { run.model.is_doubted(line) }
+}
+
+// The anchor is the model's last kept glimpse, for the next line that's to be judged.
+spec fn Mender.knows_past(self, run: Run) -> Bool {
+  run.model.past_before(run.start + @doubted) == past_of(@anchor, @doubted)
 }
 
 // Whether it has given these answers rightly, and is ready for the rest.
 pub spec fn Mender.follows(self, run: Run, out: [Sighting?]) -> Bool {
-  run.has_answers(out) and @is_at(run, out.size)
+  run.has_answers(out) and @is_at(run.after(out.size))
 }
 
 // How many lines it has taken, if it has given so many answers.
 pub spec fn Mender.taken(self, count: Int) -> Int { count + @held.size }
 
-spec fn Mender.can_judge(self, run: Run, count: Int) -> Bool {
+// Whether it holds a glimpse to judge, and all the later ones that the flags may ask about.
+spec fn Mender.can_judge(self, run: Run) -> Bool {
   @doubted < @held.size
-    and (@held.size > @doubted + lookahead or run.model.glimpse(run.start + @taken(count)) is none)
+    and (@held.size > @doubted + lookahead or run.model.glimpse(run.start + @held.size) is none)
 }
 
 pub fn Mender.new(paper: Paper, motion: Motion) -> Mender {
   claim result.taken(0) == 0
   claim every model: Mending {
     if identical(model.paper, paper) and model.motion == motion {
-      result.is_at(Run { model, start: 0 }, 0)
+      result.is_at(Run { model, start: 0 })
     }
   }
 
@@ -137,12 +156,12 @@ pub fn Mender.end_stroke(edit self, edit out: List<Sighting?>) {
 fn Mender.judge_next(edit self, edit out: List<Sighting?>) {
   claim @taken(out.size) == (old self).taken(old out.size)
   claim every run: Run {
-    if (old self).follows(run, old out) and (old self).can_judge(run, old out.size) {
+    if (old self).follows(run, old out) and (old self).can_judge(run.after(old out.size)) {
       @follows(run, out)
     }
   }
 
-  sighting = @next_sighting(proof_only(out.size))
+  sighting = @next_sighting()
   if sighting.verdict.is_kept() {
     @answer_doubted(sighting.spot, edit out)
     out.push(sighting)
@@ -157,13 +176,11 @@ fn Mender.judge_next(edit self, edit out: List<Sighting?>) {
   }
 }
 
-fn Mender.next_sighting(self, count: ProofOnly<Size>) -> Sighting {
+fn Mender.next_sighting(self) -> Sighting {
   claim every run: Run {
-    if @is_at(run, count) and @can_judge(run, count) {
-      result == run.model.first_answer(run.start + count + @doubted)
-    }
+    if @is_at(run) and @can_judge(run) { result == run.model.first_answer(run.start + @doubted) }
   } by {
-    same_flag(self, run, count)
+    same_flag(self, run)
   }
 
   glimpse = @held[@doubted]
@@ -173,34 +190,34 @@ fn Mender.next_sighting(self, count: ProofOnly<Size>) -> Sighting {
 
   :whole(spot) = glimpse else return left_out(glimpse)
   verdict = @motion.flag(@held, @anchor, @doubted)
-  is_saved = verdict == :stray and @anchor is none and @is_confirmed(spot, count)
+  is_saved = verdict == :stray and @anchor is none and @is_confirmed(spot)
   Sighting { spot, verdict: if is_saved { :plausible } else { verdict } }
 }
 
 // Whether enough glimpses with unread dots confirm the one that's being judged, which is at `spot`.
-fn Mender.is_confirmed(self, spot: Spot, count: ProofOnly<Size>) -> Bool {
+fn Mender.is_confirmed(self, spot: Spot) -> Bool {
   require @anchor is none
   claim every run: Run {
-    at = run.start + count + @doubted
-    if @is_at(run, count) and @can_judge(run, count) and @held[@doubted] is :whole(_) {
+    at = run.start + @doubted
+    if @is_at(run) and @can_judge(run) and @held[@doubted] is :whole(_) {
       result == run.model.is_confirmed(spot, at)
     }
   }
 
-  earlier = Int(@is_confirmed_by(spot, -2, count)) + Int(@is_confirmed_by(spot, -1, count))
-  later = Int(@is_confirmed_by(spot, 1, count)) + Int(@is_confirmed_by(spot, 2, count))
+  earlier = Int(@is_confirmed_by(spot, -2)) + Int(@is_confirmed_by(spot, -1))
+  later = Int(@is_confirmed_by(spot, 1)) + Int(@is_confirmed_by(spot, 2))
   earlier + later >= 2
 }
 
-fn Mender.is_confirmed_by(self, spot: Spot, offset: Int, count: ProofOnly<Size>) -> Bool {
+fn Mender.is_confirmed_by(self, spot: Spot, offset: Int) -> Bool {
   require @anchor is none, -2 <= offset <= 2
   claim every run: Run {
-    at = run.start + count + @doubted
-    if @is_at(run, count) and @can_judge(run, count) {
+    at = run.start + @doubted
+    if @is_at(run) and @can_judge(run) {
       result == run.model.is_confirmed_by(spot, at, at + offset)
     }
   } by {
-    neighbor_is_held(self, run, count, offset)
+    neighbor_is_held(self, run, offset)
   }
 
   other = @held.get(@doubted + offset) else return false
@@ -258,9 +275,7 @@ fn Mender.mend(self, glimpse: Glimpse, anchor: Anchor) -> Spot? {
 
   // It mends a glimpse as the model does, in any run that starts with it.
   claim every run: Run {
-    if identical(run.model.paper, @paper)
-        and run.model.motion == @motion
-        and run.model.glimpse(run.start) == glimpse {
+    if @is_for(run.model) and run.model.glimpse(run.start) == glimpse {
       result == run.model.mend(past_of(anchor, 0), run.start)
     }
   }

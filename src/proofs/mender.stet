@@ -2,10 +2,10 @@
 part of mender
 
 // The flags ask about no more of a recording than is held.
-proof fn same_flag(mender: Mender, run: Run, count: Int) {
-  require mender.is_at(run, count), mender.can_judge(run, count)
+proof fn same_flag(mender: Mender, run: Run) {
+  require mender.is_at(run), mender.can_judge(run)
 
-  spec next = run.start + count + mender.doubted
+  spec next = run.start + mender.doubted
   spec past = past_of(mender.anchor, mender.doubted)
   spec held = mender.motion.case_of(mender.held)
   claim if mender.held[mender.doubted] is :whole(spot) {
@@ -28,11 +28,11 @@ proof fn same_flag(mender: Mender, run: Run, count: Int) {
 }
 
 // Until a stroke has a kept glimpse, its lines on both sides of the one that's judged are held.
-proof fn neighbor_is_held(mender: Mender, run: Run, count: Int, offset: Int) {
-  require mender.is_at(run, count), mender.can_judge(run, count), mender.anchor is none
+proof fn neighbor_is_held(mender: Mender, run: Run, offset: Int) {
+  require mender.is_at(run), mender.can_judge(run), mender.anchor is none
   require -2 <= offset <= 2
 
-  spec at = run.start + count + mender.doubted
+  spec at = run.start + mender.doubted
   claim run.model.is_one_stroke(at, at + offset)
     == (0 <= mender.doubted + offset < mender.held.size)
   claim if mender.held.get(mender.doubted + offset) is some(other) {
