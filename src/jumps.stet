@@ -106,16 +106,16 @@ pub inline fn Motion.flag<T: Placed>(self, stroke: [T], anchor: Anchor?, at: Siz
   }
 
   spot = stroke[at].place() else panic("only a glimpse that has a place is flagged")
-  here = Anchor { spot, age: 0 }
-
-  // The start of a stroke may be misread too. A lone tap has nothing to be compared with.
-  from = anchor else {
-    return if stroke.size == 1 or @carries_on(stroke, here, at) { :plausible } else { :stray }
-  }
-
+  from = anchor else return if @can_start(stroke, spot, at) { :plausible } else { :stray }
   if @can_reach(from, spot) { return :plausible }
   if @carries_on(stroke, from, at) { return :stray }
-  if @carries_on(stroke, here, at) { :jump } else { :stray }
+  if @carries_on(stroke, Anchor { spot, age: 0 }, at) { :jump } else { :stray }
+}
+
+// Whether the glimpse at `at`, whose place is `spot`, is fit to be its stroke's first kept one. The
+// start of a stroke may be misread too, but a lone tap has nothing to be compared with.
+pub inline fn Motion.can_start<T: Placed>(self, stroke: [T], spot: Spot, at: Size) -> Bool {
+  stroke.size == 1 or @carries_on(stroke, Anchor { spot, age: 0 }, at)
 }
 
 // Whether the pen carries on from the anchor at any of the next few glimpses that follow `at`.

@@ -54,7 +54,8 @@ pub spec fn Mending.sighting(self, past: Past, at: Int) -> Sighting {
   @case().sighting(past, at)
 }
 
-// Whether at least two of the lines around a glimpse confirm its spot.
+// Whether at least two of the four lines around a glimpse confirm its spot. Like the 8 for mends,
+// these numbers aren't taken from the mender, so that one slip can't change both.
 pub spec fn Mending.is_confirmed(self, spot: Spot, at: Int) -> Bool {
   earlier = Int(@is_confirmed_by(spot, at, at - 2)) + Int(@is_confirmed_by(spot, at, at - 1))
   later = Int(@is_confirmed_by(spot, at, at + 1)) + Int(@is_confirmed_by(spot, at, at + 2))

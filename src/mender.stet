@@ -15,6 +15,10 @@ import ./torus { Spot }
 // A glimpse is only mended from a kept one that's at most so many lines away.
 const mend_range = 8
 
+// A glimpse is confirmed by at least so many others, which are at most so many lines away.
+const confirmations_needed = 2
+const confirm_range = 2
+
 pub type Mender {
   paper: read Paper,
   motion: Motion,
@@ -184,14 +188,15 @@ fn Mender.next_sighting(self) -> Sighting {
   }
 
   glimpse = @held[@doubted]
-  if @anchor is some(anchor) and @mend(glimpse, anchor) is some(spot) {
-    return Sighting { spot, verdict: :mended }
+  anchor = @anchor else {
+    :whole(spot) = glimpse else return jumps.lost
+    is_kept = @motion.can_start(@held, spot, @doubted) or @is_confirmed(spot)
+    return Sighting { spot, verdict: if is_kept { :plausible } else { :stray } }
   }
 
-  :whole(spot) = glimpse else return left_out(glimpse)
-  verdict = @motion.flag(@held, @anchor, @doubted)
-  is_saved = verdict == :stray and @anchor is none and @is_confirmed(spot)
-  Sighting { spot, verdict: if is_saved { :plausible } else { verdict } }
+  if @mend(glimpse, anchor) is some(spot) { return Sighting { spot, verdict: :mended } }
+  :whole(spot) = glimpse else return jumps.lost
+  Sighting { spot, verdict: @motion.flag(@held, anchor, @doubted) }
 }
 
 // Whether enough glimpses with unread dots confirm the one that's being judged, which is at `spot`.
@@ -204,13 +209,17 @@ fn Mender.is_confirmed(self, spot: Spot) -> Bool {
     }
   }
 
-  earlier = Int(@is_confirmed_by(spot, -2)) + Int(@is_confirmed_by(spot, -1))
-  later = Int(@is_confirmed_by(spot, 1)) + Int(@is_confirmed_by(spot, 2))
-  earlier + later >= 2
+  var confirmations = 0
+  for distance in 1..confirm_range + 1 {
+    confirmations += Int(@is_confirmed_by(spot, -distance)) + Int(@is_confirmed_by(spot, distance))
+  }
+
+  confirmations >= confirmations_needed
 }
 
+// Asks the glimpse that's `offset` lines after the one that's being judged.
 fn Mender.is_confirmed_by(self, spot: Spot, offset: Int) -> Bool {
-  require @anchor is none, -2 <= offset <= 2
+  require @anchor is none, offset.abs() <= confirm_range
   claim every run: Run {
     at = run.start + @doubted
     if @is_at(run) and @can_judge(run) {

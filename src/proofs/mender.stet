@@ -30,7 +30,7 @@ proof fn same_flag(mender: Mender, run: Run) {
 // Until a stroke has a kept glimpse, its lines on both sides of the one that's judged are held.
 proof fn neighbor_is_held(mender: Mender, run: Run, offset: Int) {
   require mender.is_at(run), mender.can_judge(run), mender.anchor is none
-  require -2 <= offset <= 2
+  require offset.abs() <= confirm_range
 
   spec at = run.start + mender.doubted
   claim run.model.is_one_stroke(at, at + offset)
