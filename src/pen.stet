@@ -9,7 +9,6 @@ pub type Percent = F64 where 0.0 <= it <= 100.0, "must be from 0 to 100"
 
 pub type Pen {
   window: List<u8>,  // What it saw last.
-  pub readonly misread_count: Int = 0,
   misread: Percent,
   rng: random.Rng,
   unread: Percent,
@@ -36,9 +35,7 @@ pub fn Pen.trace<E>(edit self, paper: Paper, strokes: [Stroke], send: fn([u8]) f
   for number, stroke in strokes {
     if number > 0 { send("\n") }
     for spot in stroke {
-      misreads_before = @misread_count
-      @glimpse(paper, spot)
-      is_clean = @misread_count == misreads_before
+      is_clean = @glimpse(paper, spot)
       if @unread > 0.0 and is_clean and @unread_rng.chance(@unread / 100.0) {
         @window[@unread_rng.below(@window.size)] = glimpses.unread
       }
@@ -50,18 +47,18 @@ pub fn Pen.trace<E>(edit self, paper: Paper, strokes: [Stroke], send: fn([u8]) f
   }
 }
 
-fn Pen.glimpse(edit self, paper: Paper, spot: Spot) {
-  // The pen sees what's under it, unless it counts a misread. Then it sees some other window.
+// Fills the window, and returns false if it misread a dot.
+fn Pen.glimpse(edit self, paper: Paper, spot: Spot) -> Bool {
+  // The pen sees what's under it, unless it reports a misread. Then it sees some other window.
   claim if paper.torus.has(spot) {
-    paper.design.allows(@window)
-      and paper.shows(spot, @window) == (@misread_count == old @misread_count)
+    paper.design.allows(@window) and paper.shows(spot, @window) == result
   }
 
   paper.look(spot, edit @window)
-  if not @rng.chance(@misread / 100.0) { return }
+  if not @rng.chance(@misread / 100.0) { return true }
 
   kinds = paper.design.kinds
   at = @rng.below(@window.size)
   @window[at] = u8((@window[at] + @rng.between(1, kinds - 1)) % kinds)
-  @misread_count += 1
+  false
 }

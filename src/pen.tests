@@ -5,14 +5,14 @@ fn count_misreads(misread: Percent, seed: Int) -> Int {
   for step in 0..1000 {
     spot = sheet.torus.wrap(step, step / 3)
     sheet.look(spot, edit clean)
-    pen.glimpse(sheet, spot)
+    is_clean = pen.glimpse(sheet, spot)
     var wrong_dots = 0
     for at, dot in pen.window { wrong_dots += Int(dot != clean[at]) }
     expect wrong_dots <= 1 and pen.window.all(dot => dot < 3)
+    expect is_clean == (wrong_dots == 0)
     wrong_glimpses += wrong_dots
   }
 
-  expect pen.misread_count == wrong_glimpses
   wrong_glimpses
 }
 
