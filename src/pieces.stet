@@ -175,6 +175,17 @@ fn Counter.next(edit self) -> Size { replace(edit @count, @count + 1) }
 
 // Fails at the first line that isn't a glimpse. It uses every core.
 pub fn Pieces.check(self, scanner: Scanner) {
+  if stamps.first_try(() => @check_out_of_order(scanner)) { return }
+
+  // Only reading in order shows which line is the first, and what its number is.
+  var piece = Piece(), line_count = 0
+  for number in 0..@count() {
+    @read(number, edit piece)
+    line_count += scanner.check(piece.lines()) catch bad { fail bad.after(line_count) }
+  }
+}
+
+fn Pieces.check_out_of_order(self, scanner: Scanner) {
   with PieceNumbers = Counter {} {
     cores.each(min(cores.count(), @count()), _ => {
       var piece = Piece()
@@ -185,15 +196,6 @@ pub fn Pieces.check(self, scanner: Scanner) {
         _ = scanner.check(piece.lines())
       }
     })
-  } catch e {
-    if e is io.Error { reason: :changed, .. } { fail e }
-
-    // Only reading in order shows which line is the first, and what its number is.
-    var piece = Piece(), line_count = 0
-    for number in 0..@count() {
-      @read(number, edit piece)
-      line_count += scanner.check(piece.lines()) catch bad { fail bad.after(line_count) }
-    }
   }
 }
 

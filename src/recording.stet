@@ -31,14 +31,9 @@ pub type Stream { input: io.Reader, file: io.File?, stamp: Stamp? }
 
 // Reads standard input if there's no file.
 pub fn Stream.new(take file: io.File?) -> Stream {
-  stamp = stamp_of(file)
+  stamp = Stamp.of_input(file)
   input = if file is some(opened) { opened.reader() } else { io.stdin() }
   Stream { input, file, stamp }
-}
-
-// Standard input may be a file that `io.open_stdin` doesn't give, such as one that's partly read.
-fn stamp_of(file: io.File?) -> Stamp? {
-  Stamp.of(if file is some(opened) { opened.stat() } else { try io.stat("/dev/stdin") })
 }
 
 // Reads standard input if there's no path. Mending and joining read even a large file in order.
@@ -69,11 +64,11 @@ pub fn judge<E>(
   }) catch e {
     // A change may be what left a bad line. To an `io.Reader`, a file that has shrunk is `busy`.
     has_shrunk = stamp is not none and e is io.Error { reason: :busy, .. }
-    if has_shrunk or stamp_of(file) != stamp { fail changed }
+    if has_shrunk or Stamp.of_input(file) != stamp { fail changed }
     fail e
   }
 
-  if stamp_of(file) != stamp { fail changed }
+  if Stamp.of_input(file) != stamp { fail changed }
   tally
 }
 

@@ -39,6 +39,8 @@ pub fn from_file(
     Sketch(frame),
     (stretch: Stretch, edit pixels: List<Pixel>) => frame.add_pixels(stretch, edit pixels),
     (pixels, edit drawing) => {
+      // The frame shows every spot that the first reading kept. So a pixel beyond it means that the
+      // file was rewritten in between, though it kept its stamp.
       if not drawing.has_room_for(pixels) { fail file.file.error(:changed) }
       drawing.add(pixels)
     },

@@ -12,6 +12,7 @@ import tasks
 import ./jumps { Motion }
 import ./pieces { Piece, Pieces }
 import ./scanner { BadLine, Scanner }
+import ./stamps
 import ./stretches { Stretch }
 import ./tallies { Tally }
 import ./tracker { OpenStroke, Tracker }
@@ -107,12 +108,8 @@ pub fn replay<T: Plain, S: Copy + Owned, E: Copy>(
       while take start_leg<T, S>() is some(started) {
         var leg = started
 
-        runner.run(edit leg, none, prepare) catch e {
-          if e is io.Error { reason: :changed, .. } { fail e }
-
-          // Any other failure counts as a wrong guess, so that it's reported in its turn.
-          leg.guess = none
-        }
+        // A failure counts as a wrong guess, so that it's reported in its turn.
+        if not stamps.first_try(() => runner.run(edit leg, none, prepare)) { leg.guess = none }
 
         var next = Relay<T, S>.hand_in(leg)
         while take next is some((given, ready)) {
