@@ -17,7 +17,7 @@ pub fn tour(paper: Paper, doodling: Doodling, judging: Judging, canvas: Canvas) 
   var toy = doodling.pen(paper)
 
   // The decoder gets the same lines as it would through a pipe, and nothing else.
-  motion = Motion { torus: paper.torus, max_step: judging.max_step }
+  motion = judging.motion(paper)
   found = (if judging.mend {
     mend(paper, motion, edit toy, truth)
   } else {
@@ -33,7 +33,7 @@ pub fn tour(paper: Paper, doodling: Doodling, judging: Judging, canvas: Canvas) 
     explain(paper, example),
     "Now the pen draws a {doodling.doodle.name}, and the decoder redraws it from the glimpses alone.",
     redraw(paper, found, canvas),
-    "{Tally.of(found).summary(judging.mend)}\n{score(truth, found).text(judging.mend)}\n",
+    "{Tally.of(found).summary(judging)}\n{score(truth, found).text(judging)}\n",
   ].join("\n\n")
 }
 
@@ -130,7 +130,7 @@ fn score(truth: [Stroke], found: [List<Sighting>]) -> Score {
   counts
 }
 
-fn Score.text(self, mends: Bool) -> Text {
+fn Score.text(self, judging: Judging) -> Text {
   if self == (Score { right: @right }) {
     return "That's the doodle, point for point. To see misread dots flagged, try `demo --misread 5`."
   }
@@ -140,7 +140,7 @@ fn Score.text(self, mends: Bool) -> Text {
       right: {@right.with_commas()}, with {@right_but_flagged.with_commas()} flagged by mistake
       wrong: {@wrong.with_commas()}, with {@wrong_and_flagged.with_commas()} flagged
     """
-  if not mends { return compared }
+  if not judging.mend { return compared }
 
   """
     {compared}

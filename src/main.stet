@@ -2,19 +2,14 @@
 import cli
 import io
 import ./demo
-import ./jumps { Motion }
-import ./listing
+import ./locating
 import ./options { Canvas, Doodling, Extent, Judging, Options, Patch }
 import ./paper { DesignError, Paper }
-import ./pieces { Pieces }
 import ./printing
-import ./recording { Stream }
+import ./recording { Job }
 import ./redrawing
-import ./relay
-import ./scanner { BadLine, Scanner }
-import ./stretches { Stretch }
+import ./scanner { BadLine }
 import ./tallies { Tally }
-import ./tape { Tape }
 import ./torus { Spot, Stroke }
 
 // How much of the paper is printed unless the user says.
@@ -91,55 +86,14 @@ fn print_glimpses(sheet: Paper, strokes: [Stroke], doodling: Doodling) {
 }
 
 fn locate(sheet: Paper, file: Path?, judging: Judging) {
-  (scanner, motion) = (Scanner(sheet), Motion { torus: sheet.torus, max_step: judging.max_step })
-  tally = reading(() => match recording.open(file, judging.mend) {
-    :large_file(pieces) => locate_in_file(pieces, scanner, motion)
-    :stream(input) => locate_in_stream(input, scanner, motion, judging.mend)
-  })
-
+  job = Job(sheet, judging)
+  tally = reading(() => locating.from_input(file, job, lines => print(add => add(lines))))
   print_summary(tally, judging)
 }
 
-// Nothing is printed if any line is bad, so all of them are checked first.
-fn locate_in_file(file: Pieces, scanner: Scanner, motion: Motion) -> Tally {
-  file.check(scanner)
-  longest = listing.longest_line(motion.torus)
-  (_, tally) = relay.replay(
-    file,
-    scanner,
-    motion,
-    (),
-    (stretch: Stretch, edit lines: List<u8>) => listing.write(stretch, longest, edit lines),
-    (lines, edit _) => print(add => add(lines)),
-  )
-
-  // More cores read further ahead of the printing, and that mustn't decide whether a change counts.
-  file.check_unchanged()
-  tally
-}
-
-// For the same reason, the answers are held until the stream ends.
-fn locate_in_stream(take input: Stream, scanner: Scanner, motion: Motion, mends: Bool) -> Tally {
-  var held = Tape(), lines = List<u8>()
-  tally = recording.judge(input, scanner, motion, mends, stretch => held.add(stretch))
-  longest = listing.longest_line(motion.torus)
-  print(add => held.play(stretch => {
-    lines.clear()
-    listing.write(stretch, longest, edit lines)
-    add(lines)
-  }))
-
-  tally
-}
-
 fn redraw(sheet: Paper, file: Path?, judging: Judging, canvas: Canvas) {
-  (scanner, motion) = (Scanner(sheet), Motion { torus: sheet.torus, max_step: judging.max_step })
-  (found, tally) = reading(() => match recording.open(file, judging.mend or canvas.join) {
-    :large_file(pieces) => redrawing.from_file(pieces, scanner, motion, canvas.size)
-    :stream(input) =>
-      redrawing.from_stream(input, scanner, motion, canvas.size, judging.mend, canvas.join)
-  })
-
+  job = Job(sheet, judging, canvas)
+  (found, tally) = reading(() => redrawing.from_input(file, job, canvas.size))
   if found is some(drawn) {
     print(add => add(drawn.text))
     io.print_error(drawn.caption())
@@ -149,12 +103,8 @@ fn redraw(sheet: Paper, file: Path?, judging: Judging, canvas: Canvas) {
 }
 
 fn print_summary(tally: Tally, judging: Judging) {
-  io.print_error(tally.summary(judging.mend))
-  if not tally.has_many_flags() { return }
-  speed = judging.max_step.with_noun("dot", "dots")
-  io.print_error(
-    "The top speed is {speed} for each glimpse. If the pen moves faster, try a larger --max-step."
-  )
+  io.print_error(tally.summary(judging))
+  if tally.hint(judging) is some(hint) { io.print_error(hint) }
 }
 
 fn reading<T: Owned>(work: fn() -> T fails BadLine | io.Error | Failure) -> T {

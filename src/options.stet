@@ -1,6 +1,7 @@
 // The command line. The comments on its fields and cases are its help.
 import cli
 import ./doodles
+import ./jumps { Motion }
 import ./paper { Design, Kinds, Paper }
 import ./pen { Pen, Percent }
 import ./torus { Side, Spot, Stroke, Torus }
@@ -66,6 +67,10 @@ Canvas is cli.Cli { size as "--size WxH" }
 
 pub fn Options.design(self) -> Design {
   Design { kinds: @kinds, columns: @window.width, rows: @window.height }
+}
+
+pub fn Judging.motion(self, sheet: Paper) -> Motion {
+  Motion { torus: sheet.torus, max_step: @max_step }
 }
 
 pub fn Doodling.pen(self, sheet: Paper) -> Pen { Pen(sheet, @misread, @seed, @unread else 0.0) }

@@ -5,6 +5,7 @@ import io
 import ./jumps { Motion, Sighting }
 import ./meaning { Line, is_line_start }
 import ./mender { Mender }
+import ./options { Canvas, Judging }
 import ./paper { Paper }
 import ./pieces { Pieces, unmarked, without_mark }
 import ./rulings { Case }
@@ -23,6 +24,22 @@ const small_file_size = 2 * piece_size
 // Mended answers are passed on so many at a time.
 const batch_lines = 4096
 
+// What the command line asks to have done with a recording.
+pub data Job { scanner: Scanner, motion: Motion, mends: Bool = false, joins: Bool = false }
+
+// `locate` has no canvas.
+pub fn Job.new(paper: Paper, judging: Judging, canvas: Canvas = Canvas {}) -> Job {
+  Job {
+    scanner: Scanner(paper),
+    motion: judging.motion(paper),
+    mends: judging.mend,
+    joins: canvas.join,
+  }
+}
+
+// The mender and the joiner can't start in the middle of a recording, as the tracker can.
+fn Job.needs_order(self) -> Bool { @mends or @joins }
+
 // A large file can be read more than once, and on every core. Anything else is read once, in order.
 pub type Recording = large_file(Pieces) | stream(Stream)
 
@@ -36,11 +53,13 @@ pub fn Stream.new(take file: io.File?) -> Stream {
   Stream { input, file, stamp }
 }
 
-// Reads standard input if there's no path. Mending and joining read even a large file in order.
-pub fn open(path: Path?, in_order: Bool) -> Recording {
+// Reads standard input if there's no path.
+pub fn open(path: Path?, job: Job) -> Recording {
   opened = if path is some(named) { io.open(named) } else { io.open_stdin() }
   file = take opened else return :stream(Stream(none))
-  if not in_order and Stamp.of(file.stat()) is some(stamp) and stamp.size > small_file_size {
+  if not job.needs_order()
+      and Stamp.of(file.stat()) is some(stamp)
+      and stamp.size > small_file_size {
     return :large_file(Pieces { file, stamp, piece_size })
   }
 
@@ -48,19 +67,13 @@ pub fn open(path: Path?, in_order: Bool) -> Recording {
 }
 
 // Passes on the stream's stretches as they arrive. Fails if it's a file that changes meanwhile.
-pub fn judge<E>(
-  take stream: Stream,
-  scanner: Scanner,
-  motion: Motion,
-  mends: Bool,
-  use: fn(Stretch) fails E,
-) -> Tally {
+pub fn judge<E>(take stream: Stream, job: Job, use: fn(Stretch) fails E) -> Tally {
   Stream { input, file, stamp } = take stream
   changed = io.Error { path: input.name, reason: :changed }
-  tally = (if mends {
-    mend(input, scanner.paper, motion, use)
+  tally = (if job.mends {
+    mend(input, job.scanner.paper, job.motion, use)
   } else {
-    follow(input, scanner, motion, use)
+    follow(input, job.scanner, job.motion, use)
   }) catch e {
     // A change may be what left a bad line. To an `io.Reader`, a file that has shrunk is `busy`.
     has_shrunk = stamp is not none and e is io.Error { reason: :busy, .. }

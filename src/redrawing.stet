@@ -4,13 +4,11 @@
 // used. So the spots are gone through twice. The first time can stop as soon as every column and
 // row has been used, since then the frame is the whole paper.
 import ./joining { Joiner }
-import ./jumps { Motion }
 import ./options { Extent }
 import ./picture { Coverage, Frame, Picture, Pixel, Sketch }
 import ./pieces { Pieces }
-import ./recording { Stream }
+import ./recording { Job, Stream }
 import ./relay
-import ./scanner { Scanner }
 import ./stretches { Stretch }
 import ./tallies { Tally }
 import ./tape { Tape }
@@ -19,23 +17,26 @@ import ./torus { Spot, Torus }
 // Stops the first reading of a file.
 data WholePaper {}
 
-pub fn from_file(
-  file: Pieces,
-  scanner: Scanner,
-  motion: Motion,
-  room: Extent,
-) -> (Picture?, Tally) {
+// Reads standard input if there's no path. There's no picture if nothing is kept.
+pub fn from_input(path: Path?, job: Job, room: Extent) -> (Picture?, Tally) {
+  match recording.open(path, job) {
+    :large_file(pieces) => from_file(pieces, job, room)
+    :stream(input) => from_stream(input, job, room)
+  }
+}
+
+fn from_file(file: Pieces, job: Job, room: Extent) -> (Picture?, Tally) {
   frame = {
-    (coverage, tally) = survey(file, scanner, motion)
+    (coverage, tally) = survey(file, job)
     coverage.frame(room.width, room.height) else return (none, tally)
   } catch WholePaper(_) {
-    Frame.whole(motion.torus, room.width, room.height)
+    Frame.whole(job.motion.torus, room.width, room.height)
   }
 
   (sketch, tally) = relay.replay(
     file,
-    scanner,
-    motion,
+    job.scanner,
+    job.motion,
     Sketch(frame),
     (stretch: Stretch, edit pixels: List<Pixel>) => frame.add_pixels(stretch, edit pixels),
     (pixels, edit drawing) => {
@@ -49,12 +50,12 @@ pub fn from_file(
   (sketch.finish(), tally)
 }
 
-fn survey(file: Pieces, scanner: Scanner, motion: Motion) -> (Coverage, Tally) {
+fn survey(file: Pieces, job: Job) -> (Coverage, Tally) {
   relay.replay(
     file,
-    scanner,
-    motion,
-    Coverage(motion.torus),
+    job.scanner,
+    job.motion,
+    Coverage(job.motion.torus),
     (stretch: Stretch, edit spots: List<Spot>) => stretch.each_kept_run(run => spots.extend(run)),
     (spots, edit coverage) => {
       coverage.add(spots)
@@ -65,18 +66,11 @@ fn survey(file: Pieces, scanner: Scanner, motion: Motion) -> (Coverage, Tally) {
 
 // A stream can't be read again, so its stretches are held until the frame is known. The lines that
 // join its points may have far more dots than it has glimpses, so they're worked out again instead.
-pub fn from_stream(
-  take input: Stream,
-  scanner: Scanner,
-  motion: Motion,
-  room: Extent,
-  mends: Bool = false,
-  joins: Bool = false,
-) -> (Picture?, Tally) {
-  fresh = Tracer { torus: motion.torus, joiner: if joins { Joiner() } else { none } }
-  var coverage = Coverage(motion.torus), held = Tape(), tracer = copy fresh
+fn from_stream(take input: Stream, job: Job, room: Extent) -> (Picture?, Tally) {
+  fresh = Tracer { torus: job.motion.torus, joiner: if job.joins { Joiner() } else { none } }
+  var coverage = Coverage(job.motion.torus), held = Tape(), tracer = copy fresh
   var started: Sketch? = none
-  tally = recording.judge(input, scanner, motion, mends, stretch => {
+  tally = recording.judge(input, job, stretch => {
     if edit started is some(sketch) { return tracer.trace(stretch, dots => sketch.draw(dots)) }
     held.add(stretch)
     tracer.trace(stretch, dots => dots.each_kept_run(run => coverage.add(run)))

@@ -2,10 +2,12 @@ import io
 import sim
 import system { FakeDisk, FakeStdin }
 import ./glimpses
+import ./jumps { Motion }
 import ./paper { Design, Paper }
 import ./samples {
   any_motion, any_paper, any_recording, as_pieces, plain_joins, plain_line, plain_strokes,
 }
+import ./scanner { Scanner }
 
 type LineCount = Int where 1 <= it <= 600
 type SmallSize = Int where 10 <= it <= 3000
@@ -14,17 +16,17 @@ type Room = Int where 1 <= it <= 40
 with Fs, Disk, FileInfo, FileControl = FakeDisk.new(), Stdin = FakeStdin.new("")
 
 fn expect_plain_picture(sheet: Paper, text: [u8], piece_size: SmallSize, room: Extent) {
-  (scanner, motion, file) = (Scanner(sheet), any_motion(sheet), as_pieces(text, piece_size))
-  strokes = motion.judge_all(plain_strokes(sheet, text))
+  (job, file) =
+    (Job { scanner: Scanner(sheet), motion: any_motion(sheet) }, as_pieces(text, piece_size))
+  strokes = job.motion.judge_all(plain_strokes(sheet, text))
   drawn = picture.draw(jumps.kept_spots(strokes), sheet.torus, room.width, room.height)
-  expect from_file(file, scanner, motion, room) == (drawn, Tally.of(strokes))
-  expect from_stream(Stream(io.open("recording")), scanner, motion, room)
-    == (drawn, Tally.of(strokes))
+  expect from_file(file, job, room) == (drawn, Tally.of(strokes))
+  expect from_stream(Stream(io.open("recording")), job, room) == (drawn, Tally.of(strokes))
 
   joins = strokes.flat_map(stroke => plain_joins(stroke))
   lines = joins.flat_map(join => plain_line(sheet.torus, join.from, join.to))
   joined = picture.draw(jumps.kept_spots(strokes) + lines, sheet.torus, room.width, room.height)
-  expect from_stream(Stream(io.open("recording")), scanner, motion, room, joins: true)
+  expect from_stream(Stream(io.open("recording")), Job { ..job, joins: true }, room)
     == (joined, Tally.of(strokes))
 }
 
@@ -68,7 +70,8 @@ test "an empty file has no pieces and no picture" {
 
 test "no line is lost where a slow pipe cuts a stroke, before or after it covers the paper" {
   sheet = Paper(Design { kinds: 3, columns: 2, rows: 5 })
-  (scanner, motion) = (Scanner(sheet), Motion { torus: sheet.torus, max_step: 6 })
+  motion = Motion { torus: sheet.torus, max_step: 6 }
+  job = Job { scanner: Scanner(sheet), motion, joins: true }
 
   // The pen laps the paper diagonally, and moves over after each lap, so no line hides another.
   spots = List.filled_by(300, i => sheet.torus.wrap(3 * i + i / 81 * 3, 3 * i))
@@ -83,6 +86,6 @@ test "no line is lost where a slow pipe cuts a stroke, before or after it covers
     }
   }
 
-  expect from_stream(Stream(none), scanner, motion, Extent { width: 122, height: 61 }, joins: true)
+  expect from_stream(Stream(none), job, Extent { width: 122, height: 61 })
     == (picture.draw(dots, sheet.torus, 122, 61), Tally { glimpses: 300 })
 }

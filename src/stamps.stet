@@ -1,13 +1,12 @@
 // Refuses a file that changes while it's read, since the answers could mix two recordings.
 //
 // A file has changed if it no longer has the *stamp* that it had when it was opened. The refusal is
-// an `io.Error` whose reason is `changed`, and when it's looked for depends on how the file is
-// read:
+// an `io.Error` whose reason is `changed`. When to look depends on how the file is read:
 //
 // - Nothing is printed for a stream until it ends. So `recording.judge` looks once, when its
 //   reading ends or fails.
 // - A large file is read twice, and `locate` prints during the second time. So `Pieces.fill` looks
-//   after every read, and `locate_in_file` looks again after the last line is printed.
+//   after every read, and `locating.from_file` looks again after the last line is printed.
 // - Cores read those pieces out of order, so any other failure is tried again in its turn. A change
 //   never is, which `first_try` sees to.
 // - A rewrite may keep the stamp. That goes unseen, unless a read comes up short, or

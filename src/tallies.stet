@@ -1,5 +1,6 @@
 // Counts a recording's verdicts, and words what the user is told about them.
 import ./jumps { Sighting, Verdict }
+import ./options { Judging }
 
 pub data Tally {
   glimpses: Int = 0,
@@ -35,9 +36,9 @@ pub fn Tally.add(edit self, more: Tally) {
   @lost += more.lost
 }
 
-pub fn Tally.summary(self, mends: Bool) -> Text {
+pub fn Tally.summary(self, judging: Judging) -> Text {
   (strays, jumps) = (@strays.with_noun("stray", "strays"), @jumps.with_noun("jump", "jumps"))
-  mending = if mends {
+  mending = if judging.mend {
     ", with {@mended.with_commas()} mended and {@lost.with_commas()} lost"
   } else {
     ""
@@ -46,10 +47,12 @@ pub fn Tally.summary(self, mends: Bool) -> Text {
   "Located {@glimpses.with_noun("glimpse", "glimpses")}, and flagged {strays} and {jumps}{mending}."
 }
 
-// So many flags may mean that the pen is quicker than it's allowed to be.
-pub fn Tally.has_many_flags(self) -> Bool {
+// Many flags may mean that the pen is quicker than it's allowed to be.
+pub fn Tally.hint(self, judging: Judging) -> Text? {
   flagged = @strays + @jumps
-  flagged >= 10 and 10 * flagged >= @glimpses
+  if flagged < 10 or 10 * flagged < @glimpses { return none }
+  speed = judging.max_step.with_noun("dot", "dots")
+  "The top speed is {speed} for each glimpse. If the pen moves faster, try a larger --max-step."
 }
 
 fn count(strokes: [List<Sighting>], verdict: Verdict) -> Int {
