@@ -41,7 +41,7 @@ test "every line of a small paper is the plain one" {
   }
 }
 
-test "so are the longest lines of the widest paper" {
+test "the longest lines of the widest paper are the plain ones" {
   torus = Torus { width: 65_536, height: 65_536 }
   (from, to) = (torus.wrap(-1, 0), torus.wrap(each(32_766, 32_767, 32_768), each(1, -16_384)))
   expect Join { from, to }.dots(torus) == plain_line(torus, from, to)

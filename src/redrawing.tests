@@ -1,11 +1,11 @@
 import io
 import sim
 import system { FakeDisk, FakeStdin }
-import ./glimpses
 import ./jumps { Motion }
 import ./paper { Design, Paper }
 import ./samples {
-  any_motion, any_paper, any_recording, as_pieces, plain_joins, plain_line, plain_strokes,
+  any_motion, any_paper, any_recording, as_pieces, glimpses_at, plain_joins, plain_line,
+  plain_strokes,
 }
 import ./scanner { Scanner }
 
@@ -43,19 +43,14 @@ test "a file and a stream both give the plain picture" (
   })
 }
 
-test "so do those that go on after they've covered the paper" (
+test "a recording that goes on after it has covered the paper gives the plain picture" (
   piece_size: SmallSize,
   width: Room,
   height: Room,
 ) {
   sheet = Paper(Design { kinds: 3, columns: 2, rows: 5 })
-  var text = List<u8>(), window = List.filled(sheet.window_size(), u8(0))
-  for i in 0..243 {
-    sheet.look(sheet.torus.wrap(i, i + 50), edit window)
-    glimpses.write(window, sheet.design, edit text)
-  }
-
-  text.append(any_recording(sheet, 600))
+  diagonal = List.filled_by(243, i => sheet.torus.wrap(i, i + 50))
+  text = glimpses_at(sheet, diagonal) + any_recording(sheet, 600)
   expect_plain_picture(sheet, text, piece_size, Extent { width, height })
 }
 
@@ -75,12 +70,9 @@ test "no line is lost where a slow pipe cuts a stroke, before or after it covers
 
   // The pen laps the paper diagonally, and moves over after each lap, so no line hides another.
   spots = List.filled_by(300, i => sheet.torus.wrap(3 * i + i / 81 * 3, 3 * i))
-  var window = List.filled(sheet.window_size(), u8(0)), dots = copy spots
+  var dots = copy spots
   for number, spot in spots {
-    var line = List<u8>()
-    sheet.look(spot, edit window)
-    glimpses.write(window, sheet.design, edit line)
-    Stdin.after(1ms * (number + 1), line)
+    Stdin.after(1ms * (number + 1), glimpses_at(sheet, [spot]))
     if number > 0 {
       dots.append(plain_line(sheet.torus, spots[number - 1], spot))
     }

@@ -1,10 +1,11 @@
 import io
 import sim
 import system { FakeDisk }
-import ./glimpses
 import ./listing
 import ./paper { Design, Paper }
-import ./samples { any_motion, any_paper, any_recording, as_pieces, plain_listing, plain_strokes }
+import ./samples {
+  any_motion, any_paper, any_recording, as_pieces, glimpses_at, plain_listing, plain_strokes,
+}
 
 type LineCount = Int where 1 <= it <= 600
 type SmallSize = Int where 10 <= it <= 3000
@@ -33,16 +34,9 @@ fn plainly_listed(text: [u8], sheet: Paper, motion: Motion) -> (Text, Tally) {
 // A pen that rests, and then has glimpses too scattered to believe, for longer than a lead-in. They
 // go on being strays only because of where it rested, so the guesses about them are wrong.
 fn misleading(sheet: Paper) -> List<u8> {
-  var text = List<u8>(), window = List.filled(sheet.window_size(), u8(0))
-  for i in 0..300 {
-    sheet.look(
-      if i < 20 { sheet.torus.wrap(0, 0) } else { sheet.torus.wrap(120, i * 97) },
-      edit window,
-    )
-    glimpses.write(window, sheet.design, edit text)
-  }
-
-  text
+  resting = List.filled(20, sheet.torus.wrap(0, 0))
+  scattered = List.filled_by(280, i => sheet.torus.wrap(120, (20 + i) * 97))
+  glimpses_at(sheet, resting + scattered)
 }
 
 test "pieces of any size give the plain answers" (line_count: LineCount, piece_size: SmallSize) {

@@ -20,14 +20,24 @@ pub fn any_paper() -> Paper {
   ]))
 }
 
+// Returns the lines of a pen that sees each of these spots cleanly.
+pub fn glimpses_at(sheet: Paper, spots: [Spot]) -> List<u8> {
+  var text = List<u8>(), window = List.filled(sheet.window_size(), u8(0))
+  for spot in spots {
+    sheet.look(spot, edit window)
+    glimpses.write(window, sheet.design, edit text)
+  }
+
+  text
+}
+
 // Returns the lines of a pen that wanders, and at rates that differ from one call to the next, is
 // lifted, jumps, glimpses somewhere else or pads a line.
 pub fn any_recording(sheet: Paper, line_count: Size) -> List<u8> {
   torus = sheet.torus
   [lifts, jumps, misreads, pads] =
     List.filled_by(4, _ => sim.one_of([2, 8, 40, 100_000])) else panic("there are four")
-  var text = List<u8>(), window = List.filled(sheet.window_size(), u8(0))
-  var pen = Spot { x: 0, y: 0 }
+  var text = List<u8>(), pen = Spot { x: 0, y: 0 }
   for _ in 0..line_count {
     if Sim.below(pads) == 1 { text.extend(sim.one_of([" ", "\t", "               "])) }
     if Sim.below(lifts) == 1 {
@@ -41,8 +51,7 @@ pub fn any_recording(sheet: Paper, line_count: Size) -> List<u8> {
       pen = sim.one_of([elsewhere, torus.wrap(pen.x + 2, pen.y - 2)])
     }
 
-    sheet.look(if Sim.below(misreads) == 1 { elsewhere } else { pen }, edit window)
-    glimpses.write(window, sheet.design, edit text)
+    text.append(glimpses_at(sheet, [if Sim.below(misreads) == 1 { elsewhere } else { pen }]))
     if Sim.below(pads) == 1 { text.insert(text.size - 1, sim.one_of([u8('\r'), u8(' ')])) }
   }
 

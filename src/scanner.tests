@@ -1,5 +1,5 @@
 import ./paper { Design }
-import ./samples { any_paper, any_recording, plain_strokes }
+import ./samples { any_paper, any_recording, glimpses_at, plain_strokes }
 import ./torus { Stroke }
 
 fn Track.strokes(self) -> List<Stroke> {
@@ -24,13 +24,7 @@ fn expect_plain_answer(scanner: Scanner, text: [u8]) {
 
 // Glimpses from all over the paper.
 fn usual_lines(sheet: Paper, count: Size) -> List<u8> {
-  var text = List<u8>(), window = List.filled(sheet.window_size(), u8(0))
-  for i in 0..count {
-    sheet.look(sheet.torus.wrap(-i * 1931, i * 2359), edit window)
-    glimpses.write(window, sheet.design, edit text)
-  }
-
-  text
+  glimpses_at(sheet, List.filled_by(count, i => sheet.torus.wrap(-i * 1931, i * 2359)))
 }
 
 test "a recording is read as it would be a line at a time" (line_count: u8) {
@@ -38,7 +32,7 @@ test "a recording is read as it would be a line at a time" (line_count: u8) {
   expect_plain_answer(Scanner(sheet), any_recording(sheet, line_count))
 }
 
-test "so is one with any number of kinds, up to the largest codes" {
+test "the vectors read any number of kinds, up to the largest codes" {
   kinds = each(3, 5, 7, 9)
   sheet = Paper(Design { kinds, columns: 2, rows: 5 })
   highest = model_line.replace("0", "{kinds - 1}").repeat(20)
