@@ -4,7 +4,7 @@
 #
 #     PROGRAM=$PWD/tmp/main slow/time.sh FOLDER
 set -eu
-. "$(dirname "$0")/../test/doodles.sh"
+. "$(dirname "$0")/../test/helpers.sh"
 mkdir -p "$1"
 cd "$1"
 

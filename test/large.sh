@@ -1,13 +1,13 @@
 #!/bin/sh
 # Large recordings get the answers that the first, plain version of dotpen gave.
 set -eu
-. "$(dirname "$0")/doodles.sh"
+. "$(dirname "$0")/helpers.sh"
 
-# The checksum is of the output and then the summary, without a development build's own notes.
+# The checksum is of the output and then the summary.
 expect() {
   wanted=$1
   shift
-  found=$({ "$PROGRAM" "$@" 2> summary; grep -v '^note: ' summary; } | cksum)
+  found=$({ "$PROGRAM" "$@" 2> summary; without_notes summary; } | cksum)
   test "$found" = "$wanted" || { echo "wrong answer from: $*"; exit 1; }
 }
 

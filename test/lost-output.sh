@@ -1,6 +1,7 @@
 #!/bin/sh
 # Output that's lost gives exit code 3, and the usual message.
 set -eu
+. "$(dirname "$0")/helpers.sh"
 
 test -w /dev/full || { echo "there's no /dev/full" > "$SKIP_FILE"; exit 0; }
 
@@ -8,7 +9,7 @@ expect_lost() {
   status=0
   "$PROGRAM" "$@" > /dev/full 2> messages || status=$?
   test $status -eq 3 || { echo "exit $status from: $*"; exit 1; }
-  test "$(grep -v '^note: ' messages | cut -d: -f1,2)" = "dotpen: the output is incomplete"
+  test "$(without_notes messages | cut -d: -f1,2)" = "dotpen: the output is incomplete"
 }
 
 "$PROGRAM" pen > seen

@@ -2,16 +2,11 @@
 # The output, the messages and the exit code don't depend on the number of cores, or on whether the
 # input is a file or a pipe. Each recording is large enough to be read in several pieces.
 set -eu
-. "$(dirname "$0")/doodles.sh"
+. "$(dirname "$0")/helpers.sh"
 
 scribble() { "$PROGRAM" pen --doodle scribble --length "$1" --at "$2"; }
 
-outcome() {
-  status=0
-  "$PROGRAM" "$@" 2> messages || status=$?
-  grep -v '^note: ' messages
-  echo "exit $status"
-}
+outcome() { run "$@"; cat ending; }
 
 same() { cmp -s expected - || { echo "$command $input differs: $1"; exit 1; }; }
 
@@ -20,8 +15,8 @@ compare() {
   input=$1
   for command in "locate ${4-}" "draw ${4-}" "draw --join ${4-}"; do
     cat "$input" | outcome $command > expected
-    ending=$(tail -n $(($(echo "$3" | wc -l) + 1)) expected)
-    test "$ending" = "$(printf '%s\nexit %s' "$3" "$2")" || { echo "$input: $ending"; exit 1; }
+    last=$(tail -n $(($(echo "$3" | wc -l) + 1)) expected)
+    test "$last" = "$(printf '%s\nexit %s' "$3" "$2")" || { echo "$input: $last"; exit 1; }
     for cores in 1 2 3 16; do
       (export STET_CORES=$cores; outcome $command "$input") | same "on $cores cores"
     done
