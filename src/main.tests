@@ -20,6 +20,21 @@ fn located_cleanly(stdout: Str, glimpses: Str) -> CommandResult {
   CommandResult { stdout, stderr: "Located {glimpses}, and flagged 0 strays and 0 jumps.\n" }
 }
 
+// A test writes a recording as rows. Each has a glimpse, and then what `locate` prints for it, if
+// it's accepted. Only a test about the exact bytes, such as a line's ending, spells those out.
+fn glimpses_in(rows: Str) -> Text { rows.lines().map(row => "{row.cut(' ').0}\n").join("") }
+
+// Expects the rows' answers, from a pipe and from the file `seen`, and returns the summary.
+fn expect_located(options: Str, rows: Str) -> Text {
+  input = glimpses_in(rows)
+  write_file("seen", input)
+  piped = run_command("locate {options}", input: input)
+  expect piped.exit_code == 0
+  expect piped.stdout == rows.lines().map(row => "{row.cut(' ').1 else ""}\n").join("")
+  expect run_command("locate {options} seen") == piped
+  piped.stderr
+}
+
 test "a small paper is printed whole" with scenarios {
   with_tool(() => {
     expect run_command("paper {tiny} --digits") == CommandResult {
@@ -57,7 +72,7 @@ test "a large paper is cut to a screenful, unless all of it is asked for" with s
   })
 }
 
-test "windows that are copied from the printed paper are located" with scenarios {
+test "windows from the printed paper are located, however their lines end" with scenarios {
   with_tool(() => {
     expect run_command("locate {tiny}", input: "00/22\r\n01/22\n\n22/22\n22/21")
       == located_cleanly("0,0\n1,0\n\n0,1\n1,1\n", "4 glimpses")
@@ -125,23 +140,44 @@ fn speed_hint(speed: Str) -> Text {
 
 test "a hand that's too quick is told about --max-step" with scenarios {
   quick = """
-    33/34/24/32/41 14/14/03/34/33 34/33/03/42/22 04/31/12/12/23 10/01/01/30/21 44/40/40/01/41
-    10/32/23/30/41 20/40/10/04/42 20/32/33/13/44 14/34/20/24/24
+    33/34/24/32/41 100,100 stray
+    14/14/03/34/33 104,100 stray
+    34/33/03/42/22 108,100 stray
+    04/31/12/12/23 112,100 stray
+    10/01/01/30/21 116,100 stray
+    44/40/40/01/41 120,100 stray
+    10/32/23/30/41 124,100 stray
+    20/40/10/04/42 128,100 stray
+    20/32/33/13/44 132,100 stray
+    14/34/20/24/24 136,100 stray
     """
   partly_quick = """
-    11/12/04/11/00 11/22/43/10/02 12/22/31/02/20 23/20/14/23/01 31/02/43/33/10 10/22/31/33/02
-    00/23/14/32/24 00/34/40/22/40
+    11/12/04/11/00 500,500
+    11/22/43/10/02 501,500
+    12/22/31/02/20 502,500
+    23/20/14/23/01 503,500
+    31/02/43/33/10 504,500
+    10/22/31/33/02 505,500
+    00/23/14/32/24 506,500
+    00/34/40/22/40 507,500
 
-    00/21/20/41/01 10/44/42/14/43 00/12/10/23/31 40/44/04/24/13 31/31/10/44/41 12/13/30/04/41
-    10/21/02/11/13 02/40/24/02/02 22/44/04/43/02 44/01/43/02/21
+    00/21/20/41/01 500,504 stray
+    10/44/42/14/43 504,504 stray
+    00/12/10/23/31 508,504 stray
+    40/44/04/24/13 512,504 stray
+    31/31/10/44/41 516,504 stray
+    12/13/30/04/41 520,504 stray
+    10/21/02/11/13 524,504 stray
+    02/40/24/02/02 528,504 stray
+    22/44/04/43/02 532,504 stray
+    44/01/43/02/21 536,504 stray
     """
   with_tool(() => {
-    expect run_command("locate", input: quick.replace(" ", "\n")) == CommandResult {
-      stdout: List.filled_by(10, i => "{100 + 4 * i},100 stray\n").join(""),
-      stderr: "Located 10 glimpses, and flagged 10 strays and 0 jumps.\n{speed_hint("3 dots")}\n",
-    }
+    expect expect_located("", quick)
+      == "Located 10 glimpses, and flagged 10 strays and 0 jumps.\n{speed_hint("3 dots")}\n"
 
-    drawn = run_command("draw", input: partly_quick.replace(" ", "\n"))
+    _ = expect_located("", partly_quick)
+    drawn = run_command("draw", input: glimpses_in(partly_quick))
     expect drawn.exit_code == 0 and drawn.stdout == "⠉⠉⠉⠉\n"
     expect drawn.stderr.ends_with("10 strays and 0 jumps.\n{speed_hint("3 dots")}\n")
   })
@@ -151,18 +187,14 @@ test "the hint comes just when 10 or more are flagged, and a tenth of the glimps
   (strays, leaps) = each((9, 0), (10, 0), (0, 9), (0, 10), (4, 5), (5, 5), (3, 9))
   (flagged, (step, speed)) = (strays + leaps, each((1, "1 dot"), (7, "7 dots")))
   count = 10 * flagged + each(-1, 0, 1)
-  (here, there) = ("33/34/24/32/41\n", "02/40/03/22/10\n")
+  (here, there) = (glimpses_in("33/34/24/32/41"), glimpses_in("02/40/03/22/10"))
+  (mended, lost) = (glimpses_in("?3/34/24/32/41"), glimpses_in("??/??/??/??/??"))
   seen = "{here}{there}{here}\n".repeat(strays) + "{here}{here}{there}{there}\n".repeat(leaps)
   others = count - 3 * strays - 4 * leaps
   with_tool(() => {
     for command in ["locate", "locate --mend", "draw", "draw --mend --join"] {
       // The mended and the lost count as glimpses, but not as flagged.
-      ending = if command.contains("--mend") {
-        "?3/34/24/32/41\n??/??/??/??/??\n"
-      } else {
-        here + here
-      }
-
+      ending = if command.contains("--mend") { mended + lost } else { here + here }
       input = seen + here.repeat(others - 2) + ending
       found = run_command("{command} --max-step {step}", input: input)
       rest = found.stderr.cut_text("Located {count} glimpses").1 else panic("there's a summary")
@@ -199,10 +231,16 @@ test "a stroke's first glimpse gets the flag when it's misread as a place nearby
 }
 
 test "a doodle is redrawn without its strays" with scenarios {
+  rows = """
+    01/00/01/03/31 0,0
+    12/00/14/31/10 1,0
+    00/00/00/00/00 2431,1381 stray
+    00/14/31/10/44 1,1
+    00/01/03/31/44 0,1
+    """
   with_tool(() => {
-    // These are at 0,0 and 1,0, then far away, and then at 1,1 and 0,1.
-    seen = "01/00/01/03/31\n12/00/14/31/10\n00/00/00/00/00\n00/14/31/10/44\n00/01/03/31/44\n"
-    expect run_command("draw", input: seen) == CommandResult {
+    _ = expect_located("", rows)
+    expect run_command("draw", input: glimpses_in(rows)) == CommandResult {
       stdout: "⠛\n",
       stderr: """
         The picture's top left is at 0,0, and its scale is 1:1.
@@ -286,8 +324,13 @@ test "the demo copes with the smallest papers, an empty doodle and a useless pen
 }
 
 test "input that can't be read is reported" with scenarios {
+  rows = """
+    00/22
+
+    00/23
+    """
   with_tool(() => {
-    expect run_command("locate {tiny}", input: "00/22\n\n00/23\n") == CommandResult {
+    expect run_command("locate {tiny}", input: glimpses_in(rows)) == CommandResult {
       exit_code: 1,
       stderr: "dotpen: line 3: the glimpse has a dot that isn't one of the paper's kinds\n",
     }
@@ -384,16 +427,8 @@ test "a reader that goes away ends the tool with 141" with scenarios {
   })
 }
 
-// Each row has a glimpse, and then the line that `locate --mend` should print for it.
 fn expect_mends(options: Str, rows: Str) {
-  input = rows.lines().map(row => "{row.cut(' ').0}\n").join("")
-  expected = rows.lines().map(row => "{row.cut(' ').1 else ""}\n").join("")
-  with_tool(() => {
-    write_file("seen", input)
-    piped = run_command("locate --mend {options}", input: input)
-    expect piped.exit_code == 0 and piped.stdout == expected
-    expect run_command("locate --mend {options} seen") == piped
-  })
+  with_tool(() => { _ = expect_located("--mend {options}", rows) })
 }
 
 test "glimpses are mended across the corner, and one that has no fit is lost or flagged"
@@ -456,7 +491,7 @@ test "a stroke with one clean glimpse is kept if two others confirm it" with sce
   )
 }
 
-test "it isn't if they're too few, don't fit, are too many lines away or are at its own place"
+test "no glimpse is confirmed by too few, or ones that don't fit, are too far or are at its place"
     with scenarios {
   expect_mends(
     "",
@@ -579,25 +614,37 @@ test "a glimpse with several fits isn't mended" with scenarios {
 }
 
 test "mended glimpses are framed and drawn, and lost ones aren't" with scenarios {
-  seen = "23/42/32/04/40\n12/21/44/01/21\n14/40/12/10/13\n00/22/02/33/?3\n"
-    + "??/??/34/33/03\n12/43/31/31/01\n30/13/20/10/03\n34/03/01/??/41\n"
+  rows = """
+    23/42/32/04/40 10,20 mended
+    12/21/44/01/21 11,21
+    14/40/12/10/13 12,22
+    00/22/02/33/?3 13,23 mended
+    ??/??/34/33/03 ?,? lost
+    12/43/31/31/01 15,25
+    30/13/20/10/03 16,26 mended
+    34/03/01/??/41 17,27 mended
+    """
   with_tool(() => {
-    drawn = run_command("draw --mend", input: seen)
+    _ = expect_located("--mend", rows)
+    drawn = run_command("draw --mend", input: glimpses_in(rows))
     expect drawn.exit_code == 0 and drawn.stdout == "⠑⢄\n  ⠐⢄\n"
     expect drawn.stderr.ends_with(
       "Located 8 glimpses, and flagged 0 strays and 0 jumps, with 4 mended and 1 lost.\n"
     )
-    expect run_command("draw --mend", input: "?2/02/32/23/02\n").stdout == ""
+    expect run_command("draw --mend", input: glimpses_in("?2/02/32/23/02")).stdout == ""
   })
 }
 
 test "without --mend, an unread dot is a bad line" with scenarios {
+  rows = """
+    02/40/03/22/10
+    ?2/02/32/23/02
+    """
   with_tool(() => {
-    expect run_command(each("locate", "draw"), input: "02/40/03/22/10\n?2/02/32/23/02\n")
-      == CommandResult {
-        exit_code: 1,
-        stderr: "dotpen: line 2: the glimpse has a dot that the pen couldn't read (try --mend)\n",
-      }
+    expect run_command(each("locate", "draw"), input: glimpses_in(rows)) == CommandResult {
+      exit_code: 1,
+      stderr: "dotpen: line 2: the glimpse has a dot that the pen couldn't read (try --mend)\n",
+    }
   })
 }
 
@@ -635,93 +682,144 @@ test "a cat with misread and unread dots is mended point for point" with scenari
 }
 
 // Joining gives this picture from a pipe or a file, and leaves the summary as it was.
-fn expect_joined(options: Str, glimpses: Str, picture: Str, message: Str = "") {
-  input = glimpses.replace(" ", "\n") + "\n"
+fn expect_joined(options: Str, rows: Str, picture: Str, message: Str = "", canvas: Str = "") {
+  draw = "draw {options} {canvas}"
   with_tool(() => {
-    write_file("seen", input)
-    joined = run_command("draw --join {options}", input: input)
+    _ = expect_located(options, rows)
+    joined = run_command("{draw} --join", input: glimpses_in(rows))
     expect joined.exit_code == 0 and joined.stdout == picture and joined.stderr.contains(message)
-    expect run_command("draw --join {options} seen") == joined
-    expect run_command("draw {options} seen").stderr.lines().last() == joined.stderr.lines().last()
+    expect run_command("{draw} --join seen") == joined
+    expect run_command("{draw} seen").stderr.lines().last() == joined.stderr.lines().last()
   })
 }
 
 test "a quick hand's points are joined" with scenarios {
-  seen = """
-    33/34/24/32/41 41/11/40/23/13 30/23/23/31/40 31/40/20/11/14 31/40/20/11/14 11/14/31/22/41
-    23/13/11/43/11 33/34/24/32/41
+  rows = """
+    33/34/24/32/41 100,100
+    41/11/40/23/13 103,100
+    30/23/23/31/40 106,100
+    31/40/20/11/14 106,103
+    31/40/20/11/14 106,103
+    11/14/31/22/41 106,106
+    23/13/11/43/11 103,103
+    33/34/24/32/41 100,100
     """
-  expect_joined("", seen, "⠙⢍⠉⡇\n  ⠑⠇\n", "8 glimpses")
+  expect_joined("", rows, "⠙⢍⠉⡇\n  ⠑⠇\n", "8 glimpses")
 }
 
 test "each stroke is joined by itself" with scenarios {
-  seen = """
-    33/34/24/32/41 11/44/02/41/11 32/43/34/32/01 04/13/42/10/24
+  rows = """
+    33/34/24/32/41 100,100
+    11/44/02/41/11 102,101
+    32/43/34/32/01 105,102
+    04/13/42/10/24 107,105
 
-    44/03/33/30/02 00/33/12/02/42 31/12/12/23/22 10/20/32/12/21
+    44/03/33/30/02 117,105
+    00/33/12/02/42 115,102
+    31/12/12/23/22 112,101
+    10/20/32/12/21 110,100
     """
-  expect_joined("", seen, "⠑⠒⠤⡀ ⠉⠒⠤⡀\n   ⠑    ⠑\n")
+  expect_joined("", rows, "⠑⠒⠤⡀ ⠉⠒⠤⡀\n   ⠑    ⠑\n")
 }
 
 test "no line is drawn over a lifted pen" with scenarios {
-  seen = """
-    43/10/30/20/20 11/11/02/33/44
+  rows = """
+    43/10/30/20/20 200,300
+    11/11/02/33/44 203,300
 
-    30/44/20/01/13 01/01/02/12/21
+    30/44/20/01/13 206,300
+    01/01/02/12/21 209,300
 
-    03/20/21/43/33
+    03/20/21/43/33 212,300
     """
-  expect_joined("", seen, "⠉⠉ ⠉⠉ ⠁\n")
+  expect_joined("", rows, "⠉⠉ ⠉⠉ ⠁\n")
 }
 
 test "a line passes over a stray" with scenarios {
-  seen = """
-    11/12/04/11/00 23/20/14/23/01 43/02/40/20/42 04/20/42/10/00 24/41/43/22/40
+  rows = """
+    11/12/04/11/00 500,500
+    23/20/14/23/01 503,500
+    43/02/40/20/42 2979,899 stray
+    04/20/42/10/00 509,500
+    24/41/43/22/40 512,500
     """
-  expect_joined("", seen, "⠉⠉⠉⠉⠉⠉⠁\n", "1 stray")
+  expect_joined("", rows, "⠉⠉⠉⠉⠉⠉⠁\n", "1 stray")
 }
 
 test "a line leads on from a jump, but not to it" with scenarios {
-  seen = """
-    40/13/02/03/33 04/32/03/11/31 12/00/43/43/43 21/30/13/12/34 33/04/44/20/31 14/03/02/23/01
+  rows = """
+    40/13/02/03/33 700,700
+    04/32/03/11/31 703,700
+    12/00/43/43/43 706,700
+    21/30/13/12/34 720,706 jump
+    33/04/44/20/31 723,706
+    14/03/02/23/01 726,706
     """
-  expect_joined("", seen, "⠉⠉⠉⠁\n          ⠤⠤⠤⠄\n", "1 jump")
+  expect_joined("", rows, "⠉⠉⠉⠁\n          ⠤⠤⠤⠄\n", "1 jump")
 }
 
 test "a line leads to a mended point, and comes from at most 8 lines back" with scenarios {
-  seen = """
-    30/04/23/43/22 44/11/34/01/02 ?3/33/44/10/43 ??/??/??/??/?? ??/??/??/??/?? ??/??/??/??/??
-    ??/??/??/??/?? ??/??/??/??/?? ??/??/??/??/?? ??/??/??/??/?? 11/02/32/41/30 24/14/32/32/32
-    ??/??/??/??/?? ??/??/??/??/?? ??/??/??/??/?? ??/??/??/??/?? ??/??/??/??/?? ??/??/??/??/??
-    ??/??/??/??/?? ??/??/??/??/?? 42/01/33/12/20 12/41/11/44/12
+  rows = """
+    30/04/23/43/22 900,900
+    44/11/34/01/02 903,900
+    ?3/33/44/10/43 906,903 mended
+    ??/??/??/??/?? ?,? lost
+    ??/??/??/??/?? ?,? lost
+    ??/??/??/??/?? ?,? lost
+    ??/??/??/??/?? ?,? lost
+    ??/??/??/??/?? ?,? lost
+    ??/??/??/??/?? ?,? lost
+    ??/??/??/??/?? ?,? lost
+    11/02/32/41/30 916,903
+    24/14/32/32/32 919,903
+    ??/??/??/??/?? ?,? lost
+    ??/??/??/??/?? ?,? lost
+    ??/??/??/??/?? ?,? lost
+    ??/??/??/??/?? ?,? lost
+    ??/??/??/??/?? ?,? lost
+    ??/??/??/??/?? ?,? lost
+    ??/??/??/??/?? ?,? lost
+    ??/??/??/??/?? ?,? lost
+    42/01/33/12/20 929,903
+    12/41/11/44/12 932,903
     """
-  expect_joined("--mend", seen, "⠉⠉⠢⣀⣀⣀⣀⣀⣀⣀    ⢀⣀⡀\n", "15 lost")
+  expect_joined("--mend", rows, "⠉⠉⠢⣀⣀⣀⣀⣀⣀⣀    ⢀⣀⡀\n", "15 lost")
 }
 
 test "a stroke that's mended from its one clean glimpse is joined" with scenarios {
-  seen = "?4/22/34/22/11 00/2?/40/44/23 04/32/01/43/04 01/13/22/02/3? 40/10/?3/43/00"
-  expect_joined("--mend", seen, "⠉⠉⠢⡀\n   ⠈⠢⠤⠄\n", "4 mended")
+  rows = """
+    ?4/22/34/22/11 1000,1000 mended
+    00/2?/40/44/23 1003,1000 mended
+    04/32/01/43/04 1006,1003
+    01/13/22/02/3? 1009,1006 mended
+    40/10/?3/43/00 1012,1006 mended
+    """
+  expect_joined("--mend", rows, "⠉⠉⠢⡀\n   ⠈⠢⠤⠄\n", "4 mended")
 }
 
 test "a move of exactly half the paper is joined without crossing the edge" with scenarios {
-  seen = """
-    001/011 010/100
+  rows = """
+    001/011 14,1
+    010/100 6,1
 
-    111/100
+    111/100 15,2
     """
-  expect_joined("--kinds 2 --window 3x2 --max-step 8", seen, "⠉⠉⠉⠉⠑\n")
+  expect_joined("--kinds 2 --window 3x2 --max-step 8", rows, "⠉⠉⠉⠉⠑\n")
 }
 
 test "lines are shrunk with the doodle" with scenarios {
-  seen = """
-    34/22/34/22/11 44/21/13/43/23 13/31/13/04/14 34/22/34/22/11
+  rows = """
+    34/22/34/22/11 1000,1000
+    44/21/13/43/23 1030,1000
+    13/31/13/04/14 1015,1023
+    34/22/34/22/11 1000,1000
     """
-  expect_joined("--max-step 30 --size 8x3", seen, "⠻⡉⠉⠉⠉⠉⣩⠋\n ⠙⣄  ⡰⠁\n  ⠈⢦⡜⠁\n", "1:2")
+  expect_joined("--max-step 30", rows, "⠻⡉⠉⠉⠉⠉⣩⠋\n ⠙⣄  ⡰⠁\n  ⠈⢦⡜⠁\n", "1:2", canvas: "--size 8x3")
 }
 
 test "locate has no --join" with scenarios {
   with_tool(() => {
-    refused = run_command("locate --join", input: "33/34/24/32/41\n")
+    refused = run_command("locate --join", input: glimpses_in("33/34/24/32/41"))
     expect refused.exit_code == 2 and refused.stdout == ""
   })
 }
