@@ -1,6 +1,6 @@
 // The guided tour.
-import server/scenarios { run_command }
-import ../main { with_tool }
+import server/scenarios { CommandResult, run_command }
+import ../main { tiny, with_tool }
 
 test "with no command, the demo works through a window and redraws the cat" with scenarios {
   with_tool(() => {
@@ -9,6 +9,48 @@ test "with no command, the demo works through a window and redraws the cat" with
     expect tour.contains("so the pen is at 1234,567.")
     expect tour.contains(run_command("draw", input: run_command("pen").stdout).stdout)
     expect tour.contains("That's the doodle, point for point.")
+  })
+}
+
+test "the whole tour, on a paper that's small enough to check by eye" with scenarios {
+  doodle = "--doodle scribble --length 6 --misread 20 --unread 30"
+  tour = """
+    The paper is 9x9: 81 dots of 3 kinds, with each 2x2 window once.
+    Locating a window takes 90 bytes of tables.
+
+    Here's a scrap of it, with the pen's window in brackets.
+
+      ● ● · · ○ · ○ · · ● ● · · ○ · ○ · ·
+      ● ○ ○ ● · · ● ·[· ●]○ ○ ● · · ● · ·
+      ○ ● ○ ● ● ○ · ○[○ ○]● ○ ● ● ○ · ○ ○
+      ● · · ○ ● ○ · ○ ○ ● · · ○ ● ○ · ○ ○
+
+    The pen sends 01/22. How does that say where it is?
+      Every column of the paper is the same loop of 9 dots, shifted.
+      The window's columns are at these places in the loop: 0, 5.
+      So from each column to the next, the loop is shifted by: 5.
+      That only happens at x = 1, whose column starts at place 0.
+      From there around to place 0 is 0 dots, so the pen is at 1,0.
+    With one dot misread, 11/22 is just as valid, but it's at 0,5.
+    Only the jump gives it away.
+
+    Now the pen draws a scribble, and the decoder redraws it from the glimpses alone.
+
+    ⢣
+
+    The picture's top left is at 8,6, and its scale is 1:1.
+
+    Located 6 glimpses, and flagged 2 strays and 0 jumps, with 0 mended and 0 lost.
+    Compared with the real doodle:
+      right: 3, with 0 flagged by mistake
+      wrong: 3, with 2 flagged
+      mended: 0, with 0 right
+      lost: 0
+
+    """
+  with_tool(() => {
+    expect run_command("demo {tiny} {doodle} --mend --join --max-step 1")
+      == CommandResult { stdout: tour }
   })
 }
 

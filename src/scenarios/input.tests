@@ -25,6 +25,17 @@ test "a byte-order mark is ignored, but only at the start" with scenarios {
   })
 }
 
+test "an untidy recording gets its flags, with a line for each line" with scenarios {
+  input = "\u{feff}23/03/11/34/14\r\n 00/01/03/31/44 \n24/43/00/32/24\n"
+    + "01/13/00/31/03\n03/33/14/33/10\n33/43/33/00/04\n31/24/23/44/10\n\n\n22/21/12/00/12"
+  with_tool(() => {
+    expect run_command("locate", input: input) == CommandResult {
+      stdout: "3123,3124\n0,1\n700,80 stray\n4,5\n40,5 jump\n41,6\n44,6\n\n\n9,9\n",
+      stderr: "Located 8 glimpses, and flagged 1 stray and 1 jump.\n",
+    }
+  })
+}
+
 test "input that can't be read is reported" with scenarios {
   rows = """
     00/22
@@ -51,6 +62,22 @@ test "without --mend, an unread dot is a bad line" with scenarios {
     expect run_command(each("locate", "draw"), input: glimpses_in(rows)) == CommandResult {
       exit_code: 1,
       stderr: "dotpen: line 2: the glimpse has a dot that the pen couldn't read (try --mend)\n",
+    }
+  })
+}
+
+test "with --mend, the first bad line is reported, and nothing is printed" with scenarios {
+  rows = """
+    14/33/02/11/31
+    44/33/20/10/13
+
+    0?/00/00/00/05
+    00/00
+    """
+  with_tool(() => {
+    expect run_command("locate --mend", input: glimpses_in(rows)) == CommandResult {
+      exit_code: 1,
+      stderr: "dotpen: line 4: the glimpse has a dot that isn't one of the paper's kinds\n",
     }
   })
 }

@@ -119,6 +119,19 @@ test "a stroke that's mended from its one clean glimpse is joined" with scenario
   expect_joined("--mend", rows, "⠉⠉⠢⡀\n   ⠈⠢⠤⠄\n", "4 mended")
 }
 
+test "points are joined across the corner" with scenarios {
+  rows = """
+    10/24/11/44/33 3120,3121
+    14/23/03/11/34 3123,3123
+    12/00/14/31/10 1,0
+    14/24/01/13/00 4,3
+    13/00/31/03/32 4,6
+    44/13/24/34/14 1,7
+    33/23/21/33/10 3123,7
+    """
+  expect_joined("", rows, "⠑⠢⣀\n   ⠑⢄\n ⢀⣀⣀⠼\n", "3120,3121")
+}
+
 test "a move of exactly half the paper is joined without crossing the edge" with scenarios {
   rows = """
     001/011 14,1

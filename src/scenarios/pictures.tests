@@ -55,6 +55,42 @@ test "a doodle looks the same across the wrapped corner as in the middle" with s
   })
 }
 
+test "a picture is shrunk to fit its size" with scenarios {
+  rows = """
+    33/42/04/04/40 10,32
+    20/32/22/41/41 11,31
+    33/00/20/22/12 12,30
+    01/34/03/03/21 13,29
+    03/10/42/34/31 14,28
+    20/22/12/00/20 2000,2000 stray
+    30/13/10/10/03 16,26
+    42/04/34/03/01 17,25
+    00/22/43/43/30 18,24
+    21/02/20/32/32 19,23
+    20/10/24/01/22 20,22
+    04/01/03/41/13 21,21
+    13/42/10/30/10 22,20
+    23/02/00/01/03 23,21
+    20/01/10/32/21 24,22
+    11/00/22/10/02 25,23
+    02/21/00/22/21 26,24
+    14/00/24/13/44 27,25
+    01/43/32/42/43 28,26
+    31/22/24/34/23 29,27
+    24/44/43/33/24 30,28
+    43/32/31/40/14 31,29
+    24/12/02/41/33 32,30
+    24/22/10/34/01 33,31
+    24/04/40/10/11 34,32
+    """
+  with_tool(() => {
+    _ = expect_located("", rows)
+    drawn = run_command("draw --size 7x2 seen")
+    expect drawn.exit_code == 0 and drawn.stderr.contains("1:2")
+    expect drawn.stdout == " ⢠⠞⠑⢄\n⠞⠁   ⠑⠄\n"
+  })
+}
+
 test "mended glimpses are framed and drawn, and lost ones aren't" with scenarios {
   rows = """
     23/42/32/04/40 10,20 mended
