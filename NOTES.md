@@ -76,5 +76,6 @@ then mended wrongly. The owner accepts that.
 
 ### Memory
 - `--length`, a pipe and a line of input have no limit, so too much of any runs out of memory.
-- `pen` holds its strokes at about 4 bytes for each glimpse, and `demo` at about 20, or 25 with
-  `--mend`. `--join` adds about 10 to the demo's.
+- `pen` holds its strokes at about 4 bytes for each glimpse, and `demo` at about 20, or 30 with
+  `--join`.
+- Where answers are held, a blank line takes about 11 bytes, and a stray about 17.

@@ -40,9 +40,10 @@ measure 'dotpen locate load | cat > /dev/null'
 measure 'cat load | dotpen locate > /dev/null'
 measure 'dotpen draw load > /dev/null'
 measure 'cat load | dotpen draw > /dev/null'
-measure 'dotpen locate --mend load > /dev/null'
-measure 'dotpen draw --mend load > /dev/null'
-measure 'dotpen draw --join load > /dev/null'
+for command in 'locate --mend' 'draw --mend' 'draw --join'; do
+  measure "dotpen $command load > /dev/null"
+  measure "cat load | dotpen $command > /dev/null"
+done
 for command in locate draw; do
   for input in tiny one-place crlf noise 'other --kinds 4 --window 3x4'; do
     measure "dotpen $command $input > /dev/null"
