@@ -192,10 +192,7 @@ simd fn judge_track(
       while long_steps[passed] < start + at { passed += 1 }
       next = min(long_steps[passed] - start, end)
       proof {
-        prove every i in at..next { is_short_step(stroke, i, motion.max_step) } by {
-          prove not long_steps.has(start + i)
-            and is_short_step(track.spots, start + i, motion.max_step)
-        }
+        prove every i in at..next { is_short_step(stroke, i, motion.max_step) }
 
         short_steps_are_plausible(case, stroke, offset, at, next)
         run_is_answered(case, offset + at, track.spots, start + at, marks, next - at)
